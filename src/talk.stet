@@ -1,0 +1,74 @@
+// Handles one connection: it reads each request, and sends one reply to it.
+import net
+import tasks
+import server/auth_throttle
+import server/config
+import server/listener { Connection }
+import server/rules
+import ./listing
+import ./reply { BadTable, Loaded, refuse, Reply }
+import ./town { database }
+
+const max_line_size = 4_096
+const max_table_size = 2 << 20
+
+pub const options: listener.Options = listener.Options {
+  idle_timeout: 10m,
+  shutdown_timeout: 4s,
+  files_per_connection: 0,
+  memory_per_connection: 128 << 10,
+}
+
+pub fn handle_connection(edit connection: Connection, clerks: config.Tokens) {
+  loop {
+    connection.mark_idle()  // A shutdown doesn't wait for a connection that is between requests.
+    line = connection.read_line(max_line_size)
+
+    // The client may be speaking another protocol, so its later lines mustn't run as commands.
+    token = line.strip_prefix("LOAD ") else return connection.send(refuse(:unknown_command).line())
+    match auth_throttle.verify_token_text(connection.socket, token.utf8_lossy(), clerks) {
+      :valid(clerk) => {
+        contents = read_table(edit connection)
+        connection.send(load_table(contents, clerk).line())
+        connection.flush()
+      }
+      :invalid => return connection.send(refuse(:bad_token).line())
+      :try_later => return connection.send(refuse(:try_later).line())
+    }
+  }
+}
+
+fn read_table(edit connection: Connection) -> List<u8> {
+  var contents = List<u8>()
+  loop {
+    line = connection.read_line(max_line_size)
+    if line.trim() == "END" { return contents }
+    if contents.size + line.size >= max_table_size { fail listener.EndReason.too_long }
+    contents.extend(line)
+    contents.push('\n')
+  }
+}
+
+// The table is replaced in one change, so no address is ever judged by half of it.
+fn load_table(contents: [u8], clerk: Str) -> Reply {
+  text = contents.utf8() else return refuse(:not_utf8)
+  listed = listing.parse(text) catch invalid {
+    return :bad_table(BadTable { reason: invalid.problem.name, line: invalid.line })
+  }
+
+  database.change(rules.no_caller(), (state, _) => state.load(listed)) catch failure {
+    Log.line("can't save the table: {failure}")
+    return refuse(if failure.had_no_effect() { :not_saved } else { :maybe_saved })
+  }
+
+  Log.line("{clerk} loaded a table of {listed.districts.size} districts")
+  :loaded(Loaded { districts: listed.districts.size })
+}
+
+pub fn send_goodbye(socket: net.Conn, reason: listener.EndReason) {
+  match reason {
+    :full => _ = Net.write(socket, refuse(:try_later).line())
+    :too_long => _ = Net.write(socket, refuse(:too_long).line())
+    :draining | :idle | :stopped(_) | :closed | :aborted => {}
+  }
+}
