@@ -1,0 +1,59 @@
+// The spaces, dashes and character widths that people type interchangeably.
+import unicode
+import ./numeral
+
+pub fn trim_start(text: Str) -> Str { unicode.split_prefix_where(text, c => c.is_space()).1 }
+
+pub fn trim_end(text: Str) -> Str { unicode.split_suffix_where(text, c => c.is_space()).0 }
+
+pub fn first_is(text: Str, matches: fn(Char) -> Bool) -> Bool {
+  var rest = text
+  rest.next_char() is some(c) and matches(c)
+}
+
+pub fn last_is(text: Str, matches: fn(Char) -> Bool) -> Bool {
+  var rest = text
+  rest.next_back() is some(c) and matches(c)
+}
+
+// This includes the long vowel mark ー, which a Japanese keyboard's dash key gives.
+pub fn is_dash(c: Char) -> Bool {
+  c is '-' | '－' | '\u{2010}'..='\u{2015}' | '−' | '─' | 'ー' | 'ｰ'
+}
+
+pub fn is_word_letter(c: Char) -> Bool {
+  unicode.is_letter(c) and not is_dash(c) and not numeral.is_numeral(c)
+}
+
+// A link joins the numbers of an address. It's a dash, or a の that a numeral follows. Returns what
+// follows the link and the spaces around it, or none if the text doesn't begin with one.
+pub fn after_link(text: Str) -> Str? {
+  var rest = trim_start(text)
+  first = try rest.next_char()
+  after = trim_start(rest)
+  is_particle = first is 'の' | 'ノ' | 'ﾉ' | '之' and numeral.starts_with_numeral(after)
+  if is_dash(first) or is_particle { after } else { none }
+}
+
+pub fn skip_separator(text: Str) -> Str { after_link(text) else trim_start(text) }
+
+// Makes ASCII narrow and katakana wide. NFKC of the whole text would go too far, and turn the Ⅱ in
+// a name into II.
+pub fn fold_width(text: Str) -> Text {
+  var folded = "", rest = text
+  while not rest.is_empty() {
+    (kept, after_kept) = unicode.split_prefix_where(rest, c => not has_odd_width(c))
+    (odd, after_odd) = unicode.split_prefix_where(after_kept, has_odd_width)
+    folded.add(kept)
+    folded.add(unicode.nfkc(odd))
+    rest = after_odd
+  }
+
+  folded
+}
+
+fn has_odd_width(c: Char) -> Bool { c is '\u{ff01}'..='\u{ff9f}' }
+
+expect fold_width("ｶﾞｰﾃﾞﾝⅡ三号棟Ｂ－１") == "ガーデンⅡ三号棟B-1"
+expect after_link(each("-4", " ー 4", "の4")) == "4"
+expect after_link("のぞみ荘") is none

@@ -1,0 +1,160 @@
+// Reads the end of an address, after its house number, as a building's name and an apartment.
+// Buildings aren't listed anywhere, so where a numeral could be either, both readings are returned.
+import unicode
+import ./characters { after_link, first_is, is_dash, is_word_letter, last_is, trim_end, trim_start }
+import ./numeral
+
+pub const max_building_chars = 200
+
+// A number without 号室 passes for an apartment if it's this long, as 101 is.
+const usual_apartment_digits = 3
+
+// The most numerals that a name is thought to begin or end with, as 八十八 has.
+pub const max_numerals_in_name = 3
+
+pub data Dwelling { building: Text? = none, apartment: Text? = none, is_certain: Bool = true }
+
+// Returns every reading of the text, or nothing if it's unreadable.
+pub fn read(text: Str) -> List<Dwelling> {
+  if text.is_empty() { return [Dwelling {}] }
+  body = characters.skip_separator(text)
+  (run, rest) = numeral.split_first(body)
+  if run.is_empty() or starts_with_part_of_building(rest) { return read_name_first(body) }
+
+  if after_apartment_marker(rest) is some(name) { return read_apartment_first(run, name, true) }
+  if rest.is_empty() or first_is(rest, c => c.is_space()) {
+    return read_apartment_first(run, rest, looks_like_apartment(run))
+  }
+
+  // "-101コーポ桜" has the same shape as "-21世紀ビル".
+  if after_link(text) is not none {
+    return in_doubt(read_apartment_first(run, rest, false) + read_name_first(body))
+  }
+
+  read_name_first(body)
+}
+
+// Returns whether the text after a number shows that it's no block's or house's, as 階 does.
+pub fn claims_number(after: Str) -> Bool {
+  trim_start(after).starts_with("号室") or starts_with_part_of_building(after)
+}
+
+fn starts_with_part_of_building(text: Str) -> Bool {
+  var rest = text
+  is_floor =
+    rest.next_char() is some('階' | 'F' | 'Ｆ' | 'f' | 'ｆ') and not first_is(rest, is_word_letter)
+  is_floor
+    or ["棟", "番館", "番街"].any(word => text.starts_with(word))
+    or ["号棟", "号館"].any(word => trim_start(text).starts_with(word))
+}
+
+fn after_apartment_marker(text: Str) -> Str? {
+  trim_start(text).strip_prefix("号室") else trim_start(text).strip_prefix("号")
+}
+
+fn looks_like_apartment(run: Str) -> Bool {
+  numeral.digits(run) is some(digits) and digits.size >= usual_apartment_digits
+}
+
+fn in_doubt(readings: [Dwelling]) -> List<Dwelling> {
+  readings.map(reading => Dwelling { ..reading, is_certain: false })
+}
+
+// Reads "101", or "101 コーポ桜".
+fn read_apartment_first(run: Str, name: Str, is_certain: Bool) -> List<Dwelling> {
+  apartment = numeral.digits(run) else return []
+  if name.is_empty() { return [Dwelling { apartment, is_certain }] }
+  read_name_first(trim_start(name))
+    .filter(reading => reading.apartment is none)
+    .map(reading => Dwelling { building: reading.building, apartment, is_certain })
+}
+
+// Reads "コーポ桜", or "コーポ桜101号室".
+fn read_name_first(text: Str) -> List<Dwelling> {
+  unmarked = text.strip_suffix("号室") else text.strip_suffix("号")
+  (name, run) = numeral.split_last(trim_end(unmarked else text))
+  if run.is_empty() { return name_alone(text) }
+
+  match role_of(run, name, is_marked: unmarked is not none) {
+    :part_of_name => name_alone(text)
+    :apartment => name_and_apartment(name, run)
+    :unclear => {
+      var readings = name_and_apartment(name, run)
+      for count in 1..=max_numerals_in_name {
+        kept = run.first_chars(count)
+        number = run.trim_prefix(kept)
+        if numeral.value(number.first_chars(1)) != 0 {
+          readings.append(name_and_apartment(name + kept, number))
+        }
+      }
+
+      if unmarked is none { readings.append(name_alone(text)) }
+      in_doubt(readings)
+    }
+  }
+}
+
+type Role = part_of_name | apartment | unclear
+
+// Judges the numerals that follow a building's name. They're marked if 号室 or 号 follows them.
+fn role_of(run: Str, name: Str, is_marked: Bool) -> Role {
+  is_arabic = numeral.starts_with_arabic(run)
+  has_zero = run.chars.any(c => numeral.value("{c}") == 0)
+  if last_is(name, c => c.is_space()) or without_last_dash(name) != name {
+    return if is_marked or is_arabic or has_zero { :apartment } else { :unclear }
+  }
+
+  if name.ends_with("第") {
+    return if is_marked or looks_like_apartment(run) { :unclear } else { :part_of_name }
+  }
+
+  // A longer number may have swallowed the end of the name, as in ハイツ丸八二〇一.
+  longest = if is_arabic { usual_apartment_digits + 1 } else { usual_apartment_digits }
+  if numeral.digits(run) is some(digits) and digits.size > longest { return :unclear }
+
+  if is_marked or (looks_like_apartment(run) and (is_arabic or has_zero)) { return :apartment }
+  if not is_arabic and run.char_count() == 1 { :part_of_name } else { :unclear }
+}
+
+// Drops the dash from "B-", but not the long vowel from "タワー".
+fn without_last_dash(name: Str) -> Str {
+  (before, _) = unicode.split_suffix_where(name, is_dash)
+  is_long_vowel = last_is(before, c => c is 'ぁ'..='ヺ' | 'ｦ'..='ﾟ')
+  if is_long_vowel { name } else { before }
+}
+
+fn name_alone(name: Str) -> List<Dwelling> {
+  building = building_name(name) else return []
+  [Dwelling { building }]
+}
+
+fn name_and_apartment(name: Str, run: Str) -> List<Dwelling> {
+  building = building_name(without_last_dash(name)) else return []
+  apartment = numeral.digits(run) else return []
+  [Dwelling { building, apartment }]
+}
+
+// Returns the name in standard widths, with its numerals as they were typed.
+fn building_name(typed: Str) -> Text? {
+  name = unicode.words(characters.fold_width(typed)).join(" ")
+  is_name = name.char_count() <= max_building_chars
+    and not name.chars.any(c => c.is_unsafe_to_print())
+    and begins_as_name(name)
+  if is_name { name } else { none }
+}
+
+// This keeps the leftovers of a misread address, such as "丁目3番" or ".4", from passing for a
+// name.
+fn begins_as_name(text: Str) -> Bool {
+  (numerals, rest) = unicode.split_prefix_where(text, numeral.is_numeral)
+  if rest.starts_with("番地") or after_link(rest) is not none { return false }
+  if rest.starts_with("号") {
+    return not numerals.is_empty() and starts_with_part_of_building(rest)
+  }
+
+  if rest.strip_prefix("丁目") is some(after) { return not numerals.is_empty() and is_word(after) }
+  if rest.strip_prefix("番") is some(after) { return is_word(after) }
+  is_word(rest) or first_is(rest, c => c is '(' | '「' | '㈱' | '㈲')
+}
+
+fn is_word(text: Str) -> Bool { first_is(text, is_word_letter) and after_link(text) is none }

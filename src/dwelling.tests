@@ -1,0 +1,55 @@
+// Shows each reading as "building/apartment", with a "?" if it's uncertain.
+fn shown(text: Str) -> Text {
+  read(text)
+    .map(it => "{it.building else ""}/{it.apartment else ""}{if it.is_certain { "" } else { "?" }}")
+    .join(", ")
+}
+
+test "an apartment is separated from its building" {
+  expect shown(each("コーポ桜201", "　ｺｰﾎﾟ桜　２０１号", "コーポ桜二〇一", "コーポ桜二百一号室"))
+    == "コーポ桜/201"
+  expect shown(each("-201 コーポ桜", " 201号室コーポ桜")) == "コーポ桜/201"
+  expect shown(each("-201", "の二〇一", " 201 号室")) == "/201"
+  expect shown("桜タワー0201") == "桜タワー/0201"
+  expect shown("コーポ桜Ｂ－２") == "コーポ桜B/2"
+}
+
+test "a building's name keeps its numerals" {
+  name = each(
+    "三井ビル",
+    "第三コーポ",
+    "コーポ第2",
+    "ハイツ丸八",
+    "一ノ瀬荘",
+    "三番町ハイツ",
+    "21世紀ビル",
+    "3号棟",
+    "桜ビル 2F",
+  )
+  expect shown(" {name}") == "{name}/"
+  expect shown(" {name} 201") == "{name}/201"
+}
+
+test "a numeral that may belong to the name is read each way" {
+  expect shown("メゾン21") == "メゾン/21?, メゾン2/1?, メゾン21/?"
+  expect shown("コーポ第三二〇一号室") == "コーポ第/3201?, コーポ第三/201?, コーポ第三二〇/1?"
+  expect shown("ハイツ丸八二〇一号").contains("ハイツ丸八/201?")
+  expect shown("ハイツ一二三").contains("ハイツ一二三/?")
+  expect shown("-21世紀ビル") == "世紀ビル/21?, 21世紀ビル/?"
+}
+
+test "a short number by itself may not be an apartment" {
+  expect shown("-4") == "/4?"
+  expect shown("-4号室") == "/4"
+}
+
+test "leftovers aren't a building" {
+  expect shown(
+    each("-", "丁目3番4号", "番4号", ".4", "-2-101", "一4", "桜\u{1b}荘", "-101 桜荘202")
+  ) == ""
+}
+
+test "a building's name may have 200 characters" {
+  expect read("桜".repeat(200)).size == 1
+  expect read("桜".repeat(201)).is_empty()
+}
