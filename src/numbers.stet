@@ -1,0 +1,134 @@
+// Reads what follows the district's name: a block number, a house number and a dwelling. In a
+// district of lots, the block is the lot (地番) and the house is its branch (枝番).
+import unicode
+import ./blocks { Number }
+import ./characters { after_link, first_is, skip_separator, trim_start }
+import ./dwelling { Dwelling }
+import ./numeral
+
+// A value, and the stretch of the address that it was read from.
+pub data Typed<T> { value: T, text: Text }
+
+// One reading. The texts of its parts add up to all that was read.
+pub data Numbers {
+  block: Typed<Number>,
+  house: Typed<Number>?,
+  dwelling: Typed<Dwelling>,
+  is_certain: Bool,
+}
+
+// Returns every reading of the text, or nothing if it's unreadable.
+pub fn read(text: Str) -> List<Numbers> {
+  (run, after_run) = numeral.split_first(skip_separator(text))
+  if run.is_empty() or dwelling.claims_number(after_run) { return [] }
+
+  if after_marker(after_run, ["番地", "番"]) is some(rest) {
+    return read_after_block(typed_number(run, text, rest) else return [], rest)
+  }
+
+  if numeral.starts_with_arabic(run) or stands_apart(after_run) {
+    return read_after_block(typed_number(run, text, after_run) else return [], after_run)
+  }
+
+  cuts_before_name(run, text, after_run)
+    .flat_map(block => finish(block, none, text.trim_prefix(block.text), is_certain: false))
+}
+
+fn read_after_block(block: Typed<Number>, text: Str) -> List<Numbers> {
+  (run, after_run) = numeral.split_first(skip_separator(text))
+  if run.is_empty() or dwelling.claims_number(after_run) { return without_house(block, text) }
+  if mixes_styles(after_run) { return [] }
+
+  is_joined = numeral.starts_with_numeral(text)
+  is_after_space = not is_joined and after_link(text) is none
+  has_block_marker = block.text.contains("番")
+  if is_joined and not has_block_marker { return without_house(block, text) }
+
+  // "123-4番地" is a common way to write 123番地4.
+  markers: List<Str> = if has_block_marker { ["号"] } else { ["号", "番地"] }
+  if after_marker(after_run, markers) is some(rest) {
+    return finish(block, typed_number(run, text, rest) else return [], rest, is_certain: true)
+  }
+
+  if not stands_apart(after_run) {
+    // The 三 in "5番地 三井ビル" or "5番地三井ビル" begins a name. In "五番地三井ビル" it only may.
+    changes_style = block.text.chars.any(numeral.is_arabic) and not numeral.starts_with_arabic(run)
+    if is_after_space or (is_joined and changes_style) { return without_house(block, text) }
+    if not numeral.starts_with_arabic(run) {
+      with_house = cuts_before_name(run, text, after_run)
+        .flat_map(house => finish(block, house, text.trim_prefix(house.text), is_certain: false))
+      return with_house + finish(block, none, text, is_certain: false)
+    }
+  }
+
+  // The last number of "5番地 101" may be a branch or an apartment.
+  may_be_apartment = is_after_space and not block.text.ends_with("番")
+  others = if may_be_apartment { finish(block, none, text, is_certain: false) } else { [] }
+  house = typed_number(run, text, after_run) else return []
+  finish(block, house, after_run, is_certain: others.is_empty()) + others
+}
+
+// A lone number that runs into a word may be part of a place that isn't listed, as in 3本松 or
+// 三番町.
+fn without_house(block: Typed<Number>, rest: Str) -> List<Numbers> {
+  is_certain = if after_link(rest) is not none or numeral.starts_with_arabic(rest) {
+    // "5-32階" may have swallowed a house number.
+    numeral.split_first(skip_separator(rest)).1 == "号室"
+  } else {
+    block.text.ends_with("番地") or not first_is(rest, may_continue_place_name)
+  }
+
+  finish(block, none, rest, is_certain)
+}
+
+fn may_continue_place_name(c: Char) -> Bool {
+  unicode.script(c) is :han | :hiragana or c is 'ツ' | 'ッ' | 'ノ' | 'ケ' | 'ヶ' | 'ヵ' | '○'
+}
+
+fn finish(
+  block: Typed<Number>,
+  house: Typed<Number>?,
+  rest: Str,
+  is_certain: Bool,
+) -> List<Numbers> {
+  dwelling.read(rest).map(value => Numbers {
+    block,
+    house,
+    dwelling: Typed { value, text: rest },
+    is_certain: is_certain and value.is_certain,
+  })
+}
+
+// Reads `run` as the number of the part of `text` that comes before `rest`.
+fn typed_number(run: Str, text: Str, rest: Str) -> Typed<Number>? {
+  Typed { value: try numeral.value(run), text: text.trim_suffix(rest) }
+}
+
+// Returns each number that may be meant where kanji run into a name: 43 or 4, for 四三井ビル.
+fn cuts_before_name(run: Str, text: Str, after_run: Str) -> List<Typed<Number>> {
+  var cuts = List<Typed<Number>>(), kept = run
+  for _ in 0..=dwelling.max_numerals_in_name {
+    if typed_number(kept, text, run.trim_prefix(kept) + after_run) is some(cut) { cuts.push(cut) }
+    _ = kept.next_back()
+  }
+
+  cuts
+}
+
+fn after_marker(text: Str, markers: [Str]) -> Str? {
+  for marker in markers {
+    if trim_start(text).strip_prefix(marker) is some(rest) { return rest }
+  }
+
+  none
+}
+
+// Returns whether a number goes on in the other style, as 2百 does, with no name to explain it.
+fn mixes_styles(after_run: Str) -> Bool {
+  (more, rest) = numeral.split_first(after_run)
+  not more.is_empty() and (stands_apart(rest) or rest.starts_with("号"))
+}
+
+fn stands_apart(after_run: Str) -> Bool {
+  after_run.is_empty() or skip_separator(after_run) != after_run
+}
