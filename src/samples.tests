@@ -1,7 +1,35 @@
-// What several modules' tests share. The writers here call nothing of the program's.
+// What several modules' tests share.
+import ./listing
+import ./town { Town }
+
+// Many of these names begin with another, or could be read as another and a number.
+const sample_table = """
+  TOWN 三重県 三重郡 八千代町
+  DISTRICT 本町 lots 1-500
+  DISTRICT 本町一丁目 blocks 1-20
+  DISTRICT 本町二丁目 blocks 1-20,25
+  DISTRICT 本町三番町 blocks 1-20
+  DISTRICT 一番町 blocks 1-30
+  DISTRICT 六本木 blocks 1-30
+  DISTRICT 北二十四条西3丁目 blocks 1-9
+  DISTRICT 十余 lots 1-99
+  DISTRICT 十余三 lots 1-50
+  DISTRICT 大字四日市 lots 1-3000
+  DISTRICT 八千代町東 lots 1-99
+  DISTRICT 緑ケ丘 blocks 1-40
+  """
+
+pub fn sample_town() -> Town { town_of(sample_table) }
+
+pub fn town_of(lines: Str) -> Town {
+  var loaded = Town()
+  loaded.load(listing.parse(lines))
+  loaded
+}
 
 pub type Style = narrow | wide | positional | counted | formal
 
+// This calls nothing of the program's, so that it can check the program's reader.
 pub fn write_number(number: Int, style: Style) -> Text {
   match style {
     :narrow => "{number}"

@@ -2,13 +2,22 @@
 import server/saved_state
 import server/store
 import ./listing { District, Listing }
+import ./names
 
 // What a listed name stands for.
 data Place { district: District }
 
+data PlaceIndexes { key: store.Index<Text> }
+
+PlaceIndexes is store.Indexes<Text, Place> {
+  fn add_keys(edit self, name: Text, _place: Place) {
+    for key in names.listed_keys(name) { @key.add(key) }
+  }
+}
+
 pub type Town {
   pub readonly name_parts: List<Text> = [],  // from the prefecture down
-  places: store.Table<Text, Place> = store.Table(),
+  places: store.Table<Text, Place, store.InMemory, PlaceIndexes> = store.Table(),
 }
 
 pub Town is store.Tables
@@ -20,9 +29,19 @@ pub Town is saved_state.Stored {
 
 pub const database = saved_state.Database<Town>.new()
 
+pub fn Town.new() -> Town { Town {} }
+
 // Replaces the whole table.
 pub fn Town.load(edit self, listed: Listing) {
   @name_parts = listed.town
   @places.clear()
   for name, district in listed.districts { @places.put(name, Place { district }) }
+}
+
+pub fn Town.names_with_key(self, key: Str) -> List<Text> {
+  @places.all_with_key(it => it.key, key).keys()
+}
+
+pub fn Town.names_with_key_prefix(self, prefix: Str, limit: Int) -> List<Text> {
+  @places.all_by(it => it.key).with_prefix(prefix).limit(limit).keys()
 }

@@ -1,0 +1,35 @@
+import ./samples { sample_town, town_of }
+
+// Shows each match as "listed name|the rest|fit".
+fn shown(address: Str, town: Town = sample_town()) -> List<Text> {
+  find(town, address).map(it => "{it.name}|{it.rest}|{it.fit.name}")
+}
+
+test "any part of the town's name may be left out" {
+  prefix = each("", "八千代町", "三重県八千代町", "三重県　三重郡　八千代町　")
+  expect shown("{prefix}六本木1-2") == ["六本木|1-2|whole"]
+  expect shown("{prefix}八千代町東5") == ["八千代町東|5|whole"]
+}
+
+test "a name is found however it's spelled" {
+  expect shown(each("緑が丘5", "緑ヶ丘5", "緑ｶﾞ丘5", "大字 緑ケ丘5")) == ["緑ケ丘|5|whole"]
+  expect shown(each("四日市5", "大字4日市5")) == ["大字四日市|5|whole"]
+  expect shown("北24条西三丁目5") == ["北二十四条西3丁目|5|whole"]
+}
+
+test "丁目 may be left out before a link" {
+  expect shown("本町2-3-4") == ["本町|2-3-4|whole", "本町二丁目|-3-4|whole"]
+  expect shown("本町21-4") == ["本町|21-4|whole"]
+}
+
+test "a name that would cut into a longer one is marked" {
+  expect shown("本町三番町5") == ["本町|三番町5|inside_longer_name", "本町三番町|5|whole"]
+  expect shown("十余三十番地") == ["十余|三十番地|cuts_last_numeral", "十余三|十番地|whole"]
+  expect shown("十余3番地") == ["十余|3番地|whole"]
+}
+
+test "of two names that share a key, the one that was typed is found" {
+  town = town_of("TOWN 町\nDISTRICT 三道 lots 1\nDISTRICT 参道 lots 2")
+  expect shown(each("参道1", "参 道1"), town) == ["参道|1|whole"]
+  expect shown("3道1", town).size == 2
+}
