@@ -21,6 +21,7 @@ pub data Numbers {
 pub fn read(text: Str) -> List<Numbers> {
   (run, after_run) = numeral.split_first(skip_separator(text))
   if run.is_empty() or dwelling.claims_number(after_run) { return [] }
+  if mixes_styles(after_run) or numeral.starts_with_arabic(after_run) { return [] }
 
   if after_marker(after_run, ["番地", "番"]) is some(rest) {
     return read_after_block(typed_number(run, text, rest) else return [], rest)

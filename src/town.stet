@@ -38,6 +38,12 @@ pub fn Town.load(edit self, listed: Listing) {
   for name, district in listed.districts { @places.put(name, Place { district }) }
 }
 
+pub fn Town.is_loaded(self) -> Bool { not @name_parts.is_empty() }
+
+pub fn Town.full_name(self) -> Text { @name_parts.join("") }
+
+pub fn Town.district(self, name: Str) -> District? { @places.get(name)?.district }
+
 pub fn Town.names_with_key(self, key: Str) -> List<Text> {
   @places.all_with_key(it => it.key, key).keys()
 }

@@ -1,0 +1,60 @@
+import ./samples { sample_town }
+
+const prefix = "三重県三重郡八千代町"
+
+// Shows the standard form, or else the reason and the candidates, all without the town's name.
+fn shown(typed: Str, town: Town = sample_town()) -> Text {
+  match rewrite(town, typed) {
+    :accepted(reading) => without_town(reading.address.standard)
+    :review(review) =>
+      "{review.reason.name}: {review.candidates.map(it => without_town(it)).join(", ")}"
+  }
+}
+
+fn without_town(standard: Str) -> Text { standard.strip_prefix(prefix) else panic("no town") }
+
+test "one address, written a dozen ways" {
+  typed = each(
+    "三重県三重郡八千代町本町二丁目13番4号",
+    "三重県　八千代町　本町２丁目１３番４号",
+    "八千代町本町2丁目13-4",
+    "本町二丁目十三番四号",
+    "本町二丁目一三番四号",
+    "本町弐丁目拾参番四号",
+    "本町二丁目13番地の4",
+    "本町二丁目十三ノ四",
+    "本町２丁目１３ー４",
+    "本町 2 丁目 13 番 4 号",
+    "本町2丁目-13-4",
+    " 本町2丁目13-4号 ",
+  )
+  expect shown(typed) == "本町二丁目13番4号"
+}
+
+test "the numerals of a listed name stay as they're listed" {
+  expect shown("一番町一番一号") == "一番町1番1号"
+  expect shown("6本木六ノ六") == "六本木6番6号"
+  expect shown("本町三番町三番三号") == "本町三番町3番3号"
+  expect shown("北24条西3-2-1") == "北二十四条西3丁目2番1号"
+  expect shown("四日市千二百三十四番地の五 第三コーポ二〇一号")
+    == "大字四日市1234番地5 第三コーポ 201号室"
+  expect shown("十余三10") == "十余三10番地"
+}
+
+test "a name's last numeral isn't taken for a number without a clerk" {
+  expect shown("十余三十番地") == "several_districts: 十余30番地, 十余三10番地"
+  expect shown("十余三番地") == "unclear_numbers: 十余3番地"
+}
+
+test "a number that may be a lot or a 丁目 goes to review" {
+  expect shown("本町2-3-4") == "several_districts: 本町2番地3 4号室, 本町二丁目3番4号"
+  expect shown("本町2-13-4号") == "several_districts: 本町2番地13 4号室, 本町二丁目13番4号"
+  expect shown("本町2-3") == "several_districts: 本町2番地3, 本町二丁目3番"
+  expect shown("本町2-30") == "本町2番地30"
+}
+
+test "an address that the table doesn't bear out goes to review" {
+  expect shown("本町二丁目21-1") == "block_not_listed: 本町二丁目21番1号"
+  expect shown("本町二丁目25") == "missing_house: 本町二丁目25番"
+  expect shown("東京都港区六本木1-1") == "unknown_place: "
+}

@@ -1,0 +1,68 @@
+// Decides, from all the ways that an address can be read, whether a clerk has to look at it.
+import ./address { Address }
+import ./places { Fit }
+
+pub data Reading {
+  address: Address,
+  fit: Fit,
+  is_block_listed: Bool,
+  lacks_house: Bool,
+  is_certain: Bool,  // of which numerals are numbers
+}
+
+pub type Reason =
+  | unknown_place
+  | unreadable_numbers
+  | block_not_listed
+  | several_districts
+  | unclear_numbers
+  | missing_house
+
+pub data Review { reason: Reason, candidates: List<Text> }
+
+pub type Verdict = accepted(Reading) | review(Review)
+
+fn Reading.is_plausible(self) -> Bool { @is_block_listed and @fit is not :inside_longer_name }
+
+fn Reading.exists(self) -> Bool { @is_block_listed and not @lacks_house }
+
+fn Reading.is_safe(self) -> Bool { @exists() and @fit is :whole and @is_certain }
+
+pub fn decide(typed: Str, readings: [Reading]) -> Verdict {
+  // This comes first, so that the candidate that a clerk picks is accepted when it's sent again.
+  if readings.first_where(it => it.exists() and it.address.standard == typed) is some(unchanged) {
+    return :accepted(unchanged)
+  }
+
+  if readings.first_where(it => it.is_safe()) is some(safe)
+      and readings.all(it => not it.is_plausible() or it.address == safe.address) {
+    return :accepted(safe)
+  }
+
+  :review(review_of(readings))
+}
+
+fn review_of(readings: [Reading]) -> Review {
+  plausible = readings.filter(it => it.is_plausible())
+  first = plausible.first() else {
+    unlisted = readings.filter(it => it.fit is :whole)
+    return Review {
+      reason: if unlisted.is_empty() { :unreadable_numbers } else { :block_not_listed },
+      candidates: standard_forms(unlisted),
+    }
+  }
+
+  reason: Reason = if plausible.any(it => it.address.district != first.address.district) {
+    :several_districts
+  } else if plausible.all(it => it.lacks_house) {
+    :missing_house
+  } else {
+    :unclear_numbers
+  }
+
+  Review { reason, candidates: standard_forms(plausible) }
+}
+
+fn standard_forms(readings: [Reading]) -> List<Text> {
+  Set.of(readings.map(it => it.address.standard)).keys()
+}
