@@ -1,10 +1,15 @@
 // These tests run the real main on a simulated network, disk and clock.
-import server/scenarios { checkpoint, send_sigterm, set_disk_fault, write_bytes }
+import json
+import tasks
+import server/scenarios {
+  close, power_loss, start, checkpoint, send_sigterm, set_disk_fault, write_bytes,
+}
 
 with scenarios
 
 const token = "0123456789abcdef0123456789abcdef"
 const small_table = "TOWN 八千代町\nDISTRICT 本町 blocks 1-9"
+const other_table = "TOWN 三川町\nDISTRICT 本町 lots 1-9\nDISTRICT 新町 lots 1-9"
 
 fn with_server(scenario: fn()) {
   scenarios.run(main, settings: ["--listen", "127.0.0.1:8090", "CLERKS=sato:{token}"], scenario)
@@ -20,6 +25,88 @@ fn load(connection: Str, lines: Str) -> Text { send(connection, "LOAD {token}\n{
 fn refusal(reason: Str) -> Text { `{"status":"error","reason":"` + reason + `"}` }
 
 fn is_loaded(answer: Str) -> Bool { answer.starts_with(`{"status":"loaded"`) }
+
+// Returns the standard form, or else the reason that there's none.
+fn standard(connection: Str, typed: Str) -> Text {
+  answer = json.parse(send(connection, "ADDRESS {typed}"))
+  answer.at("address").at("standard").opt_text() else answer.at("reason").text()
+}
+
+test "streamed addresses are answered in order, and a bad one doesn't end the stream" {
+  with_server(() => {
+    expect send("form", "ADDRESS 本町1-2") == refusal("no_table")
+    expect is_loaded(load("clerk", small_table))
+
+    shift_jis: List<u8> = [0x96, 0x7b]
+    stream = concat([
+      "ADDRESS 本町十番一号\r\nADDRESS {"1".repeat(5_000)}\nADDRESS ",
+      shift_jis,
+      "\nADDRESS 八千代町本町1番2号 桜荘 3号室\n",
+    ])
+    expect write_bytes("form", stream, 10s).bytes().utf8_lossy().lines() == [
+      `{"status":"review","reason":"block_not_listed","candidates":["八千代町本町10番1号"]}`,
+      refusal("too_long"),
+      refusal("not_utf8"),
+      `{"status":"ok","address":{"standard":"八千代町本町1番2号 桜荘 3号室","district":"本町",`
+        + `"block":1,"house":2,"building":"桜荘","apartment":"3"}}`,
+    ]
+  })
+}
+
+test "a new table replaces all of the old one, and survives a power failure" {
+  with_server(() => {
+    for lines in [other_table, small_table] { expect is_loaded(load("clerk", lines)) }
+    power_loss()
+    start([])
+    expect standard("form", "本町1-2") == "八千代町本町1番2号"
+    expect standard("form", "新町1-2") == "unknown_place"
+  })
+}
+
+test "a table that's faulty, unfinished or a stranger's changes nothing" {
+  with_server(() => {
+    expect is_loaded(load("clerk", small_table))
+    expect not is_loaded(load("clerk", "{other_table}\nDISTRICT"))
+    expect send("stranger", "LOAD guess\n{other_table}\nEND") == refusal("bad_token")
+    expect send("clerk", "LOAD {token}\n{other_table}") == ""
+    close("clerk")
+    expect standard("form", "本町1-2") == "八千代町本町1番2号"
+  })
+}
+
+test "while two clerks load at once, an address is judged by one whole table" {
+  with_server(() => {
+    expect is_loaded(load("sato", small_table))
+    (first, second, during) = simulate(
+      only: [],
+      () => tasks.all(
+        () => load("sato", small_table),
+        () => load("suzuki", other_table),
+        () => standard("form", "本町1-2"),
+      ),
+    )
+    expect is_loaded(first) and is_loaded(second)
+    expect during is "八千代町本町1番2号" | "三川町本町1番地2"
+    expect table_in_use() is not none
+  })
+}
+
+test "whatever fails, a table is loaded whole or not at all, and a confirmed one is kept" {
+  with_server(() => {
+    expect is_loaded(load("clerk", small_table))
+    answer = simulate(() => load("clerk", other_table))
+    in_use = table_in_use()
+    expect in_use == other_table or (in_use == small_table and not is_loaded(answer))
+  })
+}
+
+fn table_in_use() -> Text? {
+  match (standard("probe", "本町1-2"), standard("probe", "新町1-2")) {
+    ("八千代町本町1番2号", "unknown_place") => small_table
+    ("三川町本町1番地2", "三川町新町1番地2") => other_table
+    else => none
+  }
+}
 
 test "a clerk is told what was loaded, or which line is wrong" {
   with_server(() => {

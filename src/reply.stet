@@ -1,9 +1,18 @@
 // What the server sends: one line of JSON for each request.
 import json { Json }
+import ./address { Address }
+import ./verdict { Review, Verdict }
 
-pub type Reply = loaded(Loaded) | bad_table(BadTable) | error(Failure)
+pub type Reply =
+  | ok(Rewritten)
+  | review(Review)
+  | loaded(Loaded)
+  | bad_table(BadTable)
+  | error(Failure)
+
 pub Reply is Json { tag = :member("status") }
 
+pub data Rewritten { address: Address }
 pub data Loaded { districts: Int }
 pub data BadTable { reason: Text, line: Int? }
 pub data Failure { reason: Refusal }
@@ -11,11 +20,20 @@ pub data Failure { reason: Refusal }
 pub type Refusal =
   | unknown_command
   | too_long
+  | unfinished_line
   | not_utf8
+  | no_table
   | bad_token
   | try_later
   | not_saved
   | maybe_saved
+
+pub fn of_verdict(outcome: Verdict) -> Reply {
+  match outcome {
+    :accepted(reading) => :ok(Rewritten { address: reading.address })
+    :review(review) => :review(review)
+  }
+}
 
 pub fn refuse(reason: Refusal) -> Reply { :error(Failure { reason }) }
 

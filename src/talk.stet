@@ -7,6 +7,7 @@ import server/listener { Connection }
 import server/rules
 import ./listing
 import ./reply { BadTable, Loaded, refuse, Reply }
+import ./rewrite
 import ./town { database }
 
 const max_line_size = 4_096
@@ -22,19 +23,58 @@ pub const options: listener.Options = listener.Options {
 pub fn handle_connection(edit connection: Connection, clerks: config.Tokens) {
   loop {
     connection.mark_idle()  // A shutdown doesn't wait for a connection that is between requests.
-    line = connection.read_line(max_line_size)
-
-    // The client may be speaking another protocol, so its later lines mustn't run as commands.
-    token = line.strip_prefix("LOAD ") else return connection.send(refuse(:unknown_command).line())
-    match auth_throttle.verify_token_text(connection.socket, token.utf8_lossy(), clerks) {
-      :valid(clerk) => {
-        contents = read_table(edit connection)
-        connection.send(load_table(contents, clerk).line())
-        connection.flush()
+    line = read_request(edit connection) else continue
+    (command, argument) = line.cut(' ')
+    if command == "ADDRESS" {
+      connection.send(answer_address(argument else []).line())
+    } else if command == "LOAD" {
+      // The table's lines follow, and mustn't run as commands if the token is refused.
+      clerk = identify(connection.socket, argument else [], clerks) catch refusal {
+        return connection.send(refuse(refusal).line())
       }
-      :invalid => return connection.send(refuse(:bad_token).line())
-      :try_later => return connection.send(refuse(:try_later).line())
+
+      contents = read_table(edit connection)
+      connection.send(load_table(contents, clerk).line())
+      connection.flush()
+    } else {
+      // The client may be speaking another protocol.
+      return connection.send(refuse(:unknown_command).line())
     }
+  }
+}
+
+// Returns none after refusing an address that's too long, so that it doesn't end a whole stream.
+fn read_request(edit connection: Connection) -> List<u8>? {
+  connection.read_line(max_line_size) catch reason {
+    if reason is :too_long and connection.buffered().starts_with("ADDRESS ") {
+      connection.skip_line()
+      connection.send(refuse(:too_long).line())
+      return none
+    }
+
+    // An address that was cut short could pass for another, so it isn't read.
+    if reason is :closed and connection.buffered_size() > 0 {
+      connection.send(refuse(:unfinished_line).line())
+      connection.flush()
+    }
+
+    fail reason
+  }
+}
+
+fn answer_address(typed: [u8]) -> Reply {
+  text = typed.utf8() else return refuse(:not_utf8)
+  current = database.state()
+  if not current.is_loaded() { return refuse(:no_table) }
+  reply.of_verdict(rewrite.rewrite(current, text))
+}
+
+// Returns the clerk's name.
+fn identify(socket: net.Conn, token: [u8], clerks: config.Tokens) -> Text {
+  match auth_throttle.verify_token_text(socket, token.utf8_lossy(), clerks) {
+    :valid(clerk) => clerk
+    :invalid => fail reply.Refusal.bad_token
+    :try_later => fail reply.Refusal.try_later
   }
 }
 
