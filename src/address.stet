@@ -2,6 +2,7 @@
 import ./blocks { Number }
 import ./listing { Numbering }
 import ./numbers { Numbers }
+import ./places { Match }
 
 pub data Address {
   standard: Text,
@@ -32,6 +33,16 @@ pub fn standard_parts(town: Str, district: Str, numbering: Numbering, found: Num
     block: "{found.block.value}{block_marker}",
     house: found.house.map(house => "{house.value}{house_marker}") else "",
     dwelling: building + apartment,
+  }
+}
+
+pub fn typed_parts(place: Match, found: Numbers) -> Parts {
+  Parts {
+    town: place.typed_town,
+    district: place.typed_name,
+    block: found.block.text,
+    house: found.house?.text else "",
+    dwelling: found.dwelling.text,
   }
 }
 

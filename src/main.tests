@@ -41,14 +41,15 @@ test "streamed addresses are answered in order, and a bad one doesn't end the st
     stream = concat([
       "ADDRESS 本町十番一号\r\nADDRESS {"1".repeat(5_000)}\nADDRESS ",
       shift_jis,
-      "\nADDRESS 八千代町本町1番2号 桜荘 3号室\n",
+      "\nADDRESS 八千代町本町一番2号 桜荘 3号室\n",
     ])
     expect write_bytes("form", stream, 10s).bytes().utf8_lossy().lines() == [
       `{"status":"review","reason":"block_not_listed","candidates":["八千代町本町10番1号"]}`,
       refusal("too_long"),
       refusal("not_utf8"),
       `{"status":"ok","address":{"standard":"八千代町本町1番2号 桜荘 3号室","district":"本町",`
-        + `"block":1,"house":2,"building":"桜荘","apartment":"3"}}`,
+        + `"block":1,"house":2,"building":"桜荘","apartment":"3"},`
+        + `"changes":[{"kind":"block","from":"一番","to":"1番"}]}`,
     ]
   })
 }

@@ -1,6 +1,7 @@
 // What the server sends: one line of JSON for each request.
 import json { Json }
 import ./address { Address }
+import ./changes { Change }
 import ./verdict { Review, Verdict }
 
 pub type Reply =
@@ -12,7 +13,7 @@ pub type Reply =
 
 pub Reply is Json { tag = :member("status") }
 
-pub data Rewritten { address: Address }
+pub data Rewritten { address: Address, changes: List<Change> }
 pub data Loaded { districts: Int }
 pub data BadTable { reason: Text, line: Int? }
 pub data Failure { reason: Refusal }
@@ -30,7 +31,7 @@ pub type Refusal =
 
 pub fn of_verdict(outcome: Verdict) -> Reply {
   match outcome {
-    :accepted(reading) => :ok(Rewritten { address: reading.address })
+    :accepted(reading) => :ok(Rewritten { address: reading.address, changes: reading.changes })
     :review(review) => :review(review)
   }
 }

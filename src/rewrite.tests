@@ -58,3 +58,22 @@ test "an address that the table doesn't bear out goes to review" {
   expect shown("本町二丁目25") == "missing_house: 本町二丁目25番"
   expect shown("東京都港区六本木1-1") == "unknown_place: "
 }
+
+fn changes_of(typed: Str) -> List<Text> {
+  :accepted(reading) = rewrite(sample_town(), typed) else panic("it went to review")
+  reading.changes.map(change => "{change.kind.name}:{change.from}>{change.to}")
+}
+
+test "each part that changed is reported, and no other" {
+  expect changes_of("{prefix}本町二丁目3番4号 桜荘 101号室").is_empty()
+  expect changes_of("{prefix}本町二丁目3番四号") == ["house:四号>4号"]
+  expect changes_of(" 八千代町 本町２丁目３－４桜荘101　") == [
+    "spacing: >",
+    "town:八千代町>{prefix}",
+    "district: 本町２丁目>本町二丁目",
+    "block:３>3番",
+    "house:－４>4号",
+    "dwelling:桜荘101> 桜荘 101号室",
+    "spacing:　>",
+  ]
+}

@@ -1,9 +1,11 @@
 // Decides, from all the ways that an address can be read, whether a clerk has to look at it.
 import ./address { Address }
+import ./changes { Change }
 import ./places { Fit }
 
 pub data Reading {
   address: Address,
+  changes: List<Change>,
   fit: Fit,
   is_block_listed: Bool,
   lacks_house: Bool,
