@@ -1,19 +1,26 @@
 // Reads and checks the table that a clerk sends. README.md describes its lines.
 import unicode
 import ./blocks { Blocks }
+import ./names
 
 pub const max_name_chars = 40
 const max_town_parts = 4
+const max_successors = 200
 
 // A district numbers either its blocks and houses (住居表示) or its lots of land (地番).
 pub type Numbering = blocks | lots
 
 pub data District { numbering: Numbering, blocks: Blocks }
 
+// A district that a former name now covers. With `blocks`, it covers just those.
+pub data Successor { district: Text, blocks: Blocks? }
+
 // Only `parse` makes one, so it's always whole and consistent.
 pub type Listing {
   pub readonly town: List<Text> = [],  // from the prefecture down
   pub readonly districts: Map<Text, District> = Map(),
+  pub readonly former_names: Map<Text, List<Successor>> = Map(),
+  former_keys: Set<Text> = Set(),
 }
 
 pub type Problem =
@@ -22,6 +29,10 @@ pub type Problem =
   | bad_numbering
   | bad_blocks
   | listed_twice
+  | unknown_district
+  | blocks_outside_district
+  | spelled_differently
+  | too_many_districts
   | no_town
   | no_districts
 
@@ -45,6 +56,10 @@ fn Listing.add_line(edit self, line: Str) {
   match words {
     ["TOWN", _, ..] => @name_town(words[1..])
     ["DISTRICT", name, numbering, ranges] => @add_district(name, numbering, ranges)
+    ["FORMER", name, district] => @add_former_name(name, Successor { district, blocks: none })
+    ["FORMER", name, district, ranges] => {
+      @add_former_name(name, Successor { district, blocks: parse_blocks(ranges) })
+    }
     else => fail Problem.bad_line
   }
 }
@@ -63,9 +78,29 @@ fn Listing.add_district(edit self, name: Str, numbering: Str, ranges: Str) {
   if @districts.has(name) { fail Problem.listed_twice }
   @districts[name] = District {
     numbering: Numbering.from_name(numbering) else fail Problem.bad_numbering,
-    blocks: blocks.parse(ranges) else fail Problem.bad_blocks,
+    blocks: parse_blocks(ranges),
   }
 }
+
+fn Listing.add_former_name(edit self, name: Str, take successor: Successor) {
+  check_name(name)
+  district = @districts.get(successor.district) else fail Problem.unknown_district
+  if successor.blocks is some(covered) and not district.blocks.covers(covered) {
+    fail Problem.blocks_outside_district
+  }
+
+  // If one name's lines were spelled two ways, each spelling would seem to have fewer districts.
+  if not @former_names.has(name) and not @former_keys.add(names.bare_key(name)) {
+    fail Problem.spelled_differently
+  }
+
+  edit successors = @former_names.get_or_insert(name, [])
+  if successors.any(it => it.district == successor.district) { fail Problem.listed_twice }
+  if successors.size >= max_successors { fail Problem.too_many_districts }
+  successors.push(successor)
+}
+
+fn parse_blocks(ranges: Str) -> Blocks { blocks.parse(ranges) else fail Problem.bad_blocks }
 
 // A name can't end in a digit, since the standard form puts the block number right after it.
 fn check_name(name: Str) {

@@ -15,6 +15,8 @@ test "a faulty line is refused with its number" {
     ("DISTRICT 新町１ blocks 1", Problem.bad_name),
     ("DISTRICT 新\u{7}町 blocks 1", Problem.bad_name),
     ("DISTRICT 本町 lots 10", Problem.listed_twice),
+    ("FORMER 宿場 新町", Problem.unknown_district),
+    ("FORMER 宿場 本町 5-10", Problem.blocks_outside_district),
     ("TOWN 三川町", Problem.listed_twice),
   )
   expect parse(start + line) fails Invalid { problem, line: 3 }
@@ -29,4 +31,21 @@ test "a name may have 40 characters, and a town's name four parts" {
 test "a table needs a town and a district" {
   expect parse("DISTRICT 本町 blocks 1") fails Invalid { problem: :no_town, .. }
   expect parse("TOWN 八千代町") fails Invalid { problem: :no_districts, .. }
+}
+
+test "a former name has one spelling, and one line for each district" {
+  lines = "{start}DISTRICT 新町 lots 1\nFORMER 旭ケ丘 本町 1-3\n"
+  expect parse(lines + "FORMER 旭ケ丘 新町").former_names.get("旭ケ丘")?.size == 2
+  expect parse(lines + "FORMER 旭が丘 新町") fails Invalid {
+    problem: :spelled_differently,
+    line: 5,
+  }
+
+  expect parse(lines + "FORMER 旭ケ丘 本町 4") fails Invalid { problem: :listed_twice, line: 5 }
+}
+
+test "a former name may cover 200 districts" {
+  lines = List.filled_by(201, n => "DISTRICT {n}区 lots 1\nFORMER 宿場 {n}区\n")
+  expect parse(start + lines[..200].join("")).former_names.size == 1
+  expect parse(start + lines.join("")) fails Invalid { problem: :too_many_districts, .. }
 }

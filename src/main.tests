@@ -113,7 +113,8 @@ test "a clerk is told what was loaded, or which line is wrong" {
   with_server(() => {
     expect load("clerk", "TOWN 八千代町\nDISTRICT 本町 blocks 9-1")
       == `{"status":"bad_table","reason":"bad_blocks","line":2}`
-    expect load("clerk", small_table) == `{"status":"loaded","districts":1}`
+    expect load("clerk", "{other_table}\nFORMER 宿場 本町")
+      == `{"status":"loaded","districts":2,"former_names":1}`
   })
 }
 

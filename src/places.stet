@@ -30,10 +30,23 @@ pub fn find(town: Town, address: Str) -> List<Match> {
     found.append(matches_at(town, address.trim_suffix(text), text))
   }
 
-  longest = found.filter(it => it.is_spelled_out).map(it => it.rest).min_by(rest => rest.size)
-    else return found
+  mark_fits(edit found)
+  found.filter(it => not may_be_another_town(town, it))
+}
+
+// What directly follows a prefecture or a county is a municipality, even if a district here has the
+// same name. It's this town's only if it's a former name, as a village that was merged in has.
+fn may_be_another_town(town: Town, place: Match) -> Bool {
+  not place.typed_town.is_empty()
+    and town.name_parts.last() is some(own_name)
+    and not names.key(place.typed_town).ends_with(names.key(own_name))
+    and town.district(place.name) is not none
+}
+
+fn mark_fits(edit found: List<Match>) {
+  longest =
+    found.filter(it => it.is_spelled_out).map(it => it.rest).min_by(rest => rest.size) else return
   for edit it in found { it.fit = fit_of(it.rest, longest) }
-  found
 }
 
 fn fit_of(rest: Str, after_longest: Str) -> Fit {

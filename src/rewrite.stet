@@ -2,9 +2,9 @@
 import unicode
 import ./address { Address }
 import ./changes
-import ./numbers
+import ./numbers { Numbers }
 import ./places { Match }
-import ./town { Town }
+import ./town { Area, Town }
 import ./verdict { Reading, Review, Verdict }
 
 pub fn rewrite(town: Town, line: Str) -> Verdict {
@@ -18,16 +18,20 @@ pub fn rewrite(town: Town, line: Str) -> Verdict {
 }
 
 fn readings_at(town: Town, line: Str, place: Match) -> List<Reading> {
-  district = town.district(place.name) else panic("a match's name is listed")
-  numbers.read(place.rest).map(found => {
-    parts = address.standard_parts(town.full_name(), place.name, district.numbering, found)
-    Reading {
-      address: Address(parts, found),
-      changes: changes.between(line, address.typed_parts(place, found), parts),
-      fit: place.fit,
-      is_block_listed: district.blocks.has(found.block.value),
-      lacks_house: district.numbering is :blocks and found.house is none,
-      is_certain: found.is_certain,
-    }
-  })
+  areas = town.areas(place.name)
+  numbers.read(place.rest)
+    .flat_map(found => areas.map(area => reading_in(town, line, place, area, found)))
+}
+
+fn reading_in(town: Town, line: Str, place: Match, area: Area, found: Numbers) -> Reading {
+  typed = address.typed_parts(place, found)
+  standard = address.standard_parts(town.full_name(), area.district, area.numbering, found)
+  Reading {
+    address: Address(standard, found),
+    changes: changes.between(line, typed, standard, is_renamed: area.district != place.name),
+    fit: place.fit,
+    is_block_listed: area.blocks.has(found.block.value),
+    lacks_house: area.numbering is :blocks and found.house is none,
+    is_certain: found.is_certain,
+  }
 }

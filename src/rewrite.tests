@@ -77,3 +77,30 @@ test "each part that changed is reported, and no other" {
     "spacing:　>",
   ]
 }
+
+test "a former name is replaced, and the change says so" {
+  expect shown("5軒家五ノ五") == "一番町5番5号"
+  expect changes_of("{prefix}五軒家5番5号") == ["former_name:五軒家>一番町"]
+}
+
+test "a former name of several districts goes to review unless the block settles it" {
+  expect shown("七宿7-1") == "本町一丁目7番1号"
+  expect shown("七宿8-1") == "several_districts: 本町一丁目8番1号, 本町二丁目8番1号"
+  expect shown("七宿11-1") == "本町二丁目11番1号"
+  expect shown("七宿20") == "several_districts: 本町二丁目20番, 大字四日市20番地"
+  expect shown("七宿100") == "大字四日市100番地"
+  expect shown("七宿25-1")
+    == "block_not_listed: 本町一丁目25番1号, 本町二丁目25番1号, 大字四日市25番地1"
+}
+
+test "a district that gave up some blocks is a former name for those" {
+  expect shown("六本木29-1") == "六本木29番1号"
+  expect shown("六本木30-1") == "several_districts: 六本木30番1号, 緑ケ丘30番1号"
+  expect shown("{prefix}六本木30番1号") == "六本木30番1号"
+  expect shown("{prefix}六本木31番1号") == "緑ケ丘31番1号"
+}
+
+test "only a former name may stand in the town's place" {
+  expect shown("三重県三重郡九鬼村四日市5") == "大字四日市5番地"
+  expect shown("三重県三重郡一番町1-1") == "unknown_place: "
+}

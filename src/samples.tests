@@ -17,6 +17,12 @@ const sample_table = """
   DISTRICT 大字四日市 lots 1-3000
   DISTRICT 八千代町東 lots 1-99
   DISTRICT 緑ケ丘 blocks 1-40
+  FORMER 五軒家 一番町
+  FORMER 七宿 本町一丁目 1-10
+  FORMER 七宿 本町二丁目 8-20
+  FORMER 七宿 大字四日市 20,100-200
+  FORMER 六本木 緑ケ丘 30-40
+  FORMER 九鬼村四日市 大字四日市
   """
 
 pub fn sample_town() -> Town { town_of(sample_table) }
