@@ -9,6 +9,8 @@ import ./town { Town }
 // A typed name can be longer than the listed one, since 千 may be typed as 1000.
 const max_typed_name_chars = 4 * listing.max_name_chars
 
+const max_similar_names = 20
+
 // Whether the address spells out a longer listed name, whose end this match would misread.
 pub type Fit =
   | whole
@@ -75,16 +77,25 @@ fn after_town_names(town: Town, address: Str) -> List<Str> {
   starts
 }
 
-fn matches_at(town: Town, typed_town: Str, text: Str) -> List<Match> {
-  var found = List<Match>(), rest = text
+// Returns each beginning of the text that could be a name, shortest first.
+fn beginnings(text: Str) -> List<Str> {
+  var found = List<Str>(), size = 0
   for letter in unicode.graphemes(text.first_chars(max_typed_name_chars)) {
-    rest = rest.trim_prefix(letter)
-    if trim_start(letter).is_empty() { continue }
-    typed_name = text.trim_suffix(rest)
+    size += letter.size
+    if not trim_start(letter).is_empty() { found.push(text.first_bytes(size)) }
+  }
+
+  found
+}
+
+fn matches_at(town: Town, typed_town: Str, text: Str) -> List<Match> {
+  var found = List<Match>()
+  for typed_name in beginnings(text) {
+    rest = text.trim_prefix(typed_name)
     key = names.key(typed_name)
 
     // A digit after a name is a number, so 十余3 never stands for 十余三.
-    if not last_is(letter, numeral.is_arabic) {
+    if not last_is(typed_name, numeral.is_arabic) {
       for name in closest_spellings(town.names_with_key(key), trim_start(typed_name)) {
         is_spelled_out = names.have_same_numerals(typed_name, name)
         found.push(Match { name, typed_town, typed_name, rest, is_spelled_out })
@@ -110,4 +121,22 @@ fn closest_spellings(listed: [Text], typed: Str) -> List<Text> {
   if listed.has(typed) { return [typed] }
   alike = listed.filter(name => names.have_same_numerals(typed, name))
   if alike.is_empty() { listed } else { alike }
+}
+
+// Returns the listed names that begin most like the address, if they share two characters or more.
+pub fn similar_names(town: Town, address: Str) -> List<Text> {
+  for text in reverse after_town_names(town, address) {
+    var closest = List<Text>()
+    for typed in beginnings(text) {
+      key = names.key(typed)
+      if last_is(key, numeral.is_numeral) or names.bare_key(typed).char_count() < 2 { continue }
+      listed = town.names_with_key_prefix(key, max_similar_names)
+      if listed.is_empty() { break }
+      closest = listed
+    }
+
+    if not closest.is_empty() { return closest }
+  }
+
+  []
 }

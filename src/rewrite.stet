@@ -10,11 +10,19 @@ import ./verdict { Reading, Review, Verdict }
 pub fn rewrite(town: Town, line: Str) -> Verdict {
   typed = unicode.trim(line)
   matches = places.find(town, typed)
-  if matches.is_empty() {
-    return :review(Review { reason: :unknown_place, candidates: [] })
-  }
+  readings = matches.flat_map(place => readings_at(town, line, place))
+  if verdict.accepted_reading(typed, readings) is some(reading) { return :accepted(reading) }
+  :review(verdict.review_of(readings) else suggest_districts(town, typed, matches))
+}
 
-  verdict.decide(typed, matches.flat_map(place => readings_at(town, line, place)))
+// With no reading to offer, the candidates are the districts that may have been meant.
+fn suggest_districts(town: Town, typed: Str, matches: [Match]) -> Review {
+  matched = matches.filter(it => it.fit is :whole).map(it => it.name)
+  areas = (matched + places.similar_names(town, typed)).flat_map(name => town.areas(name))
+  Review {
+    reason: if matches.is_empty() { :unknown_place } else { :unreadable_numbers },
+    candidates: Set.of(areas.map(area => town.full_name() + area.district)).keys(),
+  }
 }
 
 fn readings_at(town: Town, line: Str, place: Match) -> List<Reading> {

@@ -102,5 +102,12 @@ test "a district that gave up some blocks is a former name for those" {
 
 test "only a former name may stand in the town's place" {
   expect shown("三重県三重郡九鬼村四日市5") == "大字四日市5番地"
-  expect shown("三重県三重郡一番町1-1") == "unknown_place: "
+  expect shown("三重県三重郡一番町1-1") == "unknown_place: 一番町"
+}
+
+test "an address that can't be read comes with the districts that it may mean" {
+  expect shown(each("七宿", "七宿3.4")) == "unreadable_numbers: 本町一丁目, 本町二丁目, 大字四日市"
+  expect shown("本町九丁目1-1") == "unreadable_numbers: 本町, 本町一丁目, 本町二丁目, 本町三番町"
+  expect shown("八千代町緑が岡1-1") == "unknown_place: 緑ケ丘"
+  expect shown(each("", "\u{3000}", "大字山田1")) == "unknown_place: "
 }

@@ -30,28 +30,24 @@ fn Reading.exists(self) -> Bool { @is_block_listed and not @lacks_house }
 
 fn Reading.is_safe(self) -> Bool { @exists() and @fit is :whole and @is_certain }
 
-pub fn decide(typed: Str, readings: [Reading]) -> Verdict {
+pub fn accepted_reading(typed: Str, readings: [Reading]) -> Reading? {
   // This comes first, so that the candidate that a clerk picks is accepted when it's sent again.
   if readings.first_where(it => it.exists() and it.address.standard == typed) is some(unchanged) {
-    return :accepted(unchanged)
+    return unchanged
   }
 
-  if readings.first_where(it => it.is_safe()) is some(safe)
-      and readings.all(it => not it.is_plausible() or it.address == safe.address) {
-    return :accepted(safe)
-  }
-
-  :review(review_of(readings))
+  safe = try readings.first_where(it => it.is_safe())
+  has_rival = readings.any(it => it.is_plausible() and it.address != safe.address)
+  if has_rival { none } else { safe }
 }
 
-fn review_of(readings: [Reading]) -> Review {
+// Says why no reading was accepted. Returns none if there's no reading worth showing.
+pub fn review_of(readings: [Reading]) -> Review? {
   plausible = readings.filter(it => it.is_plausible())
   first = plausible.first() else {
     unlisted = readings.filter(it => it.fit is :whole)
-    return Review {
-      reason: if unlisted.is_empty() { :unreadable_numbers } else { :block_not_listed },
-      candidates: standard_forms(unlisted),
-    }
+    if unlisted.is_empty() { return none }
+    return Review { reason: :block_not_listed, candidates: standard_forms(unlisted) }
   }
 
   reason: Reason = if plausible.any(it => it.address.district != first.address.district) {
