@@ -21,6 +21,8 @@ pub fn is_dash(c: Char) -> Bool {
   c is '-' | '－' | '\u{2010}'..='\u{2015}' | '−' | '─' | 'ー' | 'ｰ'
 }
 
+pub fn is_particle(c: Char) -> Bool { c is 'の' | 'ノ' | 'ﾉ' | '之' }
+
 pub fn is_word_letter(c: Char) -> Bool {
   unicode.is_letter(c) and not is_dash(c) and not numeral.is_numeral(c)
 }
@@ -31,8 +33,8 @@ pub fn after_link(text: Str) -> Str? {
   var rest = trim_start(text)
   first = try rest.next_char()
   after = trim_start(rest)
-  is_particle = first is 'の' | 'ノ' | 'ﾉ' | '之' and numeral.starts_with_numeral(after)
-  if is_dash(first) or is_particle { after } else { none }
+  is_link = is_dash(first) or (is_particle(first) and numeral.starts_with_numeral(after))
+  if is_link { after } else { none }
 }
 
 pub fn skip_separator(text: Str) -> Str { after_link(text) else trim_start(text) }

@@ -157,4 +157,7 @@ fn begins_as_name(text: Str) -> Bool {
   is_word(rest) or first_is(rest, c => c is '(' | '「' | '㈱' | '㈲')
 }
 
-fn is_word(text: Str) -> Bool { first_is(text, is_word_letter) and after_link(text) is none }
+fn is_word(text: Str) -> Bool {
+  is_link = after_link(text) is not none or text.chars.all(characters.is_particle)
+  first_is(text, is_word_letter) and not is_link
+}

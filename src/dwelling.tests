@@ -44,6 +44,7 @@ test "a short number by itself may not be an apartment" {
 }
 
 test "leftovers aren't a building" {
+  expect shown(each("ノ", "-ノ30号")) == ""
   expect shown(
     each("-", "丁目3番4号", "番4号", ".4", "-2-101", "一4", "桜\u{1b}荘", "-101 桜荘202")
   ) == ""

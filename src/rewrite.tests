@@ -1,4 +1,5 @@
-import ./samples { sample_town }
+import random
+import ./samples { sample_town, Style, town_of, write_number }
 
 const prefix = "三重県三重郡八千代町"
 
@@ -110,4 +111,106 @@ test "an address that can't be read comes with the districts that it may mean" {
   expect shown("本町九丁目1-1") == "unreadable_numbers: 本町, 本町一丁目, 本町二丁目, 本町三番町"
   expect shown("八千代町緑が岡1-1") == "unknown_place: 緑ケ丘"
   expect shown(each("", "\u{3000}", "大字山田1")) == "unknown_place: "
+}
+
+// ## The rules in NOTES.md, on generated towns and addresses
+
+type Block = Int where 1 <= it <= 6
+
+test "a former name is settled exactly when one of its districts has the block" (
+  ranges: [(Block, Block); 3],
+  block: Block,
+  style: Style,
+) {
+  districts = ["東町", "西町", "南町"]
+  var lines = "TOWN {prefix}", holders = List<Text>()
+  for index, (a, b) in ranges {
+    lines += "\nDISTRICT {districts[index]} blocks 1-6"
+    lines += "\nFORMER 三軒家 {districts[index]} {min(a, b)}-{max(a, b)}"
+    if min(a, b) <= block <= max(a, b) { holders.push("{districts[index]}{block}番1号") }
+  }
+
+  expected: Text = match holders {
+    [] => "block_not_listed: " + districts.map(name => "{name}{block}番1号").join(", ")
+    [only] => only
+    else => "several_districts: " + holders.join(", ")
+  }
+
+  expect shown("三軒家{write_number(block, style)}-1", town_of(lines)) == expected
+}
+
+const name_pieces = "本 町 一 三 参 十 千 番 番地 丁目 ノ 号 3区 大字"
+
+const address_pieces =
+  "1 2 3 30 101 ２ ０ 一 三 十 二〇一 百 - - ー の ノ _ _ _ 番 番地 号 号室 号棟 丁目 階 F "
+    + "第 桜荘 三井ビル ｺｰﾎﾟ タワー Ｂ 町 室 （ ﾞ Ⅱ"
+
+// Joins up to `most` of the pieces at random. An underscore stands for a space.
+fn jumble(edit rng: random.Rng, pieces: Str, most: Int) -> Text {
+  choices = pieces.words().list()
+  List
+    .filled_by(1 + rng.below(most), _ => choices[rng.below(choices.size)])
+    .join("")
+    .replace("_", " ")
+}
+
+test "however a town's names overlap, each keeps its numerals and its standard form" (seed: u64) {
+  var rng = random.new(seed)
+  listed = Set.of(List.filled_by(30, _ => jumble(edit rng, name_pieces, 3))).keys()
+  town = town_of("TOWN 本町\n" + listed.map(name => "DISTRICT {name} lots 1-99999").join("\n"))
+  for name in listed {
+    lot = 1 + rng.below(30)
+    expect_unchanged(town, "本町{name}{lot}番地")
+
+    // The lot's kanji may spell a longer name, but never leave a shorter one.
+    typed = "本町{name}{write_number(lot, Style.all[rng.below(Style.all.size)])}番地"
+    if rewrite(town, typed) is :accepted(reading) {
+      expect reading.address.district.starts_with(name)
+    }
+  }
+}
+
+test "whatever is typed, its standard form is stable and its changes lead there" (seed: u64) {
+  var rng = random.new(seed)
+  town = sample_town()
+  for _ in 0..50 {
+    place = jumble(
+      edit rng,
+      "本町 本町2丁目3-4 _六本木三番四号 十余三 四日市5 八千代町四日市五番地 七宿",
+      1,
+    )
+    typed = place + jumble(edit rng, address_pieces, 6)
+    match rewrite(town, typed) {
+      :accepted(reading) => {
+        expect_unchanged(town, reading.address.standard)
+        expect leads_to(typed, reading.changes, reading.address.standard)
+      }
+      :review(review) => if review.reason is :unclear_numbers {
+        // A lot's address is complete without a house number, so a clerk may pick any of these.
+        for candidate in review.candidates.filter(it => it.contains("四日市")) {
+          expect_unchanged(town, candidate)
+        }
+      }
+    }
+  }
+}
+
+fn expect_unchanged(town: Town, standard: Str) {
+  :accepted(reading) = rewrite(town, standard) else panic("{standard} went to review")
+  expect reading.address.standard == standard
+  expect reading.changes.is_empty()
+}
+
+// Returns whether making just these changes, in order, can turn one text into the other.
+fn leads_to(typed: [u8], made: [changes.Change], standard: [u8]) -> Bool {
+  change = made.first() else return typed == standard
+  if typed.strip_prefix(change.from) is some(rest)
+      and standard.strip_prefix(change.to) is some(wanted)
+      and leads_to(rest, made[1..], wanted) {
+    return true
+  }
+
+  not typed.is_empty()
+    and typed.first() == standard.first()
+    and leads_to(typed[1..], made, standard[1..])
 }
