@@ -40,12 +40,13 @@ pub fn listed_keys(name: Str) -> List<Text> {
 
 pub fn bare_key(name: Str) -> Text { key(name).trim_prefix(village_prefix) }
 
-pub fn have_same_numerals(typed: Str, listed: Str) -> Bool {
-  numerals_in(typed) == numerals_in(listed)
-}
+pub fn numerals_in(name: Str) -> Text {
+  var found = ""
+  for c in unicode.nfkc(name).chars {
+    if numeral.is_numeral(c) { found.push_char(c) }
+  }
 
-fn numerals_in(name: Str) -> List<Char> {
-  unicode.nfkc(name).char_list().filter(numeral.is_numeral)
+  found
 }
 
 expect key("三ケ月町二十一丁目") == key(each("３ヶ月 町21丁目", "三ｶﾞ月町二一丁目"))

@@ -22,7 +22,6 @@ pub data Match {
   typed_town: Str,
   typed_name: Str,
   rest: Str,
-  is_spelled_out: Bool,  // It's typed in full, and with the listed numerals.
   fit: Fit = :whole,
 }
 
@@ -32,8 +31,9 @@ pub fn find(town: Town, address: Str) -> List<Match> {
     found.append(matches_at(town, address.trim_suffix(text), text))
   }
 
-  mark_fits(edit found)
-  found.filter(it => not may_be_another_town(town, it))
+  found
+    .filter(it => not may_be_another_town(town, it))
+    .map(it => Match { ..it, fit: fit_among(found, it) })
 }
 
 // What directly follows a prefecture or a county is a municipality, even if a district here has the
@@ -45,20 +45,21 @@ fn may_be_another_town(town: Town, place: Match) -> Bool {
     and town.district(place.name) is not none
 }
 
-fn mark_fits(edit found: List<Match>) {
-  longest =
-    found.filter(it => it.is_spelled_out).map(it => it.rest).min_by(rest => rest.size) else return
-  for edit it in found { it.fit = fit_of(it.rest, longest) }
-}
+fn fit_among(matches: [Match], place: Match) -> Fit {
+  var fit = Fit.whole
+  for longer in matches {
+    if longer.rest.size >= place.rest.size { continue }
+    overlap = place.rest.trim_suffix(longer.rest)
+    is_inside_town_name = overlap.size > longer.typed_name.size
+    if is_inside_town_name { return :inside_longer_name }
 
-fn fit_of(rest: Str, after_longest: Str) -> Fit {
-  if rest.size <= after_longest.size { return :whole }
-  overlap = rest.trim_suffix(after_longest)
-  if trim_start(overlap).chars.all(numeral.is_numeral) {
-    :cuts_last_numeral
-  } else {
-    :inside_longer_name
+    // 本町3番 may well be a block, even where 本町三番 is listed.
+    if not names.numerals_in(longer.name).ends_with(names.numerals_in(overlap)) { continue }
+    if not trim_start(overlap).chars.all(numeral.is_numeral) { return :inside_longer_name }
+    fit = :cuts_last_numeral
   }
+
+  fit
 }
 
 // Returns each place where the district may begin. Any part of the town's name may be left out, and
@@ -97,8 +98,7 @@ fn matches_at(town: Town, typed_town: Str, text: Str) -> List<Match> {
     // A digit after a name is a number, so 十余3 never stands for 十余三.
     if not last_is(typed_name, numeral.is_arabic) {
       for name in closest_spellings(town.names_with_key(key), trim_start(typed_name)) {
-        is_spelled_out = names.have_same_numerals(typed_name, name)
-        found.push(Match { name, typed_town, typed_name, rest, is_spelled_out })
+        found.push(Match { name, typed_town, typed_name, rest })
       }
     }
 
@@ -106,7 +106,7 @@ fn matches_at(town: Town, typed_town: Str, text: Str) -> List<Match> {
       // 本町2-3-4 is short for 本町二丁目3-4.
       if after_link(rest) is none { continue }
       for name in town.names_with_key("{key}丁目") {
-        found.push(Match { name, typed_town, typed_name, rest, is_spelled_out: false })
+        found.push(Match { name, typed_town, typed_name, rest })
       }
     } else if town.names_with_key_prefix(key, limit: 1).is_empty() {
       break
@@ -119,7 +119,7 @@ fn matches_at(town: Town, typed_town: Str, text: Str) -> List<Match> {
 // Chooses among listed names that share a key, such as 三道 and 参道.
 fn closest_spellings(listed: [Text], typed: Str) -> List<Text> {
   if listed.has(typed) { return [typed] }
-  alike = listed.filter(name => names.have_same_numerals(typed, name))
+  alike = listed.filter(name => names.numerals_in(name) == names.numerals_in(typed))
   if alike.is_empty() { listed } else { alike }
 }
 

@@ -33,3 +33,13 @@ test "of two names that share a key, the one that was typed is found" {
   expect shown(each("参道1", "参 道1"), town) == ["参道|1|whole"]
   expect shown("3道1", town).size == 2
 }
+
+test "a name's last numeral is protected even if an earlier one is typed in digits" {
+  town = town_of("TOWN 町\nDISTRICT 二条西 lots 30\nDISTRICT 二条西三 lots 1")
+  expect shown("2条西三十", town) == ["二条西|三十|cuts_last_numeral", "二条西三|十|whole"]
+}
+
+test "the numerals of the town's own name are protected" {
+  town = town_of("TOWN 東三川町\nDISTRICT 東 lots 3\nDISTRICT 二条 lots 1")
+  expect shown("東三川町2条1", town) == ["東|三川町2条1|inside_longer_name", "二条|1|whole"]
+}
