@@ -31,6 +31,42 @@ fn Reading.exists(self) -> Bool { @is_block_listed and not @lacks_house }
 fn Reading.is_safe(self) -> Bool { @exists() and @fit is :whole and @is_certain }
 
 pub fn accepted_reading(typed: Str, readings: [Reading]) -> Reading? {
+  claim if result is some(chosen) {
+    readings.has(chosen) and chosen.is_block_listed and not chosen.lacks_house
+  }
+
+  // **Standard form.** An address that's already standard is accepted as it is.
+  claim every it in readings {
+    if it.is_block_listed and not it.lacks_house and it.address.standard == typed {
+      result is some(chosen) and chosen.address.standard == typed
+    }
+  }
+
+  // **Names.** No address is rewritten by a reading that cuts into a listed name, or is a guess.
+  claim if result is some(chosen) and chosen.address.standard != typed {
+    chosen.fit is :whole and chosen.is_certain
+  }
+
+  // **Districts.** No address is rewritten into one district while another has its block too.
+  claim if result is some(chosen) and chosen.address.standard != typed {
+    every it in readings {
+      if it.is_block_listed and it.fit is not :inside_longer_name {
+        it.address.district == chosen.address.district
+      }
+    }
+  }
+
+  // A block that only one reading has settles the address, if nothing else about it is in doubt.
+  claim every it in readings {
+    if it.is_block_listed
+        and not it.lacks_house
+        and it.fit is :whole
+        and it.is_certain
+        and every other in readings { not other.is_block_listed or other.address == it.address } {
+      result is some(chosen) and chosen.address == it.address
+    }
+  }
+
   // This comes first, so that the candidate that a clerk picks is accepted when it's sent again.
   if readings.first_where(it => it.exists() and it.address.standard == typed) is some(unchanged) {
     return unchanged
