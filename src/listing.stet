@@ -106,7 +106,7 @@ fn parse_blocks(ranges: Str) -> Blocks { blocks.parse(ranges) else fail Problem.
 fn check_name(name: Str) {
   chars = name.char_list()
   ends_in_digit = chars.last() is some(last) and unicode.is_digit(last)
-  if chars.size > max_name_chars or ends_in_digit or not chars.all(unicode.is_printable) {
+  if chars.size > max_name_chars or ends_in_digit or chars.any(c => c.is_unsafe_to_print()) {
     fail Problem.bad_name
   }
 }

@@ -49,3 +49,7 @@ test "a former name may cover 200 districts" {
   expect parse(start + lines[..200].join("")).former_names.size == 1
   expect parse(start + lines.join("")) fails Invalid { problem: :too_many_districts, .. }
 }
+
+test "a name may have a character of the town's own (外字)" {
+  expect parse(start + "DISTRICT \u{e000}沢 lots 1").districts.has("\u{e000}沢")
+}
