@@ -56,6 +56,7 @@ fn read_request(edit connection: Connection) -> List<u8>? {
     if reason is :closed and connection.buffered_size() > 0 {
       connection.send(refuse(:unfinished_line).line())
       connection.flush()
+      connection.mark_idle()  // Otherwise the connection is reset, and the reply may be lost.
     }
 
     fail reason

@@ -1,0 +1,102 @@
+#!/usr/bin/env python3
+"""Tries the built server with the largest table, the costliest lines, long streams and a kill."""
+import json
+import os
+import socket
+import subprocess
+import time
+from concurrent.futures import ThreadPoolExecutor
+from contextlib import contextmanager
+
+PORT = int(os.environ["PORT"])
+TOKEN = os.urandom(16).hex()
+MAX_LINE_SIZE = 4096
+MAX_TABLE_SIZE = 2 << 20
+DISTRICTS = 30_000
+
+
+@contextmanager
+def running_server():
+    server = subprocess.Popen(
+        [os.environ["PROGRAM"], "--listen", f"127.0.0.1:{PORT}"],
+        env={**os.environ, "CLERKS": f"sato:{TOKEN}"},
+        stdout=subprocess.PIPE,
+    )
+    try:
+        assert server.stdout.readline().startswith(b"listening")
+        yield server
+    finally:
+        server.kill()
+        server.wait()
+
+
+@contextmanager
+def timed(label):
+    start = time.monotonic()
+    yield
+    print(f"{label}: {time.monotonic() - start:.2f} s")
+
+
+def exchange(requests):
+    """Sends the text and half-closes, while reading the replies."""
+    with socket.create_connection(("127.0.0.1", PORT), timeout=60) as client:
+        with ThreadPoolExecutor(1) as pool:
+            replies = pool.submit(lambda: [json.loads(line) for line in client.makefile("rb")])
+            client.sendall(requests.encode())
+            client.shutdown(socket.SHUT_WR)
+            return replies.result()
+
+
+def load(table):
+    return exchange(f"LOAD {TOKEN}\n{table}END\n")
+
+
+def rewrite(addresses):
+    return exchange("".join(f"ADDRESS {address}\n" for address in addresses))
+
+
+def largest_table():
+    lines = ["TOWN 八千代町", f"DISTRICT {'千町' * 20} lots 1-99999999"]
+    for n in range(DISTRICTS):
+        lines += [f"DISTRICT 第{n}区 lots 1-99999999", f"FORMER {n}村 第{n}区"]
+    lines += [f"FORMER 宿場 第{n}区" for n in range(200)]
+    table = "\n".join(lines)
+    assert len(table.encode()) < MAX_TABLE_SIZE
+    return table + "\n" * (MAX_TABLE_SIZE - len(table.encode()))
+
+
+def check_stream(first):
+    numbers = range(first, DISTRICTS, 10)
+    replies = rewrite(f"{n}村百二十三番地の四　ｺｰﾎﾟ桜２０１" for n in numbers)
+    expected = [f"八千代町第{n}区123番地4 コーポ桜 201号室" for n in numbers]
+    assert [reply["address"]["standard"] for reply in replies] == expected
+
+
+def check_costly_lines():
+    room = MAX_LINE_SIZE - len("ADDRESS ")
+    replies = rewrite(["一" * (room // 3), "1" * room, " " * room, "1" * (room + 1)])
+    assert [reply["reason"] for reply in replies] == ["unknown_place"] * 3 + ["too_long"]
+
+    [crowded] = rewrite([f"宿場一ノ一二三四{'桜' * 180}一二三四五"])
+    assert len(crowded["candidates"]) >= 200 * 20
+
+    [longest] = rewrite([f"{'1000町' * 20}99999999-99999999{'𠮷' * 200} 99999999"])
+    assert rewrite([longest["address"]["standard"]]) == [{**longest, "changes": []}]
+
+
+with running_server():
+    table = largest_table()
+    assert load(table + "\n") == [{"status": "error", "reason": "too_long"}]
+    with timed("the largest table"):
+        assert load(table)[0]["status"] == "loaded"
+
+# The first server was killed, so this one has only what that had saved.
+with running_server() as server:
+    with timed(f"{DISTRICTS} addresses"), ThreadPoolExecutor(10) as clients:
+        list(clients.map(check_stream, range(10)))
+    with timed("the costliest lines"):
+        check_costly_lines()
+    assert exchange("ADDRESS 第1区12") == [{"status": "error", "reason": "unfinished_line"}]
+
+    server.terminate()
+    assert server.wait(10) == 0
