@@ -71,7 +71,7 @@ fn read_apartment_first(run: Str, name: Str, is_certain: Bool) -> List<Dwelling>
 
 // Reads "コーポ桜", or "コーポ桜101号室".
 fn read_name_first(text: Str) -> List<Dwelling> {
-  unmarked = text.strip_suffix("号室") else text.strip_suffix("号")
+  unmarked = text.strip_suffix("号室") else text.strip_suffix("号") else text.strip_suffix("室")
   (name, run) = numeral.split_last(trim_end(unmarked else text))
   if run.is_empty() { return name_alone(text) }
 
@@ -98,9 +98,12 @@ type Role = part_of_name | apartment | unclear
 
 // Judges the numerals that follow a building's name. They're marked if 号室 or 号 follows them.
 fn role_of(run: Str, name: Str, is_marked: Bool) -> Role {
+  // "三番町3番4号" is more likely a second address than a building.
+  if name.ends_with("番") or name.ends_with("番地") { return :unclear }
+
   is_arabic = numeral.starts_with_arabic(run)
   has_zero = run.chars.any(c => numeral.value("{c}") == 0)
-  if last_is(name, c => c.is_space()) or without_last_dash(name) != name {
+  if last_is(name, c => c.is_space()) or without_separator(name) != name {
     return if is_marked or is_arabic or has_zero { :apartment } else { :unclear }
   }
 
@@ -116,8 +119,9 @@ fn role_of(run: Str, name: Str, is_marked: Bool) -> Role {
   if not is_arabic and run.char_count() == 1 { :part_of_name } else { :unclear }
 }
 
-// Drops the dash from "B-", but not the long vowel from "タワー".
-fn without_last_dash(name: Str) -> Str {
+// Drops the end of "B-" or "桜荘#", but not the long vowel from "タワー".
+fn without_separator(name: Str) -> Str {
+  if (name.strip_suffix("#") else name.strip_suffix("＃")) is some(bare) { return bare }
   (before, _) = unicode.split_suffix_where(name, is_dash)
   is_long_vowel = last_is(before, c => c is 'ぁ'..='ヺ' | 'ｦ'..='ﾟ')
   if is_long_vowel { name } else { before }
@@ -129,7 +133,7 @@ fn name_alone(name: Str) -> List<Dwelling> {
 }
 
 fn name_and_apartment(name: Str, run: Str) -> List<Dwelling> {
-  building = building_name(without_last_dash(name)) else return []
+  building = building_name(without_separator(name)) else return []
   apartment = numeral.digits(run) else return []
   [Dwelling { building, apartment }]
 }

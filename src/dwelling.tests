@@ -10,6 +10,7 @@ test "an apartment is separated from its building" {
     == "コーポ桜/201"
   expect shown(each("-201 コーポ桜", " 201号室コーポ桜")) == "コーポ桜/201"
   expect shown(each("-201", "の二〇一", " 201 号室")) == "/201"
+  expect shown(each("桜荘201室", "桜荘#201", "桜荘 ＃201")) == "桜荘/201"
   expect shown("桜タワー0201") == "桜タワー/0201"
   expect shown("コーポ桜Ｂ－２") == "コーポ桜B/2"
 }
@@ -31,6 +32,7 @@ test "a building's name keeps its numerals" {
 }
 
 test "a numeral that may belong to the name is read each way" {
+  expect shown("三番町3番4号") == "三番町3番/4?"
   expect shown("メゾン21") == "メゾン/21?, メゾン2/1?, メゾン21/?"
   expect shown("コーポ第三二〇一号室") == "コーポ第/3201?, コーポ第三/201?, コーポ第三二〇/1?"
   expect shown("ハイツ丸八二〇一号").contains("ハイツ丸八/201?")

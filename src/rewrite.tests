@@ -143,7 +143,7 @@ const name_pieces = "本 町 一 三 参 十 千 番 番地 丁目 ノ 号 3区 
 
 const address_pieces =
   "1 2 3 30 101 ２ ０ 一 三 十 二〇一 百 - - ー の ノ _ _ _ 番 番地 号 号室 号棟 丁目 階 F "
-    + "第 桜荘 三井ビル ｺｰﾎﾟ タワー Ｂ 町 室 （ ﾞ Ⅱ"
+    + "第 桜荘 三井ビル ｺｰﾎﾟ タワー Ｂ 町 室 ＃ （ ﾞ Ⅱ"
 
 // Joins up to `most` of the pieces at random. An underscore stands for a space.
 fn jumble(edit rng: random.Rng, pieces: Str, most: Int) -> Text {
