@@ -3,6 +3,15 @@
 ## Open questions
 - **Which standard form?** SPEC.md names none. This program uses the form of a resident's record:
   the town's full name, the district as the clerks listed it, and then narrow digits, as in `3番4号`.
+- **Which wins when rules 2 and 3 meet?** A name can be both a district's and a former name, with
+  one block under both. Such an address goes to review, unless it's exactly in the district's
+  standard form. Otherwise nobody who lives there could ever be accepted.
+- **Is restoring a name a conversion?** Rule 1 is taken to mean that a name always comes back as it's
+  listed. So a typed `3番町` or `2丁目` becomes the listed `三番町` or `二丁目`.
+- **Were blocks renumbered when names changed?** The table can't say so. A former name's block and
+  house numbers carry over as they are.
+- **Who may load a table?** SPEC.md says clerks, so loading takes a clerk's token. Sending addresses
+  doesn't.
 
 ## Rules that must always hold
 1. A numeral that is part of a listed place name is never converted.
@@ -11,3 +20,23 @@
 4. No address is accepted into a district or a block that the town doesn't have.
 5. Nothing in my address is changed without my being told.
 6. Addresses are judged by one whole table that a clerk loaded, and a confirmed table is never lost.
+
+## Other rules
+- An address with a former name or an unlisted block isn't in standard form, however it's laid out.
+- Place names match whatever their spaces, widths and numeral styles, with or without a leading 大字,
+  and across ケ/ヶ/ヵ/が/ガ, ノ/の/之 and ツ/ッ/つ. List any other spelling, such as 澤 for 沢, as a former name.
+- A name's last numeral has to be typed in kanji, and a listed name can't end in a digit.
+- Two former names that would match each other are refused as `spelled_differently`.
+- The town's name may be left out. But if the prefecture or county is typed, what follows has to be
+  the town's name or a former name, since a neighboring town may share a district's name.
+- A postal code isn't read, so an address that begins with one goes to review.
+- 丁目 may be left out, as in `本町2-3-4`. If 本町 has a block or lot 2 as well, that goes to review.
+- A building's name keeps its numerals. Its letters and digits become narrow, and its katakana wide.
+- Three or four digits joined to a building's name are its apartment, even in `パレス2000`. Any other
+  count, as in `メゾン21`, goes to review, and so does a short third number, as in `3-4-5`.
+- A short number after 第, or a single kanji numeral, that ends a building's name belongs to the name.
+- An apartment may come before its building, and keeps its leading zeros. A letter before it counts
+  as part of the building, so `桜荘B-201` becomes `桜荘B 201号室`.
+- Kanji numbers that run straight into a name, as in `三ノ四三井ビル`, go to review.
+- The districts suggested for an unreadable address come from at most 20 names that begin like it.
+- If two clerks load at once, the table that's saved last replaces the other.
