@@ -113,6 +113,48 @@ test "an address that can't be read comes with the districts that it may mean" {
   expect shown(each("", "\u{3000}", "大字山田1")) == "unknown_place: "
 }
 
+// ## Buildings and apartments, in the town of sample-town.txt
+
+const house = "本町一丁目2番3号"
+
+const readme_table: [u8] = embed "../sample-town.txt"
+
+fn readme_town() -> Town { town_of(readme_table.utf8_lossy()) }
+
+// Checks the whole reply, and that its standard form comes back the same.
+fn expect_home(town: Town, typed: Str, building: Str, apartment: Str) {
+  standard = "{house} {building} {apartment}号室"
+  expect shown(typed, town) == standard
+  :accepted(reading) = rewrite(town, typed) else panic("it went to review")
+  expect reading.address.building == building and reading.address.apartment == apartment
+  expect_unchanged(town, prefix + standard)
+}
+
+test "the mark before an apartment isn't part of the building's name" {
+  typed = each(
+    "本町1-2-3 サンハイツ-101",
+    "本町1-2-3 サンハイツ － １０１号",
+    "本町1-2-3 サンハイツ・101",
+    "本町1-2-3 サンハイツ、101",
+    "{prefix}{house} サンハイツ- 101号室",
+  )
+  expect_home(readme_town(), typed, "サンハイツ", "101")
+  expect_home(readme_town(), "本町1-2-3 桜荘 - 101", "桜荘", "101")
+  expect changes_of("{prefix}{house} サンハイツ- 101号室")
+    == ["dwelling: サンハイツ- 101号室> サンハイツ 101号室"]
+}
+
+test "a long vowel stays in the building's name" {
+  typed = each("サンタワー-101", "サンタワー101", "ｻﾝﾀﾜｰ101", "ｻﾝﾀﾜｰｰ101")
+  expect_home(readme_town(), "本町1-2-3 {typed}", "サンタワー", "101")
+}
+
+test "a short number is an apartment after a dash, but only may be after a dot" {
+  expect_home(readme_town(), "本町1-2-3 メゾン・ド・さくら-2", "メゾン・ド・さくら", "2")
+  expect shown("本町1-2-3 メゾン・21", readme_town())
+    == "unclear_numbers: {house} メゾン 21号室, {house} メゾン・2 1号室, {house} メゾン・21"
+}
+
 // ## The rules in NOTES.md, on generated towns and addresses
 
 type Block = Int where 1 <= it <= 6
