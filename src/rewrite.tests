@@ -185,7 +185,12 @@ const name_pieces = "本 町 一 三 参 十 千 番 番地 丁目 ノ 号 3区 
 
 const address_pieces =
   "1 2 3 30 101 ２ ０ 一 三 十 二〇一 百 - - ー の ノ _ _ _ 番 番地 号 号室 号棟 丁目 階 F "
-    + "第 桜荘 三井ビル ｺｰﾎﾟ タワー Ｂ 町 室 ＃ （ ﾞ Ⅱ"
+    + "第 桜荘 三井ビル ｺｰﾎﾟ タワー Ｂ 町 室 ＃ （ ﾞ Ⅱ ・ ､ / ｰ"
+
+const marks = "_ \u{3000} - － ‐ ― − ー ｰ ・ ･ 、 ､ , ， / \u{ff0f} # ＃"
+
+const kana_buildings = "サンハイツ サン-ハイツ メゾン・ド・さくら 第三コーポ"
+const other_buildings = "桜荘 サンタワー 三井ビル2号館 コーポ桜B メゾン21 ハイツ丸八 桜荘(東館)"
 
 // Joins up to `most` of the pieces at random. An underscore stands for a space.
 fn jumble(edit rng: random.Rng, pieces: Str, most: Int) -> Text {
@@ -212,6 +217,29 @@ test "however a town's names overlap, each keeps its numerals and its standard f
   }
 }
 
+// Returns an apartment's digits, and one way to type them.
+fn any_apartment(edit rng: random.Rng) -> (Text, Text) {
+  number = 100 * (1 + rng.below(9)) + rng.below(10)
+  styles: List<Style> = [:narrow, :wide, :positional]
+  ("{number}", write_number(number, styles[rng.below(styles.size)]))
+}
+
+test "one building and apartment get one standard form, whichever marks part them" (seed: u64) {
+  var rng = random.new(seed)
+  town = readme_town()
+  for _ in 0..10 {
+    name = jumble(edit rng, "{kana_buildings} {other_buildings}", 1)
+    gap = jumble(edit rng, marks, 3)
+    (apartment, number) = any_apartment(edit rng)
+    typed = number + jumble(edit rng, "号 号室", 1).repeat(rng.below(2))
+
+    is_long_vowel = kana_buildings.words().has(name) and gap.first_chars(1) is "ー" | "ｰ"
+    building: Text = if is_long_vowel { "{name}ー" } else { name }
+    expect_home(town, "本町1-2-3 {name}{gap}{typed}", building, apartment)
+    expect_home(town, "本町1-2-3-{typed}{gap}{name}", name, apartment)
+  }
+}
+
 test "whatever is typed, its standard form is stable and its changes lead there" (seed: u64) {
   var rng = random.new(seed)
   town = sample_town()
@@ -234,6 +262,31 @@ test "whatever is typed, its standard form is stable and its changes lead there"
         }
       }
     }
+  }
+}
+
+test "whatever is typed, no mark is left between a building and its apartment" (seed: u64) {
+  var rng = random.new(seed)
+  town = readme_town()
+  for _ in 0..20 {
+    name = jumble(edit rng, "{kana_buildings} {other_buildings}", 1)
+      + jumble(edit rng, "{marks} {address_pieces}", 3)
+    number = jumble(edit rng, "2 21 101 12345 二 三二〇一 101号 二〇一号室", 1)
+    for typed in ["本町1-2-3 {name}{number}", "本町1-2-3-{number} {name}"] {
+      for standard in forms_of(rewrite(town, typed)) {
+        (before, last_word) = standard.cut_last(' ')
+        if last_word?.strip_suffix("号室")?.to_int() is none { continue }
+        expect not marks.words().any(mark => mark != "ー" and before.ends_with(mark))
+        expect_unchanged(town, standard)
+      }
+    }
+  }
+}
+
+fn forms_of(outcome: Verdict) -> List<Text> {
+  match outcome {
+    :accepted(reading) => [reading.address.standard]
+    :review(review) => review.candidates
   }
 }
 
