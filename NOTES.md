@@ -20,6 +20,8 @@
 4. No address is accepted into a district or a block that the town doesn't have.
 5. Nothing in my address is changed without my being told.
 6. Addresses are judged by one whole table that a clerk loaded, and a confirmed table is never lost.
+7. One building and apartment get one standard form, whichever marks I type between them.
+8. An accepted address, sent again in its standard form, comes back exactly the same, with no changes.
 
 ## Other rules
 - An address with a former name or an unlisted block isn't in standard form, however it's laid out.
@@ -34,7 +36,10 @@
 - A building's name keeps its numerals. Its letters and digits become narrow, and its katakana wide.
 - Three or four digits joined to a building's name are its apartment, even in `パレス2000`. Any other
   count, as in `メゾン21`, goes to review, and so does a short third number, as in `3-4-5`.
-- A short number after 第, or a single kanji numeral, that ends a building's name belongs to the name.
+- A short number after 第, or a single kanji numeral, that's joined to the end of a building's name
+  belongs to the name.
+- A short number after a space, a dash or # is an apartment. Straight after ・ 、 , or /, it goes to
+  review unless it has 号室, 号 or 室. So does a kanji number with no 〇, after any of them.
 - An apartment may come before its building, and keeps its leading zeros. A letter before it counts
   as part of the building, so `桜荘B-201` becomes `桜荘B 201号室`.
 - Kanji numbers that run straight into a name, as in `三ノ四三井ビル`, go to review.

@@ -21,6 +21,26 @@ pub fn is_dash(c: Char) -> Bool {
   c is '-' | '－' | '\u{2010}'..='\u{2015}' | '−' | '─' | 'ー' | 'ｰ'
 }
 
+pub fn is_punctuation(c: Char) -> Bool {
+  c is '・' | '･' | '、' | '､' | ',' | '，' | '/' | '\u{ff0f}'
+}
+
+// A gap is a run of these between a building's name and its apartment. It belongs to neither.
+pub fn is_gap(c: Char) -> Bool {
+  c.is_space() or is_dash(c) or is_punctuation(c) or c is '#' | '＃'
+}
+
+pub fn trim_gap_start(text: Str) -> Str { unicode.split_prefix_where(text, is_gap).1 }
+
+// Drops the end of "ハイツ-" or "桜荘 #", but not the long vowel from "タワー".
+pub fn trim_gap_end(text: Str) -> Str {
+  (name, gap) = unicode.split_suffix_where(text, is_gap)
+  has_long_vowel = last_is(name, is_kana) and first_is(gap, c => c is 'ー' | 'ｰ')
+  if has_long_vowel { text.first_chars(name.char_count() + 1) } else { name }
+}
+
+fn is_kana(c: Char) -> Bool { c is 'ぁ'..='ヺ' | 'ヽ' | 'ヾ' | 'ｦ'..='ｯ' | 'ｱ'..='ﾟ' }
+
 pub fn is_particle(c: Char) -> Bool { c is 'の' | 'ノ' | 'ﾉ' | '之' }
 
 pub fn is_word_letter(c: Char) -> Bool {

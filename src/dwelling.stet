@@ -1,7 +1,9 @@
 // Reads the end of an address, after its house number, as a building's name and an apartment.
 // Buildings aren't listed anywhere, so where a numeral could be either, both readings are returned.
 import unicode
-import ./characters { after_link, first_is, is_dash, is_word_letter, last_is, trim_end, trim_start }
+import ./characters {
+  after_link, first_is, is_word_letter, last_is, trim_end, trim_gap_end, trim_gap_start, trim_start,
+}
 import ./numeral
 
 pub const max_building_chars = 200
@@ -22,7 +24,11 @@ pub fn read(text: Str) -> List<Dwelling> {
   if run.is_empty() or starts_with_part_of_building(rest) { return read_name_first(body) }
 
   if after_apartment_marker(rest) is some(name) { return read_apartment_first(run, name, true) }
-  if rest.is_empty() or first_is(rest, c => c.is_space()) {
+
+  // The 3 in "5番地 3-桜荘" is linked like a house number, and is too short to pass for an
+  // apartment.
+  if after_link(rest) is not none and not looks_like_apartment(run) { return [] }
+  if rest.is_empty() or first_is(rest, characters.is_gap) {
     return read_apartment_first(run, rest, looks_like_apartment(run))
   }
 
@@ -64,7 +70,7 @@ fn in_doubt(readings: [Dwelling]) -> List<Dwelling> {
 fn read_apartment_first(run: Str, name: Str, is_certain: Bool) -> List<Dwelling> {
   apartment = numeral.digits(run) else return []
   if name.is_empty() { return [Dwelling { apartment, is_certain }] }
-  read_name_first(trim_start(name))
+  read_name_first(trim_gap_end(trim_gap_start(name)))
     .filter(reading => reading.apartment is none)
     .map(reading => Dwelling { building: reading.building, apartment, is_certain })
 }
@@ -103,8 +109,15 @@ fn role_of(run: Str, name: Str, is_marked: Bool) -> Role {
 
   is_arabic = numeral.starts_with_arabic(run)
   has_zero = run.chars.any(c => numeral.value("{c}") == 0)
-  if last_is(name, c => c.is_space()) or without_separator(name) != name {
-    return if is_marked or is_arabic or has_zero { :apartment } else { :unclear }
+  if trim_gap_end(name) != name {
+    if is_marked { return :apartment }
+
+    // Punctuation is common inside names, as in メゾン・21.
+    if last_is(name, characters.is_punctuation) and not looks_like_apartment(run) {
+      return :unclear
+    }
+
+    return if is_arabic or has_zero { :apartment } else { :unclear }
   }
 
   if name.ends_with("第") {
@@ -119,21 +132,13 @@ fn role_of(run: Str, name: Str, is_marked: Bool) -> Role {
   if not is_arabic and run.char_count() == 1 { :part_of_name } else { :unclear }
 }
 
-// Drops the end of "B-" or "桜荘#", but not the long vowel from "タワー".
-fn without_separator(name: Str) -> Str {
-  if (name.strip_suffix("#") else name.strip_suffix("＃")) is some(bare) { return bare }
-  (before, _) = unicode.split_suffix_where(name, is_dash)
-  is_long_vowel = last_is(before, c => c is 'ぁ'..='ヺ' | 'ｦ'..='ﾟ')
-  if is_long_vowel { name } else { before }
-}
-
 fn name_alone(name: Str) -> List<Dwelling> {
   building = building_name(name) else return []
   [Dwelling { building }]
 }
 
 fn name_and_apartment(name: Str, run: Str) -> List<Dwelling> {
-  building = building_name(without_separator(name)) else return []
+  building = building_name(trim_gap_end(name)) else return []
   apartment = numeral.digits(run) else return []
   [Dwelling { building, apartment }]
 }

@@ -40,6 +40,21 @@ test "a numeral that may belong to the name is read each way" {
   expect shown("-21世紀ビル") == "世紀ビル/21?, 21世紀ビル/?"
 }
 
+test "a short or kanji number after a gap may belong to the name" {
+  expect shown(
+    each("メゾン-2", "メゾン・ 2", "メゾン・-2", "メゾン#2", "メゾン・2号", "メゾン/二号室")
+  ) == "メゾン/2"
+  number = each("・2", "､2", ",2", " /2", "-・2", "・二", "-二")
+  expect shown("メゾン{number}") == "メゾン/2?, メゾン{characters.fold_width(number)}/?"
+  expect shown("メゾン・12345") == "メゾン/12345"
+}
+
+test "marks stay unless they're between a name and an apartment" {
+  name = each("サン-ハイツ", "メゾン・ド・桜", "サンハイツ-", "桜荘・")
+  expect shown(name) == "{name}/"
+  expect shown(each("-101 桜荘・", "-101、桜荘 -")) == "桜荘/101"
+}
+
 test "a short number by itself may not be an apartment" {
   expect shown("-4") == "/4?"
   expect shown("-4号室") == "/4"

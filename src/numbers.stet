@@ -131,5 +131,7 @@ fn mixes_styles(after_run: Str) -> Bool {
 }
 
 fn stands_apart(after_run: Str) -> Bool {
-  after_run.is_empty() or skip_separator(after_run) != after_run
+  after_run.is_empty()
+    or first_is(after_run, characters.is_gap)
+    or after_link(after_run) is not none
 }

@@ -24,6 +24,7 @@ test "a number that belongs to the building isn't the house's" {
   expect shown(each("5番地101号室", "5-101号室")) == "5///101"
   expect shown("5番地 3号棟201") == "5//3号棟/201"
   expect shown("5番地 21世紀ビル") == "5//21世紀ビル/"
+  expect shown("5番地 3-桜荘") == "5/3/桜荘/"
 }
 
 test "a name that begins with a numeral is told from the number before it" {
@@ -36,6 +37,8 @@ test "where a number's end can't be seen, every reading is uncertain" {
   expect shown("三ノ四三井ビル").starts_with("3/43/井ビル/?, 3/4/三井ビル/?")
   expect shown("五番地三井ビル") == "5/3/井ビル/?, 5//三井ビル/?"
   expect shown("5番地 101") == "5/101//?, 5///101?"
+  expect shown(each("5番地 101 桜荘", "5番地 101-桜荘")) == "5/101/桜荘/?, 5//桜荘/101?"
+  expect shown("5番地 101・桜荘") == "5//桜荘/101?"
   expect shown("5番地32階") == "5//32階/?"
 }
 
