@@ -155,6 +155,47 @@ test "a short number is an apartment after a dash, but only may be after a dot" 
     == "unclear_numbers: {house} メゾン 21号室, {house} メゾン・2 1号室, {house} メゾン・21"
 }
 
+test "words after an apartment join the building's name" {
+  typed = each(
+    "本町1-2-3 サンハイツ二〇一号室 山田様方",
+    "本町1-2-3-201 サンハイツ 山田様方",
+    "{prefix}{house} サンハイツ二〇一号室 山田様方",
+  )
+  expect_home(readme_town(), typed, "サンハイツ 山田様方", "201")
+  expect changes_of("{prefix}{house} 桜荘二〇一号室 山田様方")
+    == ["dwelling: 桜荘二〇一号室 山田様方> 桜荘 山田様方 201号室"]
+}
+
+test "round brackets around an apartment are dropped, and others stay" {
+  typed = each(
+    "本町1-2-3（サンハイツ１０１号室）",
+    "本町1-2-3 サンハイツ(101号室)",
+    "{prefix}{house} (サンハイツ101号室)",
+  )
+  expect_home(readme_town(), typed, "サンハイツ", "101")
+  expect_home(readme_town(), "本町1-2-3 サンハイツ(東館)101号室", "サンハイツ(東館)", "101")
+}
+
+test "an address with two apartments goes to review" {
+  expect shown("本町1-2-3 サンハイツ101号室 102号室", readme_town())
+    == "unreadable_numbers: 本町一丁目, 本町二丁目"
+}
+
+test "an apartment whose start is in doubt goes to review, whatever follows it" {
+  homes = [
+    "コーポ第 山田様方 3201号室",
+    "コーポ第三 山田様方 201号室",
+    "コーポ第三二〇 山田様方 1号室",
+  ]
+  expect shown("本町1-2-3 コーポ第三二〇一号室 山田様方", readme_town())
+    == "unclear_numbers: " + homes.map(home => "{house} {home}").join(", ")
+}
+
+test "a number without 号室 in the middle stays in the building's name" {
+  expect shown("本町1-2-3 サンハイツ101 山田様方", readme_town())
+    == "{house} サンハイツ101 山田様方"
+}
+
 // ## The rules in NOTES.md, on generated towns and addresses
 
 type Block = Int where 1 <= it <= 6
