@@ -1,5 +1,6 @@
 // The standard form.
 import ./blocks { Number }
+import ./dwelling { Building }
 import ./listing { Numbering }
 import ./numbers { Numbers }
 import ./places { Match }
@@ -9,7 +10,7 @@ pub data Address {
   district: Text,
   block: Number,
   house: Number?,
-  building: Text?,
+  building: Building?,
   apartment: Text?,
 }
 

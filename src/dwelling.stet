@@ -5,6 +5,7 @@ import ./characters {
   after_link, first_is, is_word_letter, last_is, trim_end, trim_gap_end, trim_gap_start, trim_start,
 }
 import ./numeral
+import ./room
 
 pub const max_building_chars = 200
 
@@ -14,7 +15,10 @@ const usual_apartment_digits = 3
 // The most numerals that a name is thought to begin or end with, as 八十八 has.
 pub const max_numerals_in_name = 3
 
-pub data Dwelling { building: Text? = none, apartment: Text? = none, is_certain: Bool = true }
+// A number that 号室 follows is an apartment, and never part of a building's name.
+pub type Building = Text where room.cut(it) is none
+
+pub data Dwelling { building: Building? = none, apartment: Text? = none, is_certain: Bool = true }
 
 // Returns every reading of the text, or nothing if it's unreadable.
 pub fn read(text: Str) -> List<Dwelling> {
@@ -144,7 +148,7 @@ fn name_and_apartment(name: Str, run: Str) -> List<Dwelling> {
 }
 
 // Returns the name in standard widths, with its numerals as they were typed.
-fn building_name(typed: Str) -> Text? {
+fn building_name(typed: Str) -> Building? {
   name = unicode.words(characters.fold_width(typed)).join(" ")
   is_name = name.char_count() <= max_building_chars
     and not name.chars.any(c => c.is_unsafe_to_print())

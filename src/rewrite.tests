@@ -226,7 +226,7 @@ const name_pieces = "本 町 一 三 参 十 千 番 番地 丁目 ノ 号 3区 
 
 const address_pieces =
   "1 2 3 30 101 ２ ０ 一 三 十 二〇一 百 - - ー の ノ _ _ _ 番 番地 号 号室 号棟 丁目 階 F "
-    + "第 桜荘 三井ビル ｺｰﾎﾟ タワー Ｂ 町 室 ＃ （ ﾞ Ⅱ ・ ､ / ｰ"
+    + "第 桜荘 三井ビル ｺｰﾎﾟ タワー Ｂ 町 室 ＃ （ ﾞ Ⅱ ・ ､ / ｰ ) 「 」 101号室"
 
 const marks = "_ \u{3000} - － ‐ ― − ー ｰ ・ ･ 、 ､ , ， / \u{ff0f} # ＃"
 
@@ -279,6 +279,30 @@ test "one building and apartment get one standard form, whichever marks part the
     expect_home(town, "本町1-2-3 {name}{gap}{typed}", building, apartment)
     expect_home(town, "本町1-2-3-{typed}{gap}{name}", name, apartment)
   }
+}
+
+test "a number with 号室 is the apartment, wherever it stands" (seed: u64) {
+  var rng = random.new(seed)
+  town = readme_town()
+  for _ in 0..10 {
+    words = List.filled_by(1 + rng.below(3), _ => jumble(edit rng, other_buildings, 1))
+    (apartment, number) = any_apartment(edit rng)
+    var parts = copy words
+    parts.insert(rng.below(words.size + 1), maybe_bracketed(edit rng, "{number}号室"))
+    gap = jumble(edit rng, marks, 2)
+    home =
+      parts.map(part => if part.contains("号室") and part != parts[0] { gap + part } else { part })
+    typed = maybe_bracketed(edit rng, home.join(" "))
+    expect_home(town, "本町1-2-3 {typed}", words.join(" "), apartment)
+
+    second = maybe_bracketed(edit rng, "{any_apartment(edit rng).1}号室")
+    expect shown("本町1-2-3 {typed}{gap}{second}", town).starts_with("unreadable_numbers")
+  }
+}
+
+fn maybe_bracketed(edit rng: random.Rng, text: Str) -> Text {
+  if rng.below(2) == 0 { return text }
+  jumble(edit rng, "( （", 1) + text + jumble(edit rng, ") ）", 1)
 }
 
 test "whatever is typed, its standard form is stable and its changes lead there" (seed: u64) {
