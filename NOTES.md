@@ -22,6 +22,7 @@
 6. Addresses are judged by one whole table that a clerk loaded, and a confirmed table is never lost.
 7. One building and apartment get one standard form, whichever marks I type between them.
 8. An accepted address, sent again in its standard form, comes back exactly the same, with no changes.
+9. An accepted address never has a number followed by 号室 inside its building's name.
 
 ## Other rules
 - An address with a former name or an unlisted block isn't in standard form, however it's laid out.
@@ -42,6 +43,11 @@
   review unless it has 号室, 号 or 室. So does a kanji number with no 〇, after any of them.
 - An apartment may come before its building, and keeps its leading zeros. A letter before it counts
   as part of the building, so `桜荘B-201` becomes `桜荘B 201号室`.
+- What follows 号室 has to be words. `桜荘101号室の2` goes to review as `unreadable_numbers`, and so do
+  words that end in what could only be another apartment, as in `桜荘101号室 東館102`.
+- Round brackets around a building and its apartment are dropped even if words follow them.
+- Brackets that stay keep to what they enclose, so `桜荘(東館101号室)` becomes `桜荘(東館) 101号室`. If
+  they'd be left empty, as in `桜荘「101号室」`, the address goes to review as `unreadable_numbers`.
 - Kanji numbers that run straight into a name, as in `三ノ四三井ビル`, go to review.
 - The districts suggested for an unreadable address come from at most 20 names that begin like it.
 - If two clerks load at once, the table that's saved last replaces the other.

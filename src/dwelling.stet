@@ -22,6 +22,12 @@ pub data Dwelling { building: Building? = none, apartment: Text? = none, is_cert
 
 // Returns every reading of the text, or nothing if it's unreadable.
 pub fn read(text: Str) -> List<Dwelling> {
+  (home, words) = room.split(text) else return read_home(text)
+  read_home(home).flat_map(reading => with_words(reading, words))
+}
+
+// Reads a text in which nothing follows a number's 号室.
+fn read_home(text: Str) -> List<Dwelling> {
   if text.is_empty() { return [Dwelling {}] }
   body = characters.skip_separator(text)
   (run, rest) = numeral.split_first(body)
@@ -73,10 +79,22 @@ fn in_doubt(readings: [Dwelling]) -> List<Dwelling> {
 // Reads "101", or "101 コーポ桜".
 fn read_apartment_first(run: Str, name: Str, is_certain: Bool) -> List<Dwelling> {
   apartment = numeral.digits(run) else return []
-  if name.is_empty() { return [Dwelling { apartment, is_certain }] }
+  with_name(Dwelling { apartment, is_certain }, name)
+}
+
+// Adds what followed the apartment, as 山田様方 may, to the building's name.
+fn with_words(home: Dwelling, words: Str) -> List<Dwelling> {
+  if words.is_empty() { return [home] }
+  building = home.building else return with_name(home, words)
+  with_name(home, room.join(building, words) else return [])
+}
+
+// Gives an apartment its building, unless the name has an apartment of its own.
+fn with_name(home: Dwelling, name: Str) -> List<Dwelling> {
+  if name.is_empty() { return [home] }
   read_name_first(trim_gap_end(trim_gap_start(name)))
     .filter(reading => reading.apartment is none)
-    .map(reading => Dwelling { building: reading.building, apartment, is_certain })
+    .map(reading => Dwelling { ..home, building: reading.building })
 }
 
 // Reads "コーポ桜", or "コーポ桜101号室".
@@ -153,7 +171,7 @@ fn building_name(typed: Str) -> Building? {
   is_name = name.char_count() <= max_building_chars
     and not name.chars.any(c => c.is_unsafe_to_print())
     and begins_as_name(name)
-  if is_name { name } else { none }
+  if is_name { Building.of(name) } else { none }
 }
 
 // This keeps the leftovers of a misread address, such as "丁目3番" or ".4", from passing for a

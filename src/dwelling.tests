@@ -55,6 +55,34 @@ test "marks stay unless they're between a name and an apartment" {
   expect shown(each("-101 桜荘・", "-101、桜荘 -")) == "桜荘/101"
 }
 
+test "what follows an apartment joins the name, if it's words" {
+  expect shown(each("桜荘101号室山田様方", "桜荘 101 号室、山田様方", "(桜荘101号室)山田様方"))
+    == "桜荘 山田様方/101"
+  expect shown("桜荘101号室【山田様方】") == "桜荘 【山田様方】/101"
+  expect shown("桜荘101号室 2F") == "桜荘 2F/101"
+  expect shown(each("桜荘101号室、", "桜荘101号室 -")) == "桜荘/101"
+  expect shown("桜荘101号室{each("の2", " 102", "(102)", " 東館102", "。", " 102号室 山田様方")}")
+    == ""
+  expect shown(each("桜荘2 101号室 号室", "-101 桜荘102号室 山田様方")) == ""
+}
+
+test "round brackets go if they hold just the apartment, or all that's before it too" {
+  expect shown(each("(101号室)", "-（ 101号室 ）")) == "/101"
+  expect shown(each("((桜荘101号室))", "(桜荘(101号室))", "桜荘・(#101号室)", "(101号室 桜荘)"))
+    == "桜荘/101"
+  expect shown("コーポ第三(二〇一号室)") == "コーポ第三/201"
+  expect shown("(東館)桜荘101号室(山田様方)") == "(東館)桜荘 (山田様方)/101"
+}
+
+test "other brackets stay against what they enclose" {
+  expect shown(each("桜荘(東館101号室)", "(桜荘(東館 101号室))")) == "桜荘(東館)/101"
+  expect shown(each("桜荘(101号室 山田様方)", "桜荘101号室(山田様方)")) == "桜荘 (山田様方)/101"
+  expect shown("「桜荘101号室」") == "「桜荘」/101"
+  expect shown(each("桜荘「101号室」", "桜荘＜101号室＞山田様方")) == ""
+  name = each("(桜荘101)", "桜荘(101号)", "桜荘A号室 山田様方")
+  expect shown(name) == "{name}/"
+}
+
 test "a short number by itself may not be an apartment" {
   expect shown("-4") == "/4?"
   expect shown("-4号室") == "/4"
@@ -70,4 +98,6 @@ test "leftovers aren't a building" {
 test "a building's name may have 200 characters" {
   expect read("桜".repeat(200)).size == 1
   expect read("桜".repeat(201)).is_empty()
+  expect read("{"桜".repeat(195)}101号室山田様方").size == 1
+  expect read("{"桜".repeat(196)}101号室山田様方").is_empty()
 }

@@ -74,7 +74,7 @@ fn read_after_block(block: Typed<Number>, text: Str) -> List<Numbers> {
 fn without_house(block: Typed<Number>, rest: Str) -> List<Numbers> {
   is_certain = if after_link(rest) is not none or numeral.starts_with_arabic(rest) {
     // "5-32階" may have swallowed a house number.
-    numeral.split_first(skip_separator(rest)).1 == "号室"
+    trim_start(numeral.split_first(skip_separator(rest)).1).starts_with("号室")
   } else {
     block.text.ends_with("番地") or not first_is(rest, may_continue_place_name)
   }

@@ -22,6 +22,7 @@ test "a lot needs no branch" {
 test "a number that belongs to the building isn't the house's" {
   expect shown(each("3-4-101", "3番4-101号", "3番4号101")) == "3/4//101"
   expect shown(each("5番地101号室", "5-101号室")) == "5///101"
+  expect shown(each("5-101号室 桜荘", "5-101 号室 桜荘", "5(101号室)桜荘")) == "5//桜荘/101"
   expect shown("5番地 3号棟201") == "5//3号棟/201"
   expect shown("5番地 21世紀ビル") == "5//21世紀ビル/"
   expect shown("5番地 3-桜荘") == "5/3/桜荘/"
