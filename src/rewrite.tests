@@ -196,6 +196,12 @@ test "a number without 号室 in the middle stays in the building's name" {
     == "{house} サンハイツ101 山田様方"
 }
 
+test "a lot's building may begin with numerals in two styles" {
+  standard = "大字五日市5番地 21二号棟 201号室"
+  expect shown("五日市5番地201号室 21二号棟", readme_town()) == standard
+  expect_unchanged(readme_town(), prefix + standard)
+}
+
 // ## The rules in NOTES.md, on generated towns and addresses
 
 type Block = Int where 1 <= it <= 6
