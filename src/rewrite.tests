@@ -354,6 +354,19 @@ test "whatever is typed, no mark is left between a building and its apartment" (
   }
 }
 
+test "a name that's accepted after its apartment is read back after any lot or house" (seed: u64) {
+  var rng = random.new(seed)
+  town = readme_town()
+  for _ in 0..20 {
+    name = jumble(edit rng, "2 ２１ 二 十", 3)
+      + jumble(edit rng, "号棟 号館 棟 階 F 番館 号 番 丁目 の ( 桜荘", 2)
+    place = jumble(edit rng, "五日市5番地 五日市5番地4- 本町1-2-3-", 1)
+    if rewrite(town, "{place}201号室 {name}") is :accepted(reading) {
+      expect_unchanged(town, reading.address.standard)
+    }
+  }
+}
+
 fn forms_of(outcome: Verdict) -> List<Text> {
   match outcome {
     :accepted(reading) => [reading.address.standard]
