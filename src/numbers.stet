@@ -38,10 +38,15 @@ pub fn read(text: Str) -> List<Numbers> {
 fn read_after_block(block: Typed<Number>, text: Str) -> List<Numbers> {
   (run, after_run) = numeral.split_first(skip_separator(text))
   if run.is_empty() or dwelling.claims_number(after_run) { return without_house(block, text) }
-  if mixes_styles(after_run) { return [] }
 
   is_joined = numeral.starts_with_numeral(text)
   is_after_space = not is_joined and after_link(text) is none
+
+  // This is no house number, but after a space it may begin a name, as in "5番地 21二号棟".
+  if mixes_styles(after_run) {
+    return if is_after_space { without_house(block, text) } else { [] }
+  }
+
   has_block_marker = block.text.contains("番")
   if is_joined and not has_block_marker { return without_house(block, text) }
 

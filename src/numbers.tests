@@ -51,5 +51,5 @@ test "an unlisted place name isn't taken for a block" {
 
 test "malformed numbers are unreadable" {
   expect shown(each("", "3-", "3.4", "3一4", "1,234", "十十番", "3-2十", "3-100000000")) == ""
-  expect shown(each("3-2百", "3番2十号", "三10", "2千")) == ""
+  expect shown(each("3-2百", "3番2十号", "三10", "2千", "3番地 2十", "3番地 2十号")) == ""
 }
