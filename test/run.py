@@ -83,6 +83,14 @@ def check_costly_lines():
     [longest] = rewrite([f"{'1000町' * 20}99999999-99999999{'𠮷' * 200} 99999999"])
     assert rewrite([longest["address"]["standard"]]) == [{**longest, "changes": []}]
 
+    nested = f"第1区1-2{'(' * 2000}桜荘101号室{')' * 2000}"
+    marked = f"第1区1-2桜荘{'-/' * 1000}101号室{'#,' * 1000}"
+    replies = rewrite([nested, marked])
+    assert [reply["address"]["standard"] for reply in replies] == ["八千代町第1区1番地2 桜荘 101号室"] * 2
+
+    [doubtful] = rewrite([f"宿場一ノ一二三四桜一二三四五号室{'桜' * 180}"])
+    assert len(doubtful["candidates"]) >= 200 * 16
+
 
 with running_server():
     table = largest_table()
