@@ -1,17 +1,11 @@
 # Notes
 
 ## Open questions
-- **Which standard form?** SPEC.md names none. This program uses the form of a resident's record:
-  the town's full name, the district as the clerks listed it, and then narrow digits, as in `3番4号`.
-- **Which wins when rules 2 and 3 meet?** A name can be both a district's and a former name, with
-  one block under both. Such an address goes to review, unless it's exactly in the district's
-  standard form. Otherwise nobody who lives there could ever be accepted.
-- **Is restoring a name a conversion?** Rule 1 is taken to mean that a name always comes back as it's
-  listed. So a typed `3番町` or `2丁目` becomes the listed `三番町` or `二丁目`.
-- **Were blocks renumbered when names changed?** The table can't say so. A former name's block and
-  house numbers carry over as they are.
-- **Who may load a table?** SPEC.md says clerks, so loading takes a clerk's token. Sending addresses
-  doesn't.
+- **What if an apartment is inside brackets that have to stay?** They keep to what else they enclose,
+  so `桜荘(東館101号室)` becomes `桜荘(東館) 101号室`. If they'd be left empty, as in `桜荘「101号室」`,
+  the address goes to review as `unreadable_numbers`.
+- **Are the brackets in `(桜荘101号室)山田様方` around all of the building?** They're taken to be, and
+  are dropped, although 山田様方 then joins the building's name.
 
 ## Rules that must always hold
 1. A numeral that is part of a listed place name is never converted.
@@ -25,6 +19,14 @@
 9. An accepted address never has a number followed by 号室 inside its building's name.
 
 ## Other rules
+- The standard form is that of a resident's record: the town's full name, the district as the clerks
+  listed it, and then narrow digits, as in `3番4号`.
+- A name can be both a district's and a former name, with one block under both. Such an address goes
+  to review by rule 2, unless it's exactly in the district's standard form, where rule 3 wins.
+- A name always comes back as it's listed, so a typed `3番町` or `2丁目` becomes the listed `三番町` or
+  `二丁目`. That isn't a conversion under rule 1.
+- A former name's block and house numbers carry over as they are.
+- Loading a table takes a clerk's token. Sending addresses doesn't.
 - An address with a former name or an unlisted block isn't in standard form, however it's laid out.
 - Place names match whatever their spaces, widths and numeral styles, with or without a leading 大字,
   and across ケ/ヶ/ヵ/が/ガ, ノ/の/之 and ツ/ッ/つ. List any other spelling, such as 澤 for 沢, as a former name.
@@ -45,9 +47,6 @@
   as part of the building, so `桜荘B-201` becomes `桜荘B 201号室`.
 - What follows 号室 has to be words. `桜荘101号室の2` goes to review as `unreadable_numbers`, and so do
   words that end in what could only be another apartment, as in `桜荘101号室 東館102`.
-- Round brackets around a building and its apartment are dropped even if words follow them.
-- Brackets that stay keep to what they enclose, so `桜荘(東館101号室)` becomes `桜荘(東館) 101号室`. If
-  they'd be left empty, as in `桜荘「101号室」`, the address goes to review as `unreadable_numbers`.
 - Kanji numbers that run straight into a name, as in `三ノ四三井ビル`, go to review.
 - The districts suggested for an unreadable address come from at most 20 names that begin like it.
 - If two clerks load at once, the table that's saved last replaces the other.
