@@ -22,6 +22,50 @@ pub type Listing {
   pub readonly former_names: Map<Text, List<Successor>> = Map(),
   former_keys: Set<Text> = Set(),
 }
+  // A former name covers only districts and blocks that the town has.
+  claim every _, successors in @former_names {
+    every successor in successors {
+      @districts.get(successor.district) is some(district)
+        and if successor.blocks is some(covered) { district.blocks.includes(covered) }
+    }
+  }
+
+// Whether an address with this name and this block may be in the district.
+pub spec fn Listing.may_mean(self, name: Str, district: Str, block: Int) -> Bool {
+  @has_block(district, block) and (name == district or @renames(name, district, block))
+}
+
+spec fn Listing.has_block(self, district: Str, block: Int) -> Bool {
+  @districts.get(district) is some(found) and found.blocks.has(block)
+}
+
+spec fn Listing.renames(self, name: Str, district: Str, block: Int) -> Bool {
+  @former_names.get(name) is some(successors)
+    and any it in successors { it.leads_to(district, block) }
+}
+
+spec fn Successor.leads_to(self, district: Str, block: Int) -> Bool {
+  @district == district and if @blocks is some(covered) { covered.has(block) }
+}
+
+// The same question as `Listing.may_mean`, put to the words of a table's lines.
+pub spec fn lines_mean(lines: [List<Str>], name: Str, district: Str, block: Int) -> Bool {
+  (any words in lines { line_has_block(words, district, block) })
+    and (name == district or any words in lines { line_renames(words, name, district, block) })
+}
+
+spec fn line_has_block(words: [Str], district: Str, block: Int) -> Bool {
+  words is ["DISTRICT", listed, _, ranges] and listed == district and blocks.lists(ranges, block)
+}
+
+spec fn line_renames(words: [Str], name: Str, district: Str, block: Int) -> Bool {
+  match words {
+    ["FORMER", former, current] => former == name and current == district
+    ["FORMER", former, current, ranges] =>
+      former == name and current == district and blocks.lists(ranges, block)
+    else => false
+  }
+}
 
 pub type Problem =
   | bad_line
@@ -40,9 +84,28 @@ pub type Problem =
 pub data Invalid { problem: Problem, line: Int? = none }
 
 pub fn parse(text: Str) -> Listing fails Invalid {
+  // **The table.** A name means all that the clerk's lines say, and nothing else.
+  claim if succeeds {
+    every name: Text, district: Text, block: Int {
+      result.may_mean(name, district, block)
+        == lines_mean(words_by_line(text), name, district, block)
+    }
+  }
+
   var listing = Listing {}
-  for index, line in text.trim_prefix("\u{feff}").lines() {
-    listing.add_line(unicode.trim(line)) catch problem { fail Invalid { problem, line: index + 1 } }
+  lines = words_by_line(text)
+  for index, words in lines {
+    invariant every district: Text, block: Int {
+      listing.has_block(district, block)
+        == any done in lines[..index] { line_has_block(done, district, block) }
+    }
+
+    invariant every name: Text, district: Text, block: Int {
+      listing.renames(name, district, block)
+        == any done in lines[..index] { line_renames(done, name, district, block) }
+    }
+
+    listing.add_line(words) catch problem { fail Invalid { problem, line: index + 1 } }
   }
 
   if listing.town.is_empty() { fail Invalid { problem: :no_town } }
@@ -50,9 +113,26 @@ pub fn parse(text: Str) -> Listing fails Invalid {
   listing
 }
 
-fn Listing.add_line(edit self, line: Str) {
-  if line.is_empty() or line.starts_with("#") { return }
-  words = unicode.words(line)
+fn words_by_line(text: Str) -> List<List<Str>> {
+  text.trim_prefix("\u{feff}").lines().map(line => unicode.words(line))
+}
+
+fn Listing.add_line(edit self, words: [Str]) {
+  claim if succeeds {
+    every district: Text, block: Int {
+      @has_block(district, block)
+        == ((old self).has_block(district, block) or line_has_block(words, district, block))
+    }
+  }
+
+  claim if succeeds {
+    every name: Text, district: Text, block: Int {
+      @renames(name, district, block)
+        == ((old self).renames(name, district, block) or line_renames(words, name, district, block))
+    }
+  }
+
+  if words.is_empty() or words[0].starts_with("#") { return }
   match words {
     ["TOWN", _, ..] => @name_town(words[1..])
     ["DISTRICT", name, numbering, ranges] => @add_district(name, numbering, ranges)
