@@ -44,7 +44,7 @@ spec fn Listing.renames(self, name: Str, district: Str, block: Int) -> Bool {
     and any it in successors { it.leads_to(district, block) }
 }
 
-spec fn Successor.leads_to(self, district: Str, block: Int) -> Bool {
+pub spec fn Successor.leads_to(self, district: Str, block: Int) -> Bool {
   @district == district and if @blocks is some(covered) { covered.has(block) }
 }
 

@@ -26,23 +26,76 @@ pub type Town {
 
 pub Town is store.Tables
 
+pub spec fn Town.has_block(self, district: Str, block: Int) -> Bool {
+  @places.row(district) is some(place) and place.district is some(found) and found.blocks.has(block)
+}
+
+// Whether an address with this name and this block may be in the district.
+pub spec fn Town.may_mean(self, name: Str, district: Str, block: Int) -> Bool {
+  @has_block(district, block)
+    and @places.row(name) is some(place)
+    and (name == district or any it in place.successors { it.leads_to(district, block) })
+}
+
+// Whether each former name covers only districts and blocks that the town has.
+pub spec fn Town.is_consistent(self) -> Bool {
+  every name: Text {
+    if @places.row(name) is some(place) {
+      every successor in place.successors {
+        @places.row(successor.district) is some(current)
+          and current.district is some(district)
+          and if successor.blocks is some(covered) { district.blocks.includes(covered) }
+      }
+    }
+  }
+}
+
 pub Town is saved_state.Stored {
-  // The only change is `load`, and a Listing has been checked already.
-  fn rules(_before: Town, _after: Town, edit _tx: saved_state.Tx) {}
+  fn rules(_before: Town, after: Town, edit _tx: saved_state.Tx) {
+    proved require after.is_consistent()
+  }
 }
 
 pub const database = saved_state.Database<Town>.new()
 
-pub fn Town.new() -> Town { Town {} }
+pub fn Town.new() -> Town {
+  claim result.is_consistent()
+
+  Town {}
+}
 
 // Replaces the whole table.
 pub fn Town.load(edit self, listed: Listing) {
+  claim @is_consistent() and @name_parts == listed.town
+  claim every name: Text, district: Text, block: Int {
+    @may_mean(name, district, block) == listed.may_mean(name, district, block)
+  }
+
   @name_parts = listed.town
   @places.clear()
-  for name, district in listed.districts { @places.put(name, Place { district }) }
+  for name, district in listed.districts {
+    invariant every other: Text {
+      @records(other, if _rest.has(other) { none } else { listed.districts.get(other) }, [])
+    }
+
+    @places.put(name, Place { district })
+  }
+
   for name, successors in listed.former_names {
+    invariant every other: Text {
+      @records(
+        other,
+        listed.districts.get(other),
+        if _rest.has(other) { [] } else { listed.former_names.get(other) else [] },
+      )
+    }
+
     @places.put(name, Place { district: listed.districts.get(name), successors })
   }
+}
+
+spec fn Town.records(self, name: Str, district: District?, successors: [Successor]) -> Bool {
+  @places.row(name)?.district == district and (@places.row(name)?.successors else []) == successors
 }
 
 pub fn Town.is_loaded(self) -> Bool { not @name_parts.is_empty() }
@@ -53,6 +106,13 @@ pub fn Town.district(self, name: Str) -> District? { (try @places.get(name)).dis
 
 // Returns everywhere that a name may mean today.
 pub fn Town.areas(self, name: Str) -> List<Area> {
+  claim if @is_consistent() {
+    every district: Text, block: Int {
+      @may_mean(name, district, block)
+        == any area in result { area.district == district and area.blocks.has(block) }
+    }
+  }
+
   place = @places.get(name) else return []
   var covered = place.successors
   if place.district is not none {
