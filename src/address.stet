@@ -14,6 +14,27 @@ pub data Address {
   apartment: Text?,
 }
 
+// Whether the standard form spells out just the other fields, as README.md shows.
+pub spec fn Address.is_written_in(self, town: Str, numbering: Numbering) -> Bool {
+  opaque
+  block = signed_decimal(@block) + if numbering is :lots { "番地" } else { "番" }
+  house_marker = if numbering is :lots { "" } else { "号" }
+  house = if @house is some(number) { signed_decimal(number) + house_marker } else { [] }
+  building = if @building is some(name) { " " + name } else { "" }
+  apartment = if @apartment is some(number) { " " + number + "号室" } else { "" }
+  @standard == town + @district + block + house + building + apartment
+}
+
+pub proof fn parts_decide_the_form(town: Str) {
+  claim every one: Address, other: Address, numbering: Numbering {
+    if one.is_written_in(town, numbering)
+        and other.is_written_in(town, numbering)
+        and Address { ..one, standard: other.standard } == other {
+      one == other
+    }
+  }
+}
+
 // An address's text, cut into its parts. Any of them may be empty.
 pub data Parts { town: Text, district: Text, block: Text, house: Text, dwelling: Text }
 

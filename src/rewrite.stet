@@ -8,8 +8,66 @@ import ./town { Area, Town }
 import ./verdict { Reading, Review, Verdict }
 
 pub fn rewrite(town: Town, line: Str) -> Verdict {
+  // **Real addresses.** What's accepted is in a district and a block that the town has.
+  claim if town.is_consistent() and result is :accepted(chosen) {
+    town.has_block(chosen.address.district, chosen.address.block)
+      and any place in places.find(town, unicode.trim(line)) {
+        town.may_mean(place.name, chosen.address.district, chosen.address.block)
+      }
+  }
+
+  claim if result is :accepted(chosen) {
+    town.numbering(chosen.address.district) is some(numbering)
+      and chosen.address.is_written_in(town.full_name(), numbering)
+  }
+
+  // **Former names.** No address is rewritten while the table gives its name and its block to
+  // another district too.
+  claim if town.is_consistent()
+      and result is :accepted(chosen)
+      and chosen.address.standard != unicode.trim(line) {
+    every place in places.find(town, unicode.trim(line)) {
+      every found in numbers.read(place.rest) {
+        every district: Text {
+          if place.fit is not :inside_longer_name
+              and town.may_mean(place.name, district, found.block.value) {
+            district == chosen.address.district
+          }
+        }
+      }
+    }
+  }
+
+  // **Settled by its block.** A plain address is accepted if just one district has its name and its
+  // block.
+  claim if town.is_consistent()
+      and places.find(town, unicode.trim(line)) is [place]
+      and place.fit is :whole
+      and numbers.read(place.rest) is [found]
+      and found.is_certain
+      and found.house is not none {
+    every district: Text {
+      if is_settled(town, place.name, found.block.value, district) {
+        result is :accepted(chosen)
+          and chosen.address.district == district
+          and chosen.address.block == found.block.value
+      }
+    }
+  }
+
   typed = unicode.trim(line)
-  judge(town, line, typed, places.find(town, typed))
+  matches = places.find(town, typed)
+  outcome = judge(town, line, typed, matches)
+
+  // `judge` has made each of these calls, so their claims hold.
+  prove every place in matches { town.areas(place.name) returns _ }
+  outcome
+}
+
+spec fn is_settled(town: Town, name: Str, block: Int, district: Str) -> Bool {
+  town.may_mean(name, district, block) and every other: Text {
+    if town.may_mean(name, other, block) { other == district }
+  }
 }
 
 fn judge(town: Town, line: Str, typed: Str, matches: [Match]) -> Verdict {
@@ -32,9 +90,33 @@ fn judge(town: Town, line: Str, typed: Str, matches: [Match]) -> Verdict {
     any place in matches { is_covered(chosen.address, town.areas(place.name)) }
   }
 
+  claim if matches is [place]
+      and place.fit is :whole
+      and numbers.read(place.rest) is [found]
+      and found.is_certain
+      and found.house is not none {
+    every area in town.areas(place.name) {
+      if is_only_holder(area, town.areas(place.name), found.block.value) {
+        result is :accepted(chosen)
+          and chosen.address.district == area.district
+          and chosen.address.block == found.block.value
+      }
+    }
+  }
+
   readings = all_readings(town, line, matches)
+  proof if matches is [place] and numbers.read(place.rest) is [found] {
+    only_holder_has_no_rival(town, town.full_name(), place, town.areas(place.name), found, readings)
+  }
+
   if verdict.accepted_reading(typed, readings) is some(reading) { return :accepted(reading) }
   :review(verdict.review_of(readings) else suggest_districts(town, typed, matches))
+}
+
+spec fn is_only_holder(area: Area, areas: [Area], block: Int) -> Bool {
+  area.blocks.has(block) and every other in areas {
+    if other.blocks.has(block) { other.district == area.district }
+  }
 }
 
 spec fn is_covered(located: Address, areas: [Area]) -> Bool {
@@ -43,19 +125,23 @@ spec fn is_covered(located: Address, areas: [Area]) -> Bool {
   }
 }
 
-spec fn offers(readings: [Reading], place: Match, area: Area) -> Bool {
-  any it in readings {
-    it.is_block_listed and it.fit == place.fit and it.address.district == area.district
-  }
-}
-
-// Every area that has one of these blocks is among the readings.
-spec fn offers_all(readings: [Reading], place: Match, areas: [Area], options: [Numbers]) -> Bool {
-  every found in options {
-    every area in areas {
-      if area.blocks.has(found.block.value) { offers(readings, place, area) }
-    }
-  }
+spec fn is_reading_of(
+  it: Reading,
+  town_name: Str,
+  place: Match,
+  area: Area,
+  found: Numbers,
+) -> Bool {
+  it.address.district == area.district
+    and it.address.block == found.block.value
+    and it.address.house == found.house?.value
+    and it.address.building == found.dwelling.value.building
+    and it.address.apartment == found.dwelling.value.apartment
+    and it.address.is_written_in(town_name, area.numbering)
+    and it.is_block_listed == area.blocks.has(found.block.value)
+    and it.lacks_house == (area.numbering is :blocks and found.house is none)
+    and it.fit == place.fit
+    and it.is_certain == found.is_certain
 }
 
 // With no reading to offer, the candidates are the districts that may have been meant.
@@ -70,12 +156,20 @@ fn suggest_districts(town: Town, typed: Str, matches: [Match]) -> Review {
 
 fn all_readings(town: Town, line: Str, matches: [Match]) -> List<Reading> {
   claim every place in matches {
-    offers_all(result, place, town.areas(place.name), numbers.read(place.rest))
+    every found in numbers.read(place.rest) {
+      every area in town.areas(place.name) {
+        any it in result { is_reading_of(it, town.full_name(), place, area, found) }
+      }
+    }
   }
 
   claim every it in result {
-    if it.is_block_listed {
-      any place in matches { is_covered(it.address, town.areas(place.name)) }
+    any place in matches {
+      any found in numbers.read(place.rest) {
+        any area in town.areas(place.name) {
+          is_reading_of(it, town.full_name(), place, area, found)
+        }
+      }
     }
   }
 
@@ -91,19 +185,25 @@ fn readings_at(
   areas: [Area],
   options: [Numbers],
 ) -> List<Reading> {
-  claim offers_all(result, place, areas, options)
+  claim every found in options {
+    every area in areas {
+      any it in result { is_reading_of(it, town.full_name(), place, area, found) }
+    }
+  }
+
   claim every it in result {
-    if it.is_block_listed { is_covered(it.address, areas) }
+    any found in options {
+      any area in areas { is_reading_of(it, town.full_name(), place, area, found) }
+    }
   }
 
   options.flat_map(found => areas.map(area => reading_in(town, line, place, area, found)))
 }
 
 fn reading_in(town: Town, line: Str, place: Match, area: Area, found: Numbers) -> Reading {
-  claim result.address.district == area.district and result.address.block == found.block.value
+  claim is_reading_of(result, town.full_name(), place, area, found)
   claim result.is_block_listed
     == any range in area.blocks.ranges { range.first <= result.address.block <= range.last }
-  claim result.fit == place.fit and result.is_certain == found.is_certain
 
   typed = address.typed_parts(place, found)
   standard = address.standard_parts(town.full_name(), area.district, area.numbering, found)
@@ -114,5 +214,40 @@ fn reading_in(town: Town, line: Str, place: Match, area: Area, found: Numbers) -
     is_block_listed: area.blocks.has(found.block.value),
     lacks_house: area.numbering is :blocks and found.house is none,
     is_certain: found.is_certain,
+  }
+}
+
+// Where there's one name and one way to read its numbers, readings differ only in their district.
+proof fn only_holder_has_no_rival(
+  town: Town,
+  town_name: Str,
+  place: Match,
+  areas: [Area],
+  found: Numbers,
+  readings: [Reading],
+) {
+  require every area in areas {
+    town.numbering(area.district) == area.numbering
+      and any it in readings { is_reading_of(it, town_name, place, area, found) }
+  }
+
+  require every it in readings {
+    any area in areas { is_reading_of(it, town_name, place, area, found) }
+  }
+
+  claim every area in areas {
+    if is_only_holder(area, areas, found.block.value) {
+      any it in readings {
+        is_reading_of(it, town_name, place, area, found)
+          and every other in readings { not other.is_block_listed or other.address == it.address }
+      }
+    }
+  }
+
+  address.parts_decide_the_form(town_name)
+  prove every one in readings {
+    every other in readings {
+      if one.address.district == other.address.district { one.address == other.address }
+    }
   }
 }

@@ -30,6 +30,10 @@ pub spec fn Town.has_block(self, district: Str, block: Int) -> Bool {
   @places.row(district) is some(place) and place.district is some(found) and found.blocks.has(block)
 }
 
+pub spec fn Town.numbering(self, district: Str) -> Numbering? {
+  @places.row(district)?.district?.numbering
+}
+
 // Whether an address with this name and this block may be in the district.
 pub spec fn Town.may_mean(self, name: Str, district: Str, block: Int) -> Bool {
   @has_block(district, block)
@@ -112,6 +116,8 @@ pub fn Town.areas(self, name: Str) -> List<Area> {
         == any area in result { area.district == district and area.blocks.has(block) }
     }
   }
+
+  claim every area in result { @numbering(area.district) == area.numbering }
 
   place = @places.get(name) else return []
   var covered = place.successors
