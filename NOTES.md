@@ -22,7 +22,8 @@
 - The standard form is that of a resident's record: the town's full name, the district as the clerks
   listed it, and then narrow digits, as in `3番4号`.
 - A name can be both a district's and a former name, with one block under both. Such an address goes
-  to review by rule 2, unless it's exactly in the district's standard form, where rule 3 wins.
+  to review by rule 2, unless it's exactly in the district's standard form, where rule 3 wins. That's so
+  however the table spells the two, as with a district 大字五日市 and a former 五日市.
 - A name always comes back as it's listed, so a typed `3番町` or `2丁目` becomes the listed `三番町` or
   `二丁目`. That isn't a conversion under rule 1.
 - A former name's block and house numbers carry over as they are.
@@ -31,6 +32,8 @@
 - Place names match whatever their spaces, widths and numeral styles, with or without a leading 大字,
   and across ケ/ヶ/ヵ/が/ガ, ノ/の/之 and ツ/ッ/つ. List any other spelling, such as 澤 for 沢, as a former name.
 - A name's last numeral has to be typed in kanji, and a listed name can't end in a digit.
+- If two districts' names match each other, as 三道 and 参道 do, one that's typed as it's listed is
+  the one that's meant. Failing that, it's those whose numerals are typed as they're listed.
 - Two former names that would match each other are refused as `spelled_differently`.
 - The town's name may be left out. But if the prefecture or county is typed, what follows has to be
   the town's name or a former name, since a neighboring town may share a district's name.

@@ -97,7 +97,7 @@ fn matches_at(town: Town, typed_town: Str, text: Str) -> List<Match> {
 
     // A digit after a name is a number, so 十余3 never stands for 十余三.
     if not last_is(typed_name, numeral.is_arabic) {
-      for name in closest_spellings(town.names_with_key(key), trim_start(typed_name)) {
+      for name in meant_names(town, town.names_with_key(key), trim_start(typed_name)) {
         found.push(Match { name, typed_town, typed_name, rest })
       }
     }
@@ -116,7 +116,16 @@ fn matches_at(town: Town, typed_town: Str, text: Str) -> List<Match> {
   found
 }
 
-// Chooses among listed names that share a key, such as 三道 and 参道.
+// Of the names that share a key, spelling tells only districts apart. It never chooses between a
+// district and a former name, since that's for the block to settle.
+fn meant_names(town: Town, take listed: List<Text>, typed: Str) -> List<Text> {
+  if listed.size <= 1 { return listed }
+  districts = listed.filter(name => town.district(name) is not none)
+  former = listed.filter(name => not districts.has(name))
+  (closest_spellings(districts, typed) + former).sorted_by(name => name != typed)
+}
+
+// Chooses among districts that share a key, such as 三道 and 参道.
 fn closest_spellings(listed: [Text], typed: Str) -> List<Text> {
   if listed.has(typed) { return [typed] }
   alike = listed.filter(name => names.numerals_in(name) == names.numerals_in(typed))

@@ -101,6 +101,19 @@ test "a district that gave up some blocks is a former name for those" {
   expect shown("{prefix}六本木31番1号") == "緑ケ丘31番1号"
 }
 
+test "a district and a former name that are spelled differently are still one name" {
+  (district, former) = each(("大字五日市", "五日市"), ("緑ケ丘", "緑が丘"), ("三番町", "3番町"))
+  town = town_of(
+    "TOWN {prefix}\nDISTRICT {district} lots 1-9\nDISTRICT 東 lots 1-99\nFORMER {former} 東 9-10"
+  )
+  name = each(district, former)
+  expect shown("{name}8", town) == "{district}8番地"
+  expect shown("{name}10", town) == "東10番地"
+  expect Set.of(forms_of(rewrite(town, "{name}9")))
+    == Set.of(["{prefix}{district}9番地", "{prefix}東9番地"])
+  expect_unchanged(town, "{prefix}{district}9番地")
+}
+
 test "only a former name may stand in the town's place" {
   expect shown("三重県三重郡九鬼村四日市5") == "大字四日市5番地"
   expect shown("三重県三重郡一番町1-1") == "unknown_place: 一番町"
