@@ -205,10 +205,18 @@ fn reading_in(town: Town, line: Str, place: Match, area: Area, found: Numbers) -
   claim result.is_block_listed
     == any range in area.blocks.ranges { range.first <= result.address.block <= range.last }
 
-  typed = address.typed_parts(place, found)
   standard = address.standard_parts(town.full_name(), area.district, area.numbering, found)
+  located = Address(standard, found)
+
+  // A standard form may have been cut into other parts, if a former name begins with the town's.
+  typed = if located.standard == unicode.trim(line) {
+    standard
+  } else {
+    address.typed_parts(place, found)
+  }
+
   Reading {
-    address: Address(standard, found),
+    address: located,
     changes: changes.between(line, typed, standard, is_renamed: area.district != place.name),
     fit: place.fit,
     is_block_listed: area.blocks.has(found.block.value),

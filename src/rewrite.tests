@@ -60,8 +60,8 @@ test "an address that the table doesn't bear out goes to review" {
   expect shown("東京都港区六本木1-1") == "unknown_place: "
 }
 
-fn changes_of(typed: Str) -> List<Text> {
-  :accepted(reading) = rewrite(sample_town(), typed) else panic("it went to review")
+fn changes_of(typed: Str, town: Town = sample_town()) -> List<Text> {
+  :accepted(reading) = rewrite(town, typed) else panic("it went to review")
   reading.changes.map(change => "{change.kind.name}:{change.from}>{change.to}")
 }
 
@@ -82,6 +82,12 @@ test "each part that changed is reported, and no other" {
 test "a former name is replaced, and the change says so" {
   expect shown("5軒家五ノ五") == "一番町5番5号"
   expect changes_of("{prefix}五軒家5番5号") == ["former_name:五軒家>一番町"]
+}
+
+test "a standard form has no changes, even if it spells a former name" {
+  town = town_of("TOWN 三重県 三重郡 八千代町\nDISTRICT 東 lots 1-9\nFORMER 八千代町東 東")
+  expect_unchanged(town, "{prefix}東5番地")
+  expect changes_of("{prefix}東5番地 ", town) == ["spacing: >"]
 }
 
 test "a former name of several districts goes to review unless the block settles it" {
