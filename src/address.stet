@@ -20,9 +20,13 @@ pub spec fn Address.is_written_in(self, town: Str, numbering: Numbering) -> Bool
   block = signed_decimal(@block) + if numbering is :lots { "番地" } else { "番" }
   house_marker = if numbering is :lots { "" } else { "号" }
   house = if @house is some(number) { signed_decimal(number) + house_marker } else { [] }
+  @standard == town + @district + block + house + @written_dwelling()
+}
+
+pub spec fn Address.written_dwelling(self) -> [u8] {
   building = if @building is some(name) { " " + name } else { "" }
   apartment = if @apartment is some(number) { " " + number + "号室" } else { "" }
-  @standard == town + @district + block + house + building + apartment
+  building + apartment
 }
 
 pub proof fn parts_decide_the_form(town: Str) {
@@ -37,6 +41,8 @@ pub proof fn parts_decide_the_form(town: Str) {
 
 // An address's text, cut into its parts. Any of them may be empty.
 pub data Parts { town: Text, district: Text, block: Text, house: Text, dwelling: Text }
+
+pub spec fn Parts.text(self) -> [u8] { @town + @district + @block + @house + @dwelling }
 
 pub fn Parts.joined(self) -> Text { "{@town}{@district}{@block}{@house}{@dwelling}" }
 

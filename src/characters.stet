@@ -2,7 +2,22 @@
 import unicode
 import ./numeral
 
-pub fn trim_start(text: Str) -> Str { unicode.split_prefix_where(text, c => c.is_space()).1 }
+// Returns the spaces that begin the text, what's between, and the spaces that end it.
+pub fn split_spaces(text: Str) -> (Str, Str, Str) {
+  claim text == result.0 + result.1 + result.2
+
+  (before, rest) = unicode.split_prefix_where(text, c => c.is_space())
+  (middle, after) = unicode.split_suffix_where(rest, c => c.is_space())
+  (before, middle, after)
+}
+
+pub fn trim(text: Str) -> Str { split_spaces(text).1 }
+
+pub fn trim_start(text: Str) -> Str {
+  claim text.ends_with(result)
+
+  unicode.split_prefix_where(text, c => c.is_space()).1
+}
 
 pub fn trim_end(text: Str) -> Str { unicode.split_suffix_where(text, c => c.is_space()).0 }
 
@@ -50,6 +65,8 @@ pub fn is_word_letter(c: Char) -> Bool {
 // A link joins the numbers of an address. It's a dash, or a の that a numeral follows. Returns what
 // follows the link and the spaces around it, or none if the text doesn't begin with one.
 pub fn after_link(text: Str) -> Str? {
+  claim if result is some(after) { text.ends_with(after) }
+
   var rest = trim_start(text)
   first = try rest.next_char()
   after = trim_start(rest)

@@ -9,7 +9,7 @@ import ./numeral
 // A value, and the stretch of the address that it was read from.
 pub data Typed<T> { value: T, text: Text }
 
-// One reading. The texts of its parts add up to all that was read.
+// One reading.
 pub data Numbers {
   block: Typed<Number>,
   house: Typed<Number>?,
@@ -17,8 +17,13 @@ pub data Numbers {
   is_certain: Bool,
 }
 
+// All that was read.
+pub spec fn Numbers.text(self) -> [u8] { @block.text + (@house?.text else "") + @dwelling.text }
+
 // Returns every reading of the text, or nothing if it's unreadable.
 pub fn read(text: Str) -> List<Numbers> {
+  claim every it in result { it.text() == text }
+
   (run, after_run) = numeral.split_first(skip_separator(text))
   if run.is_empty() or dwelling.claims_number(after_run) { return [] }
   if mixes_styles(after_run) or numeral.starts_with_arabic(after_run) { return [] }
@@ -36,6 +41,8 @@ pub fn read(text: Str) -> List<Numbers> {
 }
 
 fn read_after_block(block: Typed<Number>, text: Str) -> List<Numbers> {
+  claim every it in result { it.text() == block.text + text }
+
   (run, after_run) = numeral.split_first(skip_separator(text))
   if run.is_empty() or dwelling.claims_number(after_run) { return without_house(block, text) }
 
@@ -77,6 +84,8 @@ fn read_after_block(block: Typed<Number>, text: Str) -> List<Numbers> {
 // A lone number that runs into a word may be part of a place that isn't listed, as in 3本松 or
 // 三番町.
 fn without_house(block: Typed<Number>, rest: Str) -> List<Numbers> {
+  claim every it in result { it.text() == block.text + rest }
+
   is_certain = if after_link(rest) is not none or numeral.starts_with_arabic(rest) {
     // "5-32階" may have swallowed a house number.
     trim_start(numeral.split_first(skip_separator(rest)).1).starts_with("号室")
@@ -97,6 +106,8 @@ fn finish(
   rest: Str,
   is_certain: Bool,
 ) -> List<Numbers> {
+  claim every it in result { it.text() == block.text + (house?.text else "") + rest }
+
   dwelling.read(rest).map(value => Numbers {
     block,
     house,
@@ -107,11 +118,15 @@ fn finish(
 
 // Reads `run` as the number of the part of `text` that comes before `rest`.
 fn typed_number(run: Str, text: Str, rest: Str) -> Typed<Number>? {
+  claim if result is some(number) and text.ends_with(rest) { number.text + rest == text }
+
   Typed { value: try numeral.value(run), text: text.trim_suffix(rest) }
 }
 
 // Returns each number that may be meant where kanji run into a name: 43 or 4, for 四三井ビル.
 fn cuts_before_name(run: Str, text: Str, after_run: Str) -> List<Typed<Number>> {
+  claim every cut in result { text.starts_with(cut.text) }
+
   var cuts = List<Typed<Number>>(), kept = run
   for _ in 0..=dwelling.max_numerals_in_name {
     if typed_number(kept, text, run.trim_prefix(kept) + after_run) is some(cut) { cuts.push(cut) }
@@ -122,6 +137,8 @@ fn cuts_before_name(run: Str, text: Str, after_run: Str) -> List<Typed<Number>> 
 }
 
 fn after_marker(text: Str, markers: [Str]) -> Str? {
+  claim if result is some(rest) { text.ends_with(rest) }
+
   for marker in markers {
     if trim_start(text).strip_prefix(marker) is some(rest) { return rest }
   }

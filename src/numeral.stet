@@ -60,6 +60,8 @@ pub fn starts_with_arabic(text: Str) -> Bool { text.first_chars(1).chars.any(is_
 // Returns the run of numerals that begins the text, and the rest. A run is all Arabic or all kanji,
 // so the one in "4三井ビル" is just the 4.
 pub fn split_first(text: Str) -> (Str, Str) {
+  claim text == result.0 + result.1
+
   if starts_with_arabic(text) {
     unicode.split_prefix_where(text, is_arabic)
   } else {

@@ -25,9 +25,16 @@ pub data Match {
   fit: Fit = :whole,
 }
 
+pub spec fn Match.text(self) -> [u8] { @typed_town + @typed_name + @rest }
+
 pub fn find(town: Town, address: Str) -> List<Match> {
+  claim every it in result { it.text() == address }
+
   var found = List<Match>()
   for text in after_town_names(town, address) {
+    invariant every it in found { it.text() == address }
+
+    prove address.trim_suffix(text) + text == address
     found.append(matches_at(town, address.trim_suffix(text), text))
   }
 
@@ -65,6 +72,8 @@ fn fit_among(matches: [Match], place: Match) -> Fit {
 // Returns each place where the district may begin. Any part of the town's name may be left out, and
 // a district's name may itself begin with the town's.
 fn after_town_names(town: Town, address: Str) -> List<Str> {
+  claim every text in result { address.ends_with(text) }
+
   var starts: List<Str> = [address]
   var rest = address
   for name in town.name_parts {
@@ -80,6 +89,8 @@ fn after_town_names(town: Town, address: Str) -> List<Str> {
 
 // Returns each beginning of the text that could be a name, shortest first.
 fn beginnings(text: Str) -> List<Str> {
+  claim every start in result { text.starts_with(start) }
+
   var found = List<Str>(), size = 0
   for letter in unicode.graphemes(text.first_chars(max_typed_name_chars)) {
     size += letter.size
@@ -90,6 +101,8 @@ fn beginnings(text: Str) -> List<Str> {
 }
 
 fn matches_at(town: Town, typed_town: Str, text: Str) -> List<Match> {
+  claim every it in result { it.text() == typed_town + text }
+
   var found = List<Match>()
   for typed_name in beginnings(text) {
     rest = text.trim_prefix(typed_name)

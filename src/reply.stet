@@ -30,6 +30,11 @@ pub type Refusal =
   | maybe_saved
 
 pub fn of_verdict(outcome: Verdict) -> Reply {
+  claim (result is :ok(_)) == (outcome is :accepted(_))
+  claim if result is :ok(sent) and outcome is :accepted(reading) {
+    sent.address == reading.address and sent.changes == reading.changes
+  }
+
   match outcome {
     :accepted(reading) => :ok(Rewritten { address: reading.address, changes: reading.changes })
     :review(review) => :review(review)

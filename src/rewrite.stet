@@ -1,7 +1,7 @@
 // Rewrites one address: it reads it in every way that the town's table allows, and then decides.
-import unicode
 import ./address { Address }
 import ./changes
+import ./characters { trim }
 import ./numbers { Numbers }
 import ./places { Match }
 import ./town { Area, Town }
@@ -11,7 +11,7 @@ pub fn rewrite(town: Town, line: Str) -> Verdict {
   // **Real addresses.** What's accepted is in a district and a block that the town has.
   claim if town.is_consistent() and result is :accepted(chosen) {
     town.has_block(chosen.address.district, chosen.address.block)
-      and any place in places.find(town, unicode.trim(line)) {
+      and any place in places.find(town, trim(line)) {
         town.may_mean(place.name, chosen.address.district, chosen.address.block)
       }
   }
@@ -25,8 +25,8 @@ pub fn rewrite(town: Town, line: Str) -> Verdict {
   // another district too.
   claim if town.is_consistent()
       and result is :accepted(chosen)
-      and chosen.address.standard != unicode.trim(line) {
-    every place in places.find(town, unicode.trim(line)) {
+      and chosen.address.standard != trim(line) {
+    every place in places.find(town, trim(line)) {
       every found in numbers.read(place.rest) {
         every district: Text {
           if place.fit is not :inside_longer_name
@@ -41,7 +41,7 @@ pub fn rewrite(town: Town, line: Str) -> Verdict {
   // **Settled by its block.** A plain address is accepted if just one district has its name and its
   // block.
   claim if town.is_consistent()
-      and places.find(town, unicode.trim(line)) is [place]
+      and places.find(town, trim(line)) is [place]
       and place.fit is :whole
       and numbers.read(place.rest) is [found]
       and found.is_certain
@@ -55,13 +55,29 @@ pub fn rewrite(town: Town, line: Str) -> Verdict {
     }
   }
 
-  typed = unicode.trim(line)
+  // **Changes.** Every difference from what was typed is reported, as the kind that it is.
+  claim if result is :accepted(chosen) {
+    any place in places.find(town, trim(line)) {
+      reports_changes(chosen, town.full_name(), line, place.name)
+    }
+  }
+
+  typed = trim(line)
   matches = places.find(town, typed)
   outcome = judge(town, line, typed, matches)
 
   // `judge` has made each of these calls, so their claims hold.
   prove every place in matches { town.areas(place.name) returns _ }
   outcome
+}
+
+spec fn reports_changes(it: Reading, town_name: Str, line: Str, name: Str) -> Bool {
+  opaque
+  changes.account_for(it.changes, line, it.address.standard)
+    and (if it.address.standard == line and line == trim(line) { it.changes.is_empty() })
+    and every change in it.changes {
+      change.is_labeled(town_name, it.address, is_renamed: name != it.address.district)
+    }
 }
 
 spec fn is_settled(town: Town, name: Str, block: Int, district: Str) -> Bool {
@@ -173,6 +189,12 @@ fn all_readings(town: Town, line: Str, matches: [Match]) -> List<Reading> {
     }
   }
 
+  claim if every place in matches { place.text() == trim(line) } {
+    every it in result {
+      any place in matches { reports_changes(it, town.full_name(), line, place.name) }
+    }
+  }
+
   matches.flat_map(
     place => readings_at(town, line, place, town.areas(place.name), numbers.read(place.rest))
   )
@@ -197,6 +219,10 @@ fn readings_at(
     }
   }
 
+  claim if place.text() == trim(line) and every found in options { found.text() == place.rest } {
+    every it in result { reports_changes(it, town.full_name(), line, place.name) }
+  }
+
   options.flat_map(found => areas.map(area => reading_in(town, line, place, area, found)))
 }
 
@@ -205,15 +231,15 @@ fn reading_in(town: Town, line: Str, place: Match, area: Area, found: Numbers) -
   claim result.is_block_listed
     == any range in area.blocks.ranges { range.first <= result.address.block <= range.last }
 
+  claim if place.text() == trim(line) and found.text() == place.rest {
+    reports_changes(result, town.full_name(), line, place.name)
+  }
+
   standard = address.standard_parts(town.full_name(), area.district, area.numbering, found)
   located = Address(standard, found)
 
   // A standard form may have been cut into other parts, if a former name begins with the town's.
-  typed = if located.standard == unicode.trim(line) {
-    standard
-  } else {
-    address.typed_parts(place, found)
-  }
+  typed = if located.standard == trim(line) { standard } else { address.typed_parts(place, found) }
 
   Reading {
     address: located,
