@@ -31,7 +31,8 @@ pub fn find(town: Town, address: Str) -> List<Match> {
   claim every it in result { it.text() == address }
 
   var found = List<Match>()
-  for text in after_town_names(town, address) {
+  starts = after_town_names(town, address)
+  for text in starts {
     invariant every it in found { it.text() == address }
 
     prove address.trim_suffix(text) + text == address
@@ -40,7 +41,7 @@ pub fn find(town: Town, address: Str) -> List<Match> {
 
   found
     .filter(it => not may_be_another_town(town, it))
-    .map(it => Match { ..it, fit: fit_among(found, it) })
+    .map(it => Match { ..it, fit: fit_among(found, it, after_town: starts[starts.size - 1]) })
 }
 
 // What directly follows a prefecture or a county is a municipality, even if a district here has the
@@ -52,8 +53,10 @@ fn may_be_another_town(town: Town, place: Match) -> Bool {
     and town.district(place.name) is not none
 }
 
-fn fit_among(matches: [Match], place: Match) -> Fit {
-  var fit = Fit.whole
+fn fit_among(matches: [Match], place: Match, after_town: Str) -> Fit {
+  cuts_town_name =
+    place.rest.strip_suffix(after_town) is some(cut) and cut.chars.any(numeral.is_kanji)
+  var fit: Fit = if cuts_town_name { :cuts_last_numeral } else { :whole }
   for longer in matches {
     if longer.rest.size >= place.rest.size { continue }
     overlap = place.rest.trim_suffix(longer.rest)

@@ -43,3 +43,10 @@ test "the numerals of the town's own name are protected" {
   town = town_of("TOWN 東三川町\nDISTRICT 東 lots 3\nDISTRICT 二条 lots 1")
   expect shown("東三川町2条1", town) == ["東|三川町2条1|inside_longer_name", "二条|1|whole"]
 }
+
+test "a numeral of the town's name is protected even if no district follows" {
+  town = town_of("TOWN 十余三 村\nDISTRICT 十余 lots 1-99")
+  expect shown("十余三番地", town) == ["十余|三番地|cuts_last_numeral"]
+  expect shown("十余四番地", town) == ["十余|四番地|whole"]
+  expect shown("十余3番地", town) == ["十余|3番地|whole"]
+}
