@@ -29,6 +29,13 @@ pub spec fn Address.written_dwelling(self) -> [u8] {
   building + apartment
 }
 
+pub spec fn Address.has_numbers(self, found: Numbers) -> Bool {
+  @block == found.block.value
+    and @house == found.house?.value
+    and @building == found.dwelling.value.building
+    and @apartment == found.dwelling.value.apartment
+}
+
 pub proof fn parts_decide_the_form(town: Str) {
   claim every one: Address, other: Address, numbering: Numbering {
     if one.is_written_in(town, numbering)

@@ -27,8 +27,19 @@ pub data Match {
 
 pub spec fn Match.text(self) -> [u8] { @typed_town + @typed_name + @rest }
 
+// Whether the name was typed letter for letter as it's listed.
+pub fn Match.is_exact(self) -> Bool { trim_start(@typed_name) == @name }
+
+// Whether what's left to be read as numbers has the end of another of the names, as that's listed.
+pub spec fn Match.cuts_into_any(self, matches: [Match]) -> Bool {
+  any longer in matches { longer.rest.size < @rest.size and longer.is_exact() }
+}
+
 pub fn find(town: Town, address: Str) -> List<Match> {
   claim every it in result { it.text() == address }
+  claim every it in result {
+    if it.fit is :whole { not it.cuts_into_any(result) }
+  }
 
   var found = List<Match>()
   starts = after_town_names(town, address)
@@ -54,6 +65,11 @@ fn may_be_another_town(town: Town, place: Match) -> Bool {
 }
 
 fn fit_among(matches: [Match], place: Match, after_town: Str) -> Fit {
+  claim if result is :whole { not place.cuts_into_any(matches) }
+  claim if result is :inside_longer_name {
+    any longer in matches { longer.rest.size < place.rest.size }
+  }
+
   cuts_town_name =
     place.rest.strip_suffix(after_town) is some(cut) and cut.chars.any(numeral.is_kanji)
   var fit: Fit = if cuts_town_name { :cuts_last_numeral } else { :whole }
@@ -64,7 +80,9 @@ fn fit_among(matches: [Match], place: Match, after_town: Str) -> Fit {
     if is_inside_town_name { return :inside_longer_name }
 
     // 本町3番 may well be a block, even where 本町三番 is listed.
-    if not names.numerals_in(longer.name).ends_with(names.numerals_in(overlap)) { continue }
+    has_listed_numerals =
+      longer.is_exact() or names.numerals_in(longer.name).ends_with(names.numerals_in(overlap))
+    if not has_listed_numerals { continue }
     if not trim_start(overlap).chars.all(numeral.is_numeral) { return :inside_longer_name }
     fit = :cuts_last_numeral
   }

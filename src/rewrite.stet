@@ -1,5 +1,6 @@
 // Rewrites one address: it reads it in every way that the town's table allows, and then decides.
 import ./address { Address }
+import ./blocks { Number }
 import ./changes
 import ./characters { trim }
 import ./numbers { Numbers }
@@ -7,7 +8,18 @@ import ./places { Match }
 import ./town { Area, Town }
 import ./verdict { Reading, Review, Verdict }
 
+part proofs/rewrite
+
 pub fn rewrite(town: Town, line: Str) -> Verdict {
+  // **Numerals in names.** The numbers of a rewritten address all come from after the end of each
+  // listed name that it was found to have.
+  claim if result is :accepted(chosen) and chosen.address.standard != trim(line) {
+    any place in places.find(town, trim(line)) {
+      not place.cuts_into_any(places.find(town, trim(line)))
+        and any found in numbers.read(place.rest) { chosen.address.has_numbers(found) }
+    }
+  }
+
   // **Real addresses.** What's accepted is in a district and a block that the town has.
   claim if town.is_consistent() and result is :accepted(chosen) {
     town.has_block(chosen.address.district, chosen.address.block)
@@ -68,6 +80,10 @@ pub fn rewrite(town: Town, line: Str) -> Verdict {
 
   // `judge` has made each of these calls, so their claims hold.
   prove every place in matches { town.areas(place.name) returns _ }
+  proof if matches is [place] and numbers.read(place.rest) is [found] and town.is_consistent() {
+    settled_block_has_only_holder(town, place.name, town.areas(place.name), found.block.value)
+  }
+
   outcome
 }
 
@@ -81,6 +97,7 @@ spec fn reports_changes(it: Reading, town_name: Str, line: Str, name: Str) -> Bo
 }
 
 spec fn is_settled(town: Town, name: Str, block: Int, district: Str) -> Bool {
+  opaque
   town.may_mean(name, district, block) and every other: Text {
     if town.may_mean(name, other, block) { other == district }
   }
@@ -130,6 +147,7 @@ fn judge(town: Town, line: Str, typed: Str, matches: [Match]) -> Verdict {
 }
 
 spec fn is_only_holder(area: Area, areas: [Area], block: Int) -> Bool {
+  opaque
   area.blocks.has(block) and every other in areas {
     if other.blocks.has(block) { other.district == area.district }
   }
@@ -149,10 +167,7 @@ spec fn is_reading_of(
   found: Numbers,
 ) -> Bool {
   it.address.district == area.district
-    and it.address.block == found.block.value
-    and it.address.house == found.house?.value
-    and it.address.building == found.dwelling.value.building
-    and it.address.apartment == found.dwelling.value.apartment
+    and it.address.has_numbers(found)
     and it.address.is_written_in(town_name, area.numbering)
     and it.is_block_listed == area.blocks.has(found.block.value)
     and it.lacks_house == (area.numbering is :blocks and found.house is none)
@@ -248,40 +263,5 @@ fn reading_in(town: Town, line: Str, place: Match, area: Area, found: Numbers) -
     is_block_listed: area.blocks.has(found.block.value),
     lacks_house: area.numbering is :blocks and found.house is none,
     is_certain: found.is_certain,
-  }
-}
-
-// Where there's one name and one way to read its numbers, readings differ only in their district.
-proof fn only_holder_has_no_rival(
-  town: Town,
-  town_name: Str,
-  place: Match,
-  areas: [Area],
-  found: Numbers,
-  readings: [Reading],
-) {
-  require every area in areas {
-    town.numbering(area.district) == area.numbering
-      and any it in readings { is_reading_of(it, town_name, place, area, found) }
-  }
-
-  require every it in readings {
-    any area in areas { is_reading_of(it, town_name, place, area, found) }
-  }
-
-  claim every area in areas {
-    if is_only_holder(area, areas, found.block.value) {
-      any it in readings {
-        is_reading_of(it, town_name, place, area, found)
-          and every other in readings { not other.is_block_listed or other.address == it.address }
-      }
-    }
-  }
-
-  address.parts_decide_the_form(town_name)
-  prove every one in readings {
-    every other in readings {
-      if one.address.district == other.address.district { one.address == other.address }
-    }
   }
 }

@@ -43,6 +43,7 @@ pub spec fn Town.may_mean(self, name: Str, district: Str, block: Int) -> Bool {
 
 // Whether each former name covers only districts and blocks that the town has.
 pub spec fn Town.is_consistent(self) -> Bool {
+  opaque
   every name: Text {
     if @places.row(name) is some(place) {
       every successor in place.successors {

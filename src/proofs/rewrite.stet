@@ -1,0 +1,56 @@
+// Lemmas for the claim that a block settles an address.
+part of rewrite
+
+// Where there's one name and one way to read its numbers, readings differ only in their district.
+proof fn only_holder_has_no_rival(
+  town: Town,
+  town_name: Str,
+  place: Match,
+  areas: [Area],
+  found: Numbers,
+  readings: [Reading],
+) {
+  require every area in areas {
+    town.numbering(area.district) == area.numbering
+      and any it in readings { is_reading_of(it, town_name, place, area, found) }
+  }
+
+  require every it in readings {
+    any area in areas { is_reading_of(it, town_name, place, area, found) }
+  }
+
+  claim every area in areas {
+    if is_only_holder(area, areas, found.block.value) {
+      any it in readings {
+        is_reading_of(it, town_name, place, area, found)
+          and every other in readings { not other.is_block_listed or other.address == it.address }
+      }
+    }
+  }
+
+  address.parts_decide_the_form(town_name)
+  prove every one in readings {
+    every other in readings {
+      if one.address.district == other.address.district { one.address == other.address }
+    }
+  }
+}
+
+proof fn settled_block_has_only_holder(town: Town, name: Str, areas: [Area], block: Number) {
+  require every district: Text {
+    town.may_mean(name, district, block)
+      == any area in areas { area.district == district and area.blocks.has(block) }
+  }
+
+  claim every district: Text {
+    if is_settled(town, name, block, district) {
+      any area in areas {
+        area.district == district and is_only_holder(area, areas, block)
+      }
+    }
+  }
+
+  prove every area in areas {
+    if area.blocks.has(block) { town.may_mean(name, area.district, block) }
+  }
+}
