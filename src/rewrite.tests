@@ -1,5 +1,5 @@
 import random
-import ./samples { sample_town, Style, town_of, write_number }
+import ./samples { is_numeral, sample_town, Style, town_of, write_number }
 
 const prefix = "三重県三重郡八千代町"
 
@@ -276,9 +276,89 @@ test "however a town's names overlap, each keeps its numerals and its standard f
     expect_unchanged(town, "本町{name}{lot}番地")
 
     // The lot's kanji may spell a longer name, but never leave a shorter one.
-    typed = "本町{name}{write_number(lot, Style.all[rng.below(Style.all.size)])}番地"
-    if rewrite(town, typed) is :accepted(reading) {
-      expect reading.address.district.starts_with(name)
+    typed = "{name}{in_any_style(edit rng, lot)}番地"
+    outcome = rewrite(town, "本町{typed}")
+    if outcome is :accepted(reading) { expect reading.address.district.starts_with(name) }
+    if not listed.any(other => other != name and may_reach_lot(other, name, typed)) {
+      expect outcome is :accepted(_) and forms_of(outcome) == ["本町{name}{lot}番地"]
+    }
+  }
+}
+
+fn in_any_style(edit rng: random.Rng, number: Int) -> Text {
+  write_number(number, Style.all[rng.below(Style.all.size)])
+}
+
+// Returns whether another name may match as far as the numerals that the typed lot is among. It may
+// also begin where the town's name does.
+fn may_reach_lot(other: Str, name: Str, typed: Str) -> Bool {
+  rival = outline(other)
+  ["", "本町"].any(start => {
+    outline(start + typed).starts_with(rival)
+      and rival.size >= outline(start + name).trim_suffix("#").size
+  })
+}
+
+// Drops each 大字, and writes # for each run of numerals.
+fn outline(text: Str) -> Text {
+  var written = ""
+  for c in text.replace("大字", "").chars {
+    if not is_numeral(c) {
+      written.push_char(c)
+    } else if not written.ends_with("#") {
+      written.push('#')
+    }
+  }
+
+  written
+}
+
+type Listed = district | district_of_other_lots | former_name
+
+test "of any two short names, the longest that's typed is accepted, unless both can be read" {
+  letters = ["三", "十", "町", "番", "ノ"]
+  short = letters.map(letter => "本{letter}")
+  all_names = ["本"] + short + short.flat_map(start => letters.map(letter => start + letter))
+
+  var lots = Map<Text, Int>()
+  for lot in 1..=99 {
+    for style in Style.all { lots["{write_number(lot, style)}番地"] = lot }
+  }
+
+  role = each(Listed.all)
+  for first in all_names {
+    for second in all_names.filter(
+      it => it != first and (it.starts_with(first) or first.starts_with(it))
+    ) {
+      line: Text = match role {
+        :district => "DISTRICT {second} lots 1-99"
+        :district_of_other_lots => "DISTRICT {second} lots 100"
+        :former_name => "DISTRICT 新田 lots 1-99\nFORMER {second} 新田"
+      }
+
+      town = town_of("TOWN {prefix}\nDISTRICT {first} lots 1-99\n{line}")
+      for number in "3 １３ 三 四 十 十三 三十 三十三".words() {
+        for typed in ["{first}{number}番地", "{second}{number}番地"] {
+          spelled = [first, second].filter(name => typed.starts_with(name))
+          longest = spelled.max_by(name => name.size) else panic("one of them was typed")
+          readable = spelled.filter(name => {
+            lots.has(typed.trim_prefix(name))
+              and (name == first or role is not :district_of_other_lots)
+          })
+
+          if readable == [longest] {
+            district: Text = if longest == second and role is :former_name {
+              "新田"
+            } else {
+              longest
+            }
+
+            expect shown(typed, town) == "{district}{lots[typed.trim_prefix(longest)]}番地"
+          } else {
+            expect rewrite(town, typed) is :review(_)
+          }
+        }
+      }
     }
   }
 }

@@ -46,6 +46,10 @@ pub fn write_number(number: Int, style: Style) -> Text {
   }
 }
 
+pub fn is_numeral(c: Char) -> Bool {
+  c is '0'..='9' | '０'..='９' or "〇一二三四五六七八九十百千万零壱弐参拾萬".contains("{c}")
+}
+
 fn counted(number: Int) -> Text {
   if number >= 10_000 {
     return "{counted(number / 10_000)}万{counted(number % 10_000)}"
