@@ -177,7 +177,7 @@ fn building_name(typed: Str) -> Building? {
 // This keeps the leftovers of a misread address, such as "丁目3番" or ".4", from passing for a
 // name.
 fn begins_as_name(text: Str) -> Bool {
-  (numerals, rest) = unicode.split_prefix_where(text, numeral.is_numeral)
+  (numerals, rest) = unicode.split_prefix_where(text, c => numeral.is_numeral(c) or c is 'Ⅰ'..='ⅿ')
   if rest.starts_with("番地") or after_link(rest) is not none { return false }
   if rest.starts_with("号") {
     return not numerals.is_empty() and starts_with_part_of_building(rest)

@@ -61,8 +61,7 @@ test "an address that the table doesn't bear out goes to review" {
 }
 
 fn changes_of(typed: Str, town: Town = sample_town()) -> List<Text> {
-  :accepted(reading) = rewrite(town, typed) else panic("it went to review")
-  reading.changes.map(change => "{change.kind.name}:{change.from}>{change.to}")
+  accepted(town, typed).changes.map(change => "{change.kind.name}:{change.from}>{change.to}")
 }
 
 test "each part that changed is reported, and no other" {
@@ -144,7 +143,7 @@ fn readme_town() -> Town { town_of(readme_table.utf8_lossy()) }
 fn expect_home(town: Town, typed: Str, building: Str, apartment: Str) {
   standard = "{house} {building} {apartment}号室"
   expect shown(typed, town) == standard
-  :accepted(reading) = rewrite(town, typed) else panic("it went to review")
+  reading = accepted(town, typed)
   expect reading.address.building == building and reading.address.apartment == apartment
   expect_unchanged(town, prefix + standard)
 }
@@ -219,6 +218,13 @@ test "a lot's building may begin with numerals in two styles" {
   standard = "大字五日市5番地 21二号棟 201号室"
   expect shown("五日市5番地201号室 21二号棟", readme_town()) == standard
   expect_unchanged(readme_town(), prefix + standard)
+}
+
+test "a building's name may begin with a Roman numeral, but can't be just one" {
+  expect_home(readme_town(), "本町1-2-3 Ⅱ番館101", "Ⅱ番館", "101")
+  expect shown("五日市5{each("-Ⅱ", "番地Ⅱ", "-Ⅱ号")}", readme_town())
+    == "unreadable_numbers: 大字五日市"
+  expect shown("五日市5-Ⅱ桜荘", readme_town()) == "unclear_numbers: 大字五日市5番地 Ⅱ桜荘"
 }
 
 // ## The rules in NOTES.md, on generated towns and addresses
@@ -363,6 +369,64 @@ test "of any two short names, the longest that's typed is accepted, unless both 
   }
 }
 
+const name_words =
+  "桜荘 コーポ タワー のぞみ ノア 之江 室町 番町 棟方 階上 Fビル HOUSE 様方 𠮷田 (東館) 「桜」 ㈱桜"
+
+const name_numerals = "1 21 109 2000 一 三 十 八十八 二〇一 壱 千 21二 Ⅱ"
+const words_after_numerals = "井ビル 世紀 ノ瀬 の宮 番町 番館 番街 丁目ハイツ 号棟 号館 棟 階 F st"
+
+// Returns a building's name as it's written in a standard form. Words follow each of its numerals.
+fn any_building(edit rng: random.Rng) -> Text {
+  words = List.filled_by(1 + rng.below(3), _ => {
+    if rng.below(2) == 0 { return jumble(edit rng, name_words, 1) }
+    jumble(edit rng, name_numerals, 1) + jumble(edit rng, words_after_numerals, 1)
+  })
+
+  words.join(jumble(edit rng, "_ ・ - / & 第", 1))
+}
+
+// Returns a number of one to eight digits.
+fn any_number(edit rng: random.Rng) -> Number { 1 + rng.below(10.pow(1 + rng.below(8)) - 1) }
+
+test "a standard form that's written out from its parts comes back the same, in those parts" (
+  seed: u64,
+) {
+  var rng = random.new(seed)
+  town = town_of(
+    "TOWN 三重県 三重郡 八千代町\nDISTRICT 三番町 blocks 1-99999999\nDISTRICT 十余三 lots 1-99999999"
+  )
+  for _ in 0..5 {
+    (block, number) = (any_number(edit rng), any_number(edit rng))
+    starts: List<(Text, Number?)> = [
+      ("三番町{block}番{number}号", number),
+      ("十余三{block}番地{number}", number),
+      ("十余三{block}番地", none),
+    ]
+
+    name = any_building(edit rng)
+    numbered = name + jumble(edit rng, name_numerals, 1)
+    door = "0".repeat(rng.below(2)) + "{any_number(edit rng) / 10}"
+    ends: List<(Text, Text?, Text?)> = [
+      ("", none, none),
+      (" {door}号室", none, door),
+      (" {name}", name, none),
+      (" {name} {door}号室", name, door),
+      (" {numbered} {door}号室", numbered, door),
+    ]
+
+    for (start, house_number) in starts {
+      for (end, building, apartment) in ends {
+        standard = prefix + start + end
+        expect_unchanged(town, standard)
+        found = accepted(town, standard).address
+        expect found.district == start.first_chars(3)
+        expect found.block == block and found.house == house_number
+        expect found.building == building and found.apartment == apartment
+      }
+    }
+  }
+}
+
 // Returns an apartment's digits, and one way to type them.
 fn any_apartment(edit rng: random.Rng) -> (Text, Text) {
   number = 100 * (1 + rng.below(9)) + rng.below(10)
@@ -473,8 +537,13 @@ fn forms_of(outcome: Verdict) -> List<Text> {
   }
 }
 
+fn accepted(town: Town, typed: Str) -> Reading {
+  :accepted(reading) = rewrite(town, typed) else panic("{typed} went to review")
+  reading
+}
+
 fn expect_unchanged(town: Town, standard: Str) {
-  :accepted(reading) = rewrite(town, standard) else panic("{standard} went to review")
+  reading = accepted(town, standard)
   expect reading.address.standard == standard
   expect reading.changes.is_empty()
 }
