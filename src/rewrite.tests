@@ -561,3 +561,131 @@ fn leads_to(typed: [u8], made: [changes.Change], standard: [u8]) -> Bool {
     and typed.first() == standard.first()
     and leads_to(typed[1..], made, standard[1..])
 }
+
+// ## Whole answers, worked out from a generated table and the parts that were typed
+
+// A name such as 緑ケ丘三丁目, with one way to type it. No two numbers give the same name.
+data Name { listed: Text, typed: Text }
+
+fn any_name(edit rng: random.Rng, number: Int) -> Name {
+  starts = ["緑ケ丘 緑ヶ丘 緑が丘 緑ｶﾞ丘", "上ノ原 上の原 上之原", "四ツ谷 4つ谷 ４ッ谷", "本町"]
+  start = starts[rng.below(starts.size)]
+  end = jumble(edit rng, "丁目 番町 条西 軒家", 1)
+  spellings = List.filled_by(2, _ => {
+    "大字".repeat(rng.below(2)) + jumble(edit rng, start, 1) + in_any_style(edit rng, number) + end
+  })
+
+  Name { listed: spellings[0], typed: spellings[rng.below(2)] }
+}
+
+fn any_spaces(edit rng: random.Rng) -> Text {
+  jumble(edit rng, "_ \u{3000}", 2).repeat(rng.below(2))
+}
+
+// A district has the blocks up to `last`, and the town's one former name covers those in `covered`.
+data Plan { has_lots: Bool, last: Block, covered: List<Block> }
+
+fn table_lines(plan: Plan, district: Str, former: Str) -> Text {
+  line = "\nDISTRICT {district} {if plan.has_lots { "lots" } else { "blocks" }} 1-{plan.last}"
+  if plan.covered.is_empty() { return "{line}\nFORMER {former} {district}" }
+  "{line}\nFORMER {former} {district} {plan.covered.map(it => "{min(it, plan.last)}").join(",")}"
+}
+
+fn Plan.covers(self, block: Int) -> Bool {
+  block <= @last and (@covered.is_empty() or @covered.any(it => min(it, @last) == block))
+}
+
+fn stretch(kind: changes.Kind, from: Str, to: Str) -> changes.Change {
+  changes.Change { kind, from, to }
+}
+
+// Returns one way to type each part that follows the district, with that part's standard form.
+fn any_ending(edit rng: random.Rng, block: Int, has_lots: Bool) -> List<changes.Change> {
+  number = 1 + rng.below(99)
+  joints: List<(Str, Str, Str)> = [
+    ("番", "", "号"),
+    ("番地", "", ""),
+    ("番地", "の", ""),
+    ("", "-", ""),
+    ("", "ノ", "号"),
+  ]
+  (after_block, before_house, after_house) = joints[rng.below(joints.size)]
+  (apartment, door) = any_apartment(edit rng)
+  homes: List<(Text, Text)> = [
+    ("", ""),
+    ("－{door}", " {apartment}号室"),
+    (" 第三ｺｰﾎﾟ{door}", " 第三コーポ {apartment}号室"),
+    (" 三井ビル {door}号室", " 三井ビル {apartment}号室"),
+    (" 桜荘({door}号室)山田様方", " 桜荘 山田様方 {apartment}号室"),
+  ]
+
+  (typed_home, home) = homes[rng.below(homes.size)]
+  [
+    stretch(
+      :block,
+      in_any_style(edit rng, block) + after_block,
+      if has_lots { "{block}番地" } else { "{block}番" },
+    ),
+    stretch(
+      :house,
+      before_house + in_any_style(edit rng, number) + after_house,
+      if has_lots { "{number}" } else { "{number}号" },
+    ),
+    stretch(:dwelling, typed_home, home),
+    stretch(:spacing, any_spaces(edit rng), ""),
+  ]
+}
+
+test "in any town, the table settles the district, and each change is reported as its kind" (
+  plans: [Plan; 3],
+  block: Block,
+  seed: u64,
+) {
+  var rng = random.new(seed)
+  town_parts = ["三重県", "三重郡", "四日市市", "八区"].last_items(1 + rng.below(4))
+  town_name = town_parts.join("")
+  first = 1 + rng.below(20)
+  districts = List.filled_by(3, index => any_name(edit rng, first + index))
+  former = any_name(edit rng, first + 3)
+  lines = List.filled_by(3, at => table_lines(plans[at], districts[at].listed, former.listed))
+  town = town_of("TOWN {town_parts.join(" ")}{lines.join("")}")
+
+  for name in districts + [former] {
+    holders = [0, 1, 2].filter(at => {
+      if name == former {
+        plans[at].covers(block)
+      } else {
+        name == districts[at] and block <= plans[at].last
+      }
+    })
+
+    holder = holders.first() else 0
+    typed_town = town_parts.last_items(rng.below(5)).join(any_spaces(edit rng))
+    typed_name = if typed_town.is_empty() { name.typed } else { any_spaces(edit rng) + name.typed }
+    stretches = [
+      stretch(:spacing, any_spaces(edit rng), ""),
+      stretch(:town, typed_town, town_name),
+      stretch(
+        if name == former { :former_name } else { :district },
+        typed_name,
+        districts[holder].listed,
+      ),
+    ] + any_ending(edit rng, block, plans[holder].has_lots)
+
+    match rewrite(town, stretches.map(it => it.from).join("")) {
+      :accepted(reading) => {
+        expect holders.size == 1
+        expect reading.address.standard == stretches.map(it => it.to).join("")
+        expect reading.changes == stretches.filter(it => it.from != it.to)
+      }
+      :review(review) => if holders.is_empty() {
+        expect review.reason == :block_not_listed
+      } else {
+        expect review.reason == :several_districts and review.candidates.size == holders.size
+        for index, at in holders {
+          expect review.candidates[index].starts_with("{town_name}{districts[at].listed}{block}番")
+        }
+      }
+    }
+  }
+}
