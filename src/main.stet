@@ -5,11 +5,17 @@ import cli
 import net
 import system
 import tasks
+import server/auth_throttle
 import server/config
 import server/listener
 import server/saved_state
 import ./talk
 import ./town { database }
+
+// Only a connection whose latest token was a clerk's changes the table.
+claim before saved_state.Database.change inside talk.handle_connection {
+  last auth_throttle.verify_token_text returned :valid(_)
+}
 
 data Options is cli.Cli {
   listen: net.Address,  // where clients connect

@@ -64,6 +64,30 @@ test "a new table replaces all of the old one, and survives a power failure" {
   })
 }
 
+test "a former name's districts survive a power failure, and go when their table does" {
+  with_server(() => {
+    expect is_loaded(load("clerk", "{other_table}\nFORMER 宿場 本町 1-5\nFORMER 宿場 新町 5-8"))
+    power_loss()
+    start([])
+    expect [4, 5, 6, 9].map(lot => standard("form", "宿場{lot}"))
+      == ["三川町本町4番地", "several_districts", "三川町新町6番地", "block_not_listed"]
+
+    expect is_loaded(load("next", "{other_table}\nFORMER 宿場 新町"))
+    expect standard("form", "宿場4") == "三川町新町4番地"
+  })
+}
+
+test "each table needs a token and has to be UTF-8, even on a clerk's connection" {
+  with_server(() => {
+    expect is_loaded(load("clerk", small_table))
+    shift_jis: List<u8> = [0x96, 0x7b]
+    request = concat(["LOAD {token}\n{other_table}\nFORMER ", shift_jis, " 本町\nEND\n"])
+    expect write_bytes("clerk", request, 10s).bytes() == "{refusal("not_utf8")}\n"
+    expect send("clerk", "LOAD guess\n{other_table}\nEND") == refusal("bad_token")
+    expect table_in_use() == small_table
+  })
+}
+
 test "a table that's faulty, unfinished or a stranger's changes nothing" {
   with_server(() => {
     expect is_loaded(load("clerk", small_table))

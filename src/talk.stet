@@ -5,6 +5,7 @@ import server/auth_throttle
 import server/config
 import server/listener { Connection }
 import server/rules
+import server/saved_state
 import ./listing
 import ./reply { BadTable, Loaded, refuse, Reply }
 import ./rewrite
@@ -64,6 +65,16 @@ fn read_request(edit connection: Connection) -> List<u8>? {
 }
 
 fn answer_address(typed: [u8]) -> Reply {
+  // What `rewrite` claims is thus true of each reply.
+  claim if result is :ok(sent) {
+    any rewrite.rewrite(_, line) returned outcome {
+      line.bytes == typed
+        and outcome is :accepted(reading)
+        and sent.address == reading.address
+        and sent.changes == reading.changes
+    }
+  }
+
   text = typed.utf8() else return refuse(:not_utf8)
   current = database.state()
   if not current.is_loaded() { return refuse(:no_table) }
@@ -92,6 +103,10 @@ fn read_table(edit connection: Connection) -> List<u8> {
 
 // The table is replaced in one change, so no address is ever judged by half of it.
 fn load_table(contents: [u8], clerk: Str) -> Reply {
+  claim saved_state.Database.change.calls.size <= 1
+  claim if result is :loaded(_) { saved_state.Database.change returned _ }
+  claim if result is :bad_table(_) { saved_state.Database.change never called }
+
   text = contents.utf8() else return refuse(:not_utf8)
   listed = listing.parse(text) catch invalid {
     return :bad_table(BadTable { reason: invalid.problem.name, line: invalid.line })
