@@ -41,6 +41,7 @@ test "where a number's end can't be seen, every reading is uncertain" {
   expect shown(each("5番地 101 桜荘", "5番地 101-桜荘")) == "5/101/桜荘/?, 5//桜荘/101?"
   expect shown("5番地 101・桜荘") == "5//桜荘/101?"
   expect shown("5番地32階") == "5//32階/?"
+  expect shown("5番地32棟") == "5//32棟/?"
 }
 
 test "an unlisted place name isn't taken for a block" {

@@ -140,8 +140,8 @@ const readme_table: [u8] = embed "../sample-town.txt"
 fn readme_town() -> Town { town_of(readme_table.utf8_lossy()) }
 
 // Checks the whole reply, and that its standard form comes back the same.
-fn expect_home(town: Town, typed: Str, building: Str, apartment: Str) {
-  standard = "{house} {building} {apartment}号室"
+fn expect_home(town: Town, typed: Str, building: Str, apartment: Str, place: Str = house) {
+  standard = "{place} {building} {apartment}号室"
   expect shown(typed, town) == standard
   reading = accepted(town, typed)
   expect reading.address.building == building and reading.address.apartment == apartment
@@ -301,18 +301,18 @@ fn may_reach_lot(other: Str, name: Str, typed: Str) -> Bool {
   rival = outline(other)
   ["", "本町"].any(start => {
     outline(start + typed).starts_with(rival)
-      and rival.size >= outline(start + name).trim_suffix("#").size
+      and rival.size >= outline(start + name).trim_suffix("0").size
   })
 }
 
-// Drops each 大字, and writes # for each run of numerals.
+// Drops each 大字, and writes 0 for each run of numerals.
 fn outline(text: Str) -> Text {
   var written = ""
   for c in text.replace("大字", "").chars {
     if not is_numeral(c) {
       written.push_char(c)
-    } else if not written.ends_with("#") {
-      written.push('#')
+    } else if not written.ends_with("0") {
+      written.push('0')
     }
   }
 
@@ -434,6 +434,15 @@ fn any_apartment(edit rng: random.Rng) -> (Text, Text) {
   ("{number}", write_number(number, styles[rng.below(styles.size)]))
 }
 
+// Returns a house, a branch or a lot, as it's typed and in standard form.
+fn any_place(edit rng: random.Rng) -> (Text, Text) {
+  match rng.below(3) {
+    0 => ("本町1-2-3", house)
+    1 => ("五日市5-4", "大字五日市5番地4")
+    else => ("五日市五番地", "大字五日市5番地")
+  }
+}
+
 test "one building and apartment get one standard form, whichever marks part them" (seed: u64) {
   var rng = random.new(seed)
   town = readme_town()
@@ -445,7 +454,8 @@ test "one building and apartment get one standard form, whichever marks part the
 
     is_long_vowel = kana_buildings.words().has(name) and gap.first_chars(1) is "ー" | "ｰ"
     building: Text = if is_long_vowel { "{name}ー" } else { name }
-    expect_home(town, "本町1-2-3 {name}{gap}{typed}", building, apartment)
+    (place, standard) = any_place(edit rng)
+    expect_home(town, "{place} {name}{gap}{typed}", building, apartment, standard)
     expect_home(town, "本町1-2-3-{typed}{gap}{name}", name, apartment)
   }
 }
@@ -462,7 +472,8 @@ test "a number with 号室 is the apartment, wherever it stands" (seed: u64) {
     home =
       parts.map(part => if part.contains("号室") and part != parts[0] { gap + part } else { part })
     typed = maybe_bracketed(edit rng, home.join(" "))
-    expect_home(town, "本町1-2-3 {typed}", words.join(" "), apartment)
+    (place, standard) = any_place(edit rng)
+    expect_home(town, "{place} {typed}", words.join(" "), apartment, standard)
 
     second = maybe_bracketed(edit rng, "{any_apartment(edit rng).1}号室")
     expect shown("本町1-2-3 {typed}{gap}{second}", town).starts_with("unreadable_numbers")
@@ -488,6 +499,7 @@ test "whatever is typed, its standard form is stable and its changes lead there"
       :accepted(reading) => {
         expect_unchanged(town, reading.address.standard)
         expect leads_to(typed, reading.changes, reading.address.standard)
+        expect not outline((reading.address.building else "").replace(" ", "")).contains("0号室")
       }
       :review(review) => if review.reason is :unclear_numbers {
         // A lot's address is complete without a house number, so a clerk may pick any of these.
