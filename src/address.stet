@@ -36,16 +36,6 @@ pub spec fn Address.has_numbers(self, found: Numbers) -> Bool {
     and @apartment == found.dwelling.value.apartment
 }
 
-pub proof fn parts_decide_the_form(town: Str) {
-  claim every one: Address, other: Address, numbering: Numbering {
-    if one.is_written_in(town, numbering)
-        and other.is_written_in(town, numbering)
-        and Address { ..one, standard: other.standard } == other {
-      one == other
-    }
-  }
-}
-
 // An address's text, cut into its parts. Any of them may be empty.
 pub data Parts { town: Text, district: Text, block: Text, house: Text, dwelling: Text }
 

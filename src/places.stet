@@ -46,7 +46,6 @@ pub fn find(town: Town, address: Str) -> List<Match> {
   for text in starts {
     invariant every it in found { it.text() == address }
 
-    prove address.trim_suffix(text) + text == address
     found.append(matches_at(town, address.trim_suffix(text), text))
   }
 

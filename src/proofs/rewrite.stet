@@ -27,13 +27,6 @@ proof fn only_holder_has_no_rival(
       }
     }
   }
-
-  address.parts_decide_the_form(town_name)
-  prove every one in readings {
-    every other in readings {
-      if one.address.district == other.address.district { one.address == other.address }
-    }
-  }
 }
 
 proof fn settled_block_has_only_holder(town: Town, name: Str, areas: [Area], block: Number) {
