@@ -1,6 +1,12 @@
 # Notes
 
 ## Open questions
+- **Does rule 3 cover a building whose name begins like a number?** It's taken not to. A number before
+  a space, a dash or 号 is read as a branch or an apartment, or sent for review, so `5番地 1号線ビル`
+  becomes `5番地1 線ビル`, and `2番3号 109 ビル` becomes `2番3号 ビル 109号室`.
+- **Does rule 1 cover a name's numeral that's typed in another style?** It's taken not to, since it may
+  well be a block. If 本町 and 本町三番 are listed and only 本町 has the lot, `本町三番9` goes to review,
+  but `本町3番9` and `本町参番9` become `本町3番地9`.
 - **What if an apartment is inside brackets that have to stay?** They keep to what else they enclose,
   so `桜荘(東館101号室)` becomes `桜荘(東館) 101号室`. If they'd be left empty, as in `桜荘「101号室」`,
   the address goes to review as `unreadable_numbers`.
@@ -40,6 +46,8 @@
 - A postal code isn't read, so an address that begins with one goes to review.
 - 丁目 may be left out, as in `本町2-3-4`. If 本町 has a block or lot 2 as well, that goes to review.
 - A building's name keeps its numerals. Its letters and digits become narrow, and its katakana wide.
+- After any numerals, Roman ones included, a building's name has to begin with a letter, (, 「, ㈱ or ㈲,
+  and not with 番地. So `【桜荘】`, `@ホーム` and `一番地ハイツ` go to review, even in a standard layout.
 - Three or four digits joined to a building's name are its apartment, even in `パレス2000`. Any other
   count, as in `メゾン21`, goes to review, and so does a short third number, as in `3-4-5`.
 - A short number after 第, or a single kanji numeral, that's joined to the end of a building's name
