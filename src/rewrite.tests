@@ -124,6 +124,15 @@ test "only a former name may stand in the town's place" {
   expect shown("三重県三重郡一番町1-1") == "unknown_place: 一番町"
 }
 
+test "a former name in the town's place doesn't win over a district of the same name" {
+  town = town_of(
+    "TOWN 三重県 三重郡 八千代町\nDISTRICT 大字五日市 lots 1-9\nDISTRICT 東 lots 1-99\nFORMER 五日市 東 9-10"
+  )
+  expect shown("三重県三重郡大字五日市9", town) == "several_districts: 大字五日市9番地, 東9番地"
+  expect shown("三重県三重郡大字五日市10", town) == "東10番地"
+  expect shown("三重県三重郡大字五日市8", town) == "block_not_listed: 東8番地"
+}
+
 test "an address that can't be read comes with the districts that it may mean" {
   expect shown(each("七宿", "七宿3.4")) == "unreadable_numbers: 本町一丁目, 本町二丁目, 大字四日市"
   expect shown("本町九丁目1-1") == "unreadable_numbers: 本町, 本町一丁目, 本町二丁目, 本町三番町"
