@@ -378,6 +378,31 @@ test "of any two short names, the longest that's typed is accepted, unless both 
   }
 }
 
+test "a former name gets the same answer with a prefecture or a county before it" {
+  spellings = "十余 大字十余 10余 十余三 十余三番町 十余三丁目".words().list()
+  for district in spellings {
+    for former in spellings.filter(it => it != district) {
+      town = town_of(
+        "TOWN 三重県 三重郡 八千代町\nDISTRICT {district} lots 1-30\nDISTRICT 東 lots 1-99\n"
+          + "FORMER {former} 東 3-40"
+      )
+      for name in spellings {
+        for number in "2 9 40 十番地 3-4-101 3-40".words() {
+          outcome = rewrite(town, name + number)
+          for start in ["三重県", "三重郡", "三重県 三重郡"] {
+            typed = start + name + number
+            if outcome is :accepted(reading) and reading.address.district == "東" {
+              expect accepted(town, typed).address == reading.address
+            } else {
+              expect rewrite(town, typed) is :review(_)
+            }
+          }
+        }
+      }
+    }
+  }
+}
+
 const name_words =
   "桜荘 コーポ タワー のぞみ ノア 之江 室町 番町 棟方 階上 Fビル HOUSE 様方 𠮷田 (東館) 「桜」 ㈱桜"
 
