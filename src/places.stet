@@ -11,11 +11,13 @@ const max_typed_name_chars = 4 * listing.max_name_chars
 
 const max_similar_names = 20
 
-// Whether the address spells out a longer listed name, whose end this match would misread.
+// Whether a match can be relied on. Most doubts come from a longer name that the address spells
+// out, whose end this match would misread.
 pub type Fit =
   | whole
-  | cuts_last_numeral   // 十余 in 十余三十番地, where 十余三 is listed too
-  | inside_longer_name  // 本町 in 本町三番町
+  | may_be_another_town  // a district straight after a prefecture or a county
+  | cuts_last_numeral    // 十余 in 十余三十番地, where 十余三 is listed too
+  | inside_longer_name   // 本町 in 本町三番町
 
 pub data Match {
   name: Text,  // as it's listed
@@ -49,9 +51,13 @@ pub fn find(town: Town, address: Str) -> List<Match> {
     found.append(matches_at(town, address.trim_suffix(text), text))
   }
 
-  found
-    .filter(it => not may_be_another_town(town, it))
-    .map(it => Match { ..it, fit: fit_among(found, it, after_town: starts[starts.size - 1]) })
+  // A name that may be another town's is kept only as the rival of a former name in the same place.
+  ours = found.filter(it => not may_be_another_town(town, it))
+  found.filter(it => ours.any(other => other.typed_town == it.typed_town)).map(it => {
+    fit = fit_among(found, it, after_town: starts[starts.size - 1])
+    is_only_rival = fit is not :inside_longer_name and not ours.has(it)
+    Match { ..it, fit: if is_only_rival { :may_be_another_town } else { fit } }
+  })
 }
 
 // What directly follows a prefecture or a county is a municipality, even if a district here has the

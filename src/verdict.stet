@@ -80,7 +80,7 @@ pub fn accepted_reading(typed: Str, readings: [Reading]) -> Reading? {
 // Says why no reading was accepted. Returns none if there's no reading worth showing.
 pub fn review_of(readings: [Reading]) -> Review? {
   plausible = readings.filter(it => it.is_plausible())
-  first = plausible.first() else {
+  first = plausible.first_where(it => it.fit is not :may_be_another_town) else {
     unlisted = readings.filter(it => it.fit is :whole)
     if unlisted.is_empty() { return none }
     return Review { reason: :block_not_listed, candidates: standard_forms(unlisted) }
