@@ -47,6 +47,20 @@ test "a name's last numeral isn't taken for a number without a clerk" {
   expect shown("十余三番地") == "unclear_numbers: 十余3番地"
 }
 
+test "a name's numeral isn't taken for a lot because it's typed in another style" {
+  (listed, typed, expected) = each(
+    ("本町五番タウン", "本町5番タウン109", "本町5番地 タウン 109号室"),
+    ("本町六ケ丘", "本町6ガ丘109", "本町6番地 ガ丘 109号室"),
+    ("本町3区", "本町三 区109", "本町3番地 区 109号室"),
+    ("本町三番", "本町3番9", "本町3番地9"),
+    ("本町三", "本町参十番地", "本町30番地"),
+  )
+  town = town_of("TOWN {prefix}\nDISTRICT 本町 lots 1-99\nDISTRICT {listed} lots 1-5")
+  expect shown(typed, town) == "unclear_numbers: {expected}"
+  expect_unchanged(town, prefix + expected)
+  expect shown("本町3番地9", town) == "本町3番地9"
+}
+
 test "a number that may be a lot or a 丁目 goes to review" {
   expect shown("本町2-3-4") == "several_districts: 本町2番地3 4号室, 本町二丁目3番4号"
   expect shown("本町2-13-4号") == "several_districts: 本町2番地13 4号室, 本町二丁目13番4号"
