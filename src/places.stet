@@ -29,12 +29,17 @@ pub data Match {
 
 pub spec fn Match.text(self) -> [u8] { @typed_town + @typed_name + @rest }
 
-// Whether the name was typed letter for letter as it's listed.
-pub fn Match.is_exact(self) -> Bool { trim_start(@typed_name) == @name }
+// Whether all of the name was typed, in any spelling. 本町2-3 doesn't spell out 本町二丁目, and nor
+// does 本町3番地 spell out 本町三番.
+pub fn Match.is_spelled_out(self) -> Bool {
+  is_shortened = @name.ends_with("丁目") and not @typed_name.ends_with("目")
+  splits_lot_marker = @typed_name.ends_with("番") and @rest.starts_with("地")
+  trim_start(@typed_name) == @name or not (is_shortened or splits_lot_marker)
+}
 
-// Whether what's left to be read as numbers has the end of another of the names, as that's listed.
+// Whether what's left to be read as numbers has the end of another name that was spelled out.
 pub spec fn Match.cuts_into_any(self, matches: [Match]) -> Bool {
-  any longer in matches { longer.rest.size < @rest.size and longer.is_exact() }
+  any longer in matches { longer.rest.size < @rest.size and longer.is_spelled_out() }
 }
 
 pub fn find(town: Town, address: Str) -> List<Match> {
@@ -85,8 +90,8 @@ fn fit_among(matches: [Match], place: Match, after_town: Str) -> Fit {
     if is_inside_town_name { return :inside_longer_name }
 
     // 本町3番 may well be a block, even where 本町三番 is listed.
-    has_listed_numerals =
-      longer.is_exact() or names.numerals_in(longer.name).ends_with(names.numerals_in(overlap))
+    has_listed_numerals = trim_start(longer.typed_name) == longer.name
+      or names.numerals_in(longer.name).ends_with(names.numerals_in(overlap))
     if not has_listed_numerals { continue }
     if not trim_start(overlap).chars.all(numeral.is_numeral) { return :inside_longer_name }
     fit = :cuts_last_numeral

@@ -12,7 +12,7 @@ part proofs/rewrite
 
 pub fn rewrite(town: Town, line: Str) -> Verdict {
   // **Numerals in names.** The numbers of a rewritten address all come from after the end of each
-  // listed name that it was found to have.
+  // listed name that it was found to have, in any spelling.
   claim if result is :accepted(chosen) and chosen.address.standard != trim(line) {
     any place in places.find(town, trim(line)) {
       not place.cuts_into_any(places.find(town, trim(line)))

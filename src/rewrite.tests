@@ -392,6 +392,25 @@ test "of any two short names, the longest that's typed is accepted, unless both 
   }
 }
 
+test "however a longer name is spelled, its numerals never give a shorter name its lot" (
+  listed_style: Style,
+  typed_style: Style,
+  seed: u64,
+) {
+  var rng = random.new(seed)
+  number = 1 + rng.below(30)
+  endings = [
+    "番 _番", "番町 番_町", "番タウン 番ﾀｳﾝ", "区 _区", "ケ丘 ガ丘 ｹ丘", "ツ谷 ﾂ谷", "ノ三 の三",
+  ]
+  for spellings in endings {
+    listed = "本町{write_number(number, listed_style)}{spellings.cut(' ').0}"
+    typed = "本町{write_number(number, typed_style)}{jumble(edit rng, spellings, 1)}"
+    town = town_of("TOWN {prefix}\nDISTRICT 本町 lots 1-99\nDISTRICT {listed} lots 101")
+    expect rewrite(town, "{typed} 102") is :review(_)
+    expect forms_of(rewrite(town, "{typed} 101")).has("{prefix}{listed}101番地")
+  }
+}
+
 test "a former name gets the same answer with a prefecture or a county before it" {
   spellings = "十余 大字十余 10余 十余三 十余三番町 十余三丁目".words().list()
   for district in spellings {
