@@ -16,7 +16,7 @@ const max_similar_names = 20
 pub type Fit =
   | whole
   | may_be_another_town  // a district straight after a prefecture or a county
-  | cuts_last_numeral    // 十余 in 十余三十番地, where 十余三 is listed too
+  | may_cut_longer_name  // 十余 in 十余三十番地 or 十余3番9, where 十余三 or 十余三番 is listed
   | inside_longer_name   // 本町 in 本町三番町
 
 pub data Match {
@@ -80,21 +80,24 @@ fn fit_among(matches: [Match], place: Match, after_town: Str) -> Fit {
     any longer in matches { longer.rest.size < place.rest.size }
   }
 
-  cuts_town_name =
-    place.rest.strip_suffix(after_town) is some(cut) and cut.chars.any(numeral.is_kanji)
-  var fit: Fit = if cuts_town_name { :cuts_last_numeral } else { :whole }
+  // A digit that ends the town's name is a number, as it is after any name.
+  cuts_town_name = place.rest.strip_suffix(after_town) is some(cut)
+    and cut.chars.any(numeral.is_numeral)
+    and not trim_start(cut).chars.all(numeral.is_arabic)
+  var fit: Fit = if cuts_town_name { :may_cut_longer_name } else { :whole }
   for longer in matches {
     if longer.rest.size >= place.rest.size { continue }
     overlap = place.rest.trim_suffix(longer.rest)
     is_inside_town_name = overlap.size > longer.typed_name.size
     if is_inside_town_name { return :inside_longer_name }
 
-    // 本町3番 may well be a block, even where 本町三番 is listed.
-    has_listed_numerals = trim_start(longer.typed_name) == longer.name
-      or names.numerals_in(longer.name).ends_with(names.numerals_in(overlap))
-    if not has_listed_numerals { continue }
-    if not trim_start(overlap).chars.all(numeral.is_numeral) { return :inside_longer_name }
-    fit = :cuts_last_numeral
+    // A numeral may still be a block if it ends the longer name, or isn't typed as it's listed.
+    has_listed_numerals = names.numerals_in(longer.name).ends_with(names.numerals_in(overlap))
+    if has_listed_numerals and not trim_start(overlap).chars.all(numeral.is_numeral) {
+      return :inside_longer_name
+    }
+
+    if has_listed_numerals or longer.is_spelled_out() { fit = :may_cut_longer_name }
   }
 
   fit

@@ -24,7 +24,7 @@ test "丁目 may be left out before a link" {
 
 test "a name that would cut into a longer one is marked" {
   expect shown("本町三番町5") == ["本町|三番町5|inside_longer_name", "本町三番町|5|whole"]
-  expect shown("十余三十番地") == ["十余|三十番地|cuts_last_numeral", "十余三|十番地|whole"]
+  expect shown("十余三十番地") == ["十余|三十番地|may_cut_longer_name", "十余三|十番地|whole"]
   expect shown("十余3番地") == ["十余|3番地|whole"]
 }
 
@@ -36,7 +36,7 @@ test "of two names that share a key, the one that was typed is found" {
 
 test "a name's last numeral is protected even if an earlier one is typed in digits" {
   town = town_of("TOWN 町\nDISTRICT 二条西 lots 30\nDISTRICT 二条西三 lots 1")
-  expect shown("2条西三十", town) == ["二条西|三十|cuts_last_numeral", "二条西三|十|whole"]
+  expect shown("2条西三十", town) == ["二条西|三十|may_cut_longer_name", "二条西三|十|whole"]
 }
 
 test "the numerals of the town's own name are protected" {
@@ -46,7 +46,9 @@ test "the numerals of the town's own name are protected" {
 
 test "a numeral of the town's name is protected even if no district follows" {
   town = town_of("TOWN 十余三 村\nDISTRICT 十余 lots 1-99")
-  expect shown("十余三番地", town) == ["十余|三番地|cuts_last_numeral"]
+  expect shown("十余三番地", town) == ["十余|三番地|may_cut_longer_name"]
   expect shown("十余四番地", town) == ["十余|四番地|whole"]
   expect shown("十余3番地", town) == ["十余|3番地|whole"]
+  expect shown("東3ガ町120", town_of("TOWN 東三ケ町\nDISTRICT 東 lots 3"))
+    == ["東|3ガ町120|may_cut_longer_name"]
 }

@@ -368,7 +368,10 @@ test "of any two short names, the longest that's typed is accepted, unless both 
       town = town_of("TOWN {prefix}\nDISTRICT {first} lots 1-99\n{line}")
       for number in "3 １３ 三 四 十 十三 三十 三十三".words() {
         for typed in ["{first}{number}番地", "{second}{number}番地"] {
-          spelled = [first, second].filter(name => typed.starts_with(name))
+          // 三十三 is 三三 in another style.
+          spelled = [first, second].filter(
+            name => typed.starts_with(name) or typed.starts_with(name.replace("三三", "三十三"))
+          )
           longest = spelled.max_by(name => name.size) else panic("one of them was typed")
           readable = spelled.filter(name => {
             lots.has(typed.trim_prefix(name))
