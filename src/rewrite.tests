@@ -250,6 +250,15 @@ test "a building's name may begin with a Roman numeral, but can't be just one" {
   expect shown("五日市5-Ⅱ桜荘", readme_town()) == "unclear_numbers: 大字五日市5番地 Ⅱ桜荘"
 }
 
+test "a number that begins a building's name isn't taken for a branch or an apartment" {
+  town = readme_town()
+  expect_unchanged(town, "{prefix}{each("大字五日市5番地", house)} 1号線ビル")
+  expect shown("五日市5番地 1号線ビル", town)
+    == "unclear_numbers: 大字五日市5番地1 線ビル, 大字五日市5番地 線ビル 1号室, 大字五日市5番地 1号線ビル"
+  expect shown("本町1-2-3 一二三 ハイツ", town) == "unclear_numbers: {house} ハイツ 123号室"
+  expect_home(town, "本町1-2-3 {each("101号桜荘", "一〇一 桜荘")}", "桜荘", "101")
+}
+
 // ## The rules in NOTES.md, on generated towns and addresses
 
 type Block = Int where 1 <= it <= 6
