@@ -506,6 +506,35 @@ test "a standard form that's written out from its parts comes back the same, in 
   }
 }
 
+test "a name that begins with a number and 号 is kept, or else is among the candidates" (
+  style: Style,
+  seed: u64,
+) {
+  var rng = random.new(seed)
+  town = readme_town()
+  for (most, words) in [(99, "倉庫 ビル 桜荘 ハイツ店 House"), (9_999, "線ビル 店 地ハイツ")] {
+    name = "{write_number(1 + rng.below(most), style)}号{jumble(edit rng, words, 1)}"
+    (place, standard_place) = any_place(edit rng)
+    for apartment in ["", " 201号室"] {
+      standard = "{prefix}{standard_place} {characters.fold_width(name)}{apartment}"
+      expect_unchanged(town, standard)
+      expect forms_of(rewrite(town, "{place} {name}{apartment}")).has(standard)
+    }
+  }
+}
+
+test "a number that isn't surely an apartment after a name isn't surely one before it" {
+  town = readme_town()
+  for style in Style.all {
+    for number in 1..=1_100 {
+      typed = write_number(number, style)
+      if rewrite(town, "本町1-2-3 {typed} 桜荘") is :accepted(reading) {
+        expect accepted(town, "本町1-2-3 桜荘 {typed}").address == reading.address
+      }
+    }
+  }
+}
+
 // Returns an apartment's digits, and one way to type them.
 fn any_apartment(edit rng: random.Rng) -> (Text, Text) {
   number = 100 * (1 + rng.below(9)) + rng.below(10)
