@@ -33,13 +33,18 @@ fn read_home(text: Str) -> List<Dwelling> {
   (run, rest) = numeral.split_first(body)
   if run.is_empty() or starts_with_part_of_building(rest) { return read_name_first(body) }
 
-  if after_apartment_marker(rest) is some(name) { return read_apartment_first(run, name, true) }
+  if after_apartment_marker(rest) is some(name) {
+    readings = read_apartment_first(run, name, true)
+    if may_begin_name(run, rest) { return in_doubt(readings + read_name_first(body)) }
+    return readings
+  }
 
   // The 3 in "5番地 3-桜荘" is linked like a house number, and is too short to pass for an
   // apartment.
   if after_link(rest) is not none and not looks_like_apartment(run) { return [] }
   if rest.is_empty() or first_is(rest, characters.is_gap) {
-    return read_apartment_first(run, rest, looks_like_apartment(run))
+    may_be_word = not rest.is_empty() and after_link(text) is none and could_spell_word(run)
+    return read_apartment_first(run, rest, looks_like_apartment(run) and not may_be_word)
   }
 
   // "-101コーポ桜" has the same shape as "-21世紀ビル".
@@ -64,12 +69,24 @@ fn starts_with_part_of_building(text: Str) -> Bool {
     or ["号棟", "号館"].any(word => trim_start(text).starts_with(word))
 }
 
+// Returns whether a number and the 号 after it may be part of a word, as in 1号倉庫 or 246号線ビル.
+pub fn may_begin_name(run: Str, after: Str) -> Bool {
+  word = after.strip_prefix("号") else return false
+  if looks_like_apartment(run) { return first_is(word, c => c is '線' | '店' | '地') }
+  is_word(word) and not word.starts_with("室")
+}
+
 fn after_apartment_marker(text: Str) -> Str? {
   trim_start(text).strip_prefix("号室") else trim_start(text).strip_prefix("号")
 }
 
 fn looks_like_apartment(run: Str) -> Bool {
   numeral.digits(run) is some(digits) and digits.size >= usual_apartment_digits
+}
+
+// Kanji such as 一二三 or 八千 are names too, but none has a 〇.
+fn could_spell_word(run: Str) -> Bool {
+  run.chars.all(c => numeral.is_kanji(c) and numeral.value("{c}") != 0)
 }
 
 fn in_doubt(readings: [Dwelling]) -> List<Dwelling> {
@@ -130,7 +147,6 @@ fn role_of(run: Str, name: Str, is_marked: Bool) -> Role {
   if name.ends_with("番") or name.ends_with("番地") { return :unclear }
 
   is_arabic = numeral.starts_with_arabic(run)
-  has_zero = run.chars.any(c => numeral.value("{c}") == 0)
   if trim_gap_end(name) != name {
     if is_marked { return :apartment }
 
@@ -139,7 +155,7 @@ fn role_of(run: Str, name: Str, is_marked: Bool) -> Role {
       return :unclear
     }
 
-    return if is_arabic or has_zero { :apartment } else { :unclear }
+    return if could_spell_word(run) { :unclear } else { :apartment }
   }
 
   if name.ends_with("第") {
@@ -150,7 +166,7 @@ fn role_of(run: Str, name: Str, is_marked: Bool) -> Role {
   longest = if is_arabic { usual_apartment_digits + 1 } else { usual_apartment_digits }
   if numeral.digits(run) is some(digits) and digits.size > longest { return :unclear }
 
-  if is_marked or (looks_like_apartment(run) and (is_arabic or has_zero)) { return :apartment }
+  if is_marked or (looks_like_apartment(run) and not could_spell_word(run)) { return :apartment }
   if not is_arabic and run.char_count() == 1 { :part_of_name } else { :unclear }
 }
 
@@ -180,7 +196,8 @@ fn begins_as_name(text: Str) -> Bool {
   (numerals, rest) = unicode.split_prefix_where(text, c => numeral.is_numeral(c) or c is 'Ⅰ'..='ⅿ')
   if rest.starts_with("番地") or after_link(rest) is not none { return false }
   if rest.starts_with("号") {
-    return not numerals.is_empty() and starts_with_part_of_building(rest)
+    return not numerals.is_empty()
+      and (starts_with_part_of_building(rest) or may_begin_name(numerals, rest))
   }
 
   if rest.strip_prefix("丁目") is some(after) { return not numerals.is_empty() and is_word(after) }

@@ -57,10 +57,19 @@ fn read_after_block(block: Typed<Number>, text: Str) -> List<Numbers> {
   has_block_marker = block.text.contains("番")
   if is_joined and not has_block_marker { return without_house(block, text) }
 
+  // The last number of "5番地 101" may be a branch, or begin the dwelling.
+  may_be_dwelling = is_after_space and not block.text.ends_with("番")
+
   // "123-4番地" is a common way to write 123番地4.
   markers: List<Str> = if has_block_marker { ["号"] } else { ["号", "番地"] }
   if after_marker(after_run, markers) is some(rest) {
-    return finish(block, typed_number(run, text, rest) else return [], rest, is_certain: true)
+    return with_house(
+      block,
+      run,
+      text,
+      rest,
+      may_be_dwelling and dwelling.may_begin_name(run, after_run),
+    )
   }
 
   if not stands_apart(after_run) {
@@ -68,17 +77,30 @@ fn read_after_block(block: Typed<Number>, text: Str) -> List<Numbers> {
     changes_style = block.text.chars.any(numeral.is_arabic) and not numeral.starts_with_arabic(run)
     if is_after_space or (is_joined and changes_style) { return without_house(block, text) }
     if not numeral.starts_with_arabic(run) {
-      with_house = cuts_before_name(run, text, after_run)
+      cut_readings = cuts_before_name(run, text, after_run)
         .flat_map(house => finish(block, house, text.trim_prefix(house.text), is_certain: false))
-      return with_house + finish(block, none, text, is_certain: false)
+      return cut_readings + finish(block, none, text, is_certain: false)
     }
   }
 
-  // The last number of "5番地 101" may be a branch or an apartment.
-  may_be_apartment = is_after_space and not block.text.ends_with("番")
-  others = if may_be_apartment { finish(block, none, text, is_certain: false) } else { [] }
-  house = typed_number(run, text, after_run) else return []
-  finish(block, house, after_run, is_certain: others.is_empty()) + others
+  with_house(block, run, text, after_run, may_be_dwelling)
+}
+
+// Reads `run` as the house, which is the part of `text` that comes before `rest`.
+fn with_house(
+  block: Typed<Number>,
+  run: Str,
+  text: Str,
+  rest: Str,
+  may_be_dwelling: Bool,
+) -> List<Numbers> {
+  claim if text.ends_with(rest) {
+    every it in result { it.text() == block.text + text }
+  }
+
+  others = if may_be_dwelling { finish(block, none, text, is_certain: false) } else { [] }
+  house = typed_number(run, text, rest) else return others
+  finish(block, house, rest, is_certain: others.is_empty()) + others
 }
 
 // A lone number that runs into a word may be part of a place that isn't listed, as in 3本松 or
