@@ -259,6 +259,17 @@ test "a number that begins a building's name isn't taken for a branch or an apar
   expect_home(town, "本町1-2-3 {each("101号桜荘", "一〇一 桜荘")}", "桜荘", "101")
 }
 
+test "an apartment marked with 室 or 号 isn't taken for a branch or a house" {
+  (typed, expected) = each(
+    ("五日市5-101室", "大字五日市5番地 101号室"),
+    ("三番町2-101室", "missing_house: 三番町2番 101号室"),
+    ("五日市5番地 101号", "unclear_numbers: 大字五日市5番地101, 大字五日市5番地 101号室"),
+    ("五日市5番地 4号", "大字五日市5番地4"),
+    ("五日市5-101室町ビル", "大字五日市5番地101 室町ビル"),
+  )
+  expect shown(typed, readme_town()) == expected
+}
+
 // ## The rules in NOTES.md, on generated towns and addresses
 
 type Block = Int where 1 <= it <= 6
