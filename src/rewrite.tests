@@ -579,6 +579,34 @@ test "one building and apartment get one standard form, whichever marks part the
   }
 }
 
+test "an apartment with any marker is offered as one, and never accepted as anything else" (
+  seed: u64,
+) {
+  var rng = random.new(seed)
+  town = readme_town()
+  for marker in ["号室", "号", "室"] {
+    (place, standard_place) = any_place(edit rng)
+    (apartment, number) = any_apartment(edit rng)
+    door = number + any_spaces(edit rng) + marker
+    name = jumble(edit rng, other_buildings, 1)
+    homes: List<(Text, Text)> = [
+      (door, ""),
+      ("{name} {door}", " {name}"),
+      (door + jumble(edit rng, marks, 2) + name, " {name}"),
+    ]
+
+    for (home, building) in homes {
+      standard = "{prefix}{standard_place}{building} {apartment}号室"
+      outcome = rewrite(town, "{place} {home}")
+      expect forms_of(outcome).has(standard)
+
+      // 号 marks a branch too.
+      may_be_branch = marker == "号" and place.ends_with("番地") and home.starts_with(door)
+      expect (outcome is :review(_)) == may_be_branch
+    }
+  }
+}
+
 test "a number with 号室 is the apartment, wherever it stands" (seed: u64) {
   var rng = random.new(seed)
   town = readme_town()
