@@ -33,7 +33,7 @@ fn read_home(text: Str) -> List<Dwelling> {
   (run, rest) = numeral.split_first(body)
   if run.is_empty() or starts_with_part_of_building(rest) { return read_name_first(body) }
 
-  if after_apartment_marker(rest) is some(name) {
+  if after_apartment_marker(run, rest) is some(name) {
     readings = read_apartment_first(run, name, true)
     if may_begin_name(run, rest) { return in_doubt(readings + read_name_first(body)) }
     return readings
@@ -56,8 +56,8 @@ fn read_home(text: Str) -> List<Dwelling> {
 }
 
 // Returns whether the text after a number shows that it's no block's or house's, as 階 does.
-pub fn claims_number(after: Str) -> Bool {
-  trim_start(after).starts_with("号室") or starts_with_part_of_building(after)
+pub fn claims_number(run: Str, after: Str) -> Bool {
+  after_room_marker(run, after) is not none or starts_with_part_of_building(after)
 }
 
 fn starts_with_part_of_building(text: Str) -> Bool {
@@ -73,20 +73,29 @@ fn starts_with_part_of_building(text: Str) -> Bool {
 pub fn may_begin_name(run: Str, after: Str) -> Bool {
   word = after.strip_prefix("号") else return false
   if looks_like_apartment(run) { return first_is(word, c => c is '線' | '店' | '地') }
-  is_word(word) and not word.starts_with("室")
+  is_word(word) and not first_is(word, c => c is '室' | '号')
 }
 
-fn after_apartment_marker(text: Str) -> Str? {
-  trim_start(text).strip_prefix("号室") else trim_start(text).strip_prefix("号")
+fn after_apartment_marker(run: Str, after: Str) -> Str? {
+  after_room_marker(run, after) else trim_start(after).strip_prefix("号")
 }
 
-fn looks_like_apartment(run: Str) -> Bool {
+// Returns what follows a number's 号室 or 室, which only an apartment has. The 室 of a word, such
+// as 室町 or 三室, is no marker.
+pub fn after_room_marker(run: Str, after: Str) -> Str? {
+  if trim_start(after).strip_prefix("号室") is some(rest) { return rest }
+  rest = try trim_start(after).strip_prefix("室")
+  is_in_word = could_spell_word(run) or first_is(rest, c => not characters.is_gap(c))
+  if is_in_word { none } else { rest }
+}
+
+pub fn looks_like_apartment(run: Str) -> Bool {
   numeral.digits(run) is some(digits) and digits.size >= usual_apartment_digits
 }
 
 // Kanji such as 一二三 or 八千 are names too, but none has a 〇.
 fn could_spell_word(run: Str) -> Bool {
-  run.chars.all(c => numeral.is_kanji(c) and numeral.value("{c}") != 0)
+  not run.is_empty() and run.chars.all(c => numeral.is_kanji(c) and numeral.value("{c}") != 0)
 }
 
 fn in_doubt(readings: [Dwelling]) -> List<Dwelling> {
@@ -195,6 +204,7 @@ fn building_name(typed: Str) -> Building? {
 fn begins_as_name(text: Str) -> Bool {
   (numerals, rest) = unicode.split_prefix_where(text, c => numeral.is_numeral(c) or c is 'Ⅰ'..='ⅿ')
   if rest.starts_with("番地") or after_link(rest) is not none { return false }
+  if after_room_marker(numerals, rest) is not none { return false }
   if rest.starts_with("号") {
     return not numerals.is_empty()
       and (starts_with_part_of_building(rest) or may_begin_name(numerals, rest))

@@ -25,7 +25,7 @@ pub fn read(text: Str) -> List<Numbers> {
   claim every it in result { it.text() == text }
 
   (run, after_run) = numeral.split_first(skip_separator(text))
-  if run.is_empty() or dwelling.claims_number(after_run) { return [] }
+  if run.is_empty() or dwelling.claims_number(run, after_run) { return [] }
   if mixes_styles(after_run) or numeral.starts_with_arabic(after_run) { return [] }
 
   if after_marker(after_run, ["番地", "番"]) is some(rest) {
@@ -44,7 +44,7 @@ fn read_after_block(block: Typed<Number>, text: Str) -> List<Numbers> {
   claim every it in result { it.text() == block.text + text }
 
   (run, after_run) = numeral.split_first(skip_separator(text))
-  if run.is_empty() or dwelling.claims_number(after_run) { return without_house(block, text) }
+  if run.is_empty() or dwelling.claims_number(run, after_run) { return without_house(block, text) }
 
   is_joined = numeral.starts_with_numeral(text)
   is_after_space = not is_joined and after_link(text) is none
@@ -63,13 +63,8 @@ fn read_after_block(block: Typed<Number>, text: Str) -> List<Numbers> {
   // "123-4番地" is a common way to write 123番地4.
   markers: List<Str> = if has_block_marker { ["号"] } else { ["号", "番地"] }
   if after_marker(after_run, markers) is some(rest) {
-    return with_house(
-      block,
-      run,
-      text,
-      rest,
-      may_be_dwelling and dwelling.may_begin_name(run, after_run),
-    )
+    suits_dwelling = dwelling.looks_like_apartment(run) or dwelling.may_begin_name(run, after_run)
+    return with_house(block, run, text, rest, may_be_dwelling and suits_dwelling)
   }
 
   if not stands_apart(after_run) {
@@ -110,7 +105,8 @@ fn without_house(block: Typed<Number>, rest: Str) -> List<Numbers> {
 
   is_certain = if after_link(rest) is not none or numeral.starts_with_arabic(rest) {
     // "5-32階" may have swallowed a house number.
-    trim_start(numeral.split_first(skip_separator(rest)).1).starts_with("号室")
+    (run, after_run) = numeral.split_first(skip_separator(rest))
+    dwelling.after_room_marker(run, after_run) is not none
   } else {
     block.text.ends_with("番地") or not first_is(rest, may_continue_place_name)
   }

@@ -266,6 +266,8 @@ test "an apartment marked with 室 or 号 isn't taken for a branch or a house" {
     ("五日市5番地 101号", "unclear_numbers: 大字五日市5番地101, 大字五日市5番地 101号室"),
     ("五日市5番地 4号", "大字五日市5番地4"),
     ("五日市5-101室町ビル", "大字五日市5番地101 室町ビル"),
+    ("五日市5番地 三室 ハイツ", "大字五日市5番地 三室 ハイツ"),
+    ("五日市5-4-室", "unreadable_numbers: 大字五日市"),
   )
   expect shown(typed, readme_town()) == expected
 }
@@ -681,7 +683,7 @@ test "a name that's accepted after its apartment is read back after any lot or h
   town = readme_town()
   for _ in 0..20 {
     name = jumble(edit rng, "2 ２１ 二 十", 3)
-      + jumble(edit rng, "号棟 号館 棟 階 F 番館 号 番 丁目 の ( 桜荘", 2)
+      + jumble(edit rng, "号棟 号館 棟 階 F 番館 号 番 丁目 の ( 桜荘 線 室", 2)
     place = jumble(edit rng, "五日市5番地 五日市5番地4- 本町1-2-3-", 1)
     if rewrite(town, "{place}201号室 {name}") is :accepted(reading) {
       expect_unchanged(town, reading.address.standard)
