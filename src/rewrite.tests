@@ -272,6 +272,16 @@ test "an apartment marked with 室 or 号 isn't taken for a branch or a house" {
   expect shown(typed, readme_town()) == expected
 }
 
+test "a number that changes its style partway isn't cut in two" {
+  town = readme_town()
+  expect shown("本町1-2-3 桜荘１○１号室", town) == "unclear_numbers: {house} 桜荘1○ 1号室"
+  expect shown("本町1-2-3 桜荘2百号室", town) == "unclear_numbers: {house} 桜荘2 100号室"
+  expect shown("三番町2-1〇桜荘", town) == "unreadable_numbers: 三番町"
+  expect_home(town, "本町1-2-3 コーポ第三5号室", "コーポ第三", "5")
+  expect_home(town, "本町1-2-3 コーポ八十八101", "コーポ八十八", "101")
+  expect_home(town, "本町1-2-3 メゾン21二〇一号室", "メゾン21", "201")
+}
+
 // ## The rules in NOTES.md, on generated towns and addresses
 
 type Block = Int where 1 <= it <= 6
