@@ -619,6 +619,39 @@ test "an apartment with any marker is offered as one, and never accepted as anyt
   }
 }
 
+test "a number with some of its digits in kanji is read whole, or goes to review" {
+  town = readme_town()
+  for number in 10..=1_200 {
+    for typed in mixed_spellings(number) {
+      if rewrite(town, "本町1-2-3 桜荘{typed}号室") is :accepted(reading) {
+        // One kanji before the digits is taken to end the name, as it does in ハイツ丸十2号室.
+        ends_name = typed.first_chars(1) is "十" | "百" | "千"
+          and reading.address.building == "桜荘{typed.first_chars(1)}"
+        expect ends_name or reading.address.apartment == "{number}"
+      }
+
+      for text in ["三番町2-{typed}", "三番町2番{typed}号桜荘", "三番町2-{typed} 桜荘"] {
+        if rewrite(town, text) is :accepted(reading) { expect reading.address.house == number }
+      }
+    }
+
+    if number < 100
+        and rewrite(town, "三番町2-{mixed_spellings(number)[0]}桜荘") is :accepted(reading) {
+      expect reading.address.house == number
+    }
+  }
+}
+
+// Returns 2〇1 and 2百1, for 201.
+fn mixed_spellings(number: Int) -> List<Text> {
+  var counted = write_number(number, :counted)
+  for digit in 1..=9 {
+    counted = counted.replace(write_number(digit, :counted), "{digit}")
+  }
+
+  ["{number}".replace("0", "〇"), counted]
+}
+
 test "a number with 号室 is the apartment, wherever it stands" (seed: u64) {
   var rng = random.new(seed)
   town = readme_town()
