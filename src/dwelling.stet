@@ -167,6 +167,7 @@ fn role_of(run: Str, name: Str, is_marked: Bool) -> Role {
     return if could_spell_word(run) { :unclear } else { :apartment }
   }
 
+  if may_end_longer_number(run, name) { return :unclear }
   if name.ends_with("第") {
     return if is_marked or looks_like_apartment(run) { :unclear } else { :part_of_name }
   }
@@ -177,6 +178,17 @@ fn role_of(run: Str, name: Str, is_marked: Bool) -> Role {
 
   if is_marked or (looks_like_apartment(run) and not could_spell_word(run)) { return :apartment }
   if not is_arabic and run.char_count() == 1 { :part_of_name } else { :unclear }
+}
+
+// Returns whether the run may be just the end of a number that changes its style, as 1〇1 does.
+fn may_end_longer_number(run: Str, name: Str) -> Bool {
+  before = unicode.split_suffix_where(name, numeral.is_numeral).1
+  if before.is_empty() { return false }
+
+  // A name may well end in one kanji, as in コーポ第三5号室.
+  follows_name = before.char_count() == 1 and could_spell_word(before)
+  begins_as_number = numeral.value(run.first_chars(1)) is some(1..=9)
+  not (begins_as_number and (follows_name or looks_like_apartment(run)))
 }
 
 fn name_alone(name: Str) -> List<Dwelling> {

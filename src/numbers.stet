@@ -164,10 +164,13 @@ fn after_marker(text: Str, markers: [Str]) -> Str? {
   none
 }
 
-// Returns whether a number goes on in the other style, as 2百 does, with no name to explain it.
+// Returns whether a number goes on in the other style, as 2百 and 1〇 do, with no name to explain
+// it.
 fn mixes_styles(after_run: Str) -> Bool {
   (more, rest) = numeral.split_first(after_run)
-  not more.is_empty() and (stands_apart(rest) or rest.starts_with("号"))
+  if more.is_empty() { return false }
+  has_no_word = stands_apart(rest) or rest.starts_with("号") or numeral.starts_with_numeral(rest)
+  has_no_word or numeral.digits(more) == "0"
 }
 
 fn stands_apart(after_run: Str) -> Bool {
