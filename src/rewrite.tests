@@ -282,6 +282,16 @@ test "a number that changes its style partway isn't cut in two" {
   expect_home(town, "本町1-2-3 メゾン21二〇一号室", "メゾン21", "201")
 }
 
+test "a building's name may begin with a bracket, a sign or a character of the town's own" {
+  town = readme_town()
+  expect_unchanged(town, "{prefix}{house} {each("【桜荘】", "@ホーム", "\u{e000}田荘")} 101号室")
+  for leftover in ["【101】", "【101号】", "&4", "&4番地", "@", "。桜荘"] {
+    expect shown("五日市5{leftover}", town) == "unreadable_numbers: 大字五日市"
+  }
+
+  expect shown("五日市3\u{e000}田", town) == "unclear_numbers: 大字五日市3番地 \u{e000}田"
+}
+
 // ## The rules in NOTES.md, on generated towns and addresses
 
 type Block = Int where 1 <= it <= 6
