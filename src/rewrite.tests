@@ -483,6 +483,7 @@ test "a former name gets the same answer with a prefecture or a county before it
 
 const name_words =
   "桜荘 コーポ タワー のぞみ ノア 之江 室町 番町 棟方 階上 Fビル HOUSE 様方 𠮷田 (東館) 「桜」 ㈱桜"
+    + " 【桜】 『桜』 〈桜〉 [A棟] <桜> “桜” \"桜\" @ホーム &Sビル ☆ハイツ ★桜 \u{e000}田荘 \u{f0000}"
 
 const name_numerals = "1 21 109 2000 一 三 十 八十八 二〇一 壱 千 21二 Ⅱ"
 const words_after_numerals = "井ビル 世紀 ノ瀬 の宮 番町 番館 番街 丁目ハイツ 号棟 号館 棟 階 F st"
