@@ -58,8 +58,11 @@ fn is_kana(c: Char) -> Bool { c is 'ぁ'..='ヺ' | 'ヽ' | 'ヾ' | 'ｦ'..='ｯ'
 
 pub fn is_particle(c: Char) -> Bool { c is 'の' | 'ノ' | 'ﾉ' | '之' }
 
+// A town gives its own kanji (外字) codes for private use.
+pub fn is_private_kanji(c: Char) -> Bool { unicode.category(c) is :private_use }
+
 pub fn is_word_letter(c: Char) -> Bool {
-  unicode.is_letter(c) and not is_dash(c) and not numeral.is_numeral(c)
+  (unicode.is_letter(c) or is_private_kanji(c)) and not is_dash(c) and not numeral.is_numeral(c)
 }
 
 // A link joins the numbers of an address. It's a dash, or a の that a numeral follows. Returns what

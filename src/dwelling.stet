@@ -214,7 +214,10 @@ fn building_name(typed: Str) -> Building? {
 // This keeps the leftovers of a misread address, such as "丁目3番" or ".4", from passing for a
 // name.
 fn begins_as_name(text: Str) -> Bool {
-  (numerals, rest) = unicode.split_prefix_where(text, c => numeral.is_numeral(c) or c is 'Ⅰ'..='ⅿ')
+  if first_is(text, opens_any_name) { return true }
+  (_, after_signs) = unicode.split_prefix_where(text, may_open_name)
+  (numerals, rest) =
+    unicode.split_prefix_where(after_signs, c => numeral.is_numeral(c) or c is 'Ⅰ'..='ⅿ')
   if rest.starts_with("番地") or after_link(rest) is not none { return false }
   if after_room_marker(numerals, rest) is not none { return false }
   if rest.starts_with("号") {
@@ -224,8 +227,13 @@ fn begins_as_name(text: Str) -> Bool {
 
   if rest.strip_prefix("丁目") is some(after) { return not numerals.is_empty() and is_word(after) }
   if rest.strip_prefix("番") is some(after) { return is_word(after) }
-  is_word(rest) or first_is(rest, c => c is '(' | '「' | '㈱' | '㈲')
+  is_word(rest) or first_is(rest, opens_any_name)
 }
+
+fn opens_any_name(c: Char) -> Bool { c is '(' | '「' | '㈱' | '㈲' }
+
+// A name has to follow these, so that "&4" isn't one.
+fn may_open_name(c: Char) -> Bool { room.is_opening(c) or c is '“' | '"' | '@' | '&' | '☆' | '★' }
 
 fn is_word(text: Str) -> Bool {
   is_link = after_link(text) is not none or text.chars.all(characters.is_particle)

@@ -115,7 +115,9 @@ fn without_house(block: Typed<Number>, rest: Str) -> List<Numbers> {
 }
 
 fn may_continue_place_name(c: Char) -> Bool {
-  unicode.script(c) is :han | :hiragana or c is 'ツ' | 'ッ' | 'ノ' | 'ケ' | 'ヶ' | 'ヵ' | '○'
+  unicode.script(c) is :han | :hiragana
+    or characters.is_private_kanji(c)
+    or c is 'ツ' | 'ッ' | 'ノ' | 'ケ' | 'ヶ' | 'ヵ' | '○'
 }
 
 fn finish(

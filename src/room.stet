@@ -66,7 +66,7 @@ pub fn join(building: Str, words: Str) -> Text? {
   if is_words { "{trim_gap_end(name)}{closing} {opening}{added}" } else { none }
 }
 
-fn is_opening(c: Char) -> Bool { unicode.category(c) is :open_punctuation or c is '<' | '＜' }
+pub fn is_opening(c: Char) -> Bool { unicode.category(c) is :open_punctuation or c is '<' | '＜' }
 
 fn is_closing(c: Char) -> Bool { unicode.category(c) is :close_punctuation or c is '>' | '＞' }
 
