@@ -11,6 +11,16 @@ test "any part of the town's name may be left out" {
   expect shown("{prefix}八千代町東5") == ["八千代町東|5|whole"]
 }
 
+test "the town's name is found in a spelling of another length" {
+  (listed, typed) = each(
+    ("鎌ケ谷市", "鎌ｶﾞ谷市"),
+    ("葛\u{e0100}城市", "葛城市"),
+    ("葛城市", "葛\u{e0100}城市"),
+    ("八千代町", "八千代 町"),
+  )
+  expect shown("{typed}本町1", town_of("TOWN {listed}\nDISTRICT 本町 lots 1")) == ["本町|1|whole"]
+}
+
 test "a name is found however it's spelled" {
   expect shown(each("緑が丘5", "緑ヶ丘5", "緑ｶﾞ丘5", "大字 緑ケ丘5")) == ["緑ケ丘|5|whole"]
   expect shown(each("四日市5", "大字4日市5")) == ["大字四日市|5|whole"]
