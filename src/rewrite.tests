@@ -793,6 +793,16 @@ fn any_name(edit rng: random.Rng, number: Int) -> Name {
   Name { listed: spellings[0], typed: spellings[rng.below(2)] }
 }
 
+test "each part of the town's name may be spelled in any way that a district's may" (seed: u64) {
+  var rng = random.new(seed)
+  parts = List.filled_by(1 + rng.below(4), index => any_name(edit rng, 9 + 4 * index))
+  listed = parts.map(it => it.listed.replace("大字", ""))
+  typed = parts.last_items(rng.below(5)).map(it => it.typed.replace("大字", ""))
+  town = town_of("TOWN {listed.join(" ")}\nDISTRICT 東 lots 1")
+  spaced = typed.join("").char_list().map(c => if c is '町' | '丘' { " {c}" } else { "{c}" })
+  expect accepted(town, "{spaced.join("")}東1").address.standard == "{listed.join("")}東1番地"
+}
+
 fn any_spaces(edit rng: random.Rng) -> Text {
   jumble(edit rng, "_ \u{3000}", 2).repeat(rng.below(2))
 }
