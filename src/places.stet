@@ -111,14 +111,26 @@ fn after_town_names(town: Town, address: Str) -> List<Str> {
   var starts: List<Str> = [address]
   var rest = address
   for name in town.name_parts {
-    typed = trim_start(rest).first_chars(name.char_count())
-    if typed == name or names.key(typed) == names.key(name) {
-      rest = trim_start(rest).trim_prefix(typed)
-      starts.push(rest)
-    }
+    rest = after_name(trim_start(rest), name) else continue
+    starts.push(rest)
   }
 
   starts
+}
+
+// Returns what follows the name, if the text begins with any spelling of it.
+fn after_name(text: Str, name: Str) -> Str? {
+  claim if result is some(rest) { text.ends_with(rest) }
+
+  if text.strip_prefix(name) is some(rest) { return rest }
+  wanted = names.key(name)
+  for typed in beginnings(text) {
+    key = names.key(typed)
+    if key == wanted { return text.trim_prefix(typed) }
+    if not last_is(key, numeral.is_numeral) and not wanted.starts_with(key) { break }
+  }
+
+  none
 }
 
 // Returns each beginning of the text that could be a name, shortest first.
