@@ -37,14 +37,18 @@ def timed(label):
     print(f"{label}: {time.monotonic() - start:.2f} s")
 
 
-def exchange(requests):
+def exchange_bytes(requests):
     """Sends the text and half-closes, while reading the replies."""
     with socket.create_connection(("127.0.0.1", PORT), timeout=60) as client:
         with ThreadPoolExecutor(1) as pool:
-            replies = pool.submit(lambda: [json.loads(line) for line in client.makefile("rb")])
+            replies = pool.submit(client.makefile("rb").read)
             client.sendall(requests.encode())
             client.shutdown(socket.SHUT_WR)
             return replies.result()
+
+
+def exchange(requests):
+    return [json.loads(line) for line in exchange_bytes(requests).splitlines()]
 
 
 def load(table):
@@ -92,6 +96,23 @@ def check_costly_lines():
     assert len(doubtful["candidates"]) >= 200 * 16
 
 
+def check_newcomers():
+    """Checks that a client who connects during a long stream doesn't have to wait for its end."""
+    count = 200_000
+    waits = []
+    with ThreadPoolExecutor(1) as pool:
+        began = time.monotonic()
+        stream = pool.submit(exchange_bytes, "ADDRESS 第1区十三ノ四 第三ｺｰﾎﾟ２０１\n" * count)
+        while not stream.done():
+            time.sleep(0.01)
+            start = time.monotonic()
+            assert rewrite(["第1区1"])[0]["status"] == "ok"
+            waits.append(time.monotonic() - start)
+        duration = time.monotonic() - began
+    assert stream.result().count(b'{"status":"ok"') == count
+    assert max(waits) < duration / 2, f"waited {max(waits):.2f} s of the stream's {duration:.2f} s"
+
+
 with running_server():
     table = largest_table()
     assert load(table + "\n") == [{"status": "error", "reason": "too_long"}]
@@ -104,6 +125,8 @@ with running_server() as server:
         list(clients.map(check_stream, range(10)))
     with timed("the costliest lines"):
         check_costly_lines()
+    for _ in range(5):  # Who waits depends on the order in which the clients arrive.
+        check_newcomers()
     assert exchange("ADDRESS 第1区12") == [{"status": "error", "reason": "unfinished_line"}]
 
     server.terminate()
