@@ -19,6 +19,8 @@ pub const options: listener.Options = listener.Options {
   shutdown_timeout: 4s,
   files_per_connection: 0,
   memory_per_connection: 128 << 10,
+  // One long stream keeps the core busy, which the listener would take for an overload.
+  queues_new_callers: false,
 }
 
 pub fn handle_connection(edit connection: Connection, clerks: config.Tokens) {
