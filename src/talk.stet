@@ -77,6 +77,13 @@ fn answer_address(typed: [u8]) -> Reply {
     }
   }
 
+  // Nothing else sends an address for review, or refuses one that was accepted.
+  claim result == refuse(:not_utf8)
+    or result == refuse(:no_table)
+    or any rewrite.rewrite(_, line) returned outcome {
+      line.bytes == typed and (result is :ok(_)) == (outcome is :accepted(_))
+    }
+
   text = typed.utf8() else return refuse(:not_utf8)
   current = database.state()
   if not current.is_loaded() { return refuse(:no_table) }
