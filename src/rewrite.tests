@@ -292,6 +292,11 @@ test "a building's name may begin with a bracket, a sign or a character of the t
   expect shown("五日市3\u{e000}田", town) == "unclear_numbers: 大字五日市3番地 \u{e000}田"
 }
 
+test "a zero-width space doesn't hide an apartment in a building's name" {
+  typed = each("桜荘101\u{200b}号室", "桜荘101\u{200b}")
+  expect shown("五日市5 {typed}", readme_town()) == "unreadable_numbers: 大字五日市"
+}
+
 // ## The rules in NOTES.md, on generated towns and addresses
 
 type Block = Int where 1 <= it <= 6
