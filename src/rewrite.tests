@@ -1,4 +1,5 @@
 import random
+import unicode
 import ./samples { is_numeral, sample_town, Style, town_of, write_number }
 
 const prefix = "三重県三重郡八千代町"
@@ -685,6 +686,22 @@ test "a number with 号室 is the apartment, wherever it stands" (seed: u64) {
 
     second = maybe_bracketed(edit rng, "{any_apartment(edit rng).1}号室")
     expect shown("本町1-2-3 {typed}{gap}{second}", town).starts_with("unreadable_numbers")
+  }
+}
+
+test "an invisible formatting character never gives an address another standard form" {
+  town = readme_town()
+  typed = "八千代町本町1-2-3 桜荘101号室"
+  standard = accepted(town, typed).address.standard
+  for code in 0..0xf_0000 {
+    c = Char.of(u32(code)) else continue
+    if unicode.category(c) is not :format { continue }
+    for count in 0..=typed.char_count() {
+      start = typed.first_chars(count)
+      if rewrite(town, "{start}{c}{typed.trim_prefix(start)}") is :accepted(reading) {
+        expect reading.address.standard == standard
+      }
+    }
   }
 }
 
