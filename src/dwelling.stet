@@ -206,7 +206,7 @@ fn name_and_apartment(name: Str, run: Str) -> List<Dwelling> {
 fn building_name(typed: Str) -> Building? {
   name = unicode.words(characters.fold_width(typed)).join(" ")
   is_name = name.char_count() <= max_building_chars
-    and not name.chars.any(c => c.is_unsafe_to_print())
+    and not name.chars.any(c => c.is_unsafe_to_print() or unicode.category(c) is :format)
     and begins_as_name(name)
   if is_name { Building.of(name) } else { none }
 }
