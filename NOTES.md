@@ -1,12 +1,18 @@
 # Notes
 
 ## Open questions
-- **Does rule 3 cover a building whose name begins like a number?** It's taken not to. A number before
-  a space, a dash or 号 is read as a branch or an apartment, or sent for review, so `5番地 1号線ビル`
-  becomes `5番地1 線ビル`, and `2番3号 109 ビル` becomes `2番3号 ビル 109号室`.
-- **Does rule 1 cover a name's numeral that's typed in another style?** It's taken not to, since it may
-  well be a block. If 本町 and 本町三番 are listed and only 本町 has the lot, `本町三番9` goes to review,
-  but `本町3番9` and `本町参番9` become `本町3番地9`.
+- **Should a number that may be a building's go to review more often?** These are accepted, and wrongly
+  if the number is the building's. Each has the shape of a common address, which would go to review too.
+  - `2番3号 109 ビル` becomes `2番3号 ビル 109号室`, like `2番3号 101 桜荘`.
+  - `5番地 7-ELEVEN` and `5番地21世紀ビル` get the branches 7 and 21, like `5番地 3-桜荘` and `5番地4桜荘`.
+  - `ハイツ丸八二号室` becomes `ハイツ丸 82号室`, like `桜荘一二号室`.
+- **Does rule 3 cover a building named like the leftovers of an address?** It's taken not to, so
+  `一番地ハイツ`, `一二三 ハイツ` and `八千` before an apartment go to review, even in a standard layout.
+- **Does the town have lots such as `5番地先` or `5番地の甲`?** The 先 or の甲 is accepted as a building.
+- **Should a kana and a separate voicing mark, as some pasted text has, be joined in a building's name?**
+  They aren't, so one ガーデン can have two standard forms that look alike.
+- **Should `四十万3丁目` match a listed 四十万三丁目?** It doesn't, since the table doesn't say where the
+  name's numerals end and the 丁目's begin. Listing 四十万3丁目 as a former name makes it match.
 - **What if an apartment is inside brackets that have to stay?** They keep to what else they enclose,
   so `桜荘(東館101号室)` becomes `桜荘(東館) 101号室`. If they'd be left empty, as in `桜荘「101号室」`,
   the address goes to review as `unreadable_numbers`.
@@ -37,23 +43,34 @@
 - An address with a former name or an unlisted block isn't in standard form, however it's laid out.
 - Place names match whatever their spaces, widths and numeral styles, with or without a leading 大字,
   and across ケ/ヶ/ヵ/が/ガ, ノ/の/之 and ツ/ッ/つ. List any other spelling, such as 澤 for 沢, as a former name.
+- A numeral that spells a longer listed name, in any style, is never accepted as a block outside a
+  standard form. If 本町 and 本町三番 are listed, `本町3番9` goes to review, but `本町3番地9` doesn't.
 - A name's last numeral has to be typed in kanji, and a listed name can't end in a digit.
 - If two districts' names match each other, as 三道 and 参道 do, one that's typed as it's listed is
   the one that's meant. Failing that, it's those whose numerals are typed as they're listed.
 - Two former names that would match each other are refused as `spelled_differently`.
 - The town's name may be left out. But if the prefecture or county is typed, what follows has to be
-  the town's name or a former name, since a neighboring town may share a district's name.
+  the town's name or a former name that isn't a district's too, since a neighboring town may share a
+  district's name. A district that matches there still counts against the former name, under rule 2.
 - A postal code isn't read, so an address that begins with one goes to review.
 - 丁目 may be left out, as in `本町2-3-4`. If 本町 has a block or lot 2 as well, that goes to review.
 - A building's name keeps its numerals. Its letters and digits become narrow, and its katakana wide.
 - After any numerals, Roman ones included, a building's name has to begin with a letter, (, 「, ㈱ or ㈲,
-  and not with 番地. So `【桜荘】`, `@ホーム` and `一番地ハイツ` go to review, even in a standard layout.
+  and not with 番地 or a lone 室. Other opening brackets, double quotes and @ & ☆ ★ may come before that.
+- A building's name with an invisible formatting character, such as a zero-width space, goes to review.
+- A short number and 号 that run into a word, as in `1号倉庫`, may begin a building's name, and so may any
+  number with 号線, 号店 or 号地. That's the name in a standard layout, and otherwise goes to review.
+- `5番地 101` and `5番地 101号` go to review, since the 101 may be a branch or an apartment.
+- A lone 室 marks an apartment, as in `5-101室`. But 室町 and 三室 begin a name.
+- A number that changes its style, as `1〇1` does, goes to review. But one kanji before an apartment's
+  digits ends the building's name, as in `コーポ第三5号室`.
 - Three or four digits joined to a building's name are its apartment, even in `パレス2000`. Any other
   count, as in `メゾン21`, goes to review, and so does a short third number, as in `3-4-5`.
 - A short number after 第, or a single kanji numeral, that's joined to the end of a building's name
   belongs to the name.
 - A short number after a space, a dash or # is an apartment. Straight after ・ 、 , or /, it goes to
-  review unless it has 号室, 号 or 室. So does a kanji number with no 〇, after any of them.
+  review unless it has 号室, 号 or 室. So does a kanji number with no 〇, after any of them,
+  or before its building with no dash to link it to the house.
 - An apartment may come before its building, and keeps its leading zeros. A letter before it counts
   as part of the building, so `桜荘B-201` becomes `桜荘B 201号室`.
 - What follows 号室 has to be words. `桜荘101号室の2` goes to review as `unreadable_numbers`, and so do
