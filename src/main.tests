@@ -120,8 +120,25 @@ test "whatever fails, a table is loaded whole or not at all, and a confirmed one
   with_server(() => {
     expect is_loaded(load("clerk", small_table))
     answer = simulate(() => load("clerk", other_table))
+
+    // A load that wasn't confirmed may still be being saved, and end between two addresses.
+    if not is_loaded(answer) { _ = tasks.sleep(1m) }
     in_use = table_in_use()
     expect in_use == other_table or (in_use == small_table and not is_loaded(answer))
+  })
+}
+
+test "a slow save outlives its clerk's connection, and the old table is used until it ends" {
+  with_server(() => {
+    expect is_loaded(load("clerk", small_table))
+    answer = simulate(
+      replay: "random_fault(step, 1), random_fault(step, 2), random_fault(step, 4), order(3465269472), dice(61011)",
+      () => load("clerk", other_table),
+    )
+    expect not is_loaded(answer)
+    expect standard("probe", "本町1-2") == "八千代町本町1番2号"
+    _ = tasks.sleep(1m)
+    expect table_in_use() == other_table
   })
 }
 
