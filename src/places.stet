@@ -111,6 +111,8 @@ fn after_town_names(town: Town, address: Str) -> List<Str> {
   var starts: List<Str> = [address]
   var rest = address
   for name in town.name_parts {
+    invariant address.ends_with(rest) and every text in starts { address.ends_with(text) }
+
     rest = after_name(trim_start(rest), name) else continue
     starts.push(rest)
   }
