@@ -298,6 +298,23 @@ test "a zero-width space doesn't hide an apartment in a building's name" {
   expect shown("五日市5 {typed}", readme_town()) == "unreadable_numbers: 大字五日市"
 }
 
+test "a number that a dash joins to a word may be the building's, and not the lot's branch" {
+  (typed, candidate) = each(
+    ("{prefix}大字五日市5番地 2-B棟 101号室", "5番地2 B棟 101号室"),
+    ("五日市5番地　７－ＥＬＥＶＥＮ", "5番地7 ELEVEN"),
+    ("五日市5 7-ELEVEN", "5番地7 ELEVEN"),
+    ("五日市5番地 3-桜荘", "5番地3 桜荘"),
+  )
+  expect shown(typed, readme_town()) == "unclear_numbers: 大字五日市{candidate}"
+}
+
+test "a branch is accepted if it's joined to its lot, or if its dash leads to a number" {
+  town = readme_town()
+  expect shown(each("五日市5番地3-桜荘", "五日市5 - 3 - 桜荘"), town) == "大字五日市5番地3 桜荘"
+  expect shown("五日市5番地 3-101", town) == "大字五日市5番地3 101号室"
+  expect_unchanged(town, "{prefix}大字五日市5番地 {each("「7-ELEVEN」", "二ノ宮様方")}")
+}
+
 // ## The rules in NOTES.md, on generated towns and addresses
 
 type Block = Int where 1 <= it <= 6
