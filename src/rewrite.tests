@@ -784,6 +784,37 @@ test "a name that's accepted after its apartment is read back after any lot or h
   }
 }
 
+test "a number between spaces and a dash is a branch only if no word follows" (seed: u64) {
+  var rng = random.new(seed)
+  town = readme_town()
+  for _ in 0..10 {
+    number = any_number(edit rng)
+    lot = in_any_style(edit rng, 5) + jumble(edit rng, "_ 番 番地 _番地", 1)
+    spaced = jumble(edit rng, "_ \u{3000}", 2) + in_any_style(edit rng, number)
+    dash = any_spaces(edit rng) + jumble(edit rng, "- － ‐ ― − ー ｰ", 1) + any_spaces(edit rng)
+    start = lot + spaced + dash
+    branch = "大字五日市5番地{number}"
+
+    word = jumble(edit rng, "{name_words} B棟 一番館 三井ビル Ⅱ番館", 1)
+    for home in [word, "{word} 101号室"] {
+      :review(review) =
+        rewrite(town, "{prefix}大字五日市{start}{home}") else panic("{start}{home} was accepted")
+      expect review.reason == :unclear_numbers
+      expect review.candidates.has("{prefix}{branch} {home}")
+    }
+
+    expect rewrite(town, "五日市{start}({word}101号室)") is :review(_)
+
+    (apartment, door) = any_apartment(edit rng)
+    for home in [door, "{door}号", maybe_bracketed(edit rng, "{door}号室")] {
+      expect_home(town, "五日市{start}{home} 桜荘", "桜荘", apartment, branch)
+    }
+
+    // A block needs a house, so there the number can't be the building's.
+    expect shown("三番町5番{spaced}{dash}桜荘", town) == "三番町5番{number}号 桜荘"
+  }
+}
+
 fn forms_of(outcome: Verdict) -> List<Text> {
   match outcome {
     :accepted(reading) => [reading.address.standard]
