@@ -1,10 +1,12 @@
 # Notes
 
 ## Open questions
+- **Is the `1号棟` in `5番地 2-1号棟` a word under rule 10?** What begins with a digit is taken to be a
+  number, so this and `5番地 3-2F` are accepted with the branches 2 and 3. `5番地 3-一番館` goes to review.
 - **Should a number that may be a building's go to review more often?** These are accepted, and wrongly
   if the number is the building's. Each has the shape of a common address, which would go to review too.
   - `2番3号 109 ビル` becomes `2番3号 ビル 109号室`, like `2番3号 101 桜荘`.
-  - `5番地 7-ELEVEN` and `5番地21世紀ビル` get the branches 7 and 21, like `5番地 3-桜荘` and `5番地4桜荘`.
+  - `5番地21世紀ビル` gets the branch 21, like `5番地4桜荘`.
   - `ハイツ丸八二号室` becomes `ハイツ丸 82号室`, like `桜荘一二号室`.
 - **Does rule 3 cover a building named like the leftovers of an address?** It's taken not to, so
   `一番地ハイツ`, `一二三 ハイツ` and `八千` before an apartment go to review, even in a standard layout.
@@ -29,6 +31,8 @@
 7. One building and apartment get one standard form, whichever marks I type between them.
 8. An accepted address, sent again in its standard form, comes back exactly the same, with no changes.
 9. An accepted address never has a number followed by 号室 inside its building's name.
+10. A number that only spaces part from my lot, and that a dash joins to a word, is never accepted as the
+    lot's branch.
 
 ## Other rules
 - The standard form is that of a resident's record: the town's full name, the district as the clerks
@@ -61,6 +65,8 @@
 - A short number and 号 that run into a word, as in `1号倉庫`, may begin a building's name, and so may any
   number with 号線, 号店 or 号地. That's the name in a standard layout, and otherwise goes to review.
 - `5番地 101` and `5番地 101号` go to review, since the 101 may be a branch or an apartment.
+- `5番地 2-B棟` goes to review as `unclear_numbers`, with the branch as a candidate, even with spaces
+  around the dash. `5番地3-桜荘` and `5番地 3-101` don't, and nor does `2番 3-桜荘` in a district of blocks.
 - A lone 室 marks an apartment, as in `5-101室`. But 室町 and 三室 begin a name.
 - A number that changes its style, as `1〇1` does, goes to review. But one kanji before an apartment's
   digits ends the building's name, as in `コーポ第三5号室`.

@@ -76,6 +76,18 @@ pub fn may_begin_name(run: Str, after: Str) -> Bool {
   is_word(word) and not first_is(word, c => c is '室' | '号')
 }
 
+// Returns whether the text begins with a dash and a word, as "-B棟" and "-一番館" do. "-101" and
+// "-(二〇一号室)" have a number there.
+pub fn begins_with_dash_and_word(text: Str) -> Bool {
+  if not first_is(trim_start(text), characters.is_dash) { return false }
+  (_, body) = unicode.split_prefix_where(text, c => characters.is_gap(c) or c is '(' | '（')
+  (run, rest) = numeral.split_first(body)
+  if run.is_empty() { return true }
+  if numeral.starts_with_arabic(run) { return false }
+  starts_with_part_of_building(rest)
+    or (first_is(rest, is_word_letter) and after_apartment_marker(run, rest) is none)
+}
+
 fn after_apartment_marker(run: Str, after: Str) -> Str? {
   after_room_marker(run, after) else trim_start(after).strip_prefix("号")
 }

@@ -4,6 +4,7 @@ import unicode
 import ./blocks { Number }
 import ./characters { after_link, first_is, skip_separator, trim_start }
 import ./dwelling { Dwelling }
+import ./listing { Numbering }
 import ./numeral
 
 // A value, and the stretch of the address that it was read from.
@@ -19,6 +20,20 @@ pub data Numbers {
 
 // All that was read.
 pub spec fn Numbers.text(self) -> [u8] { @block.text + (@house?.text else "") + @dwelling.text }
+
+// A block needs a house, but a lot needs no branch, so its second number is more often in doubt.
+pub fn Numbers.is_certain_in(self, numbering: Numbering) -> Bool {
+  @is_certain and not (numbering is :lots and @house_may_begin_name())
+}
+
+// Returns whether only spaces come before the house number, and a dash joins it to a word, as in
+// "5番地 7-ELEVEN".
+fn Numbers.house_may_begin_name(self) -> Bool {
+  @house is some(house)
+    and first_is(house.text, c => c.is_space())
+    and trim_start(house.text).chars.all(numeral.is_numeral)
+    and dwelling.begins_with_dash_and_word(@dwelling.text)
+}
 
 // Returns every reading of the text, or nothing if it's unreadable.
 pub fn read(text: Str) -> List<Numbers> {

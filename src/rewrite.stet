@@ -56,10 +56,11 @@ pub fn rewrite(town: Town, line: Str) -> Verdict {
       and places.find(town, trim(line)) is [place]
       and place.fit is :whole
       and numbers.read(place.rest) is [found]
-      and found.is_certain
       and found.house is not none {
     every district: Text {
-      if is_settled(town, place.name, found.block.value, district) {
+      if is_settled(town, place.name, found.block.value, district)
+          and town.numbering(district) is some(numbering)
+          and found.is_certain_in(numbering) {
         result is :accepted(chosen)
           and chosen.address.district == district
           and chosen.address.block == found.block.value
@@ -126,10 +127,10 @@ fn judge(town: Town, line: Str, typed: Str, matches: [Match]) -> Verdict {
   claim if matches is [place]
       and place.fit is :whole
       and numbers.read(place.rest) is [found]
-      and found.is_certain
       and found.house is not none {
     every area in town.areas(place.name) {
-      if is_only_holder(area, town.areas(place.name), found.block.value) {
+      if is_only_holder(area, town.areas(place.name), found.block.value)
+          and found.is_certain_in(area.numbering) {
         result is :accepted(chosen)
           and chosen.address.district == area.district
           and chosen.address.block == found.block.value
@@ -172,7 +173,7 @@ spec fn is_reading_of(
     and it.is_block_listed == area.blocks.has(found.block.value)
     and it.lacks_house == (area.numbering is :blocks and found.house is none)
     and it.fit == place.fit
-    and it.is_certain == found.is_certain
+    and it.is_certain == found.is_certain_in(area.numbering)
 }
 
 // With no reading to offer, the candidates are the districts that may have been meant.
@@ -262,6 +263,6 @@ fn reading_in(town: Town, line: Str, place: Match, area: Area, found: Numbers) -
     fit: place.fit,
     is_block_listed: area.blocks.has(found.block.value),
     lacks_house: area.numbering is :blocks and found.house is none,
-    is_certain: found.is_certain,
+    is_certain: found.is_certain_in(area.numbering),
   }
 }
