@@ -315,6 +315,23 @@ test "a branch is accepted if it's joined to its lot, or if its dash leads to a 
   expect_unchanged(town, "{prefix}大字五日市5番地 {each("「7-ELEVEN」", "二ノ宮様方")}")
 }
 
+test "a word that describes the lot isn't a building" {
+  town = readme_town()
+  for words in ["先", "の甲", "の乙の2", "のイ", "外2筆"] {
+    expect shown("五日市5番地{words}", town) == "unreadable_numbers: 大字五日市"
+  }
+
+  expect shown("本町1丁目2番3号先", town) == "unreadable_numbers: 本町一丁目"
+}
+
+test "a building's name may begin like a word that describes the lot" {
+  town = readme_town()
+  expect shown("五日市5番地 甲南ハイツ101", town) == "大字五日市5番地 甲南ハイツ 101号室"
+  expect shown("五日市5番地のぞみ荘", town) == "大字五日市5番地 のぞみ荘"
+  expect shown("五日市5番地 内田様方", town) == "大字五日市5番地 内田様方"
+  expect_unchanged(town, "{prefix}{house} {each("「甲」 101号室", "イ 101号室", "1号甲")}")
+}
+
 // ## The rules in NOTES.md, on generated towns and addresses
 
 type Block = Int where 1 <= it <= 6
