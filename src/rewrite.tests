@@ -362,7 +362,7 @@ const name_pieces = "本 町 一 三 参 十 千 番 番地 丁目 ノ 号 3区 
 
 const address_pieces =
   "1 2 3 30 101 ２ ０ 一 三 十 二〇一 百 - - ー の ノ _ _ _ 番 番地 号 号室 号棟 丁目 階 F "
-    + "第 桜荘 三井ビル ｺｰﾎﾟ タワー Ｂ 町 室 ＃ （ ﾞ Ⅱ ・ ､ / ｰ ) 「 」 101号室"
+    + "第 桜荘 三井ビル ｺｰﾎﾟ タワー Ｂ 町 室 ＃ （ ﾞ Ⅱ ・ ､ / ｰ ) 「 」 101号室 先 甲 イ"
 
 const marks = "_ \u{3000} - － ‐ ― − ー ｰ ・ ･ 、 ､ , ， / \u{ff0f} # ＃"
 
@@ -829,6 +829,34 @@ test "a number between spaces and a dash is a branch only if no word follows" (s
 
     // A block needs a house, so there the number can't be the building's.
     expect shown("三番町5番{spaced}{dash}桜荘", town) == "三番町5番{number}号 桜荘"
+  }
+}
+
+test "a lot's description is unreadable after any number, unless it runs into a name" (seed: u64) {
+  var rng = random.new(seed)
+  town = readme_town()
+  for _ in 0..10 {
+    particle = jumble(edit rng, "の ノ ﾉ 之", 1) + any_spaces(edit rng)
+    word = if rng.below(3) == 0 {
+      particle + jumble(edit rng, "イ ロ ハ ｲ ﾛ ﾊ", 1)
+    } else {
+      particle.repeat(rng.below(2)) + jumble(edit rng, "先 地先 内 外 甲 乙 丙 丁", 1)
+    }
+
+    place = jumble(edit rng, "五日市N番地 五日市5番地のN 五日市N 三番町2-N 三番町2番N号", 1)
+      .replace("N", in_any_style(edit rng, 1 + rng.below(99)))
+    link = jumble(edit rng, "_ - － ー の ノ の_", 1).repeat(rng.below(2))
+    number = link + in_any_style(edit rng, 1 + rng.below(300))
+    for end in ["", " 桜荘", "・101", number, "{number}筆", "{number}号室 山田様方"] {
+      typed = place + any_spaces(edit rng) + word + end
+      expect shown(typed, town).starts_with("unreadable_numbers")
+    }
+
+    expect shown("{place} 101号室 {word}", town).starts_with("unreadable_numbers")
+
+    name = word + jumble(edit rng, "南ハイツ 田様方 の浦荘 -A棟 ルミ荘", 1)
+    building = unicode.words(unicode.nfkc(name)).join(" ")
+    expect_home(town, "本町1-2-3 {name}101", building, "101")
   }
 }
 
