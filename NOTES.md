@@ -10,7 +10,6 @@
   - `ハイツ丸八二号室` becomes `ハイツ丸 82号室`, like `桜荘一二号室`.
 - **Does rule 3 cover a building named like the leftovers of an address?** It's taken not to, so
   `一番地ハイツ`, `一二三 ハイツ` and `八千` before an apartment go to review, even in a standard layout.
-- **Does the town have lots such as `5番地先` or `5番地の甲`?** The 先 or の甲 is accepted as a building.
 - **Should a kana and a separate voicing mark, as some pasted text has, be joined in a building's name?**
   They aren't, so one ガーデン can have two standard forms that look alike.
 - **Should `四十万3丁目` match a listed 四十万三丁目?** It doesn't, since the table doesn't say where the
@@ -61,6 +60,11 @@
 - A building's name keeps its numerals. Its letters and digits become narrow, and its katakana wide.
 - After any numerals, Roman ones included, a building's name has to begin with a letter, (, 「, ㈱ or ㈲,
   and not with 番地 or a lone 室. Other opening brackets, double quotes and @ & ☆ ★ may come before that.
+- In either kind of district, an address goes to review as `unreadable_numbers` if its building's name
+  would begin with a word that describes the lot. That's a lone 先, 地先, 内, 外, 甲, 乙, 丙 or 丁, with or
+  without の before it, or a lone のイ, のロ or のハ. ノ and 之 count as の, and spaces may follow it.
+- Such a word is lone if what comes next is the name's end, a space, or a number, with or without a dash
+  or の before it. Any numeral counts, so `内一色ハイツ` goes to review just as `外二筆` does.
 - A building's name with an invisible formatting character, such as a zero-width space, goes to review.
 - A short number and 号 that run into a word, as in `1号倉庫`, may begin a building's name, and so may any
   number with 号線, 号店 or 号地. That's the name in a standard layout, and otherwise goes to review.

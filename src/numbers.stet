@@ -5,6 +5,7 @@ import ./blocks { Number }
 import ./characters { after_link, first_is, skip_separator, trim_start }
 import ./dwelling { Dwelling }
 import ./listing { Numbering }
+import ./lot_words
 import ./numeral
 
 // A value, and the stretch of the address that it was read from.
@@ -37,6 +38,27 @@ fn Numbers.house_may_begin_name(self) -> Bool {
 
 // Returns every reading of the text, or nothing if it's unreadable.
 pub fn read(text: Str) -> List<Numbers> {
+  claim every it in result { it.text() == text }
+
+  readings = read_from_block(text)
+  if not readings.any(describes_lot) { return readings }
+
+  // Another cut of the numerals would only hide the word, by reading 十五先 as 五先 on lot 10. A
+  // name that a space sets off has to stay, since it may be a standard form's, as in "2番3号
+  // 1号甲".
+  readings.filter(it => not describes_lot(it) and first_is(it.dwelling.text, c => c.is_space()))
+}
+
+// Looks at the dwelling both as it was typed and as it would be written, since the apartment may
+// move to or from the place after the word.
+fn describes_lot(found: Numbers) -> Bool {
+  home = found.dwelling.value
+  building = home.building else return false
+  lot_words.begins(skip_separator(found.dwelling.text))
+    or lot_words.begins("{building} {home.apartment else ""}")
+}
+
+fn read_from_block(text: Str) -> List<Numbers> {
   claim every it in result { it.text() == text }
 
   (run, after_run) = numeral.split_first(skip_separator(text))
