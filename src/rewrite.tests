@@ -332,6 +332,44 @@ test "a building's name may begin like a word that describes the lot" {
   expect_unchanged(town, "{prefix}{house} {each("「甲」 101号室", "イ 101号室", "1号甲")}")
 }
 
+// ## A 丁目 whose number follows the numerals of a name
+
+fn chome_town(more_lines: Str = "") -> Town {
+  town_of("""
+    {readme_table.utf8_lossy()}
+    DISTRICT 四十万三丁目 blocks 1-9
+    DISTRICT 十余二 lots 1-900
+    DISTRICT 十余二三丁目 blocks 1-9
+    {more_lines}
+    """)
+}
+
+test "a 丁目 in digits is found after a name that ends in a numeral" {
+  town = chome_town()
+  expect shown(each("四十万3丁目1-2", "四十万 ３丁目1番2号", "四十万3-1-2"), town)
+    == "四十万三丁目1番2号"
+  expect shown("四十万3丁目10-2", town) == "block_not_listed: 四十万三丁目10番2号"
+  expect shown("十余二3丁目1-2", town) == "十余二三丁目1番2号"
+  expect shown("三重県三重郡四十万3丁目1-2", town) == "unknown_place: 四十万三丁目"
+}
+
+test "digits after a name that ends in a numeral go to review if they may be a lot or a 丁目" {
+  town = chome_town()
+  expect shown("十余二3-1-102", town)
+    == "several_districts: 十余二3番地1 102号室, 十余二三丁目1番102号"
+  expect shown("十余二3番地1", town) == "十余二3番地1"
+  lot = each(12, 13, 23)
+  expect shown("十余二{lot}-1", town) == "十余二{lot}番地1"
+}
+
+test "a table may list a 丁目 in digits too, after a name that ends in a numeral" {
+  expect changes_of("{prefix}四十万3丁目1番2号", chome_town("FORMER 四十万3丁目 四十万三丁目"))
+    == ["former_name:四十万3丁目>四十万三丁目"]
+  expect shown("四十万3丁目1-2", chome_town("DISTRICT 四十万3丁目 blocks 1")) == "四十万3丁目1番2号"
+  expect shown("四十万3丁目1-2", chome_town("FORMER 四十万3丁目 三番町"))
+    == "several_districts: 三番町1番2号, 四十万三丁目1番2号"
+}
+
 // ## The rules in NOTES.md, on generated towns and addresses
 
 type Block = Int where 1 <= it <= 6
