@@ -559,6 +559,43 @@ test "a former name gets the same answer with a prefecture or a county before it
   }
 }
 
+test "a 丁目 in digits gets the same answer after a name's numerals as after any other name" (
+  plans: [Plan; 3],
+  listed_style: Style,
+  seed: u64,
+) {
+  var rng = random.new(seed)
+  chome = 1 + rng.below(30)
+  kanji = write_number(chome, if listed_style is :narrow | :wide { :counted } else { listed_style })
+  side = "北".repeat(rng.below(2))
+  var roles: List<Text> = ["本町{kanji}丁目{side}", "東", "七宿"]
+  rng.shuffle(edit roles)
+  lines = "TOWN {prefix}"
+    + table_lines(plans[0], "本町", "五軒家")
+    + table_lines(plans[1], roles[0], roles[2])
+    + table_lines(plans[2], roles[1], roles[2])
+  plain_town = town_of(lines)
+
+  for stem in ["四十万", "十余二", "八千", "五十", "一二三", "1区九", "八丁百"] {
+    town = town_of(lines.replace("本町", stem))
+    for number in [chome, chome + 10, chome % 10] {
+      digits = write_number(number, if rng.below(2) == 0 { :narrow } else { :wide })
+      marker = jumble(edit rng, "丁目{side} _丁_目{side} - の", 1)
+      end = "{any_spaces(edit rng)}{digits}{marker}{1 + rng.below(6)}-102"
+      start = jumble(edit rng, "{prefix} 大字", 1).repeat(rng.below(2))
+      expected = shown("{start}本町{end}", plain_town).replace("本町", stem)
+      found = shown(start + stem + end, town)
+
+      // Which districts are suggested depends on how the names begin.
+      if expected.starts_with("unreadable_numbers") {
+        expect found.starts_with("unreadable_numbers")
+      } else {
+        expect found == expected
+      }
+    }
+  }
+}
+
 const name_words =
   "桜荘 コーポ タワー のぞみ ノア 之江 室町 番町 棟方 階上 Fビル HOUSE 様方 𠮷田 (東館) 「桜」 ㈱桜"
     + " 【桜】 『桜』 〈桜〉 [A棟] <桜> “桜” \"桜\" @ホーム &Sビル ☆ハイツ ★桜 \u{e000}田荘 \u{f0000}"
