@@ -12,8 +12,6 @@
   `一番地ハイツ`, `一二三 ハイツ` and `八千` before an apartment go to review, even in a standard layout.
 - **Should a kana and a separate voicing mark, as some pasted text has, be joined in a building's name?**
   They aren't, so one ガーデン can have two standard forms that look alike.
-- **Should `四十万3丁目` match a listed 四十万三丁目?** It doesn't, since the table doesn't say where the
-  name's numerals end and the 丁目's begin. Listing 四十万3丁目 as a former name makes it match.
 - **What if an apartment is inside brackets that have to stay?** They keep to what else they enclose,
   so `桜荘(東館101号室)` becomes `桜荘(東館) 101号室`. If they'd be left empty, as in `桜荘「101号室」`,
   the address goes to review as `unreadable_numbers`.
@@ -57,6 +55,9 @@
   district's name. A district that matches there still counts against the former name, under rule 2.
 - A postal code isn't read, so an address that begins with one goes to review.
 - 丁目 may be left out, as in `本町2-3-4`. If 本町 has a block or lot 2 as well, that goes to review.
+- A 丁目's number may be typed in digits after kanji numerals, with or without spaces. It matches if
+  writing just those digits in kanji spells a listed name, current or former, and every rule for other
+  丁目 then applies. So `十余二3丁目` and `十余二3-1-2` match 十余二三丁目, but `十余二13丁目` doesn't.
 - A building's name keeps its numerals. Its letters and digits become narrow, and its katakana wide.
 - After any numerals, Roman ones included, a building's name has to begin with a letter, (, 「, ㈱ or ㈲,
   and not with 番地 or a lone 室. Other opening brackets, double quotes and @ & ☆ ★ may come before that.

@@ -1,5 +1,6 @@
 // How typed place names are compared with listed ones.
 import unicode
+import ./characters
 import ./numeral
 
 const village_prefix = "大字"
@@ -14,9 +15,7 @@ pub fn key(name: Str) -> Text {
     (run, after_run) = numeral.split_first(rest)
     if run.is_empty() {
       c = rest.next_char() else return spelled
-      if not c.is_space() and not unicode.is_default_ignorable(c) {
-        spelled.push_char(usual_kana(c))
-      }
+      if not is_ignored(c) { spelled.push_char(usual_kana(c)) }
     } else {
       // The space keeps two numbers from running together.
       spelled.add(if numeral.value(run) is some(number) { " {number}" } else { "{run}" })
@@ -24,6 +23,8 @@ pub fn key(name: Str) -> Text {
     }
   }
 }
+
+fn is_ignored(c: Char) -> Bool { c.is_space() or unicode.is_default_ignorable(c) }
 
 table usual_kana(c: Char) -> Char {
   'ヶ' or 'ヵ' or 'が' or 'ガ' => 'ケ'
@@ -39,6 +40,32 @@ pub fn listed_keys(name: Str) -> List<Text> {
 }
 
 pub fn bare_key(name: Str) -> Text { key(name).trim_prefix(village_prefix) }
+
+// The key of 四十万三丁目 has one number, and that of 四十万3丁目 has two. So where digits stand
+// between kanji numerals and 丁, this returns the keys that the name has with those digits in
+// kanji.
+pub fn kanji_chome_keys(typed: Str) -> List<Text> {
+  var rest = typed
+  loop {
+    (_, from_digits) = unicode.split_prefix_where(rest, c => not numeral.is_arabic(c))
+    (digits, after) = numeral.split_first(from_digits)
+    number = numeral.value(digits) else return []
+    (before, _) = unicode.split_suffix_where(typed.trim_suffix(from_digits), is_ignored)
+    if characters.last_is(before, numeral.is_kanji)
+        and unicode.trim_where(after, is_ignored).starts_with("丁") {
+      return Set.of(numeral.in_kanji(number).map(kanji => key("{before}{kanji}{after}"))).keys()
+    }
+
+    rest = after
+  }
+}
+
+// Returns whether cutting one run of the listed name's numerals in two makes it match. 十余二三丁目
+// can be 十余二3丁目, but not 十余二13丁目, although 十余二十三丁目 has its key.
+pub fn matches_when_cut(listed: Str, typed: Str) -> Bool {
+  wanted = bare_key(typed)
+  unicode.char_indices(listed).any(((at, _)) => bare_key("{listed[..at]} {listed[at..]}") == wanted)
+}
 
 pub fn numerals_in(name: Str) -> Text {
   var found = ""

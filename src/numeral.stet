@@ -1,4 +1,4 @@
-// Reads numbers in each style that addresses use: 123, １２３, 一二三, 百二十三 and 百弐拾参.
+// Numbers in each style that addresses use: 123, １２３, 一二三, 百二十三 and 百弐拾参.
 import unicode
 import ./blocks { Number }
 
@@ -117,4 +117,27 @@ fn group_value(chars: [Char]) -> Int? {
   }
 
   total + (pending else 0)
+}
+
+const plain_kanji = "〇一二三四五六七八九十百千万"
+const formal_kanji = "零壱弐参四五六七八九拾百千萬"
+
+// Returns 二一, 二十一 and 弐拾壱, for 21.
+pub fn in_kanji(number: Number) -> List<Text> {
+  plain = plain_kanji.char_list()
+  positional = "{number}".bytes.map(digit => "{plain[digit - '0']}").join("")
+  if number == 0 { return [positional] }
+  [positional, with_units(number, plain), with_units(number, formal_kanji.char_list())]
+}
+
+// `kanji` has the ten digits, and then the units.
+fn with_units(number: Int, kanji: [Char]) -> Text {
+  for index, scale in reverse [10, 100, 1_000, 10_000] {
+    count = number / scale
+    if count == 0 { continue }
+    multiple: Text = if count == 1 and scale < 10_000 { "" } else { with_units(count, kanji) }
+    return "{multiple}{kanji[10 + index]}{with_units(number % scale, kanji)}"
+  }
+
+  if number == 0 { "" } else { "{kanji[number]}" }
 }

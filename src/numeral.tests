@@ -15,6 +15,11 @@ test "any number reads back in any style" (number: Number, style: Style) {
   expect value(write_number(number, style)) == number
 }
 
+test "a number is written in each style of kanji" (number: Number) {
+  styles: List<Style> = if number == 0 { [:positional] } else { [:positional, :counted, :formal] }
+  expect in_kanji(number) == styles.map(style => write_number(number, style))
+}
+
 test "a malformed or oversized numeral has no value" {
   malformed = each(
     "",

@@ -158,7 +158,7 @@ fn matches_at(town: Town, typed_town: Str, text: Str) -> List<Match> {
 
     // A digit after a name is a number, so 十余3 never stands for 十余三.
     if not last_is(typed_name, numeral.is_arabic) {
-      for name in meant_names(town, town.names_with_key(key), trim_start(typed_name)) {
+      for name in meant_names(town, names_spelled(town, typed_name, key), trim_start(typed_name)) {
         found.push(Match { name, typed_town, typed_name, rest })
       }
     }
@@ -166,15 +166,34 @@ fn matches_at(town: Town, typed_town: Str, text: Str) -> List<Match> {
     if last_is(key, numeral.is_numeral) {
       // 本町2-3-4 is short for 本町二丁目3-4.
       if after_link(rest) is none { continue }
-      for name in town.names_with_key("{key}丁目") {
+      for name in names_spelled(town, "{typed_name}丁目", "{key}丁目") {
         found.push(Match { name, typed_town, typed_name, rest })
       }
-    } else if town.names_with_key_prefix(key, limit: 1).is_empty() {
+    } else if names_beginning(town, typed_name, key, limit: 1).is_empty() {
       break
     }
   }
 
   found
+}
+
+// Returns the listed names that the text spells. `key` is that text's.
+fn names_spelled(town: Town, typed: Str, key: Str) -> List<Text> {
+  listed = town.names_with_key(key)
+  if not key.contains("丁目") { return listed }
+  in_kanji = names.kanji_chome_keys(typed).flat_map(other => town.names_with_key(other))
+  listed + in_kanji.filter(name => names.matches_when_cut(name, typed))
+}
+
+// Returns listed names that the text may be the start of. `key` is that text's.
+fn names_beginning(town: Town, typed: Str, key: Str, limit: Int) -> List<Text> {
+  var listed = town.names_with_key_prefix(key, limit)
+  if not listed.is_empty() { return listed }
+  for other in names.kanji_chome_keys(typed) {
+    listed.append(town.names_with_key_prefix(other, limit - listed.size))
+  }
+
+  listed
 }
 
 // Of the names that share a key, spelling tells only districts apart. It never chooses between a
@@ -200,7 +219,7 @@ pub fn similar_names(town: Town, address: Str) -> List<Text> {
     for typed in beginnings(text) {
       key = names.key(typed)
       if last_is(key, numeral.is_numeral) or names.bare_key(typed).char_count() < 2 { continue }
-      listed = town.names_with_key_prefix(key, max_similar_names)
+      listed = names_beginning(town, typed, key, max_similar_names)
       if listed.is_empty() { break }
       closest = listed
     }
