@@ -332,6 +332,19 @@ test "a building's name may begin like a word that describes the lot" {
   expect_unchanged(town, "{prefix}{house} {each("「甲」 101号室", "イ 101号室", "1号甲")}")
 }
 
+test "a separate voicing mark joins its kana in a building's name" {
+  typed = "本町1-2-3 カ゛ーテ゛ン101".replace("゛", each("゛", "\u{3099}"))
+  expect_home(readme_town(), typed, "\u{30ac}ー\u{30c7}ン", "101")
+  expect changes_of("{prefix}{house} ハ゜レス 101号室", readme_town())
+    == ["dwelling: ハ゜レス 101号室> パレス 101号室"]
+}
+
+test "a voicing mark that makes no kana stays, and so does a kanji's variant form" {
+  name = each("ア゛ート", "ア\u{3099}ート", "カ゜ーデン", "\u{fa19}田ビル")
+  expect_unchanged(readme_town(), "{prefix}{house} {name} 101号室")
+  expect_home(readme_town(), "本町1-2-3 \u{fa19}田ヒ゛ル101", "\u{fa19}田ビル", "101")
+}
+
 // ## A 丁目 whose number follows the numerals of a name
 
 fn chome_town(more_lines: Str = "") -> Town {
