@@ -345,6 +345,13 @@ test "a voicing mark that makes no kana stays, and so does a kanji's variant for
   expect_home(readme_town(), "本町1-2-3 \u{fa19}田ヒ゛ル101", "\u{fa19}田ビル", "101")
 }
 
+test "an address with a separate voicing mark isn't standard, so rule 2 holds for it" {
+  standard = "六本木30番1号 パレス"
+  expect_unchanged(sample_town(), prefix + standard)
+  expect shown("{prefix}六本木30番1号 ハ゜レス")
+    == "several_districts: {standard}, 緑ケ丘30番1号 パレス"
+}
+
 // ## A 丁目 whose number follows the numerals of a name
 
 fn chome_town(more_lines: Str = "") -> Town {
@@ -413,7 +420,7 @@ const name_pieces = "本 町 一 三 参 十 千 番 番地 丁目 ノ 号 3区 
 
 const address_pieces =
   "1 2 3 30 101 ２ ０ 一 三 十 二〇一 百 - - ー の ノ _ _ _ 番 番地 号 号室 号棟 丁目 階 F "
-    + "第 桜荘 三井ビル ｺｰﾎﾟ タワー Ｂ 町 室 ＃ （ ﾞ Ⅱ ・ ､ / ｰ ) 「 」 101号室 先 甲 イ"
+    + "第 桜荘 三井ビル ｺｰﾎﾟ タワー Ｂ 町 室 ＃ （ ﾞ Ⅱ ・ ､ / ｰ ) 「 」 101号室 先 甲 イ ハ ゛"
 
 const marks = "_ \u{3000} - － ‐ ― − ー ｰ ・ ･ 、 ､ , ， / \u{ff0f} # ＃"
 
@@ -945,6 +952,62 @@ test "a lot's description is unreadable after any number, unless it runs into a 
     name = word + jumble(edit rng, "南ハイツ 田様方 の浦荘 -A棟 ルミ荘", 1)
     building = unicode.words(unicode.nfkc(name)).join(" ")
     expect_home(town, "本町1-2-3 {name}101", building, "101")
+  }
+}
+
+// Writes each voiced kana as a kana and one of the marks for its sound.
+fn with_separate_marks(edit rng: random.Rng, text: Str) -> Text {
+  unicode.nfd(text)
+    .replace("\u{3099}", jumble(edit rng, "\u{3099} ゛ ﾞ", 1))
+    .replace("\u{309a}", jumble(edit rng, "\u{309a} ゜ ﾟ", 1))
+}
+
+test "every kana, in either width, takes a voicing mark exactly when Unicode has one for the two" {
+  town = readme_town()
+  (mark, combining) =
+    each(("゛", "\u{3099}"), ("\u{3099}", "\u{3099}"), ("゜", "\u{309a}"), ("\u{309a}", "\u{309a}"))
+  for (first, last) in [('ぁ', 'ゖ'), ('ゝ', 'ゞ'), ('ァ', 'ヾ'), ('ｦ', 'ﾝ')] {
+    for code in Int(first)..=Int(last) {
+      kana = "{Char.of(u32(code)) else panic("these are all characters")}"
+      voiced = unicode.nfkc(kana + combining)
+      written = if voiced.char_count() == 1 { voiced } else { unicode.nfkc(kana) + mark }
+      expect_home(town, "本町1-2-3 桜{kana}{mark}荘101", "桜{written}荘", "101")
+    }
+  }
+}
+
+test "an address gets the same answer whether its voicing marks are joined or separate" (
+  seed: u64,
+) {
+  var rng = random.new(seed)
+  town = town_of("""
+    TOWN 茨城県 かすみがうら市
+    DISTRICT 緑ケ丘 lots 1-9
+    DISTRICT 緑ガ丘 lots 1-9
+    DISTRICT つくば blocks 1-9
+    DISTRICT ホ゜フ゜ラ台 lots 1-9
+    FORMER ひばり つくば
+    """)
+  for _ in 0..30 {
+    place = jumble(edit rng, "緑ガ丘 緑が丘 ひばり ポプラ台 かすみがうら市つくば つくばね", 1)
+      + jumble(edit rng, "5 5番地 5番3号 五ノ三 5-3-101", 1)
+    standard = "茨城県かすみがうら市{jumble(edit rng, "緑ガ丘5番地 つくば5番3号", 1)} "
+    name = jumble(
+      edit rng,
+      "ガーデン ゲストハウス ヅカ荘 のパ バー 1号線ビル いすゞ荘 ヴィラ {"ガ".repeat(100)}",
+      2,
+    )
+    end = jumble(edit rng, address_pieces, 2).repeat(rng.below(2))
+    for joined in [place + any_spaces(edit rng) + name + end, standard + name + end] {
+      separate = with_separate_marks(edit rng, joined)
+      match rewrite(town, joined) {
+        :accepted(reading) => {
+          expect accepted(town, separate).address == reading.address
+          expect leads_to(separate, accepted(town, separate).changes, reading.address.standard)
+        }
+        :review(review) => expect rewrite(town, separate) == :review(review)
+      }
+    }
   }
 }
 
