@@ -10,8 +10,6 @@
   - `ハイツ丸八二号室` becomes `ハイツ丸 82号室`, like `桜荘一二号室`.
 - **Does rule 3 cover a building named like the leftovers of an address?** It's taken not to, so
   `一番地ハイツ`, `一二三 ハイツ` and `八千` before an apartment go to review, even in a standard layout.
-- **Should a kana and a separate voicing mark, as some pasted text has, be joined in a building's name?**
-  They aren't, so one ガーデン can have two standard forms that look alike.
 - **What if an apartment is inside brackets that have to stay?** They keep to what else they enclose,
   so `桜荘(東館101号室)` becomes `桜荘(東館) 101号室`. If they'd be left empty, as in `桜荘「101号室」`,
   the address goes to review as `unreadable_numbers`.
@@ -30,6 +28,7 @@
 9. An accepted address never has a number followed by 号室 inside its building's name.
 10. A number that only spaces part from my lot, and that a dash joins to a word, is never accepted as the
     lot's branch.
+11. An address gets the same standard form whether its voicing marks are joined or separate.
 
 ## Other rules
 - The standard form is that of a resident's record: the town's full name, the district as the clerks
@@ -42,8 +41,9 @@
 - A former name's block and house numbers carry over as they are.
 - Loading a table takes a clerk's token. Sending addresses doesn't.
 - An address with a former name or an unlisted block isn't in standard form, however it's laid out.
-- Place names match whatever their spaces, widths and numeral styles, with or without a leading 大字,
-  and across ケ/ヶ/ヵ/が/ガ, ノ/の/之 and ツ/ッ/つ. List any other spelling, such as 澤 for 沢, as a former name.
+- Place names match whatever their spaces, widths, numeral styles and separate voicing marks, with or
+  without a leading 大字, and across ケ/ヶ/ヵ/が/ガ, ノ/の/之 and ツ/ッ/つ. List any other spelling, such as 澤
+  for 沢, as a former name.
 - A numeral that spells a longer listed name, in any style, is never accepted as a block outside a
   standard form. If 本町 and 本町三番 are listed, `本町3番9` goes to review, but `本町3番地9` doesn't.
 - A name's last numeral has to be typed in kanji, and a listed name can't end in a digit.
@@ -59,6 +59,11 @@
   writing just those digits in kanji spells a listed name, current or former, and every rule for other
   丁目 then applies. So `十余二3丁目` and `十余二3-1-2` match 十余二三丁目, but `十余二13丁目` doesn't.
 - A building's name keeps its numerals. Its letters and digits become narrow, and its katakana wide.
+- In a building's name, a kana and a voicing mark straight after it (U+3099, U+309A, ゛ or ゜) become the
+  one voiced kana, as a `dwelling` change. If there's none, the mark stays. A kanji's variant form, such
+  as U+FA19, stays exactly as typed.
+- A spelling whose voicing marks would be joined isn't a standard form. So where only a standard form is
+  let off rules 1 and 2, it goes to review, and those rules win over rule 11.
 - After any numerals, Roman ones included, a building's name has to begin with a letter, (, 「, ㈱ or ㈲,
   and not with 番地 or a lone 室. Other opening brackets, double quotes and @ & ☆ ★ may come before that.
 - In either kind of district, an address goes to review as `unreadable_numbers` if its building's name

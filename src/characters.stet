@@ -1,4 +1,4 @@
-// The spaces, dashes and character widths that people type interchangeably.
+// The spaces, dashes, character widths and voicing marks that people type interchangeably.
 import unicode
 import ./numeral
 
@@ -96,6 +96,41 @@ pub fn fold_width(text: Str) -> Text {
 
 fn has_odd_width(c: Char) -> Bool { c is '\u{ff01}'..='\u{ff9f}' }
 
+// Makes one character of each kana and separate voicing mark that have one, as カ゛ has ガ. NFC of
+// the whole text would go too far, and replace a kanji's variant form.
+pub fn join_voicing(text: Str) -> Text {
+  var joined = "", rest = text
+  loop {
+    var (before, after) = unicode.split_prefix_where(rest, c => combining_mark(c) is none)
+    voiced = voiced_across(before, after)
+    mark = after.next_char() else return joined + before
+    if voiced is not none { _ = before.next_back() }
+    joined.add(before)
+    joined.push_char(voiced else mark)
+    rest = after
+  }
+}
+
+// Returns the voiced kana that's made by a kana which ends one text and a mark which begins the
+// next.
+pub fn voiced_across(before: Str, after: Str) -> Char? {
+  var start = before, end = after
+  mark = try combining_mark(try end.next_char())
+  kana = try start.next_back()
+  if is_kana(kana) and unicode.nfkc("{kana}{mark}").char_list() is [voiced] { voiced } else { none }
+}
+
+// Unlike the other voicing marks, these aren't part of a kana's grapheme, and NFKC doesn't join
+// them.
+pub fn is_wide_mark(c: Char) -> Bool { c is '゛' | '゜' }
+
+table combining_mark(c: Char) -> Char? {
+  '\u{3099}' or '゛' or 'ﾞ' => '\u{3099}'
+  '\u{309a}' or '゜' or 'ﾟ' => '\u{309a}'
+  else                      => none
+}
+
+expect join_voicing("゛カ゛゛ｶ゛ハﾟア゛カ ゛\u{fa19}") == "゛ガ゛ガパア゛カ ゛\u{fa19}"
 expect fold_width("ｶﾞｰﾃﾞﾝⅡ三号棟Ｂ－１") == "ガーデンⅡ三号棟B-1"
 expect after_link(each("-4", " ー 4", "の4")) == "4"
 expect after_link("のぞみ荘") is none

@@ -214,9 +214,9 @@ fn name_and_apartment(name: Str, run: Str) -> List<Dwelling> {
   [Dwelling { building, apartment }]
 }
 
-// Returns the name in standard widths, with its numerals as they were typed.
+// Returns the name in standard widths, with its voicing marks joined and its numerals as typed.
 fn building_name(typed: Str) -> Building? {
-  name = unicode.words(characters.fold_width(typed)).join(" ")
+  name = unicode.words(characters.fold_width(characters.join_voicing(typed))).join(" ")
   is_name = name.char_count() <= max_building_chars
     and not name.chars.any(c => c.is_unsafe_to_print() or unicode.category(c) is :format)
     and begins_as_name(name)

@@ -8,7 +8,12 @@ const village_prefix = "大字"
 // Returns a key that's the same for each way of typing a name, such as 三ケ月町 and ３ヶ月 町. It's
 // only for finding the name, and never appears in an address.
 pub fn key(name: Str) -> Text {
-  plain = unicode.nfkc(name)
+  plain = if name.chars.any(characters.is_wide_mark) {
+    unicode.nfkc(characters.join_voicing(name))
+  } else {
+    unicode.nfkc(name)
+  }
+
   var spelled = ""
   var rest: Str = plain
   loop {

@@ -145,7 +145,8 @@ fn without_house(block: Typed<Number>, rest: Str) -> List<Numbers> {
     (run, after_run) = numeral.split_first(skip_separator(rest))
     dwelling.after_room_marker(run, after_run) is not none
   } else {
-    block.text.ends_with("番地") or not first_is(rest, may_continue_place_name)
+    block.text.ends_with("番地")
+      or not first_is(characters.join_voicing(rest), may_continue_place_name)
   }
 
   finish(block, none, rest, is_certain)

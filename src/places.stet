@@ -1,6 +1,6 @@
 // Finds the listed names that an address may begin with. This comes before any number is read.
 import unicode
-import ./characters { after_link, last_is, trim_start }
+import ./characters { after_link, first_is, join_voicing, last_is, trim_start }
 import ./listing
 import ./names
 import ./numeral
@@ -141,8 +141,14 @@ fn beginnings(text: Str) -> List<Str> {
 
   var found = List<Str>(), size = 0
   for letter in unicode.graphemes(text.first_chars(max_typed_name_chars)) {
+    // No name ends between a kana and the mark that voices it.
+    if first_is(letter, characters.is_wide_mark)
+        and characters.voiced_across(text.first_bytes(size), letter) is not none {
+      _ = found.pop()
+    }
+
     size += letter.size
-    if not trim_start(letter).is_empty() { found.push(text.first_bytes(size)) }
+    if letter.chars.any(c => not c.is_space()) { found.push(text.first_bytes(size)) }
   }
 
   found
@@ -207,7 +213,8 @@ fn meant_names(town: Town, take listed: List<Text>, typed: Str) -> List<Text> {
 
 // Chooses among districts that share a key, such as 三道 and 参道.
 fn closest_spellings(listed: [Text], typed: Str) -> List<Text> {
-  if listed.has(typed) { return [typed] }
+  same = listed.filter(name => join_voicing(name) == join_voicing(typed))
+  if not same.is_empty() { return same }
   alike = listed.filter(name => names.numerals_in(name) == names.numerals_in(typed))
   if alike.is_empty() { listed } else { alike }
 }

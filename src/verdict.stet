@@ -1,6 +1,7 @@
 // Decides, from all the ways that an address can be read, whether a clerk has to look at it.
 import ./address { Address }
 import ./changes { Change }
+import ./characters { join_voicing }
 import ./places { Fit }
 
 pub data Reading {
@@ -43,8 +44,9 @@ pub fn accepted_reading(typed: Str, readings: [Reading]) -> Reading? {
   }
 
   // **Names.** No address is rewritten by a reading that cuts into a listed name, or is a guess.
+  // It's no guess if it only joins voicing marks.
   claim if result is some(chosen) and chosen.address.standard != typed {
-    chosen.fit is :whole and chosen.is_certain
+    chosen.fit is :whole and (chosen.is_certain or chosen.address.standard == join_voicing(typed))
   }
 
   // **Districts.** No address is rewritten into one district while another has its block too.
@@ -72,9 +74,22 @@ pub fn accepted_reading(typed: Str, readings: [Reading]) -> Reading? {
     return unchanged
   }
 
-  safe = try readings.first_where(it => it.is_safe())
+  safe =
+    readings.first_where(it => it.is_safe()) else return standard_but_for_marks(typed, readings)
   has_rival = readings.any(it => it.is_plausible() and it.address != safe.address)
-  if has_rival { none } else { safe }
+  if has_rival { standard_but_for_marks(typed, readings) } else { safe }
+}
+
+// With separate voicing marks, a standard layout still shows which numerals are the building's. But
+// it's no standard form, so it doesn't settle a doubt about the district.
+fn standard_but_for_marks(typed: Str, readings: [Reading]) -> Reading? {
+  joined = join_voicing(typed)
+  found = try readings.first_where(
+    it => it.exists() and it.fit is :whole and it.address.standard == joined
+  )
+  has_rival =
+    readings.any(it => it.is_plausible() and it.address.district != found.address.district)
+  if has_rival { none } else { found }
 }
 
 // Says why no reading was accepted. Returns none if there's no reading worth showing.
