@@ -46,7 +46,11 @@ pub fn read(text: Str) -> List<Numbers> {
   // Another cut of the numerals would only hide the word, by reading 十五先 as 五先 on lot 10. A
   // name that a space sets off has to stay, since it may be a standard form's, as in "2番3号
   // 1号甲".
-  readings.filter(it => not describes_lot(it) and first_is(it.dwelling.text, c => c.is_space()))
+  readings.filter(it => follows_only_spaces(it.dwelling.text) and not describes_lot(it))
+}
+
+fn follows_only_spaces(text: Str) -> Bool {
+  first_is(text, c => c.is_space()) and after_link(text) is none
 }
 
 // Looks at the dwelling both as it was typed and as it would be written, since the apartment may

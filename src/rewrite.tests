@@ -938,8 +938,11 @@ test "a lot's description is unreadable after any number, unless it runs into a 
       particle.repeat(rng.below(2)) + jumble(edit rng, "先 地先 内 外 甲 乙 丙 丁", 1)
     }
 
-    place = jumble(edit rng, "五日市N番地 五日市5番地のN 五日市N 三番町2-N 三番町2番N号", 1)
-      .replace("N", in_any_style(edit rng, 1 + rng.below(99)))
+    place = jumble(
+      edit rng,
+      "五日市N番地 五日市5番地のN 五日市5_-_N 五日市N 三番町2-N 三番町2番N号",
+      1,
+    ).replace("N", in_any_style(edit rng, 1 + rng.below(99)))
     link = jumble(edit rng, "_ - － ー の ノ の_", 1).repeat(rng.below(2))
     number = link + in_any_style(edit rng, 1 + rng.below(300))
     for end in ["", " 桜荘", "・101", number, "{number}筆", "{number}号室 山田様方"] {
