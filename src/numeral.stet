@@ -131,7 +131,10 @@ pub fn in_kanji(number: Number) -> List<Text> {
 }
 
 // `kanji` has the ten digits, and then the units.
-fn with_units(number: Int, kanji: [Char]) -> Text {
+fn with_units(number: Number, kanji: [Char]) -> Text {
+  claim terminates
+  decreases number
+
   for index, scale in reverse [10, 100, 1_000, 10_000] {
     count = number / scale
     if count == 0 { continue }
