@@ -3,18 +3,10 @@
 ## Open questions
 - **Is the `1号棟` in `5番地 2-1号棟` a word under rule 10?** What begins with a digit is taken to be a
   number, so this and `5番地 3-2F` are accepted with the branches 2 and 3. `5番地 3-一番館` goes to review.
-- **Should a number that may be a building's go to review more often?** These are accepted, and wrongly
-  if the number is the building's. Each has the shape of a common address, which would go to review too.
-  - `2番3号 109 ビル` becomes `2番3号 ビル 109号室`, like `2番3号 101 桜荘`.
-  - `5番地21世紀ビル` gets the branch 21, like `5番地4桜荘`.
-  - `ハイツ丸八二号室` becomes `ハイツ丸 82号室`, like `桜荘一二号室`.
-- **Does rule 3 cover a building named like the leftovers of an address?** It's taken not to, so
-  `一番地ハイツ`, `一二三 ハイツ` and `八千` before an apartment go to review, even in a standard layout.
-- **What if an apartment is inside brackets that have to stay?** They keep to what else they enclose,
-  so `桜荘(東館101号室)` becomes `桜荘(東館) 101号室`. If they'd be left empty, as in `桜荘「101号室」`,
-  the address goes to review as `unreadable_numbers`.
-- **Are the brackets in `(桜荘101号室)山田様方` around all of the building?** They're taken to be, and
-  are dropped, although 山田様方 then joins the building's name.
+- **Should `5番地 3先` go to review?** Its building's name begins with 3 and not with 先, so it's accepted
+  as a building 3先 on lot 5. `5番地3先` goes to review.
+- **Should `十余二十三丁目` match a listed 十余二三丁目?** It does, since 二十三 and 二三 are one number in
+  two styles, and the table doesn't say where the name's numerals end.
 
 ## Rules that must always hold
 1. A numeral that is part of a listed place name is never converted.
@@ -80,8 +72,16 @@
 - A lone 室 marks an apartment, as in `5-101室`. But 室町 and 三室 begin a name.
 - A number that changes its style, as `1〇1` does, goes to review. But one kanji before an apartment's
   digits ends the building's name, as in `コーポ第三5号室`.
-- Three or four digits joined to a building's name are its apartment, even in `パレス2000`. Any other
-  count, as in `メゾン21`, goes to review, and so does a short third number, as in `3-4-5`.
+- Three or four Arabic digits joined to a building's name are its apartment, even in `パレス2000`. So
+  are three kanji digits with a 〇. Any other count, as in `メゾン21` or `桜荘一一〇二`, goes to review,
+  and so does a short third number, as in `3-4-5`.
+- A number of three digits or more between a house and a name is the apartment, so `2番3号 109 ビル`
+  becomes `2番3号 ビル 109号室`.
+- Digits joined to 番地 are the branch even if they run into a name, so `5番地21世紀ビル` has the branch 21.
+- A kanji number of up to three digits before 号室 is all the apartment's, so `ハイツ丸八二号室` becomes
+  `ハイツ丸 82号室`.
+- Rule 3 doesn't cover a building named like the leftovers of an address. `一番地ハイツ`, `一二三 ハイツ`
+  and `八千` before an apartment go to review, even in a standard layout.
 - A short number after 第, or a single kanji numeral, that's joined to the end of a building's name
   belongs to the name.
 - A short number after a space, a dash or # is an apartment. Straight after ・ 、 , or /, it goes to
@@ -91,6 +91,10 @@
   as part of the building, so `桜荘B-201` becomes `桜荘B 201号室`.
 - What follows 号室 has to be words. `桜荘101号室の2` goes to review as `unreadable_numbers`, and so do
   words that end in what could only be another apartment, as in `桜荘101号室 東館102`.
+- Brackets that stay around an apartment keep to what else they enclose, so `桜荘(東館101号室)` becomes
+  `桜荘(東館) 101号室`. If they'd be left empty, as in `桜荘「101号室」`, that's `unreadable_numbers`.
+- The brackets in `(桜荘101号室)山田様方` are around all of the building, and are dropped, although 山田様方
+  then joins its name.
 - Kanji numbers that run straight into a name, as in `三ノ四三井ビル`, go to review.
 - The districts suggested for an unreadable address come from at most 20 names that begin like it.
 - If two clerks load at once, the table that's saved last replaces the other.

@@ -332,6 +332,33 @@ test "a building's name may begin like a word that describes the lot" {
   expect_unchanged(town, "{prefix}{house} {each("「甲」 101号室", "イ 101号室", "1号甲")}")
 }
 
+test "a name that has no standard form as it stands can be entered inside 「」" {
+  town = readme_town()
+  start = "{prefix}{each(house, "大字五日市5番地", "大字五日市5番地4")}"
+  for name in "109 ビル,一二三 ハイツ,7-ELEVEN,八千,パレス2000,メゾン-2,一番地ハイツ,+桜,甲,外2号館".split(
+    ','
+  ) {
+    if rewrite(town, "{start} {name}") is :accepted(reading) {
+      expect reading.address.building != name and reading.address.apartment is not none
+    }
+
+    for apartment in ["", " 101号室"] {
+      standard = "{start} 「{name}」{apartment}"
+      expect_unchanged(town, standard)
+      expect accepted(town, standard).address.building == "「{name}」"
+    }
+  }
+}
+
+test "a number that may be a building's is read as it would be in a common address" {
+  town = readme_town()
+  expect_home(town, "{house} 109 ビル", "ビル", "109")
+  expect_home(town, "{house} ハイツ丸八二号室", "ハイツ丸", "82")
+  expect_home(town, "{house} パレス2000", "パレス", "2000")
+  expect shown("五日市5番地21世紀ビル", town) == "大字五日市5番地21 世紀ビル"
+  expect shown("{house} 桜荘一一〇二", town).starts_with("unclear_numbers")
+}
+
 test "a separate voicing mark joins its kana in a building's name" {
   typed = "本町1-2-3 カ゛ーテ゛ン101".replace("゛", each("゛", "\u{3099}"))
   expect_home(readme_town(), typed, "\u{30ac}ー\u{30c7}ン", "101")
