@@ -13,6 +13,7 @@ TOKEN = os.urandom(16).hex()
 MAX_LINE_SIZE = 4096
 MAX_TABLE_SIZE = 2 << 20
 DISTRICTS = 30_000
+LONGEST_CHOME = "八" * 30 + "九" * 8 + "丁目"
 
 
 @contextmanager
@@ -61,6 +62,7 @@ def rewrite(addresses):
 
 def largest_table():
     lines = ["TOWN 八千代町", f"DISTRICT {'千町' * 20} lots 1-99999999"]
+    lines += [f"DISTRICT {LONGEST_CHOME} lots 1"]
     for n in range(DISTRICTS):
         lines += [f"DISTRICT 第{n}区 lots 1-99999999", f"FORMER {n}村 第{n}区"]
     lines += [f"FORMER 宿場 第{n}区" for n in range(200)]
@@ -91,6 +93,13 @@ def check_costly_lines():
     marked = f"第1区1-2桜荘{'-/' * 1000}101号室{'#,' * 1000}"
     replies = rewrite([nested, marked])
     assert [reply["address"]["standard"] for reply in replies] == ["八千代町第1区1番地2 桜荘 101号室"] * 2
+
+    [voiced, chome] = rewrite([f"第1区1-2{'カ゛' * 200}101", f"{'八' * 30}99999999丁目1"])
+    assert voiced["address"]["building"] == "ガ" * 200
+    assert chome["address"]["district"] == LONGEST_CHOME
+
+    replies = rewrite([f"第1区1{' ' * 2000}2{' ' * 2000}-桜荘", f"第1区1番地の{' ' * 4000}甲"])
+    assert [reply["reason"] for reply in replies] == ["unclear_numbers", "unreadable_numbers"]
 
     [doubtful] = rewrite([f"宿場一ノ一二三四桜一二三四五号室{'桜' * 180}"])
     assert len(doubtful["candidates"]) >= 200 * 16
