@@ -159,6 +159,8 @@ fn matches_at(town: Town, typed_town: Str, text: Str) -> List<Match> {
 
   var found = List<Match>()
   for typed_name in beginnings(text) {
+    invariant every it in found { it.text() == typed_town + text }
+
     rest = text.trim_prefix(typed_name)
     key = names.key(typed_name)
 
