@@ -1,16 +1,18 @@
 # Notes
 
 ## Open questions
-- **Is the `1号棟` in `5番地 2-1号棟` a word under rule 10?** What begins with a digit is taken to be a
-  number, so this and `5番地 3-2F` are accepted with the branches 2 and 3. `5番地 3-一番館` goes to review.
-- **Should `5番地 3先` go to review?** Its building's name begins with 3 and not with 先, so it's accepted
-  as a building 3先 on lot 5. `5番地3先` goes to review.
-- **Should `十余二十三丁目` match a listed 十余二三丁目?** It does, since 二十三 and 二三 are one number in
-  two styles, and the table doesn't say where the name's numerals end.
+- **Should a `FORMER` line with no ranges cover renumbered lots that its district no longer lists?** It
+  does, so `九鬼700-1` is still renumbered after 700 is taken off 大字五日市's `DISTRICT` line.
+- **Should a former name's address go to review if it's carried over to a district of blocks that
+  renumbers those numbers?** It doesn't, since the ticket says that only of a district of lots. So
+  `五軒家14-2` is accepted as `三番町14番2号`, although `三番町14-2` goes to review.
+- **Is 2 MiB still enough for a table?** It holds 30,000 `RENUMBER` lines of up to 69 bytes, which is
+  about 15 kanji for a line's two names.
 
 ## Rules that must always hold
 1. A numeral that is part of a listed place name is never converted.
-2. A former name that now covers several districts goes to review, unless the block number settles it.
+2. A former name that now covers several districts goes to review, unless the block number settles it,
+   or a `RENUMBER` line for the lot and branch does.
 3. An address already in standard form comes back exactly the same.
 4. No address is accepted into a district or a block that the town doesn't have.
 5. Nothing in my address is changed without my being told.
@@ -21,6 +23,9 @@
 10. A number that only spaces part from my lot, and that a dash joins to a word, is never accepted as the
     lot's branch.
 11. An address gets the same standard form whether its voicing marks are joined or separate.
+12. My address is renumbered only to the one new address that the table gives my exact lot and branch,
+    never to a neighbor's.
+13. A lot that the table renumbers is never accepted under its old number.
 
 ## Other rules
 - The standard form is that of a resident's record: the town's full name, the district as the clerks
@@ -30,9 +35,10 @@
   however the table spells the two, as with a district 大字五日市 and a former 五日市.
 - A name always comes back as it's listed, so a typed `3番町` or `2丁目` becomes the listed `三番町` or
   `二丁目`. That isn't a conversion under rule 1.
-- A former name's block and house numbers carry over as they are.
+- A former name's block and house numbers carry over as they are, unless they're renumbered.
 - Loading a table takes a clerk's token. Sending addresses doesn't.
-- An address with a former name or an unlisted block isn't in standard form, however it's laid out.
+- An address with a former name, an unlisted block or a renumbered lot isn't in standard form, however
+  it's laid out.
 - Place names match whatever their spaces, widths, numeral styles and separate voicing marks, with or
   without a leading 大字, and across ケ/ヶ/ヵ/が/ガ, ノ/の/之 and ツ/ッ/つ. List any other spelling, such as 澤
   for 沢, as a former name.
@@ -50,6 +56,7 @@
 - A 丁目's number may be typed in digits after kanji numerals, with or without spaces. It matches if
   writing just those digits in kanji spells a listed name, current or former, and every rule for other
   丁目 then applies. So `十余二3丁目` and `十余二3-1-2` match 十余二三丁目, but `十余二13丁目` doesn't.
+  `十余二十三丁目` does, since 二十三 and 二三 are one number in two styles.
 - A building's name keeps its numerals. Its letters and digits become narrow, and its katakana wide.
 - In a building's name, a kana and a voicing mark straight after it (U+3099, U+309A, ゛ or ゜) become the
   one voiced kana, as a `dwelling` change. If there's none, the mark stays. A kanji's variant form, such
@@ -63,12 +70,15 @@
   without の before it, or a lone のイ, のロ or のハ. ノ and 之 count as の, and spaces may follow it.
 - Such a word is lone if what comes next is the name's end, a space, or a number, with or without a dash
   or の before it. Any numeral counts, so `内一色ハイツ` goes to review just as `外二筆` does.
+- `5番地 3先` is accepted with a building 3先, whose name doesn't begin with 先. `5番地3先` goes to review.
 - A building's name with an invisible formatting character, such as a zero-width space, goes to review.
 - A short number and 号 that run into a word, as in `1号倉庫`, may begin a building's name, and so may any
   number with 号線, 号店 or 号地. That's the name in a standard layout, and otherwise goes to review.
 - `5番地 101` and `5番地 101号` go to review, since the 101 may be a branch or an apartment.
 - `5番地 2-B棟` goes to review as `unclear_numbers`, with the branch as a candidate, even with spaces
   around the dash. `5番地3-桜荘` and `5番地 3-101` don't, and nor does `2番 3-桜荘` in a district of blocks.
+- What begins with a digit is a number and not a word under rule 10, so `5番地 2-1号棟` and `5番地 3-2F`
+  are accepted with the branches 2 and 3. `5番地 3-一番館` goes to review.
 - A lone 室 marks an apartment, as in `5-101室`. But 室町 and 三室 begin a name.
 - A number that changes its style, as `1〇1` does, goes to review. But one kanji before an apartment's
   digits ends the building's name, as in `コーポ第三5号室`.
@@ -98,3 +108,27 @@
 - Kanji numbers that run straight into a name, as in `三ノ四三井ビル`, go to review.
 - The districts suggested for an unreadable address come from at most 20 names that begin like it.
 - If two clerks load at once, the table that's saved last replaces the other.
+
+### Renumbering
+- An address matches a `RENUMBER` line if its name, lot and branch are the line's. No branch matches only
+  no branch. The name is found as a former name is, and the numbers are read as in a district of lots,
+  so those in doubt go to review.
+- One match is accepted as the new address, with its building and apartment, whatever the name's `FORMER`
+  lines say. Several go to review as `several_addresses`.
+- A matching address in a district of lots is renumbered even if the district still lists the lot. So is
+  one that a `FORMER` line carries over to that district.
+- If the name is a district of blocks that has the block too, either may be meant. That's
+  `several_addresses`, unless it's exactly in standard form, or the two are the same address.
+- If a name has `RENUMBER` lines and none matches, they're ignored where the name's own district has the
+  number, or where a `FORMER` line covers it and that lot has no `RENUMBER` line under this name.
+  Otherwise it's `not_renumbered`. The candidates are that lot's new addresses or, if there are none or
+  over 20 different ones, just the districts that the name's `RENUMBER` lines lead to.
+- A lot with a `RENUMBER` line for any branch is one that its name has. So if 本町 has a line for lot 2,
+  `本町2-3-4` goes to review, and if it has only others, that's 本町二丁目.
+- In any review's candidates, new addresses stand in place of an old one, and keep the building and
+  apartment. The districts suggested for a name include those that its `RENUMBER` lines lead to.
+- A district and a former name that match, as 大字五日市 and 五日市 do, share their `RENUMBER` lines. A
+  former name that matches several districts keeps its own.
+- A `RENUMBER` line's name may be spelled as a `DISTRICT` or `FORMER` line above or below it is. If it's
+  spelled as none is, it can't match any other listed name.
+- Where two of a table's lines clash, the later is at fault.
