@@ -83,4 +83,4 @@ fn parse_range(text: Str) -> Range? {
   if first <= last { Range { first, last } } else { none }
 }
 
-fn parse_number(text: Str) -> Number? { Number.of(try text.parse_digits(10)) }
+pub fn parse_number(text: Str) -> Number? { Number.of(try text.parse_digits(10)) }

@@ -1,11 +1,13 @@
 // Reads and checks the table that a clerk sends. README.md describes its lines.
 import unicode
-import ./blocks { Blocks }
+import ./blocks { Blocks, Number }
 import ./names
+import ./renumbering { NewAddress, OldAddress, Renumbering }
 
 pub const max_name_chars = 40
 const max_town_parts = 4
-const max_successors = 200
+const max_districts_per_name = 200
+const max_new_addresses = 200
 
 // A district numbers either its blocks and houses (住居表示) or its lots of land (地番).
 pub type Numbering = blocks | lots
@@ -20,7 +22,10 @@ pub type Listing {
   pub readonly town: List<Text> = [],  // from the prefecture down
   pub readonly districts: Map<Text, District> = Map(),
   pub readonly former_names: Map<Text, List<Successor>> = Map(),
+  pub readonly renumbering: Renumbering = Renumbering(),
   former_keys: Set<Text> = Set(),
+  districts_by_name: Map<Text, Set<Text>> = Map(),  // from both FORMER and RENUMBER lines
+  new_lots: Set<OldAddress> = Set(),                // new addresses that can't be old ones too
 }
   // A former name covers only districts and blocks that the town has.
   claim every _, successors in @former_names {
@@ -77,6 +82,8 @@ pub type Problem =
   | blocks_outside_district
   | spelled_differently
   | too_many_districts
+  | renumbered_twice
+  | too_many_addresses
   | no_town
   | no_districts
 
@@ -140,6 +147,7 @@ fn Listing.add_line(edit self, words: [Str]) {
     ["FORMER", name, district, ranges] => {
       @add_former_name(name, Successor { district, blocks: parse_blocks(ranges) })
     }
+    ["RENUMBER", name, from, district, to] => @add_renumbering(name, from, district, to)
     else => fail Problem.bad_line
   }
 }
@@ -174,11 +182,61 @@ fn Listing.add_former_name(edit self, name: Str, take successor: Successor) {
     fail Problem.spelled_differently
   }
 
+  count_district(edit @districts_by_name, name, successor.district)
   edit successors = @former_names.get_or_insert(name, [])
   if successors.any(it => it.district == successor.district) { fail Problem.listed_twice }
-  if successors.size >= max_successors { fail Problem.too_many_districts }
   successors.push(successor)
 }
+
+fn Listing.add_renumbering(
+  edit self,
+  name: Str,
+  old_numbers: Str,
+  district: Str,
+  new_numbers: Str,
+) {
+  check_name(name)
+  (lot, branch) = parse_numbers(old_numbers)
+  from = OldAddress { name, lot, branch }
+  to = @new_address(district, new_numbers)
+
+  earlier = @renumbering.new_addresses(from)
+  if earlier.has(to) { fail Problem.listed_twice }
+  if earlier.size >= max_new_addresses { fail Problem.too_many_addresses }
+  count_district(edit @districts_by_name, from.name, district)
+
+  // A lot's standard form doesn't show whether it's old or new, so it can't be both.
+  if to.numbering is :lots {
+    new_lot = OldAddress { name: district, lot: to.block, branch: to.house }
+    if not @renumbering.new_addresses(new_lot).is_empty() { fail Problem.renumbered_twice }
+    @new_lots.add(new_lot)
+  }
+
+  if @new_lots.has(from) { fail Problem.renumbered_twice }
+  @renumbering.add(from, to)
+}
+
+fn Listing.new_address(self, district: Str, numbers: Str) -> NewAddress {
+  (block, house) = parse_numbers(numbers)
+  listed = @districts.get(district) else fail Problem.unknown_district
+  if listed.numbering is :blocks and house is none { fail Problem.bad_blocks }
+  if not listed.blocks.has(block) { fail Problem.blocks_outside_district }
+  NewAddress { district, numbering: listed.numbering, block, house }
+}
+
+fn count_district(edit districts_by_name: Map<Text, Set<Text>>, name: Str, district: Str) {
+  edit districts = districts_by_name.get_or_insert(name, Set())
+  districts.add(district)
+  if districts.size > max_districts_per_name { fail Problem.too_many_districts }
+}
+
+// Reads "12-5" or "12".
+fn parse_numbers(text: Str) -> (Number, Number?) {
+  (first, second) = text.cut('-')
+  (parse_number(first), second.map(it => parse_number(it)))
+}
+
+fn parse_number(text: Str) -> Number { blocks.parse_number(text) else fail Problem.bad_blocks }
 
 fn parse_blocks(ranges: Str) -> Blocks { blocks.parse(ranges) else fail Problem.bad_blocks }
 

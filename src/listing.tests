@@ -1,3 +1,5 @@
+import ./samples { renumbered_table }
+
 const start = "TOWN 八千代町\nDISTRICT 本町 blocks 1-9\n"
 
 test "a table may have a byte order mark, comments, blank lines and wide spaces" {
@@ -52,4 +54,61 @@ test "a former name may cover 200 districts" {
 
 test "a name may have a character of the town's own (外字)" {
   expect parse(start + "DISTRICT \u{e000}沢 lots 1").districts.has("\u{e000}沢")
+}
+
+// ## RENUMBER lines
+
+test "a faulty RENUMBER line is refused with its number" {
+  (line, problem) = each(
+    ("六地蔵 9 本町一丁目", Problem.bad_line),
+    ("六地蔵9 9 本町一丁目 3-1", Problem.bad_name),
+    ("六地蔵 9 本町一丁目 3", Problem.bad_blocks),
+    ("六地蔵 9 本町一丁目 21-1", Problem.blocks_outside_district),
+    ("六地蔵 9 大字五日市 3001", Problem.blocks_outside_district),
+    ("六地蔵 9 栄町 1-1", Problem.unknown_district),
+    ("六地蔵 9 五軒家 1-1", Problem.unknown_district),
+    ("六地蔵 88 本町一丁目 5-2", Problem.listed_twice),
+    ("六地蔵 088 本町一丁目 5-02", Problem.listed_twice),
+    ("六地蔵 9 大字五日市 700-1", Problem.renumbered_twice),
+    ("大字五日市 2900-3 三番町 1-1", Problem.renumbered_twice),
+    ("大字五日市 5 大字五日市 5", Problem.renumbered_twice),
+  )
+  expect parse("{renumbered_table}\nRENUMBER {line}") fails Invalid { problem, line: 21 }
+}
+
+test "an address has one number or two, of up to eight digits" {
+  numbers = each("1-", "-1", "1-2-3", "1,2", "+1", "一", "1番地", "100000000", "1-100000000")
+  line = each("六地蔵 {numbers} 三番町 1-1", "六地蔵 9 大字五日市 {numbers}")
+  expect parse("{renumbered_table}\nRENUMBER {line}") fails Invalid { problem: :bad_blocks, .. }
+}
+
+test "new addresses may be shared, and may be old ones in a district of blocks" {
+  line = each(
+    "六地蔵 99999999-99999999 本町一丁目 4-7",
+    "六地蔵 9 三番町 14-2",
+    "三番町 20-1 三番町 1-1",
+    "六地蔵 9 大字五日市 700",
+    "大字五日市 2900 大字五日市 701-1",
+  )
+  expect parse("{renumbered_table}\nRENUMBER {line}").renumbering.line_count() == 9
+}
+
+test "an old address may have 200 lines" {
+  lines = List.filled_by(201, n => "RENUMBER 宿場 1 本町 1-{n}\n")
+  expect parse(start + lines[..200].join("")).renumbering.line_count() == 200
+  expect parse(start + lines.join("")) fails Invalid { problem: :too_many_addresses, line: 203 }
+}
+
+test "a name's FORMER and RENUMBER lines may lead to 200 districts between them" {
+  lines = List.filled_by(200, n => {
+    "DISTRICT {n}区 lots 1\n"
+      + if n < 100 { "FORMER 宿場 {n}区\n" } else { "RENUMBER 宿場 {n} {n}区 1\n" }
+  })
+
+  full = start + lines.join("") + "RENUMBER 宿場 1 1区 1\nFORMER 宿場 199区\n"
+  expect parse(full).renumbering.line_count() == 101
+  expect parse(full + each("FORMER 宿場 本町", "RENUMBER 宿場 1 本町 1-1")) fails Invalid {
+    problem: :too_many_districts,
+    line: 405,
+  }
 }

@@ -4,6 +4,7 @@ import tasks
 import server/scenarios {
   close, power_loss, start, checkpoint, send_sigterm, set_disk_fault, write_bytes,
 }
+import ./samples { renumbered_table }
 
 with scenarios
 
@@ -155,7 +156,9 @@ test "a clerk is told what was loaded, or which line is wrong" {
     expect load("clerk", "TOWN 八千代町\nDISTRICT 本町 blocks 9-1")
       == `{"status":"bad_table","reason":"bad_blocks","line":2}`
     expect load("clerk", "{other_table}\nFORMER 宿場 本町")
-      == `{"status":"loaded","districts":2,"former_names":1}`
+      == `{"status":"loaded","districts":2,"former_names":1,"renumbered":0}`
+    expect load("clerk", renumbered_table)
+      == `{"status":"loaded","districts":4,"former_names":3,"renumbered":8}`
   })
 }
 

@@ -14,7 +14,7 @@ pub type Reply =
 pub Reply is Json { tag = :member("status") }
 
 pub data Rewritten { address: Address, changes: List<Change> }
-pub data Loaded { districts: Int, former_names: Int }
+pub data Loaded { districts: Int, former_names: Int, renumbered: Int }
 pub data BadTable { reason: Text, line: Int? }
 pub data Failure { reason: Refusal }
 

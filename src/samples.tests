@@ -25,6 +25,21 @@ const sample_table = """
   FORMER 九鬼村四日市 大字四日市
   """
 
+const readme_table: [u8] = embed "../sample-town.txt"
+
+// The town of sample-town.txt, after it has renumbered some lots. This has 20 lines.
+pub const renumbered_table: Text = readme_table.utf8_lossy() + """
+  FORMER 九鬼 大字五日市
+  RENUMBER 六地蔵 1234-5 本町一丁目 4-7
+  RENUMBER 六地蔵 1234-6 本町二丁目 25-1
+  RENUMBER 六地蔵 88 本町一丁目 5-1
+  RENUMBER 六地蔵 88 本町一丁目 5-2
+  RENUMBER 五軒家 12-5 三番町 3-8
+  RENUMBER 大字五日市 700-1 本町二丁目 6-2
+  RENUMBER 大字五日市 701 大字五日市 2900-3
+  RENUMBER 三番町 14-2 三番町 20-1
+  """
+
 pub fn sample_town() -> Town { town_of(sample_table) }
 
 pub fn town_of(lines: Str) -> Town {

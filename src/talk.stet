@@ -127,7 +127,11 @@ fn load_table(contents: [u8], clerk: Str) -> Reply {
   }
 
   Log.line("{clerk} loaded a table of {listed.districts.size} districts")
-  :loaded(Loaded { districts: listed.districts.size, former_names: listed.former_names.size })
+  :loaded(Loaded {
+    districts: listed.districts.size,
+    former_names: listed.former_names.size,
+    renumbered: listed.renumbering.line_count(),
+  })
 }
 
 pub fn send_goodbye(socket: net.Conn, reason: listener.EndReason) {
