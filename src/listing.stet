@@ -3,6 +3,7 @@ import unicode
 import ./blocks { Blocks, Number }
 import ./names
 import ./renumbering { NewAddress, OldAddress, Renumbering }
+import ./spellings
 
 pub const max_name_chars = 40
 const max_town_parts = 4
@@ -22,7 +23,7 @@ pub type Listing {
   pub readonly town: List<Text> = [],  // from the prefecture down
   pub readonly districts: Map<Text, District> = Map(),
   pub readonly former_names: Map<Text, List<Successor>> = Map(),
-  pub readonly renumbering: Renumbering = Renumbering(),
+  pub readonly renumbering: Renumbering,
   former_keys: Set<Text> = Set(),
   districts_by_name: Map<Text, Set<Text>> = Map(),  // from both FORMER and RENUMBER lines
   new_lots: Set<OldAddress> = Set(),                // new addresses that can't be old ones too
@@ -99,8 +100,9 @@ pub fn parse(text: Str) -> Listing fails Invalid {
     }
   }
 
-  var listing = Listing {}
   lines = words_by_line(text)
+  spelled = spellings.survey(lines)
+  var listing = Listing { renumbering: Renumbering(spelled.districts) }
   for index, words in lines {
     invariant every district: Text, block: Int {
       listing.has_block(district, block)
@@ -113,6 +115,9 @@ pub fn parse(text: Str) -> Listing fails Invalid {
     }
 
     listing.add_line(words) catch problem { fail Invalid { problem, line: index + 1 } }
+    if spelled.clash == index + 1 {
+      fail Invalid { problem: :spelled_differently, line: index + 1 }
+    }
   }
 
   if listing.town.is_empty() { fail Invalid { problem: :no_town } }
@@ -182,7 +187,7 @@ fn Listing.add_former_name(edit self, name: Str, take successor: Successor) {
     fail Problem.spelled_differently
   }
 
-  count_district(edit @districts_by_name, name, successor.district)
+  count_district(edit @districts_by_name, @renumbering.main_name(name), successor.district)
   edit successors = @former_names.get_or_insert(name, [])
   if successors.any(it => it.district == successor.district) { fail Problem.listed_twice }
   successors.push(successor)
@@ -197,7 +202,7 @@ fn Listing.add_renumbering(
 ) {
   check_name(name)
   (lot, branch) = parse_numbers(old_numbers)
-  from = OldAddress { name, lot, branch }
+  from = OldAddress { name: @renumbering.main_name(name), lot, branch }
   to = @new_address(district, new_numbers)
 
   earlier = @renumbering.new_addresses(from)

@@ -112,3 +112,43 @@ test "a name's FORMER and RENUMBER lines may lead to 200 districts between them"
     line: 405,
   }
 }
+
+test "a name that's only in RENUMBER lines can't match another, and the later line is at fault" {
+  expect parse("{renumbered_table}\nRENUMBER 五日市 9 三番町 1-1") fails Invalid {
+    problem: :spelled_differently,
+    line: 21,
+  }
+
+  pair = each(("旭ケ丘", "旭が丘"), ("大字三沢", "3沢"), ("四十万三丁目", "四十万3丁目"))
+  (one, other) = each(pair, (pair.1, pair.0))
+  renumbers = "RENUMBER {one} 1 本町 1-1\n"
+  lists =
+    each("DISTRICT {other} lots 1\n", "FORMER {other} 本町\n", "RENUMBER {other} 2 本町 1-1\n")
+  (first, second) = each((renumbers, lists), (lists, renumbers))
+  expect parse(
+    "{start}{first}RENUMBER 宿場 1 本町 1-1\n{second}RENUMBER 大字宿場 1 本町 1-1\nSTREET"
+  ) fails Invalid { problem: :spelled_differently, line: 5 }
+}
+
+test "names that only look alike don't clash" {
+  lines =
+    "DISTRICT 十余二三丁目 lots 1\nRENUMBER 十余二13丁目 1 本町 1-1\nRENUMBER 十余二 1 本町 1-1"
+  expect parse(start + lines).renumbering.line_count() == 2
+}
+
+test "a district and a former name that match share their RENUMBER lines, in any order" {
+  (one, other) = each(("大字五日市", "五日市"), ("五日市", "大字五日市"))
+  listed = "DISTRICT 大字五日市 lots 1-9\nFORMER 五日市 本町\n"
+  line = "RENUMBER {one} 7 本町 1-1\n"
+  lines = start + each(listed + line, line + listed)
+  expect parse("{lines}RENUMBER {other} 8 本町 1-1").renumbering.line_count() == 2
+  expect parse("{lines}RENUMBER {other} 7 本町 1-1") fails Invalid {
+    problem: :listed_twice,
+    line: 6,
+  }
+
+  expect parse("{lines}RENUMBER 宿場 1 大字五日市 7") fails Invalid {
+    problem: :renumbered_twice,
+    line: 6,
+  }
+}

@@ -72,6 +72,16 @@ pub fn matches_when_cut(listed: Str, typed: Str) -> Bool {
   unicode.char_indices(listed).any(((at, _)) => bare_key("{listed[..at]} {listed[at..]}") == wanted)
 }
 
+// Two names can match only if they share one of these keys.
+pub fn bare_keys(name: Str) -> List<Text> {
+  [bare_key(name)] + kanji_chome_keys(name).map(it => "{it.trim_prefix(village_prefix)}")
+}
+
+// Returns whether typing one of these listed names finds the other.
+pub fn match_each_other(one: Str, other: Str) -> Bool {
+  bare_key(one) == bare_key(other) or matches_when_cut(one, other) or matches_when_cut(other, one)
+}
+
 pub fn numerals_in(name: Str) -> Text {
   var found = ""
   for c in unicode.nfkc(name).chars {
