@@ -1,9 +1,13 @@
 // The standard form.
 import ./blocks { Number }
-import ./dwelling { Building }
+import ./dwelling { Building, Dwelling }
 import ./listing { Numbering }
 import ./numbers { Numbers }
 import ./places { Match }
+
+// An address without its building and apartment. In a district of lots, the block is the lot and
+// the house is its branch.
+pub data Site { district: Text, numbering: Numbering, block: Number, house: Number? }
 
 pub data Address {
   standard: Text,
@@ -29,11 +33,23 @@ pub spec fn Address.written_dwelling(self) -> [u8] {
   building + apartment
 }
 
+pub fn Address.is_at(self, site: Site) -> Bool {
+  @district == site.district and @block == site.block and @house == site.house
+}
+
+// The standard form of the same building and apartment at another site.
+pub fn Address.standard_at(self, town: Str, site: Site) -> Text {
+  standard_parts(town, site, Dwelling { building: @building, apartment: @apartment }).joined()
+}
+
 pub spec fn Address.has_numbers(self, found: Numbers) -> Bool {
   @block == found.block.value
     and @house == found.house?.value
-    and @building == found.dwelling.value.building
-    and @apartment == found.dwelling.value.apartment
+    and @has_dwelling(found.dwelling.value)
+}
+
+pub spec fn Address.has_dwelling(self, home: Dwelling) -> Bool {
+  @building == home.building and @apartment == home.apartment
 }
 
 // An address's text, cut into its parts. Any of them may be empty.
@@ -43,20 +59,25 @@ pub spec fn Parts.text(self) -> [u8] { @town + @district + @block + @house + @dw
 
 pub fn Parts.joined(self) -> Text { "{@town}{@district}{@block}{@house}{@dwelling}" }
 
+// Makes one part of the district and its numbers, since they're renumbered together.
+pub fn Parts.with_site_joined(self) -> Parts {
+  Parts { ..self, district: "{@district}{@block}{@house}", block: "", house: "" }
+}
+
 table markers(numbering: Numbering) -> (Str, Str) {
   :blocks => ("番", "号")
   :lots   => ("番地", "")
 }
 
-pub fn standard_parts(town: Str, district: Str, numbering: Numbering, found: Numbers) -> Parts {
-  (block_marker, house_marker) = markers(numbering)
-  building = found.dwelling.value.building.map(name => " {name}") else ""
-  apartment = found.dwelling.value.apartment.map(number => " {number}号室") else ""
+pub fn standard_parts(town: Str, site: Site, home: Dwelling) -> Parts {
+  (block_marker, house_marker) = markers(site.numbering)
+  building = home.building.map(name => " {name}") else ""
+  apartment = home.apartment.map(number => " {number}号室") else ""
   Parts {
     town,
-    district,
-    block: "{found.block.value}{block_marker}",
-    house: found.house.map(house => "{house.value}{house_marker}") else "",
+    district: site.district,
+    block: "{site.block}{block_marker}",
+    house: site.house.map(house => "{house}{house_marker}") else "",
     dwelling: building + apartment,
   }
 }
@@ -71,13 +92,13 @@ pub fn typed_parts(place: Match, found: Numbers) -> Parts {
   }
 }
 
-pub fn Address.new(parts: Parts, found: Numbers) -> Address {
+pub fn Address.new(parts: Parts, site: Site, home: Dwelling) -> Address {
   Address {
     standard: parts.joined(),
-    district: parts.district,
-    block: found.block.value,
-    house: found.house?.value,
-    building: found.dwelling.value.building,
-    apartment: found.dwelling.value.apartment,
+    district: site.district,
+    block: site.block,
+    house: site.house,
+    building: home.building,
+    apartment: home.apartment,
   }
 }

@@ -2,7 +2,7 @@
 import ./address { Address, Parts }
 import ./characters
 
-pub type Kind = spacing | town | district | former_name | block | house | dwelling
+pub type Kind = spacing | town | district | former_name | block | house | renumbered | dwelling
 
 pub data Change { kind: Kind, from: Text, to: Text }
 
@@ -26,16 +26,16 @@ pub spec fn Change.is_labeled(self, town: Str, located: Address, is_renamed: Boo
     :former_name => @to == located.district and is_renamed
     :block => (signed_decimal(located.block) + "番").is_prefix_of(@to)
     :house => located.house is some(house) and signed_decimal(house).is_prefix_of(@to)
+    :renumbered => true
     :dwelling => @to == located.written_dwelling()
   }
 }
 
 // `typed` has all of the line but the spaces around it. The changes are in the line's order.
-pub fn between(line: Str, typed: Parts, standard: Parts, is_renamed: Bool) -> List<Change> {
+pub fn between(line: Str, typed: Parts, standard: Parts, district_kind: Kind) -> List<Change> {
   claim if typed.text() == characters.trim(line) { account_for(result, line, standard.text()) }
 
   (before, _, after) = characters.split_spaces(line)
-  district_kind: Kind = if is_renamed { :former_name } else { :district }
   stretches: List<Change> = [
     Change { kind: :spacing, from: before, to: "" },
     Change { kind: :town, from: typed.town, to: standard.town },

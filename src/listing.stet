@@ -1,8 +1,9 @@
 // Reads and checks the table that a clerk sends. README.md describes its lines.
 import unicode
+import ./address { Site }
 import ./blocks { Blocks, Number }
 import ./names
-import ./renumbering { NewAddress, OldAddress, Renumbering }
+import ./renumbering { OldAddress, Renumbering }
 import ./spellings
 
 pub const max_name_chars = 40
@@ -205,28 +206,28 @@ fn Listing.add_renumbering(
   from = OldAddress { name: @renumbering.main_name(name), lot, branch }
   to = @new_address(district, new_numbers)
 
-  earlier = @renumbering.new_addresses(from)
+  earlier = @renumbering.new_addresses(name, lot, branch)
   if earlier.has(to) { fail Problem.listed_twice }
   if earlier.size >= max_new_addresses { fail Problem.too_many_addresses }
   count_district(edit @districts_by_name, from.name, district)
 
   // A lot's standard form doesn't show whether it's old or new, so it can't be both.
   if to.numbering is :lots {
-    new_lot = OldAddress { name: district, lot: to.block, branch: to.house }
-    if not @renumbering.new_addresses(new_lot).is_empty() { fail Problem.renumbered_twice }
-    @new_lots.add(new_lot)
+    is_old = not @renumbering.new_addresses(district, to.block, to.house).is_empty()
+    if is_old { fail Problem.renumbered_twice }
+    @new_lots.add(OldAddress { name: district, lot: to.block, branch: to.house })
   }
 
   if @new_lots.has(from) { fail Problem.renumbered_twice }
   @renumbering.add(from, to)
 }
 
-fn Listing.new_address(self, district: Str, numbers: Str) -> NewAddress {
+fn Listing.new_address(self, district: Str, numbers: Str) -> Site {
   (block, house) = parse_numbers(numbers)
   listed = @districts.get(district) else fail Problem.unknown_district
   if listed.numbering is :blocks and house is none { fail Problem.bad_blocks }
   if not listed.blocks.has(block) { fail Problem.blocks_outside_district }
-  NewAddress { district, numbering: listed.numbering, block, house }
+  Site { district, numbering: listed.numbering, block, house }
 }
 
 fn count_district(edit districts_by_name: Map<Text, Set<Text>>, name: Str, district: Str) {

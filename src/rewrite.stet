@@ -3,6 +3,7 @@ import ./address { Address }
 import ./blocks { Number }
 import ./changes
 import ./characters { trim }
+import ./meanings { Meaning }
 import ./numbers { Numbers }
 import ./places { Match }
 import ./town { Area, Town }
@@ -140,17 +141,32 @@ fn judge(town: Town, line: Str, typed: Str, matches: [Match]) -> Verdict {
 
   readings = all_readings(town, line, matches)
   proof if matches is [place] and numbers.read(place.rest) is [found] {
-    only_holder_has_no_rival(town, town.full_name(), place, town.areas(place.name), found, readings)
+    only_holder_has_no_rival(
+      town.full_name(),
+      place,
+      meanings_of(town, place, found),
+      found,
+      readings,
+    )
   }
 
   if verdict.accepted_reading(typed, readings) is some(reading) { return :accepted(reading) }
-  :review(verdict.review_of(readings) else suggest_districts(town, typed, matches))
+  :review(
+    verdict.review_of(town.full_name(), readings) else suggest_districts(town, typed, matches)
+  )
 }
 
 spec fn is_only_holder(area: Area, areas: [Area], block: Int) -> Bool {
   opaque
   area.blocks.has(block) and every other in areas {
     if other.blocks.has(block) { other.district == area.district }
+  }
+}
+
+spec fn is_only_listed(meaning: Meaning, meant: [Meaning]) -> Bool {
+  opaque
+  meaning.is_listed and meaning.has_one_site() and every other in meant {
+    if other.is_listed { other == meaning }
   }
 }
 
@@ -164,16 +180,15 @@ spec fn is_reading_of(
   it: Reading,
   town_name: Str,
   place: Match,
-  area: Area,
+  meaning: Meaning,
   found: Numbers,
 ) -> Bool {
-  it.address.district == area.district
-    and it.address.has_numbers(found)
-    and it.address.is_written_in(town_name, area.numbering)
-    and it.is_block_listed == area.blocks.has(found.block.value)
-    and it.lacks_house == (area.numbering is :blocks and found.house is none)
+  it.meaning == meaning
+    and it.address.is_at(meaning.site())
+    and it.address.has_dwelling(found.dwelling.value)
+    and it.address.is_written_in(town_name, meaning.site().numbering)
     and it.fit == place.fit
-    and it.is_certain == found.is_certain_in(area.numbering)
+    and it.is_certain == found.is_certain_in(meaning.origin.numbering)
 }
 
 // With no reading to offer, the candidates are the districts that may have been meant.
@@ -189,8 +204,8 @@ fn suggest_districts(town: Town, typed: Str, matches: [Match]) -> Review {
 fn all_readings(town: Town, line: Str, matches: [Match]) -> List<Reading> {
   claim every place in matches {
     every found in numbers.read(place.rest) {
-      every area in town.areas(place.name) {
-        any it in result { is_reading_of(it, town.full_name(), place, area, found) }
+      every meaning in meanings_of(town, place, found) {
+        any it in result { is_reading_of(it, town.full_name(), place, meaning, found) }
       }
     }
   }
@@ -198,8 +213,8 @@ fn all_readings(town: Town, line: Str, matches: [Match]) -> List<Reading> {
   claim every it in result {
     any place in matches {
       any found in numbers.read(place.rest) {
-        any area in town.areas(place.name) {
-          is_reading_of(it, town.full_name(), place, area, found)
+        any meaning in meanings_of(town, place, found) {
+          is_reading_of(it, town.full_name(), place, meaning, found)
         }
       }
     }
@@ -211,27 +226,21 @@ fn all_readings(town: Town, line: Str, matches: [Match]) -> List<Reading> {
     }
   }
 
-  matches.flat_map(
-    place => readings_at(town, line, place, town.areas(place.name), numbers.read(place.rest))
-  )
+  matches.flat_map(place => readings_at(town, line, place, numbers.read(place.rest)))
 }
 
-fn readings_at(
-  town: Town,
-  line: Str,
-  place: Match,
-  areas: [Area],
-  options: [Numbers],
-) -> List<Reading> {
+fn readings_at(town: Town, line: Str, place: Match, options: [Numbers]) -> List<Reading> {
   claim every found in options {
-    every area in areas {
-      any it in result { is_reading_of(it, town.full_name(), place, area, found) }
+    every meaning in meanings_of(town, place, found) {
+      any it in result { is_reading_of(it, town.full_name(), place, meaning, found) }
     }
   }
 
   claim every it in result {
     any found in options {
-      any area in areas { is_reading_of(it, town.full_name(), place, area, found) }
+      any meaning in meanings_of(town, place, found) {
+        is_reading_of(it, town.full_name(), place, meaning, found)
+      }
     }
   }
 
@@ -239,30 +248,42 @@ fn readings_at(
     every it in result { reports_changes(it, town.full_name(), line, place.name) }
   }
 
-  options.flat_map(found => areas.map(area => reading_in(town, line, place, area, found)))
+  options.flat_map(found => {
+    meanings_of(town, place, found).map(meaning => reading_in(town, line, place, meaning, found))
+  })
 }
 
-fn reading_in(town: Town, line: Str, place: Match, area: Area, found: Numbers) -> Reading {
-  claim is_reading_of(result, town.full_name(), place, area, found)
-  claim result.is_block_listed
-    == any range in area.blocks.ranges { range.first <= result.address.block <= range.last }
+fn meanings_of(town: Town, place: Match, found: Numbers) -> List<Meaning> {
+  meanings.of(town, place.name, found.block.value, found.house?.value)
+}
 
+fn reading_in(town: Town, line: Str, place: Match, meaning: Meaning, found: Numbers) -> Reading {
+  claim is_reading_of(result, town.full_name(), place, meaning, found)
   claim if place.text() == trim(line) and found.text() == place.rest {
     reports_changes(result, town.full_name(), line, place.name)
   }
 
-  standard = address.standard_parts(town.full_name(), area.district, area.numbering, found)
-  located = Address(standard, found)
+  site = meaning.site()
+  standard = address.standard_parts(town.full_name(), site, found.dwelling.value)
+  located = Address(standard, site, found.dwelling.value)
 
   // A standard form may have been cut into other parts, if a former name begins with the town's.
   typed = if located.standard == trim(line) { standard } else { address.typed_parts(place, found) }
 
   Reading {
     address: located,
-    changes: changes.between(line, typed, standard, is_renamed: area.district != place.name),
+    changes: if meaning.fate is :renumbered(_) {
+      changes.between(line, typed.with_site_joined(), standard.with_site_joined(), :renumbered)
+    } else {
+      changes.between(
+        line,
+        typed,
+        standard,
+        if site.district == place.name { :district } else { :former_name },
+      )
+    },
     fit: place.fit,
-    is_block_listed: area.blocks.has(found.block.value),
-    lacks_house: area.numbering is :blocks and found.house is none,
-    is_certain: found.is_certain_in(area.numbering),
+    meaning,
+    is_certain: found.is_certain_in(meaning.origin.numbering),
   }
 }

@@ -1,15 +1,18 @@
 // The town's table, which is all that the server saves.
 import server/saved_state
 import server/store
+import ./address { Site }
 import ./blocks { Blocks }
 import ./listing { District, Listing, Numbering, Successor }
 import ./names
+import ./renumbering { Renumbering }
 
-// What a listed name stands for. A district that gave up some of its blocks is a former name too.
+// What a listed name stands for. A district that gave up some of its blocks is a former name too,
+// and a name that has only RENUMBER lines is neither.
 data Place { district: District?, successors: List<Successor> = [] }
 
 // The blocks of one of today's districts that a name covers.
-pub data Area { district: Text, numbering: Numbering, blocks: Blocks }
+pub data Area { district: Text, numbering: Numbering, blocks: Blocks, is_whole: Bool }
 
 data PlaceIndexes { key: store.Index<Text> }
 
@@ -22,6 +25,7 @@ PlaceIndexes is store.Indexes<Text, Place> {
 pub type Town {
   pub readonly name_parts: List<Text> = [],  // from the prefecture down
   places: store.Table<Text, Place, store.InMemory, PlaceIndexes> = store.Table(),
+  pub readonly renumbering: Renumbering = Renumbering(),
 }
 
 pub Town is store.Tables
@@ -77,7 +81,9 @@ pub fn Town.load(edit self, listed: Listing) {
   }
 
   @name_parts = listed.town
+  @renumbering = listed.renumbering
   @places.clear()
+  for name in listed.renumbering.names() { @places.put(name, Place { district: none }) }
   for name, district in listed.districts {
     invariant every other: Text {
       @records(other, if _rest.has(other) { none } else { listed.districts.get(other) }, [])
@@ -109,6 +115,13 @@ pub fn Town.full_name(self) -> Text { @name_parts.join("") }
 
 pub fn Town.district(self, name: Str) -> District? { (try @places.get(name)).district }
 
+// Whether the site's district is numbered that way, and lists its block.
+pub fn Town.has_site(self, site: Site) -> Bool {
+  @district(site.district) is some(found)
+    and found.numbering == site.numbering
+    and found.blocks.has(site.block)
+}
+
 // Returns everywhere that a name may mean today.
 pub fn Town.areas(self, name: Str) -> List<Area> {
   claim if @is_consistent() {
@@ -132,6 +145,7 @@ pub fn Town.areas(self, name: Str) -> List<Area> {
       district: it.district,
       numbering: district.numbering,
       blocks: it.blocks else district.blocks,
+      is_whole: it.blocks is none,
     }
   })
 }

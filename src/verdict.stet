@@ -2,14 +2,14 @@
 import ./address { Address }
 import ./changes { Change }
 import ./characters { join_voicing }
+import ./meanings { Meaning }
 import ./places { Fit }
 
 pub data Reading {
   address: Address,
   changes: List<Change>,
   fit: Fit,
-  is_block_listed: Bool,
-  lacks_house: Bool,
+  meaning: Meaning,
   is_certain: Bool,  // of which numerals are numbers
 }
 
@@ -18,6 +18,7 @@ pub type Reason =
   | unreadable_numbers
   | block_not_listed
   | several_districts
+  | several_addresses
   | unclear_numbers
   | missing_house
 
@@ -25,20 +26,36 @@ pub data Review { reason: Reason, candidates: List<Text> }
 
 pub type Verdict = accepted(Reading) | review(Review)
 
-fn Reading.is_plausible(self) -> Bool { @is_block_listed and @fit is not :inside_longer_name }
+fn Reading.is_plausible(self) -> Bool { @meaning.is_listed and @fit is not :inside_longer_name }
 
-fn Reading.exists(self) -> Bool { @is_block_listed and not @lacks_house }
+fn Reading.lacks_house(self) -> Bool {
+  @meaning.origin.numbering is :blocks and @meaning.origin.house is none
+}
+
+fn Reading.exists(self) -> Bool {
+  @meaning.is_listed and @meaning.has_one_site() and not @lacks_house()
+}
+
+pub fn Reading.agrees_with(self, other: Reading) -> Bool {
+  @meaning.has_one_site() and @address == other.address
+}
 
 fn Reading.is_safe(self) -> Bool { @exists() and @fit is :whole and @is_certain }
 
 pub fn accepted_reading(typed: Str, readings: [Reading]) -> Reading? {
   claim if result is some(chosen) {
-    readings.has(chosen) and chosen.is_block_listed and not chosen.lacks_house
+    readings.has(chosen)
+      and chosen.meaning.is_listed
+      and chosen.meaning.has_one_site()
+      and not chosen.lacks_house()
   }
 
   // **Standard form.** An address that's already standard is accepted as it is.
   claim every it in readings {
-    if it.is_block_listed and not it.lacks_house and it.address.standard == typed {
+    if it.meaning.is_listed
+        and it.meaning.has_one_site()
+        and not it.lacks_house()
+        and it.address.standard == typed {
       result is some(chosen) and chosen.address.standard == typed
     }
   }
@@ -52,19 +69,19 @@ pub fn accepted_reading(typed: Str, readings: [Reading]) -> Reading? {
   // **Districts.** No address is rewritten into one district while another has its block too.
   claim if result is some(chosen) and chosen.address.standard != typed {
     every it in readings {
-      if it.is_block_listed and it.fit is not :inside_longer_name {
-        it.address.district == chosen.address.district
+      if it.meaning.is_listed and it.fit is not :inside_longer_name {
+        it.agrees_with(chosen) or it.is_another_cut_of(chosen.address)
       }
     }
   }
 
   // A block that only one reading has settles the address, if nothing else about it is in doubt.
   claim every it in readings {
-    if it.is_block_listed
-        and not it.lacks_house
+    if it.meaning.is_listed
+        and not it.lacks_house()
         and it.fit is :whole
         and it.is_certain
-        and every other in readings { not other.is_block_listed or other.address == it.address } {
+        and every other in readings { not other.meaning.is_listed or other.agrees_with(it) } {
       result is some(chosen) and chosen.address == it.address
     }
   }
@@ -76,7 +93,7 @@ pub fn accepted_reading(typed: Str, readings: [Reading]) -> Reading? {
 
   safe =
     readings.first_where(it => it.is_safe()) else return standard_but_for_marks(typed, readings)
-  has_rival = readings.any(it => it.is_plausible() and it.address != safe.address)
+  has_rival = readings.any(it => it.is_plausible() and not it.agrees_with(safe))
   if has_rival { standard_but_for_marks(typed, readings) } else { safe }
 }
 
@@ -87,31 +104,48 @@ fn standard_but_for_marks(typed: Str, readings: [Reading]) -> Reading? {
   found = try readings.first_where(
     it => it.exists() and it.fit is :whole and it.address.standard == joined
   )
-  has_rival =
-    readings.any(it => it.is_plausible() and it.address.district != found.address.district)
+  has_rival = readings.any(it => it.is_plausible() and not it.is_another_cut_of(found.address))
   if has_rival { none } else { found }
 }
 
+// Whether this differs from the address only in which numerals it gives to the building.
+fn Reading.is_another_cut_of(self, located: Address) -> Bool {
+  origin = @meaning.origin
+  (@meaning.has_one_site() and located.is_at(@meaning.site()))
+    or (origin.district == located.district and not located.is_at(origin))
+}
+
 // Says why no reading was accepted. Returns none if there's no reading worth showing.
-pub fn review_of(readings: [Reading]) -> Review? {
+pub fn review_of(town: Str, readings: [Reading]) -> Review? {
   plausible = readings.filter(it => it.is_plausible())
   first = plausible.first_where(it => it.fit is not :may_be_another_town) else {
     unlisted = readings.filter(it => it.fit is :whole)
     if unlisted.is_empty() { return none }
-    return Review { reason: :block_not_listed, candidates: standard_forms(unlisted) }
+    return Review { reason: :block_not_listed, candidates: candidates(town, unlisted) }
   }
 
-  reason: Reason = if plausible.any(it => it.address.district != first.address.district) {
+  reason: Reason = if plausible.any(
+    it => it.meaning.origin.district != first.meaning.origin.district
+  ) {
     :several_districts
-  } else if plausible.all(it => it.lacks_house) {
+  } else if plausible.any(it => it.meaning.fate is :contested(_)) {
+    :several_addresses
+  } else if plausible.all(it => it.lacks_house()) {
     :missing_house
   } else {
     :unclear_numbers
   }
 
-  Review { reason, candidates: standard_forms(plausible) }
+  Review { reason, candidates: candidates(town, plausible) }
 }
 
-fn standard_forms(readings: [Reading]) -> List<Text> {
-  Set.of(readings.map(it => it.address.standard)).keys()
+fn candidates(town: Str, readings: [Reading]) -> List<Text> {
+  Set.of(readings.flat_map(it => it.candidates(town))).keys()
+}
+
+fn Reading.candidates(self, town: Str) -> List<Text> {
+  match @meaning.fate {
+    :kept | :renumbered(_) => [@address.standard]
+    :contested(sites) => sites.map(site => @address.standard_at(town, site))
+  }
 }

@@ -3,27 +3,25 @@ part of rewrite
 
 // Where there's one name and one way to read its numbers, readings differ only in their district.
 proof fn only_holder_has_no_rival(
-  town: Town,
   town_name: Str,
   place: Match,
-  areas: [Area],
+  meant: [Meaning],
   found: Numbers,
   readings: [Reading],
 ) {
-  require every area in areas {
-    town.numbering(area.district) == area.numbering
-      and any it in readings { is_reading_of(it, town_name, place, area, found) }
+  require every meaning in meant {
+    any it in readings { is_reading_of(it, town_name, place, meaning, found) }
   }
 
   require every it in readings {
-    any area in areas { is_reading_of(it, town_name, place, area, found) }
+    any meaning in meant { is_reading_of(it, town_name, place, meaning, found) }
   }
 
-  claim every area in areas {
-    if is_only_holder(area, areas, found.block.value) {
+  claim every meaning in meant {
+    if is_only_listed(meaning, meant) {
       any it in readings {
-        is_reading_of(it, town_name, place, area, found)
-          and every other in readings { not other.is_block_listed or other.address == it.address }
+        is_reading_of(it, town_name, place, meaning, found)
+          and every other in readings { not other.meaning.is_listed or other.agrees_with(it) }
       }
     }
   }

@@ -1,0 +1,127 @@
+// Whole answers for a table with RENUMBER lines.
+import ./rewrite { rewrite }
+import ./samples { renumbered_table, town_of }
+import ./verdict { Reading }
+
+const prefix = "三重県三重郡八千代町"
+
+fn town_with(more_lines: Str = "") -> Town { town_of("{renumbered_table}\n{more_lines}") }
+
+// Shows the standard form, or else the reason and the sorted candidates, without the town's name.
+// It also checks that an accepted address comes back the same.
+fn shown(typed: Str, town: Town = town_with()) -> Text {
+  match rewrite(town, typed) {
+    :accepted(reading) => {
+      again = accepted(reading.address.standard, town)
+      expect again.address == reading.address and again.changes.is_empty()
+      without_town(reading.address.standard)
+    }
+    :review(review) =>
+      "{review.reason.name}: {review.candidates.map(it => without_town(it)).sorted().join(", ")}"
+  }
+}
+
+fn without_town(standard: Str) -> Text { standard.strip_prefix(prefix) else panic("no town") }
+
+fn accepted(typed: Str, town: Town = town_with()) -> Reading {
+  :accepted(reading) = rewrite(town, typed) else panic("{typed} went to review")
+  reading
+}
+
+fn changes_of(typed: Str) -> List<Text> {
+  accepted(typed).changes.map(change => "{change.kind.name}:{change.from}>{change.to}")
+}
+
+test "an old lot is accepted as its new address, with one change for its name and numbers" {
+  typed = "六地蔵千二百三十四番地の五 ｺｰﾎﾟ桜201"
+  expect shown(typed) == "本町一丁目4番7号 コーポ桜 201号室"
+  found = accepted(typed).address
+  expect found.district == "本町一丁目" and found.block == 4 and found.house == 7
+  expect changes_of(typed) == [
+    "town:>{prefix}",
+    "renumbered:六地蔵千二百三十四番地の五>本町一丁目4番7号",
+    "dwelling: ｺｰﾎﾟ桜201> コーポ桜 201号室",
+  ]
+
+  expect shown(each("大字六地蔵１２３４－６", "三重県三重郡6地蔵1234番6号")) == "本町二丁目25番1号"
+}
+
+test "an old lot with several new addresses goes to review" {
+  expect shown("六地蔵88番地 桜荘101")
+    == "several_addresses: 本町一丁目5番1号 桜荘 101号室, 本町一丁目5番2号 桜荘 101号室"
+  expect shown("九鬼701", town_with("RENUMBER 大字五日市 701 三番町 1-1"))
+    == "several_addresses: 三番町1番1号, 大字五日市2900番地3"
+}
+
+test "an old lot's numbers are in doubt just as they are in a district of lots" {
+  expect shown("六地蔵1234番地 5-B棟") == "unclear_numbers: 本町一丁目4番7号 B棟"
+  expect shown("五軒家12番地 5-B棟") == "unclear_numbers: 三番町3番8号 B棟"
+  expect shown("五日市700番地 1") == "unclear_numbers: 大字五日市700番地 1号室, 本町二丁目6番2号"
+}
+
+test "a matching line overrides its name's FORMER lines" {
+  expect shown("五軒家12番地5") == "三番町3番8号"
+  expect shown("五軒家13-1") == "三番町13番1号"
+  expect shown("七宿9-1", town_with("RENUMBER 七宿 9-1 三番町 1-1")) == "三番町1番1号"
+  expect shown("九鬼700-1", town_with("RENUMBER 九鬼 700-1 三番町 1-1")) == "三番町1番1号"
+}
+
+test "a district's renumbered lot is no longer in standard form, but its other lots are" {
+  expect changes_of("{prefix}大字五日市700番地1")
+    == ["renumbered:大字五日市700番地1>本町二丁目6番2号"]
+  expect shown("五日市701") == "大字五日市2900番地3"
+  for lot in ["700番地2", "700番地", "701番地1", "2900番地3"] {
+    expect changes_of("{prefix}大字五日市{lot}").is_empty()
+  }
+}
+
+test "a lot that a FORMER line carries over is renumbered" {
+  expect changes_of("九鬼700-1") == ["town:>{prefix}", "renumbered:九鬼700-1>本町二丁目6番2号"]
+  expect shown("九鬼700-2") == "大字五日市700番地2"
+  expect shown("五軒家14-2") == "三番町14番2号"
+}
+
+test "a lot is renumbered even if its district no longer lists it" {
+  town = town_with("RENUMBER 大字五日市 4000-1 三番町 1-1")
+  expect shown(each("五日市4000-1", "九鬼4000-1"), town) == "三番町1番1号"
+  expect shown("九鬼4000-2", town) == "block_not_listed: 大字五日市4000番地2"
+}
+
+test "an old lot that may be a block goes to review, unless it's exactly in standard form" {
+  expect shown("三番町14-2") == "several_addresses: 三番町14番2号, 三番町20番1号"
+  expect changes_of("{prefix}三番町14番2号").is_empty()
+  expect shown("{prefix}三番町14番2号 ハ゜レス")
+    == "several_addresses: 三番町14番2号 パレス, 三番町20番1号 パレス"
+  expect shown("三番町14-3") == "三番町14番3号"
+
+  town = town_with("RENUMBER 三番町 31-2 三番町 1-1\nRENUMBER 三番町 2-2 三番町 2-2")
+  expect shown("{prefix}三番町31番2号", town) == "三番町1番1号"
+  expect shown("三番町2-2", town) == "三番町2番2号"
+}
+
+test "a standard layout shows that a building's number is no renumbered branch" {
+  expect shown("{prefix}大字五日市700番地 1号線{each("ビル", "ヒ゛ル")}")
+    == "大字五日市700番地 1号線ビル"
+}
+
+test "new addresses stand in place of an old one in any review" {
+  town = town_with("DISTRICT 東 lots 700\nFORMER 宿場 東\nFORMER 宿場 大字五日市 700")
+  expect shown("宿場700-1 桜荘", town)
+    == "several_districts: 本町二丁目6番2号 桜荘, 東700番地1 桜荘"
+  expect shown("宿場701", town) == "block_not_listed: 大字五日市2900番地3, 東701番地"
+}
+
+test "a district and a former name that match have the same lots renumbered" {
+  spellings: List<Text> = ["大字五日市", "五日市"]
+  town = town_with("FORMER 五日市 三番町\nRENUMBER {spellings[each(0..2)]} 9-1 本町一丁目 1-1")
+  for name in spellings + ["九鬼"] {
+    expect shown("{prefix}{name}9番地1", town) == "本町一丁目1番1号"
+  }
+}
+
+test "two districts that match don't have the same lots renumbered" {
+  town = town_with("DISTRICT 三道 lots 1-9\nDISTRICT 参道 lots 1-9\nRENUMBER 三道 5 三番町 1-1")
+  expect shown("三道5", town) == "三番町1番1号"
+  expect shown("参道5", town) == "参道5番地"
+  expect shown("3道5", town) == "several_districts: 三番町1番1号, 参道5番地"
+}
