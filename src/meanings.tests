@@ -125,3 +125,47 @@ test "two districts that match don't have the same lots renumbered" {
   expect shown("参道5", town) == "参道5番地"
   expect shown("3道5", town) == "several_districts: 三番町1番1号, 参道5番地"
 }
+
+// ## Addresses that match none of their name's lines
+
+test "an address that matches no line is shown its lot's new addresses, or else the districts" {
+  expect shown(each("六地蔵1234-7", "六地蔵1234番地"))
+    == "not_renumbered: 本町一丁目4番7号, 本町二丁目25番1号"
+  expect shown("六地蔵88-1 桜荘101")
+    == "not_renumbered: 本町一丁目5番1号 桜荘 101号室, 本町一丁目5番2号 桜荘 101号室"
+  expect shown(each("六地蔵99-1", "六地蔵99-1 桜荘101")) == "not_renumbered: 本町一丁目, 本町二丁目"
+  expect shown("五日市3001") == "not_renumbered: 大字五日市, 本町二丁目"
+}
+
+test "a FORMER line isn't trusted for a lot that has another branch's line" {
+  expect shown("五軒家12-6") == "not_renumbered: 三番町3番8号"
+  expect shown("五軒家1234番地5") == "not_renumbered: 三番町"
+  expect shown("五軒家13") == "missing_house: 三番町13番"
+}
+
+test "FORMER lines still count where the name's own district has the number" {
+  town = town_with(
+    "FORMER {each("大字五日市", "五日市")} 三番町\nRENUMBER 大字五日市 9-1 本町一丁目 1-1"
+  )
+  expect shown("五日市9-2", town) == "several_districts: 三番町9番2号, 大字五日市9番地2"
+}
+
+test "a lot's new addresses are shown if there are up to 20 different ones" {
+  lines = List.filled_by(42, n => "RENUMBER 宿場 1-{n} 三番町 {1 + n / 2}-1\n")
+  :review(review) = rewrite(town_with(lines[..40].join("")), "宿場1") else panic("it was accepted")
+  expect review.candidates == List.filled_by(20, n => "{prefix}三番町{1 + n}番1号")
+  expect shown("宿場1", town_with(lines[..each(41, 42)].join(""))) == "not_renumbered: 三番町"
+}
+
+test "a 丁目 may be left out unless the name before it has a line for that lot" {
+  town = town_with("RENUMBER 本町 2-3 三番町 1-1")
+  expect shown("本町1-3-4", town) == "本町一丁目3番4号"
+  expect shown("本町二丁目3-4", town) == "本町二丁目3番4号"
+  expect shown("本町2-3-104", town) == "several_districts: 三番町1番1号 104号室, 本町二丁目3番104号"
+  expect shown("本町2-5-104", town) == "not_renumbered: 三番町1番1号 104号室, 本町二丁目5番104号"
+}
+
+test "an old name that can't be read comes with the districts that its lines lead to" {
+  expect shown(each("六地蔵", "六地蔵88番地先")) == "unreadable_numbers: 本町一丁目, 本町二丁目"
+  expect shown("六地藏88") == "unknown_place: 本町一丁目, 本町二丁目"
+}

@@ -194,10 +194,12 @@ spec fn is_reading_of(
 // With no reading to offer, the candidates are the districts that may have been meant.
 fn suggest_districts(town: Town, typed: Str, matches: [Match]) -> Review {
   matched = matches.filter(it => it.fit is :whole).map(it => it.name)
-  areas = (matched + places.similar_names(town, typed)).flat_map(name => town.areas(name))
+  districts = (matched + places.similar_names(town, typed)).flat_map(
+    name => town.areas(name).map(it => it.district) + town.renumbering.districts(name)
+  )
   Review {
     reason: if matches.is_empty() { :unknown_place } else { :unreadable_numbers },
-    candidates: Set.of(areas.map(area => town.full_name() + area.district)).keys(),
+    candidates: Set.of(districts.map(district => town.full_name() + district)).keys(),
   }
 }
 

@@ -1,7 +1,6 @@
 // The town's table, which is all that the server saves.
 import server/saved_state
 import server/store
-import ./address { Site }
 import ./blocks { Blocks }
 import ./listing { District, Listing, Numbering, Successor }
 import ./names
@@ -115,11 +114,10 @@ pub fn Town.full_name(self) -> Text { @name_parts.join("") }
 
 pub fn Town.district(self, name: Str) -> District? { (try @places.get(name)).district }
 
-// Whether the site's district is numbered that way, and lists its block.
-pub fn Town.has_site(self, site: Site) -> Bool {
-  @district(site.district) is some(found)
-    and found.numbering == site.numbering
-    and found.blocks.has(site.block)
+// Returns how a district is numbered, if there is one of that name and it has the block.
+pub fn Town.numbering_at(self, name: Str, block: Int) -> Numbering? {
+  district = try @district(name)
+  if district.blocks.has(block) { district.numbering } else { none }
 }
 
 // Returns everywhere that a name may mean today.

@@ -17,6 +17,7 @@ pub type Reason =
   | unknown_place
   | unreadable_numbers
   | block_not_listed
+  | not_renumbered
   | several_districts
   | several_addresses
   | unclear_numbers
@@ -121,12 +122,13 @@ pub fn review_of(town: Str, readings: [Reading]) -> Review? {
   first = plausible.first_where(it => it.fit is not :may_be_another_town) else {
     unlisted = readings.filter(it => it.fit is :whole)
     if unlisted.is_empty() { return none }
-    return Review { reason: :block_not_listed, candidates: candidates(town, unlisted) }
+    reason: Reason = if matches_no_line(unlisted) { :not_renumbered } else { :block_not_listed }
+    return Review { reason, candidates: candidates(town, unlisted) }
   }
 
-  reason: Reason = if plausible.any(
-    it => it.meaning.origin.district != first.meaning.origin.district
-  ) {
+  reason: Reason = if matches_no_line(plausible) {
+    :not_renumbered
+  } else if plausible.any(it => it.meaning.origin.district != first.meaning.origin.district) {
     :several_districts
   } else if plausible.any(it => it.meaning.fate is :contested(_)) {
     :several_addresses
@@ -139,6 +141,14 @@ pub fn review_of(town: Str, readings: [Reading]) -> Review? {
   Review { reason, candidates: candidates(town, plausible) }
 }
 
+// Whether a RENUMBER line was called for, and no reading that the table lists has one.
+fn matches_no_line(readings: [Reading]) -> Bool {
+  readings.any(it => it.meaning.fate is :unmatched(_))
+    and not readings.any(
+      it => it.meaning.is_listed and it.meaning.fate is :renumbered(_) | :contested(_)
+    )
+}
+
 fn candidates(town: Str, readings: [Reading]) -> List<Text> {
   Set.of(readings.flat_map(it => it.candidates(town))).keys()
 }
@@ -146,6 +156,8 @@ fn candidates(town: Str, readings: [Reading]) -> List<Text> {
 fn Reading.candidates(self, town: Str) -> List<Text> {
   match @meaning.fate {
     :kept | :renumbered(_) => [@address.standard]
-    :contested(sites) => sites.map(site => @address.standard_at(town, site))
+    :contested(sites) | :unmatched(:addresses(sites)) =>
+      sites.map(site => @address.standard_at(town, site))
+    :unmatched(:districts(districts)) => districts.map(district => town + district)
   }
 }
