@@ -892,6 +892,42 @@ test "whatever is typed, its standard form is stable and its changes lead there"
   }
 }
 
+test "whatever follows an old lot, it's read as in a district of lots, and read back once moved" (
+  seed: u64,
+) {
+  var rng = random.new(seed)
+  start = "{readme_table.utf8_lossy()}DISTRICT 宿 lots 5\n"
+  (new_numbers, site) = [
+    ("本町一丁目 2-3", house),
+    ("大字五日市 7-4", "大字五日市7番地4"),
+    ("大字五日市 7", "大字五日市7番地"),
+  ][rng.below(3)]
+  before = town_of(start)
+  after = town_of("{start}RENUMBER 宿 5 {new_numbers}\nRENUMBER 宿 5-3 {new_numbers}")
+  for _ in 0..100 {
+    typed = jumble(
+      edit rng,
+      "宿5 宿五番地 宿5-3 宿5番3号 宿5番地3_ 宿5-3-101号室_ 宿5番地101号室_",
+      1,
+    ) + jumble(edit rng, address_pieces, 5)
+    :accepted(lot) = rewrite(before, typed) else {
+      expect rewrite(after, typed) is :review(_)
+      continue
+    }
+
+    moved = accepted(after, typed)
+    expect_unchanged(after, moved.address.standard)
+    expect leads_to(typed, moved.changes, moved.address.standard)
+    if lot.address.house is none | some(3) {
+      expect moved.address.standard.starts_with(prefix + site)
+      expect moved.address.building == lot.address.building
+      expect moved.address.apartment == lot.address.apartment
+    } else {
+      expect moved == lot
+    }
+  }
+}
+
 test "whatever is typed, no mark is left between a building and its apartment" (seed: u64) {
   var rng = random.new(seed)
   town = readme_town()
