@@ -13,6 +13,7 @@ TOKEN = os.urandom(16).hex()
 MAX_LINE_SIZE = 4096
 MAX_TABLE_SIZE = 2 << 20
 DISTRICTS = 30_000
+RENUMBERED = 30_000
 LONGEST_CHOME = "八" * 30 + "九" * 8 + "丁目"
 
 
@@ -69,6 +70,30 @@ def largest_table():
     table = "\n".join(lines)
     assert len(table.encode()) < MAX_TABLE_SIZE
     return table + "\n" * (MAX_TABLE_SIZE - len(table.encode()))
+
+
+def largest_renumbering():
+    """30,000 ordinary lines, the most that one old address may have, and one lot's many branches."""
+    lines = ["TOWN 八千代町", "DISTRICT 本町 blocks 0-99999999"]
+    lines += [f"RENUMBER 六地蔵 {n}-5 本町 {n}-7" for n in range(RENUMBERED)]
+    for n in range(200):
+        lines += [f"DISTRICT 第{n}区 lots 1", f"RENUMBER 宿場 1-1 第{n}区 1"]
+    table = "\n".join(lines) + "\n"
+    count = (MAX_TABLE_SIZE - len(table.encode())) // len("RENUMBER 里 1-10000 本町 1-1\n".encode())
+    table += "".join(f"RENUMBER 里 1-{10_000 + n} 本町 1-1\n" for n in range(count))
+    return table, RENUMBERED + 200 + count
+
+
+def check_renumbered_stream():
+    replies = rewrite(f"六地蔵{n}番地の五　ｺｰﾎﾟ桜２０１" for n in range(RENUMBERED))
+    expected = [f"八千代町本町{n}番7号 コーポ桜 201号室" for n in range(RENUMBERED)]
+    assert [reply["address"]["standard"] for reply in replies] == expected
+
+    unmatched = {"status": "review", "reason": "not_renumbered", "candidates": ["八千代町本町1番1号"]}
+    assert rewrite(["里1-2"] * RENUMBERED) == [unmatched] * RENUMBERED
+
+    [crowded] = rewrite([f"宿場1-1{'桜' * 180}一二三四五"])
+    assert crowded["reason"] == "several_addresses" and len(crowded["candidates"]) == 200 * 5
 
 
 def check_stream(first):
@@ -137,6 +162,14 @@ with running_server() as server:
     for _ in range(5):  # Who waits depends on the order in which the clients arrive.
         check_newcomers()
     assert exchange("ADDRESS 第1区12") == [{"status": "error", "reason": "unfinished_line"}]
+
+    table, count = largest_renumbering()
+    with timed(f"{count} RENUMBER lines"):
+        assert load(table)[0]["renumbered"] == count
+
+with running_server() as server:
+    with timed(f"{2 * RENUMBERED} old addresses"):
+        check_renumbered_stream()
 
     server.terminate()
     assert server.wait(10) == 0
