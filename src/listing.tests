@@ -152,3 +152,14 @@ test "a district and a former name that match share their RENUMBER lines, in any
     line: 6,
   }
 }
+
+test "thousands of spellings of one former name are refused quickly" {
+  lines = List.filled_by(
+    10_000,
+    n => "FORMER 宿{n.to_radix(2, 14).replace("0", "ケ").replace("1", "ヶ")} 本町\n",
+  )
+  expect parse("{start}RENUMBER 里 1 本町 1-1\n{lines.join("")}") fails Invalid {
+    problem: :spelled_differently,
+    line: 5,
+  }
+}

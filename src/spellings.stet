@@ -21,8 +21,13 @@ pub fn survey(lines: [List<Str>]) -> Spellings {
     for key in names.bare_keys(spelled) { by_key.get_or_insert(key, []).push(spelled) }
   }
 
+  var former_keys = Set<Text>()
   for spelled, name in listed {
-    if name.is_district { continue }
+    // A former name's second spelling is refused anyway, and thousands would take minutes here.
+    if name.is_district or (name.is_former and not former_keys.add(names.bare_key(spelled))) {
+      continue
+    }
+
     others = matching(spelled, by_key)
     if name.is_former {
       if others.filter(it => listed[it].is_district) is [only] { found.districts[spelled] = only }
