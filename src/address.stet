@@ -57,12 +57,12 @@ pub data Parts { town: Text, district: Text, block: Text, house: Text, dwelling:
 
 pub spec fn Parts.text(self) -> [u8] { @town + @district + @block + @house + @dwelling }
 
-pub fn Parts.joined(self) -> Text { "{@town}{@district}{@block}{@house}{@dwelling}" }
-
-// Makes one part of the district and its numbers, since they're renumbered together.
-pub fn Parts.with_site_joined(self) -> Parts {
-  Parts { ..self, district: "{@district}{@block}{@house}", block: "", house: "" }
+// Whether these are the parts of the address's standard form.
+pub spec fn Parts.spell(self, town: Str, located: Address) -> Bool {
+  @text() == located.standard and @town == town and @dwelling == located.written_dwelling()
 }
+
+pub fn Parts.joined(self) -> Text { "{@town}{@district}{@block}{@house}{@dwelling}" }
 
 table markers(numbering: Numbering) -> (Str, Str) {
   :blocks => ("番", "号")

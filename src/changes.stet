@@ -18,15 +18,15 @@ pub spec fn account_for(made: [Change], line: Str, standard: [u8]) -> Bool {
 }
 
 // Whether the change's kind says which part of the address it gives.
-pub spec fn Change.is_labeled(self, town: Str, located: Address, is_renamed: Bool) -> Bool {
+pub spec fn Change.is_labeled(self, town: Str, located: Address, district_kind: Kind) -> Bool {
   match @kind {
     :spacing => @to.is_empty()
     :town => @to == town
-    :district => @to == located.district and not is_renamed
-    :former_name => @to == located.district and is_renamed
+    :district | :former_name => @kind == district_kind and @to == located.district
     :block => (signed_decimal(located.block) + "番").is_prefix_of(@to)
     :house => located.house is some(house) and signed_decimal(house).is_prefix_of(@to)
-    :renumbered => true
+    :renumbered =>
+      @kind == district_kind and town + @to + located.written_dwelling() == located.standard
     :dwelling => @to == located.written_dwelling()
   }
 }
@@ -34,6 +34,7 @@ pub spec fn Change.is_labeled(self, town: Str, located: Address, is_renamed: Boo
 // `typed` has all of the line but the spaces around it. The changes are in the line's order.
 pub fn between(line: Str, typed: Parts, standard: Parts, district_kind: Kind) -> List<Change> {
   claim if typed.text() == characters.trim(line) { account_for(result, line, standard.text()) }
+  claim if typed == standard and line == characters.trim(line) { result.is_empty() }
 
   (before, _, after) = characters.split_spaces(line)
   stretches: List<Change> = [
@@ -49,4 +50,23 @@ pub fn between(line: Str, typed: Parts, standard: Parts, district_kind: Kind) ->
   prove stretches.flat_map(it => it.from.bytes) == before + typed.text() + after
   prove stretches.flat_map(it => it.to.bytes) == standard.text()
   stretches.filter(change => change.from != change.to)
+}
+
+// Like `between`, but the name and the numbers are one stretch, since they change together.
+pub fn for_renumbering(line: Str, typed: Parts, standard: Parts) -> List<Change> {
+  claim if typed.text() == characters.trim(line) { account_for(result, line, standard.text()) }
+  claim if typed == standard and line == characters.trim(line) { result.is_empty() }
+  claim every town: Text, located: Address {
+    if standard.spell(town, located) {
+      every it in result { it.is_labeled(town, located, :renumbered) }
+    }
+  }
+
+  between(line, with_site_joined(typed), with_site_joined(standard), :renumbered)
+}
+
+fn with_site_joined(parts: Parts) -> Parts {
+  claim result.text() == parts.text()
+
+  Parts { ..parts, district: "{parts.district}{parts.block}{parts.house}", block: "", house: "" }
 }

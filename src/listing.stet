@@ -36,6 +36,28 @@ pub type Listing {
         and if successor.blocks is some(covered) { district.blocks.includes(covered) }
     }
   }
+  // A new address is one that the town has today.
+  claim every from: OldAddress {
+    every site in @renumbering.sites_of(from) {
+      @districts.get(site.district) is some(district) and district.holds(site)
+    }
+  }
+  // A new lot is never an old one too.
+  claim every from: OldAddress {
+    every site in @renumbering.sites_of(from) {
+      if site.numbering is :lots {
+        @new_lots.has(@renumbering.old_address(site.district, site.block, site.house))
+      }
+    }
+  }
+  claim every lot in @new_lots { @renumbering.sites_of(lot).is_empty() }
+  claim @renumbering.knows_its_lots()
+
+pub spec fn District.holds(self, site: Site) -> Bool {
+  @numbering == site.numbering
+    and @blocks.has(site.block)
+    and (@numbering is :lots or site.house is not none)
+}
 
 // Whether an address with this name and this block may be in the district.
 pub spec fn Listing.may_mean(self, name: Str, district: Str, block: Int) -> Bool {
@@ -46,7 +68,7 @@ spec fn Listing.has_block(self, district: Str, block: Int) -> Bool {
   @districts.get(district) is some(found) and found.blocks.has(block)
 }
 
-spec fn Listing.renames(self, name: Str, district: Str, block: Int) -> Bool {
+pub spec fn Listing.renames(self, name: Str, district: Str, block: Int) -> Bool {
   @former_names.get(name) is some(successors)
     and any it in successors { it.leads_to(district, block) }
 }
@@ -72,6 +94,35 @@ spec fn line_renames(words: [Str], name: Str, district: Str, block: Int) -> Bool
       former == name and current == district and blocks.lists(ranges, block)
     else => false
   }
+}
+
+// Whether a RENUMBER line leads from the old address to the new. Only a name's spelling is looked
+// up.
+pub spec fn line_renumbers(
+  words: [Str],
+  spelled: Map<Text, Text>,
+  from: OldAddress,
+  to: (Text, Number, Number?),
+) -> Bool {
+  words is ["RENUMBER", name, old_numbers, district, new_numbers]
+    and (spelled.get(name) else name) == from.name
+    and writes(old_numbers, from.lot, from.branch)
+    and district == to.0
+    and writes(new_numbers, to.1, to.2)
+}
+
+spec fn writes(numbers: [u8], first: Number, second: Number?) -> Bool {
+  (start, end) = numbers.cut('-')
+  value_of_digits(start, 10) == first
+    and if end is some(digits) {
+      second is some(number) and value_of_digits(digits, 10) == number
+    } else {
+      second is none
+    }
+}
+
+pub spec fn Listing.renumbers(self, from: OldAddress, to: (Text, Number, Number?)) -> Bool {
+  any site in @renumbering.sites_of(from) { (site.district, site.block, site.house) == to }
 }
 
 pub type Problem =
@@ -101,6 +152,22 @@ pub fn parse(text: Str) -> Listing fails Invalid {
     }
   }
 
+  claim if succeeds {
+    every name: Text, district: Text, block: Int {
+      result.renames(name, district, block)
+        == any words in words_by_line(text) { line_renames(words, name, district, block) }
+    }
+  }
+
+  // **New addresses.** An old address has just those that its lines give it.
+  claim if succeeds {
+    every from: OldAddress, to: (Text, Number, Number?) {
+      result.renumbers(from, to) == any words in words_by_line(text) {
+        line_renumbers(words, result.renumbering.main_names, from, to)
+      }
+    }
+  }
+
   lines = words_by_line(text)
   spelled = spellings.survey(lines)
   var listing = Listing { renumbering: Renumbering(spelled.districts) }
@@ -113,6 +180,12 @@ pub fn parse(text: Str) -> Listing fails Invalid {
     invariant every name: Text, district: Text, block: Int {
       listing.renames(name, district, block)
         == any done in lines[..index] { line_renames(done, name, district, block) }
+    }
+
+    invariant every from: OldAddress, to: (Text, Number, Number?) {
+      listing.renumbers(from, to) == any done in lines[..index] {
+        line_renumbers(done, listing.renumbering.main_names, from, to)
+      }
     }
 
     listing.add_line(words) catch problem { fail Invalid { problem, line: index + 1 } }
@@ -142,6 +215,15 @@ fn Listing.add_line(edit self, words: [Str]) {
     every name: Text, district: Text, block: Int {
       @renames(name, district, block)
         == ((old self).renames(name, district, block) or line_renames(words, name, district, block))
+    }
+  }
+
+  claim identical(@renumbering.main_names, old @renumbering.main_names)
+  claim if succeeds {
+    every from: OldAddress, to: (Text, Number, Number?) {
+      @renumbers(from, to)
+        == ((old self).renumbers(from, to)
+          or line_renumbers(words, @renumbering.main_names, from, to))
     }
   }
 
@@ -203,7 +285,7 @@ fn Listing.add_renumbering(
 ) {
   check_name(name)
   (lot, branch) = parse_numbers(old_numbers)
-  from = OldAddress { name: @renumbering.main_name(name), lot, branch }
+  from = @renumbering.old_address(name, lot, branch)
   to = @new_address(district, new_numbers)
 
   earlier = @renumbering.new_addresses(name, lot, branch)
@@ -215,7 +297,7 @@ fn Listing.add_renumbering(
   if to.numbering is :lots {
     is_old = not @renumbering.new_addresses(district, to.block, to.house).is_empty()
     if is_old { fail Problem.renumbered_twice }
-    @new_lots.add(OldAddress { name: district, lot: to.block, branch: to.house })
+    @new_lots.add(@renumbering.old_address(district, to.block, to.house))
   }
 
   if @new_lots.has(from) { fail Problem.renumbered_twice }
@@ -238,6 +320,12 @@ fn count_district(edit districts_by_name: Map<Text, Set<Text>>, name: Str, distr
 
 // Reads "12-5" or "12".
 fn parse_numbers(text: Str) -> (Number, Number?) {
+  claim if succeeds {
+    every first: Number, second: Number? {
+      writes(text, first, second) == (result == (first, second))
+    }
+  }
+
   (first, second) = text.cut('-')
   (parse_number(first), second.map(it => parse_number(it)))
 }

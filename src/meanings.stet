@@ -1,5 +1,5 @@
 // Works out what a listed name and its numbers stand for today, by the table's RENUMBER lines.
-import ./address { Site }
+import ./address { Address, Site }
 import ./blocks { Number }
 import ./renumbering { Leads }
 import ./town { Area, Town }
@@ -16,12 +16,114 @@ pub data Meaning { origin: Site, is_listed: Bool, fate: Fate }
 
 pub fn Meaning.has_one_site(self) -> Bool { @fate is :kept | :renumbered(_) }
 
+pub fn Meaning.lacks_house(self) -> Bool { @origin.numbering is :blocks and @origin.house is none }
+
+pub fn Meaning.leads_to(self, located: Address) -> Bool {
+  @has_one_site() and located.is_at(@site())
+}
+
 // The address of today, or else the old one if no single address has taken its place.
 pub fn Meaning.site(self) -> Site {
   if @fate is :renumbered(new) { new } else { @origin }
 }
 
+// Whether this is the one new address that the table gives to exactly this lot and branch, under
+// the name itself or else under a district that a FORMER line carries them over to.
+pub spec fn renumbers(town: Town, name: Str, lot: Number, branch: Number?, site: Site) -> Bool {
+  own = town.renumbering.lines(name, lot, branch)
+  own == [site]
+    or (own.is_empty() and any district: Text {
+      town.renames(name, district, lot) and town.renumbering.lines(district, lot, branch) == [site]
+    })
+}
+
+// Whether just one of the name's own lines matches, and the name is no district with such a block.
+pub spec fn has_one_line(town: Town, name: Str, lot: Number, branch: Number?, site: Site) -> Bool {
+  main_name = town.renumbering.main_name(name)
+  town.renumbering.lines(name, lot, branch) == [site]
+    and not (town.has_block(main_name, lot) and town.numbering(main_name) is some(:blocks))
+}
+
+// Whether the name's own RENUMBER lines, if it has any, leave this lot and branch to its other
+// lines.
+pub spec fn is_unaffected(town: Town, name: Str, lot: Number, branch: Number?) -> Bool {
+  town.renumbering.lines(name, lot, branch).is_empty()
+    and (town.has_block(town.renumbering.main_name(name), lot)
+      or every other: Number? { town.renumbering.lines(name, lot, other).is_empty() })
+}
+
+// Whether a FORMER line carries this lot and branch over to a district of lots that renumbers them.
+pub spec fn leads_to_old_lot(town: Town, name: Str, lot: Number, branch: Number?) -> Bool {
+  any district: Text {
+    town.renames(name, district, lot) and is_old_lot_in(town, district, lot, branch)
+  }
+}
+
+pub spec fn is_old_lot_in(town: Town, district: Str, lot: Number, branch: Number?) -> Bool {
+  town.numbering(district) is some(:lots)
+    and not town.renumbering.lines(district, lot, branch).is_empty()
+}
+
+spec fn is_carried(town: Town, it: Meaning) -> Bool {
+  (it.fate is :kept)
+    == not is_old_lot_in(town, it.origin.district, it.origin.block, it.origin.house)
+}
+
 pub fn of(town: Town, name: Str, lot: Number, branch: Number?) -> List<Meaning> {
+  // What may be accepted is what the table says.
+  claim every it in result {
+    it.origin.block == lot
+      and it.origin.house == branch
+      and if it.fate is :kept {
+        town.numbering(it.origin.district) == it.origin.numbering and not town.is_old_lot(it.origin)
+      }
+  }
+
+  claim if town.is_consistent() {
+    every it in result {
+      if it.is_listed and it.fate is :kept { town.may_mean(name, it.origin.district, lot) }
+    }
+  }
+
+  claim every it in result {
+    if it.is_listed and it.fate is :renumbered(site) { renumbers(town, name, lot, branch, site) }
+  }
+
+  // Nothing that the table says is left out.
+  claim every site in town.renumbering.lines(name, lot, branch) {
+    any it in result {
+      it.is_listed and (it.fate == :renumbered(site) or not it.has_one_site())
+    }
+  }
+
+  claim if town.is_consistent() and is_unaffected(town, name, lot, branch) {
+    every district: Text {
+      if town.may_mean(name, district, lot) {
+        any it in result {
+          it.is_listed and it.origin.district == district and is_carried(town, it)
+        }
+      }
+    }
+  }
+
+  // Nothing else is listed, where one line or one district settles it.
+  claim every site: Site {
+    if has_one_line(town, name, lot, branch, site) {
+      result is [it]
+        and it.is_listed
+        and it.origin.numbering is :lots
+        and it.fate == :renumbered(site)
+    }
+  }
+
+  claim if town.is_consistent()
+      and is_unaffected(town, name, lot, branch)
+      and not leads_to_old_lot(town, name, lot, branch) {
+    every it in result {
+      if it.is_listed { it.fate is :kept }
+    }
+  }
+
   carried = town.areas(name).map(area => carried_over(town, area, lot, branch))
   if not town.renumbering.has_name(name) { return carried }
 

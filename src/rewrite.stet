@@ -1,9 +1,11 @@
 // Rewrites one address: it reads it in every way that the town's table allows, and then decides.
-import ./address { Address }
+import ./address { Address, Site }
 import ./blocks { Number }
 import ./changes
-import ./characters { trim }
-import ./meanings { Meaning }
+import ./characters { join_voicing, trim }
+import ./meanings {
+  has_one_line, is_old_lot_in, is_unaffected, leads_to_old_lot, Meaning, renumbers,
+}
 import ./numbers { Numbers }
 import ./places { Match }
 import ./town { Area, Town }
@@ -14,28 +16,46 @@ part proofs/rewrite
 pub fn rewrite(town: Town, line: Str) -> Verdict {
   // **Numerals in names.** The numbers of a rewritten address all come from after the end of each
   // listed name that it was found to have, in any spelling.
-  claim if result is :accepted(chosen) and chosen.address.standard != trim(line) {
+  // **Renumbering.** They stay as they were typed, in a district that the name may mean, or else
+  // become the one new address that the table gives to exactly those numbers.
+  claim if town.is_consistent() and result is :accepted(chosen) {
     any place in places.find(town, trim(line)) {
-      not place.cuts_into_any(places.find(town, trim(line)))
-        and any found in numbers.read(place.rest) { chosen.address.has_numbers(found) }
+      (chosen.address.standard == trim(line)
+          or not place.cuts_into_any(places.find(town, trim(line))))
+        and any found in numbers.read(place.rest) { follows_from(town, chosen, place.name, found) }
     }
   }
 
   // **Real addresses.** What's accepted is in a district and a block that the town has.
+  // **Old lots.** It's never a lot that the table renumbers.
   claim if town.is_consistent() and result is :accepted(chosen) {
     town.has_block(chosen.address.district, chosen.address.block)
-      and any place in places.find(town, trim(line)) {
-        town.may_mean(place.name, chosen.address.district, chosen.address.block)
-      }
+      and not is_old_lot_in(
+        town, chosen.address.district, chosen.address.block, chosen.address.house,
+      )
   }
 
-  claim if result is :accepted(chosen) {
+  claim if town.is_consistent() and result is :accepted(chosen) {
     town.numbering(chosen.address.district) is some(numbering)
       and chosen.address.is_written_in(town.full_name(), numbering)
   }
 
+  // **Matching lines.** An address that matches a RENUMBER line is accepted as nothing but that
+  // line's new address, unless it's laid out as a standard form.
+  claim if result is :accepted(chosen)
+      and chosen.address.standard != trim(line)
+      and chosen.address.standard != join_voicing(trim(line)) {
+    every place in places.find(town, trim(line)) {
+      every found in numbers.read(place.rest) {
+        every site in town.renumbering.lines(place.name, found.block.value, found.house?.value) {
+          if place.fit is not :inside_longer_name { chosen.address.is_at(site) }
+        }
+      }
+    }
+  }
+
   // **Former names.** No address is rewritten while the table gives its name and its block to
-  // another district too.
+  // another district too, where RENUMBER lines don't say otherwise.
   claim if town.is_consistent()
       and result is :accepted(chosen)
       and chosen.address.standard != trim(line) {
@@ -43,7 +63,7 @@ pub fn rewrite(town: Town, line: Str) -> Verdict {
       every found in numbers.read(place.rest) {
         every district: Text {
           if place.fit is not :inside_longer_name
-              and town.may_mean(place.name, district, found.block.value) {
+              and may_stay_in(town, place.name, found, district) {
             district == chosen.address.district
           }
         }
@@ -52,19 +72,31 @@ pub fn rewrite(town: Town, line: Str) -> Verdict {
   }
 
   // **Settled by its block.** A plain address is accepted if just one district has its name and its
-  // block.
+  // block, and no RENUMBER line applies.
   claim if town.is_consistent()
       and places.find(town, trim(line)) is [place]
       and place.fit is :whole
       and numbers.read(place.rest) is [found]
       and found.house is not none {
     every district: Text {
-      if is_settled(town, place.name, found.block.value, district)
+      if is_settled(town, place.name, found, district)
           and town.numbering(district) is some(numbering)
           and found.is_certain_in(numbering) {
         result is :accepted(chosen)
           and chosen.address.district == district
           and chosen.address.block == found.block.value
+      }
+    }
+  }
+
+  // **Settled by its line.** A plain address with one line is accepted as that line's new address.
+  claim if places.find(town, trim(line)) is [place]
+      and place.fit is :whole
+      and numbers.read(place.rest) is [found]
+      and found.is_certain_in(:lots) {
+    every site: Site {
+      if has_one_line(town, place.name, found.block.value, found.house?.value, site) {
+        result is :accepted(chosen) and chosen.address.is_at(site)
       }
     }
   }
@@ -77,66 +109,105 @@ pub fn rewrite(town: Town, line: Str) -> Verdict {
   }
 
   typed = trim(line)
-  matches = places.find(town, typed)
-  outcome = judge(town, line, typed, matches)
+  judge(town, line, typed, places.find(town, typed))
+}
 
-  // `judge` has made each of these calls, so their claims hold.
-  prove every place in matches { town.areas(place.name) returns _ }
-  proof if matches is [place] and numbers.read(place.rest) is [found] and town.is_consistent() {
-    settled_block_has_only_holder(town, place.name, town.areas(place.name), found.block.value)
+spec fn follows_from(town: Town, it: Reading, name: Str, found: Numbers) -> Bool {
+  if it.meaning.fate is :renumbered(site) {
+    renumbers(town, name, found.block.value, found.house?.value, site)
+      and it.address.is_at(site)
+      and it.address.has_dwelling(found.dwelling.value)
+  } else {
+    town.may_mean(name, it.address.district, it.address.block) and it.address.has_numbers(found)
   }
-
-  outcome
 }
 
 spec fn reports_changes(it: Reading, town_name: Str, line: Str, name: Str) -> Bool {
   opaque
+  district_kind: changes.Kind = if it.meaning.fate is :renumbered(_) {
+    :renumbered
+  } else if name == it.address.district {
+    :district
+  } else {
+    :former_name
+  }
+
   changes.account_for(it.changes, line, it.address.standard)
     and (if it.address.standard == line and line == trim(line) { it.changes.is_empty() })
-    and every change in it.changes {
-      change.is_labeled(town_name, it.address, is_renamed: name != it.address.district)
+    and every change in it.changes { change.is_labeled(town_name, it.address, district_kind) }
+}
+
+spec fn may_stay_in(town: Town, name: Str, found: Numbers, district: Str) -> Bool {
+  opaque
+  town.may_mean(name, district, found.block.value)
+    and is_unaffected(town, name, found.block.value, found.house?.value)
+    and not is_old_lot_in(town, district, found.block.value, found.house?.value)
+}
+
+spec fn is_settled(town: Town, name: Str, found: Numbers, district: Str) -> Bool {
+  opaque
+  may_stay_in(town, name, found, district)
+    and not leads_to_old_lot(town, name, found.block.value, found.house?.value)
+    and every other: Text {
+      if town.may_mean(name, other, found.block.value) { other == district }
     }
 }
 
-spec fn is_settled(town: Town, name: Str, block: Int, district: Str) -> Bool {
-  opaque
-  town.may_mean(name, district, block) and every other: Text {
-    if town.may_mean(name, other, block) { other == district }
-  }
-}
-
 fn judge(town: Town, line: Str, typed: Str, matches: [Match]) -> Verdict {
-  // **Former names.** An address is rewritten only if, of all the districts that its name may mean,
-  // no other has its block.
+  // What's accepted is a reading of the line, in a place that the table lists.
+  claim if result is :accepted(chosen) {
+    chosen.meaning.is_listed and chosen.meaning.has_one_site() and any place in matches {
+      (chosen.address.standard == typed or place.fit is :whole)
+        and any found in numbers.read(place.rest) {
+          meanings_of(town, place, found).has(chosen.meaning)
+            and is_reading_of(chosen, town.full_name(), place, chosen.meaning, found)
+        }
+    }
+  }
+
+  // It's rewritten only if nothing else that's listed may be meant.
+  claim if result is :accepted(chosen)
+      and chosen.address.standard != typed
+      and chosen.address.standard != join_voicing(typed) {
+    every place in matches {
+      every found in numbers.read(place.rest) {
+        if place.fit is not :inside_longer_name {
+          all_lead_to(meanings_of(town, place, found), chosen.address)
+        }
+      }
+    }
+  }
+
   claim if result is :accepted(chosen) and chosen.address.standard != typed {
     every place in matches {
       every found in numbers.read(place.rest) {
-        every area in town.areas(place.name) {
-          if place.fit is not :inside_longer_name and area.blocks.has(found.block.value) {
-            area.district == chosen.address.district
+        every meaning in meanings_of(town, place, found) {
+          if place.fit is not :inside_longer_name and meaning.is_listed and meaning.fate is :kept {
+            meaning.origin.district == chosen.address.district
           }
         }
       }
     }
   }
 
-  // **Real addresses.** What's accepted is in a district and a block that its name covers.
-  claim if result is :accepted(chosen) {
-    any place in matches { is_covered(chosen.address, town.areas(place.name)) }
-  }
-
-  claim if matches is [place]
-      and place.fit is :whole
-      and numbers.read(place.rest) is [found]
-      and found.house is not none {
-    every area in town.areas(place.name) {
-      if is_only_holder(area, town.areas(place.name), found.block.value)
-          and found.is_certain_in(area.numbering) {
-        result is :accepted(chosen)
-          and chosen.address.district == area.district
-          and chosen.address.block == found.block.value
+  claim if matches is [place] and place.fit is :whole and numbers.read(place.rest) is [found] {
+    every meaning in meanings_of(town, place, found) {
+      if is_only_listed(meaning, meanings_of(town, place, found))
+          and not meaning.lacks_house()
+          and found.is_certain_in(meaning.origin.numbering) {
+        result is :accepted(chosen) and chosen.address.is_at(meaning.site())
       }
     }
+  }
+
+  claim if result is :accepted(chosen) and every place in matches { place.text() == trim(line) } {
+    any place in matches { reports_changes(chosen, town.full_name(), line, place.name) }
+  }
+
+  // These calls have been made, so a caller can rely on their claims.
+  claim every place in matches {
+    numbers.read(place.rest) returns _
+      and every found in numbers.read(place.rest) { meanings_of(town, place, found) returns _ }
   }
 
   readings = all_readings(town, line, matches)
@@ -156,23 +227,9 @@ fn judge(town: Town, line: Str, typed: Str, matches: [Match]) -> Verdict {
   )
 }
 
-spec fn is_only_holder(area: Area, areas: [Area], block: Int) -> Bool {
-  opaque
-  area.blocks.has(block) and every other in areas {
-    if other.blocks.has(block) { other.district == area.district }
-  }
-}
-
-spec fn is_only_listed(meaning: Meaning, meant: [Meaning]) -> Bool {
-  opaque
-  meaning.is_listed and meaning.has_one_site() and every other in meant {
-    if other.is_listed { other == meaning }
-  }
-}
-
-spec fn is_covered(located: Address, areas: [Area]) -> Bool {
-  any area in areas {
-    area.district == located.district and area.blocks.has(located.block)
+spec fn all_lead_to(meant: [Meaning], located: Address) -> Bool {
+  every it in meant {
+    if it.is_listed { it.leads_to(located) }
   }
 }
 
@@ -228,6 +285,11 @@ fn all_readings(town: Town, line: Str, matches: [Match]) -> List<Reading> {
     }
   }
 
+  claim every place in matches {
+    numbers.read(place.rest) returns _
+      and every found in numbers.read(place.rest) { meanings_of(town, place, found) returns _ }
+  }
+
   matches.flat_map(place => readings_at(town, line, place, numbers.read(place.rest)))
 }
 
@@ -250,16 +312,52 @@ fn readings_at(town: Town, line: Str, place: Match, options: [Numbers]) -> List<
     every it in result { reports_changes(it, town.full_name(), line, place.name) }
   }
 
+  claim every found in options { meanings_of(town, place, found) returns _ }
+
   options.flat_map(found => {
     meanings_of(town, place, found).map(meaning => reading_in(town, line, place, meaning, found))
   })
 }
 
 fn meanings_of(town: Town, place: Match, found: Numbers) -> List<Meaning> {
+  claim every located: Address {
+    if all_lead_to(result, located) {
+      every site in town.renumbering.lines(place.name, found.block.value, found.house?.value) {
+        located.is_at(site)
+      }
+    }
+  }
+
+  claim if town.is_consistent() {
+    every district: Text {
+      if may_stay_in(town, place.name, found, district) {
+        any it in result {
+          it.is_listed and it.fate is :kept and it.origin.district == district
+        }
+      }
+    }
+  }
+
+  claim if town.is_consistent() {
+    every district: Text {
+      if is_settled(town, place.name, found, district) {
+        any it in result {
+          is_only_listed(it, result)
+            and it.fate is :kept
+            and it.origin.district == district
+            and it.origin.block == found.block.value
+            and it.origin.house == found.house?.value
+            and town.numbering(district) == it.origin.numbering
+        }
+      }
+    }
+  }
+
   meanings.of(town, place.name, found.block.value, found.house?.value)
 }
 
 fn reading_in(town: Town, line: Str, place: Match, meaning: Meaning, found: Numbers) -> Reading {
+  proved require meaning.origin.house == found.house?.value
   claim is_reading_of(result, town.full_name(), place, meaning, found)
   claim if place.text() == trim(line) and found.text() == place.rest {
     reports_changes(result, town.full_name(), line, place.name)
@@ -272,18 +370,29 @@ fn reading_in(town: Town, line: Str, place: Match, meaning: Meaning, found: Numb
   // A standard form may have been cut into other parts, if a former name begins with the town's.
   typed = if located.standard == trim(line) { standard } else { address.typed_parts(place, found) }
 
+  made = if meaning.fate is :renumbered(_) {
+    changes.for_renumbering(line, typed, standard)
+  } else {
+    changes.between(
+      line,
+      typed,
+      standard,
+      if site.district == place.name { :district } else { :former_name },
+    )
+  }
+
+  prove standard.spell(town.full_name(), located)
+  proof if meaning.fate is :renumbered(_) {
+    prove every it in made { it.is_labeled(town.full_name(), located, :renumbered) }
+  } else if site.district == place.name {
+    prove every it in made { it.is_labeled(town.full_name(), located, :district) }
+  } else {
+    prove every it in made { it.is_labeled(town.full_name(), located, :former_name) }
+  }
+
   Reading {
     address: located,
-    changes: if meaning.fate is :renumbered(_) {
-      changes.between(line, typed.with_site_joined(), standard.with_site_joined(), :renumbered)
-    } else {
-      changes.between(
-        line,
-        typed,
-        standard,
-        if site.district == place.name { :district } else { :former_name },
-      )
-    },
+    changes: made,
     fit: place.fit,
     meaning,
     is_certain: found.is_certain_in(meaning.origin.numbering),

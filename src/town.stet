@@ -1,10 +1,11 @@
 // The town's table, which is all that the server saves.
 import server/saved_state
 import server/store
+import ./address { Site }
 import ./blocks { Blocks }
 import ./listing { District, Listing, Numbering, Successor }
 import ./names
-import ./renumbering { Renumbering }
+import ./renumbering { OldAddress, Renumbering }
 
 // What a listed name stands for. A district that gave up some of its blocks is a former name too,
 // and a name that has only RENUMBER lines is neither.
@@ -44,8 +45,37 @@ pub spec fn Town.may_mean(self, name: Str, district: Str, block: Int) -> Bool {
     and (name == district or any it in place.successors { it.leads_to(district, block) })
 }
 
-// Whether each former name covers only districts and blocks that the town has.
+// Whether a FORMER line carries this name and this block over to the district.
+pub spec fn Town.renames(self, name: Str, district: Str, block: Int) -> Bool {
+  @places.row(name) is some(place) and any it in place.successors { it.leads_to(district, block) }
+}
+
+// Whether the site is a lot that has RENUMBER lines.
+pub spec fn Town.is_old_lot(self, site: Site) -> Bool {
+  site.numbering is :lots
+    and not @renumbering.lines(site.district, site.block, site.house).is_empty()
+}
+
+// Whether the town has this address today.
+pub spec fn Town.is_current(self, site: Site) -> Bool {
+  @places.row(site.district)?.district is some(district)
+    and district.holds(site)
+    and not @is_old_lot(site)
+}
+
 pub spec fn Town.is_consistent(self) -> Bool {
+  @has_each_successor() and @has_each_new_address() and @renumbering.knows_its_lots()
+}
+
+pub spec fn Town.has_each_new_address(self) -> Bool {
+  opaque
+  every from: OldAddress {
+    every site in @renumbering.sites_of(from) { @is_current(site) }
+  }
+}
+
+// Whether each former name covers only districts and blocks that the town has.
+pub spec fn Town.has_each_successor(self) -> Bool {
   opaque
   every name: Text {
     if @places.row(name) is some(place) {
@@ -77,12 +107,20 @@ pub fn Town.load(edit self, listed: Listing) {
   claim @is_consistent() and @name_parts == listed.town
   claim every name: Text, district: Text, block: Int {
     @may_mean(name, district, block) == listed.may_mean(name, district, block)
+      and @renames(name, district, block) == listed.renames(name, district, block)
   }
+
+  claim identical(@renumbering, listed.renumbering)
 
   @name_parts = listed.town
   @renumbering = listed.renumbering
   @places.clear()
-  for name in listed.renumbering.names() { @places.put(name, Place { district: none }) }
+  for name in listed.renumbering.names() {
+    invariant every other: Text { @records(other, none, []) }
+
+    @places.put(name, Place { district: none })
+  }
+
   for name, district in listed.districts {
     invariant every other: Text {
       @records(other, if _rest.has(other) { none } else { listed.districts.get(other) }, [])
@@ -116,6 +154,8 @@ pub fn Town.district(self, name: Str) -> District? { (try @places.get(name)).dis
 
 // Returns how a district is numbered, if there is one of that name and it has the block.
 pub fn Town.numbering_at(self, name: Str, block: Int) -> Numbering? {
+  claim result == if @has_block(name, block) { @numbering(name) } else { none }
+
   district = try @district(name)
   if district.blocks.has(block) { district.numbering } else { none }
 }
@@ -130,6 +170,14 @@ pub fn Town.areas(self, name: Str) -> List<Area> {
   }
 
   claim every area in result { @numbering(area.district) == area.numbering }
+
+  claim every area in result {
+    every block: Int {
+      if area.district != name and (area.is_whole or area.blocks.has(block)) {
+        @renames(name, area.district, block)
+      }
+    }
+  }
 
   place = @places.get(name) else return []
   var covered = place.successors

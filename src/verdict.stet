@@ -29,12 +29,8 @@ pub type Verdict = accepted(Reading) | review(Review)
 
 fn Reading.is_plausible(self) -> Bool { @meaning.is_listed and @fit is not :inside_longer_name }
 
-fn Reading.lacks_house(self) -> Bool {
-  @meaning.origin.numbering is :blocks and @meaning.origin.house is none
-}
-
 fn Reading.exists(self) -> Bool {
-  @meaning.is_listed and @meaning.has_one_site() and not @lacks_house()
+  @meaning.is_listed and @meaning.has_one_site() and not @meaning.lacks_house()
 }
 
 pub fn Reading.agrees_with(self, other: Reading) -> Bool {
@@ -48,14 +44,14 @@ pub fn accepted_reading(typed: Str, readings: [Reading]) -> Reading? {
     readings.has(chosen)
       and chosen.meaning.is_listed
       and chosen.meaning.has_one_site()
-      and not chosen.lacks_house()
+      and not chosen.meaning.lacks_house()
   }
 
   // **Standard form.** An address that's already standard is accepted as it is.
   claim every it in readings {
     if it.meaning.is_listed
         and it.meaning.has_one_site()
-        and not it.lacks_house()
+        and not it.meaning.lacks_house()
         and it.address.standard == typed {
       result is some(chosen) and chosen.address.standard == typed
     }
@@ -71,7 +67,9 @@ pub fn accepted_reading(typed: Str, readings: [Reading]) -> Reading? {
   claim if result is some(chosen) and chosen.address.standard != typed {
     every it in readings {
       if it.meaning.is_listed and it.fit is not :inside_longer_name {
-        it.agrees_with(chosen) or it.is_another_cut_of(chosen.address)
+        it.agrees_with(chosen)
+          or (chosen.address.standard == join_voicing(typed)
+            and it.is_another_cut_of(chosen.address))
       }
     }
   }
@@ -79,7 +77,7 @@ pub fn accepted_reading(typed: Str, readings: [Reading]) -> Reading? {
   // A block that only one reading has settles the address, if nothing else about it is in doubt.
   claim every it in readings {
     if it.meaning.is_listed
-        and not it.lacks_house()
+        and not it.meaning.lacks_house()
         and it.fit is :whole
         and it.is_certain
         and every other in readings { not other.meaning.is_listed or other.agrees_with(it) } {
@@ -112,8 +110,7 @@ fn standard_but_for_marks(typed: Str, readings: [Reading]) -> Reading? {
 // Whether this differs from the address only in which numerals it gives to the building.
 fn Reading.is_another_cut_of(self, located: Address) -> Bool {
   origin = @meaning.origin
-  (@meaning.has_one_site() and located.is_at(@meaning.site()))
-    or (origin.district == located.district and not located.is_at(origin))
+  @meaning.leads_to(located) or (origin.district == located.district and not located.is_at(origin))
 }
 
 // Says why no reading was accepted. Returns none if there's no reading worth showing.
@@ -132,7 +129,7 @@ pub fn review_of(town: Str, readings: [Reading]) -> Review? {
     :several_districts
   } else if plausible.any(it => it.meaning.fate is :contested(_)) {
     :several_addresses
-  } else if plausible.all(it => it.lacks_house()) {
+  } else if plausible.all(it => it.meaning.lacks_house()) {
     :missing_house
   } else {
     :unclear_numbers

@@ -1,7 +1,7 @@
-// Lemmas for the claim that a block settles an address.
+// A lemma for the claims that a block or a RENUMBER line settles an address.
 part of rewrite
 
-// Where there's one name and one way to read its numbers, readings differ only in their district.
+// Where there's one name and one way to read its numbers, readings differ only in their meaning.
 proof fn only_holder_has_no_rival(
   town_name: Str,
   place: Match,
@@ -27,21 +27,8 @@ proof fn only_holder_has_no_rival(
   }
 }
 
-proof fn settled_block_has_only_holder(town: Town, name: Str, areas: [Area], block: Number) {
-  require every district: Text {
-    town.may_mean(name, district, block)
-      == any area in areas { area.district == district and area.blocks.has(block) }
-  }
-
-  claim every district: Text {
-    if is_settled(town, name, block, district) {
-      any area in areas {
-        area.district == district and is_only_holder(area, areas, block)
-      }
-    }
-  }
-
-  prove every area in areas {
-    if area.blocks.has(block) { town.may_mean(name, area.district, block) }
+spec fn is_only_listed(meaning: Meaning, meant: [Meaning]) -> Bool {
+  meaning.is_listed and meaning.has_one_site() and every other in meant {
+    if other.is_listed { other == meaning }
   }
 }
