@@ -1,13 +1,12 @@
 # Notes
 
 ## Open questions
-- **Should a `FORMER` line with no ranges cover renumbered lots that its district no longer lists?** It
-  does, so `九鬼700-1` is still renumbered after 700 is taken off 大字五日市's `DISTRICT` line.
-- **Should a former name's address go to review if it's carried over to a district of blocks that
-  renumbers those numbers?** It doesn't, since the ticket says that only of a district of lots. So
-  `五軒家14-2` is accepted as `三番町14番2号`, although `三番町14-2` goes to review.
-- **Is 2 MiB still enough for a table?** It holds 30,000 `RENUMBER` lines of up to 69 bytes, which is
-  about 15 kanji for a line's two names.
+- **Should `五日市5 7-ELEVEN` be accepted as `五日市5-7-ELEVEN` is?** The ticket on dots and spaces would
+  make its space a dash, but rule 10 forbids that branch, so it still goes to review. So does
+  `五日市5 3・一番館`, whose dot counts as the dash.
+- **Is the `012` in `五日市5 012` an apartment?** It's under 100, so it's accepted as the branch 12.
+- **Should `本町十 2-3-101` go to review if both 本町十丁目 and 本町十二丁目 are listed?** Its space used to be
+  skipped, which gave 十二丁目. By rule 14 it's now accepted as `本町十丁目2番3号 101号室`.
 
 ## Rules that must always hold
 1. A numeral that is part of a listed place name is never converted.
@@ -26,6 +25,8 @@
 12. My address is renumbered only to the one new address that the table gives my exact lot and branch,
     never to a neighbor's.
 13. A lot that the table renumbers is never accepted under its old number.
+14. A dot or a space that's read as a dash never joins my two numbers into one.
+15. Every dot and space that's taken out of my address shows in its changes.
 
 ## Other rules
 - The standard form is that of a resident's record: the town's full name, the district as the clerks
@@ -109,6 +110,20 @@
 - The districts suggested for an unreadable address come from at most 20 names that begin like it.
 - If two clerks load at once, the table that's saved last replaces the other.
 
+### Dots and spaces for dashes
+- A dot is ・ ･ . or ．. One dot between two numbers, with or without spaces, counts as a dash after a
+  丁目's number whose 丁目 is left out, after a block or lot, and after a house or branch.
+- Spaces alone count in the first two places, if a space, a dash, a dot or the address's end follows the
+  second number. They don't before a house or branch of 100 or more.
+- The address then gets the answer that it would with dashes, unless that would break rule 1 or 10.
+- Any numeral after a dot is a number, so `本町1.2.3.2F` is accepted and `五日市5・三井ビル` is `unclear_numbers`.
+- A dot or a space straight after 番, 番地 or 号 isn't between two numbers. The dot in `5番地3・101` is.
+- Where a number may be a lot, a 丁目 or a name's end, a dot that's a dash for one is a dash for all. So
+  `十余三・10` is read as `十余三-10` if 十余 or 十余三丁目 is listed, and not if only 十余三 is. Spaces are
+  judged for each, so `本町2 101` is never accepted as a lot and its branch.
+- A 丁目 that's left out isn't matched across a space that counts as a dash. So `十余二 3-1-2` doesn't match
+  十余二三丁目 if 十余二丁目 is listed, or if 十余 is and 十余二 isn't.
+
 ### Renumbering
 - An address matches a `RENUMBER` line if its name, lot and branch are the line's. No branch matches only
   no branch. The name is found as a former name is, and the numbers are read as in a district of lots,
@@ -116,9 +131,12 @@
 - One match is accepted as the new address, with its building and apartment, whatever the name's `FORMER`
   lines say. Several go to review as `several_addresses`.
 - A matching address in a district of lots is renumbered even if the district still lists the lot. So is
-  one that a `FORMER` line carries over to that district.
+  one that a `FORMER` line carries over to that district. A `FORMER` line with no ranges covers the
+  renumbered lots that its district of lots no longer lists.
 - If the name is a district of blocks that has the block too, either may be meant. That's
   `several_addresses`, unless it's exactly in standard form, or the two are the same address.
+- Where a `FORMER` line carries an address over to a listed block, that district's `RENUMBER` lines count
+  as they do when its own name is typed. So `五軒家14-2` goes to review if `三番町14-2` does.
 - If a name has `RENUMBER` lines and none matches, they're ignored where the name's own district has the
   number, or where a `FORMER` line covers it and that lot has no `RENUMBER` line under this name.
   Otherwise it's `not_renumbered`. The candidates are that lot's new addresses or, if there are none or
@@ -132,3 +150,4 @@
 - A `RENUMBER` line's name may be spelled as a `DISTRICT` or `FORMER` line above or below it is. If it's
   spelled as none is, it can't match any other listed name.
 - Where two of a table's lines clash, the later is at fault.
+- A table's limit is 2 MiB, however many `RENUMBER` lines it has.
