@@ -124,7 +124,7 @@ pub fn of(town: Town, name: Str, lot: Number, branch: Number?) -> List<Meaning> 
     }
   }
 
-  carried = town.areas(name).map(area => carried_over(town, area, lot, branch))
+  carried = town.areas(name).flat_map(area => carried_over(town, area, lot, branch))
   if not town.renumbering.has_name(name) { return carried }
 
   main_name = town.renumbering.main_name(name)
@@ -154,17 +154,23 @@ pub fn of(town: Town, name: Str, lot: Number, branch: Number?) -> List<Meaning> 
 }
 
 // Takes the numbers into a district that the name covers, whose own lots may be renumbered.
-fn carried_over(town: Town, area: Area, lot: Number, branch: Number?) -> Meaning {
-  matched: List<Site> = match area.numbering {
-    :lots => town.renumbering.new_addresses(area.district, lot, branch)
-    :blocks => []
+fn carried_over(town: Town, area: Area, lot: Number, branch: Number?) -> List<Meaning> {
+  origin = Site { district: area.district, numbering: area.numbering, block: lot, house: branch }
+  matched = town.renumbering.new_addresses(area.district, lot, branch)
+  if area.numbering is :lots {
+    // All of a district includes the old lots that it no longer lists.
+    is_listed = area.blocks.has(lot) or (area.is_whole and not matched.is_empty())
+    return [Meaning { origin, is_listed, fate: fate_of(matched) }]
   }
 
-  Meaning {
-    origin: Site { district: area.district, numbering: area.numbering, block: lot, house: branch },
-    // All of a district includes the old lots that it no longer lists.
-    is_listed: area.blocks.has(lot) or (area.is_whole and not matched.is_empty()),
-    fate: fate_of(matched),
+  as_block = Meaning { origin, is_listed: area.blocks.has(lot), fate: :kept }
+  if matched.is_empty() or not as_block.is_listed { return [as_block] }
+
+  old_lot = Site { ..origin, numbering: :lots }
+  if matched == [origin] {
+    [Meaning { origin: old_lot, is_listed: true, fate: :renumbered(origin) }]
+  } else {
+    [as_block, Meaning { origin: old_lot, is_listed: true, fate: :contested(matched) }]
   }
 }
 

@@ -78,7 +78,27 @@ test "a district's renumbered lot is no longer in standard form, but its other l
 test "a lot that a FORMER line carries over is renumbered" {
   expect changes_of("九鬼700-1") == ["town:>{prefix}", "renumbered:九鬼700-1>本町二丁目6番2号"]
   expect shown("九鬼700-2") == "大字五日市700番地2"
-  expect shown("五軒家14-2") == "三番町14番2号"
+}
+
+test "an address that a FORMER line carries over to a listed block may be an old lot there" {
+  expect shown("五軒家14-2") == "several_addresses: 三番町14番2号, 三番町20番1号"
+  expect shown("五軒家14-3") == "三番町14番3号"
+
+  town = town_with("RENUMBER 本町一丁目 9-1 三番町 1-1\nRENUMBER 三番町 2-2 三番町 2-2")
+  expect shown("七宿9-1", town)
+    == "several_districts: 三番町1番1号, 本町一丁目9番1号, 本町二丁目9番1号"
+  typed = each("五軒家2-2", "三番町2-2")
+  expect shown(typed, town) == "三番町2番2号"
+  expect accepted(typed, town).changes.map(it => it.kind) == [:town, :renumbered]
+}
+
+test "a block's RENUMBER lines don't count for an address that isn't carried over to it" {
+  (line, typed, expected) = each(
+    ("三番町 31-2", "宿場31-2", "block_not_listed: 三番町31番2号"),
+    ("本町一丁目 11-1", "七宿11-1", "本町二丁目11番1号"),
+    ("三番町 12-5", "五軒家12-5", "三番町3番8号"),
+  )
+  expect shown(typed, town_with("FORMER 宿場 三番町\nRENUMBER {line} 三番町 1-1")) == expected
 }
 
 test "a lot is renumbered even if its district no longer lists it" {

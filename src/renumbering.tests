@@ -53,6 +53,11 @@ fn Model.today(self, spot: Spot) -> List<Spot> {
   if spot.name == "南" or @matches(spot).is_empty() { [spot] } else { @matches(spot) }
 }
 
+// What an address in a listed block or lot may mean. A block's numbers may also be an old lot's.
+fn Model.meant(self, spot: Spot) -> List<Spot> {
+  if spot.name == "南" { [spot] + @matches(spot) } else { @today(spot) }
+}
+
 // Returns "ok" or a reason, with the standard form or the candidates.
 fn Model.answer(self, spot: Spot, is_standard: Bool, home: Str) -> (Text, Set<Text>) {
   matched = @matches(spot)
@@ -83,8 +88,10 @@ fn Model.answer(self, spot: Spot, is_standard: Bool, home: Str) -> (Text, Set<Te
   own = districts.filter(it => it == spot.name)
   holders = Set.of(own.filter(_ => is_own) + covering.map(it => it.district)).keys()
   shown = if holders.is_empty() { own + formers.map(it => it.district) } else { holders }
-  found = forms(shown.flat_map(name => @today(Spot { ..spot, name })), home)
-  lacks_house = holders == ["南"] and spot.branch == 0
+  spots = shown.map(name => Spot { ..spot, name })
+  found =
+    forms(spots.flat_map(it => if holders.is_empty() { @today(it) } else { @meant(it) }), home)
+  lacks_house = holders == ["南"] and spot.branch == 0 and found.size == 1
   reason: Text = if shown.is_empty() {
     "unknown_place"
   } else if holders.is_empty() {
