@@ -36,6 +36,8 @@ pub fn is_dash(c: Char) -> Bool {
   c is '-' | '－' | '\u{2010}'..='\u{2015}' | '−' | '─' | 'ー' | 'ｰ'
 }
 
+pub fn is_dot(c: Char) -> Bool { c is '・' | '･' | '.' | '．' }
+
 pub fn is_punctuation(c: Char) -> Bool {
   c is '・' | '･' | '、' | '､' | ',' | '，' | '/' | '\u{ff0f}'
 }

@@ -3,6 +3,7 @@
 import unicode
 import ./blocks { Number }
 import ./characters { after_link, first_is, skip_separator, trim_start }
+import ./dashes { Mark }
 import ./dwelling { Dwelling }
 import ./listing { Numbering }
 import ./lot_words
@@ -36,8 +37,30 @@ fn Numbers.house_may_begin_name(self) -> Bool {
     and dwelling.begins_with_dash_and_word(@dwelling.text)
 }
 
-// Returns every reading of the text, or nothing if it's unreadable.
-pub fn read(text: Str) -> List<Numbers> {
+// Returns every reading that the text has with dashes for its marks, or nothing if it's unreadable.
+pub fn read(text: Str, marks: [Mark]) -> List<Numbers> {
+  claim every it in result { it.text() == text }
+
+  if marks.is_empty() { return read_dashed(text) }
+  read_dashed(dashes.write(text, marks)).map(it => it.quoting(text))
+}
+
+// Gives each part the stretch of `typed` that's in its place, character for character.
+fn Numbers.quoting(self, typed: Str) -> Numbers {
+  claim result.text() == typed
+
+  block = typed.first_chars(@block.text.char_count())
+  rest = typed.trim_prefix(block)
+  house = @house.map(it => Typed { ..it, text: rest.first_chars(it.text.char_count()) })
+  Numbers {
+    ..self,
+    block: Typed { ..@block, text: block },
+    dwelling: Typed { ..@dwelling, text: rest.trim_prefix(house?.text else "") },
+    house,
+  }
+}
+
+fn read_dashed(text: Str) -> List<Numbers> {
   claim every it in result { it.text() == text }
 
   readings = read_from_block(text)

@@ -1,5 +1,5 @@
 // Shows each reading as "block/house/building/apartment", with a "?" if it's uncertain.
-fn shown(text: Str) -> Text { read(text).map(show).join(", ") }
+fn shown(text: Str) -> Text { read(text, dashes.find(text)).map(show).join(", ") }
 
 fn show(found: Numbers) -> Text {
   house = found.house.map(it => "{it.value}") else ""
@@ -9,7 +9,7 @@ fn show(found: Numbers) -> Text {
 }
 
 test "a block and a house are read however they're joined" {
-  expect shown(each("13-4", "１３－４", "13ー4", "13の4", " 13 - 4", "-13-4")) == "13/4//"
+  expect shown(each("13-4", "１３－４", "13ー4", "13の4", "13.4", " 13 - 4", "-13-4")) == "13/4//"
   expect shown(each("13番4号", "13番地4", "13番地の4", "13 番 4 号", "13-4番地")) == "13/4//"
   expect shown(each("十三番四号", "一三ノ四", "拾参番地四", "13番地四")) == "13/4//"
 }
@@ -47,10 +47,10 @@ test "where a number's end can't be seen, every reading is uncertain" {
 test "an unlisted place name isn't taken for a block" {
   name =
     each("三本松120", "3本松120", "三番町120", "一ノ瀬120", "3ツ木120", "2丁目3番4号", "1万2000")
-  expect not read(name).any(found => found.is_certain)
+  expect not read(name, dashes.find(name)).any(found => found.is_certain)
 }
 
 test "malformed numbers are unreadable" {
-  expect shown(each("", "3-", "3.4", "3一4", "1,234", "十十番", "3-2十", "3-100000000")) == ""
+  expect shown(each("", "3-", "3..4", "3一4", "1,234", "十十番", "3-2十", "3-100000000")) == ""
   expect shown(each("3-2百", "3番2十号", "三10", "2千", "3番地 2十", "3番地 2十号")) == ""
 }

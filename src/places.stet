@@ -1,6 +1,7 @@
 // Finds the listed names that an address may begin with. This comes before any number is read.
 import unicode
 import ./characters { after_link, first_is, join_voicing, last_is, trim_start }
+import ./dashes { Mark }
 import ./listing
 import ./names
 import ./numeral
@@ -24,6 +25,7 @@ pub data Match {
   typed_town: Str,
   typed_name: Str,
   rest: Str,
+  marks: List<Mark>,  // in the rest
   fit: Fit = :whole,
 }
 
@@ -167,7 +169,7 @@ fn matches_at(town: Town, typed_town: Str, text: Str) -> List<Match> {
     // A digit after a name is a number, so 十余3 never stands for 十余三.
     if not last_is(typed_name, numeral.is_arabic) {
       for name in meant_names(town, names_spelled(town, typed_name, key), trim_start(typed_name)) {
-        found.push(Match { name, typed_town, typed_name, rest })
+        found.push(Match { name, typed_town, typed_name, rest, marks: dashes.find(rest) })
       }
     }
 
@@ -175,7 +177,7 @@ fn matches_at(town: Town, typed_town: Str, text: Str) -> List<Match> {
       // 本町2-3-4 is short for 本町二丁目3-4.
       if after_link(rest) is none { continue }
       for name in names_spelled(town, "{typed_name}丁目", "{key}丁目") {
-        found.push(Match { name, typed_town, typed_name, rest })
+        found.push(Match { name, typed_town, typed_name, rest, marks: dashes.find(rest) })
       }
     } else if names_beginning(town, typed_name, key, limit: 1).is_empty() {
       break

@@ -149,7 +149,7 @@ test "a former name in the town's place doesn't win over a district of the same 
 }
 
 test "an address that can't be read comes with the districts that it may mean" {
-  expect shown(each("七宿", "七宿3.4")) == "unreadable_numbers: 本町一丁目, 本町二丁目, 大字四日市"
+  expect shown(each("七宿", "七宿3..4")) == "unreadable_numbers: 本町一丁目, 本町二丁目, 大字四日市"
   expect shown("本町九丁目1-1") == "unreadable_numbers: 本町, 本町一丁目, 本町二丁目, 本町三番町"
   expect shown("八千代町緑が岡1-1") == "unknown_place: 緑ケ丘"
   expect shown(each("", "\u{3000}", "大字山田1")) == "unknown_place: "

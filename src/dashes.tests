@@ -1,0 +1,55 @@
+// Whole answers for addresses that have dots and spaces between their numbers.
+import ./rewrite { rewrite }
+import ./samples { renumbered_table, town_of }
+import ./town { Town }
+
+const prefix = "三重県三重郡八千代町"
+
+fn town_with(more_lines: Str = "") -> Town { town_of("{renumbered_table}\n{more_lines}") }
+
+// Shows the standard form, or else the reason and the candidates, all without the town's name.
+fn shown(typed: Str, town: Town = town_with()) -> Text {
+  answer: Text = match rewrite(town, typed) {
+    :accepted(reading) => reading.address.standard
+    :review(review) => "{review.reason.name}: {review.candidates.join(", ")}"
+  }
+
+  answer.replace(prefix, "")
+}
+
+fn changes_of(typed: Str) -> List<Text> {
+  :accepted(reading) = rewrite(town_with(), typed) else panic("{typed} went to review")
+  reading.changes.map(change => "{change.kind.name}:{change.from}>{change.to}")
+}
+
+test "a dot after a block, a lot, a house or a branch counts as a dash" {
+  expect shown("三番町十三・四 ｺｰﾎﾟ桜201") == "三番町13番4号 コーポ桜 201号室"
+  expect shown("五日市5{each(".", "．", "・", " ･　")}101") == "大字五日市5番地101"
+  expect shown(each("五日市5.3.101", "五日市5番地3・101", "五日市5番の3.101"))
+    == "大字五日市5番地3 101号室"
+  expect shown("七宿3・1") == "本町一丁目3番1号"
+  expect shown("五軒家14・2") == "several_addresses: 三番町14番2号, 三番町20番1号"
+}
+
+test "the changes quote the dots that were typed" {
+  expect changes_of("{prefix}三番町13 ・ 4．101")
+    == ["block:13>13番", "house: ・ 4>4号", "dwelling:．101> 101号室"]
+  expect changes_of("六地蔵1234.5")
+    == ["town:>{prefix}", "renumbered:六地蔵1234.5>本町一丁目4番7号"]
+}
+
+test "a comma is no dash, and nor is a dot that isn't alone between two numbers" {
+  numbers =
+    each("1,234", "5..3", "5.-3", "5-.3", "5.", ".5", "5番.3", "5番地・3", "5・桜荘", "5-3号・101")
+  expect shown("五日市{numbers}") == "unreadable_numbers: 大字五日市, 本町二丁目"
+}
+
+test "a dot inside or after a building's name is no dash" {
+  expect shown("五日市5.3 Ver.2.5ビル") == "大字五日市5番地3 Ver.2.5ビル"
+  expect shown("五日市5 第1・2ビル.101") == "大字五日市5番地 第1・2ビル. 101号室"
+}
+
+test "a dot that counts as a dash may join a number to a word, under rule 10" {
+  expect shown("五日市5番地 3{each("-", ".", " ・ ")}一番館")
+    == "unclear_numbers: 大字五日市5番地3 一番館"
+}
