@@ -7,10 +7,14 @@ import ./numeral
 // same whichever name the address is taken to begin with.
 pub data Mark { from_end: Size }
 
-// Finds the marks in what follows a district's name.
+// Returns the mark that begins the text, if that follows a 丁目's number whose 丁目 is left out.
+pub fn after_chome(text: Str) -> Mark? { (try cut_dot(text)).0 }
+
+// Finds the marks after the block and the house, in what follows a district's name.
 pub fn find(text: Str) -> List<Mark> {
-  var marks = List<Mark>(), rest = text
-  rest = after_number(rest) else return marks
+  var marks = List<Mark>()
+  var rest =
+    after_number(if cut_dot(text) is some((_, after)) { after } else { text }) else return marks
   if trim_start(rest).strip_prefix("番") is some(after) {
     rest = after.trim_prefix("地")
   } else if cut_dot(rest) is some((mark, after)) {

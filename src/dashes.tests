@@ -53,3 +53,34 @@ test "a dot that counts as a dash may join a number to a word, under rule 10" {
   expect shown("五日市5番地 3{each("-", ".", " ・ ")}一番館")
     == "unclear_numbers: 大字五日市5番地3 一番館"
 }
+
+// ## After a 丁目's number
+
+const house = "本町一丁目2番3号"
+
+test "a dot counts as a dash where 丁目 is left out" {
+  expect shown(
+    each("本町1・2・3", "本町１．２．３", "本町一・二・三", "本町1 ･ 2. 3", "本町1.2番3号")
+  ) == house
+  expect shown("本町1.2.3.101") == "{house} 101号室"
+  expect shown("本町1.2.3.5") == "unclear_numbers: {house} 5号室"
+  expect shown("本町1・2") == "missing_house: 本町一丁目2番"
+  expect shown("本町1.2.3 Ver.2.5ビル") == "{house} Ver.2.5ビル"
+  expect changes_of("本町1・2・3")
+    == ["town:>{prefix}", "district:本町1>本町一丁目", "block:・2>2番", "house:・3>3号"]
+}
+
+test "a dot after a whole name, or after an apartment, is no dash" {
+  typed = each("本町1丁目・2・3", "三番町.13.4", "十余三・10", "本町1.2.3.101.2F")
+  expect shown(typed, town_with("DISTRICT 十余三 lots 1-99")).starts_with("unreadable_numbers")
+}
+
+test "a dot doesn't settle which of two names is meant" {
+  (first, second, typed, expected) = each(
+    ("十余三", "十余三丁目", "十余三・1・2", "十余三1番地2, 十余三丁目1番地2"),
+    ("十余", "十余三", "十余三・10", "十余3番地10, 十余三10番地"),
+    ("東", "東一丁目", "東1.2.101.2F", "東1番地2 2F 101号室, 東一丁目2番地101 2F"),
+  )
+  town = town_with("DISTRICT {first} lots 1-99\nDISTRICT {second} lots 1-99")
+  expect shown(typed, town) == "several_districts: {expected}"
+}

@@ -63,8 +63,30 @@ pub fn find(town: Town, address: Str) -> List<Match> {
   found.filter(it => ours.any(other => other.typed_town == it.typed_town)).map(it => {
     fit = fit_among(found, it, after_town: starts[starts.size - 1])
     is_only_rival = fit is not :inside_longer_name and not ours.has(it)
-    Match { ..it, fit: if is_only_rival { :may_be_another_town } else { fit } }
+    Match {
+      ..it,
+      fit: if is_only_rival { :may_be_another_town } else { fit },
+      marks: marks_among(found, it),
+    }
   })
+}
+
+// A dot that's a dash after one name is a dash after each name that competes for the same numbers.
+// Otherwise 十余三・1・2 would be settled as 十余三丁目, where 十余三-1-2 may be in 十余三 too.
+fn marks_among(matches: [Match], place: Match) -> List<Mark> {
+  var marks = place.marks
+  for other in matches {
+    for mark in other.marks {
+      if not marks.has(mark) and differ_by_numerals(place.rest, other.rest) { marks.push(mark) }
+    }
+  }
+
+  marks
+}
+
+fn differ_by_numerals(one: Str, other: Str) -> Bool {
+  extra = one.strip_suffix(other) else other.trim_suffix(one)
+  extra.chars.all(c => numeral.is_numeral(c) or c.is_space())
 }
 
 // What directly follows a prefecture or a county is a municipality, even if a district here has the
@@ -175,9 +197,12 @@ fn matches_at(town: Town, typed_town: Str, text: Str) -> List<Match> {
 
     if last_is(key, numeral.is_numeral) {
       // 本町2-3-4 is short for 本町二丁目3-4.
-      if after_link(rest) is none { continue }
+      link = dashes.after_chome(rest)
+      if link is none and after_link(rest) is none { continue }
       for name in names_spelled(town, "{typed_name}丁目", "{key}丁目") {
-        found.push(Match { name, typed_town, typed_name, rest, marks: dashes.find(rest) })
+        var marks = dashes.find(rest)
+        if link is some(mark) { marks.push(mark) }
+        found.push(Match { name, typed_town, typed_name, rest, marks })
       }
     } else if names_beginning(town, typed_name, key, limit: 1).is_empty() {
       break
