@@ -1,23 +1,26 @@
 // Finds the dots and spaces that were typed for dashes, as in 本町1・2・3 and 本町1 2 3. The
 // numbers are read from a copy that has dashes there, so both spellings get the same answer.
-import ./characters { first_is, is_dot, skip_separator, trim_start }
+import ./characters { first_is, is_dash, is_dot, skip_separator, trim_start }
 import ./numeral
+
+// After spaces alone, a number this large may be an apartment.
+const least_apartment = 100
 
 // A character that counts as a dash. Its position is in bytes from the address's end, so it's the
 // same whichever name the address is taken to begin with.
-pub data Mark { from_end: Size }
+pub data Mark { from_end: Size, is_dot: Bool }
 
 // Returns the mark that begins the text, if that follows a 丁目's number whose 丁目 is left out.
-pub fn after_chome(text: Str) -> Mark? { (try cut_dot(text)).0 }
+pub fn after_chome(text: Str) -> Mark? { (cut_dot(text) else try cut_spaces(text)).0 }
 
 // Finds the marks after the block and the house, in what follows a district's name.
 pub fn find(text: Str) -> List<Mark> {
+  from_block = if cut_dot(text) is some((_, after)) { after } else { text }
+  var rest = after_number(from_block) else return []
   var marks = List<Mark>()
-  var rest =
-    after_number(if cut_dot(text) is some((_, after)) { after } else { text }) else return marks
   if trim_start(rest).strip_prefix("番") is some(after) {
     rest = after.trim_prefix("地")
-  } else if cut_dot(rest) is some((mark, after)) {
+  } else if (cut_dot(rest) else cut_spaces_before_house(rest)) is some((mark, after)) {
     marks.push(mark)
     rest = after
   }
@@ -35,10 +38,26 @@ fn after_number(text: Str) -> Str? {
 // Returns the dot that begins the text, and the text from the number that has to follow it.
 fn cut_dot(text: Str) -> (Mark, Str)? {
   var rest = trim_start(text)
-  mark = Mark { from_end: rest.size }
+  mark = Mark { from_end: rest.size, is_dot: true }
   if not is_dot(try rest.next_char()) { return none }
   after = trim_start(rest)
   if first_is(after, numeral.is_numeral) { (mark, after) } else { none }
+}
+
+// Like `cut_dot`, but for spaces. The number has to stand alone, as that of 2F or 三井ビル doesn't.
+fn cut_spaces(text: Str) -> (Mark, Str)? {
+  if not first_is(text, c => c.is_space()) { return none }
+  after = trim_start(text)
+  (run, rest) = numeral.split_first(after)
+  stands_alone = rest.is_empty() or first_is(rest, c => c.is_space() or is_dash(c) or is_dot(c))
+  if run.is_empty() or not stands_alone { return none }
+  (Mark { from_end: text.size, is_dot: false }, after)
+}
+
+fn cut_spaces_before_house(text: Str) -> (Mark, Str)? {
+  (mark, after) = try cut_spaces(text)
+  house = try numeral.value(numeral.split_first(after).0)
+  if house < least_apartment { (mark, after) } else { none }
 }
 
 // Puts a dash in the place of each mark.

@@ -84,3 +84,44 @@ test "a dot doesn't settle which of two names is meant" {
   town = town_with("DISTRICT {first} lots 1-99\nDISTRICT {second} lots 1-99")
   expect shown(typed, town) == "several_districts: {expected}"
 }
+
+// ## Spaces
+
+test "spaces count as a dash after a 丁目's number, a block or a lot" {
+  expect shown(each("本町1 2 3", "本町1 2-3", "本町1-2　3", "本町一\u{3000} 二.三")) == house
+  expect shown("本町1 2 3 101") == "{house} 101号室"
+  expect shown("三番町13 4") == "三番町13番4号"
+  expect shown("五日市1234 99") == "大字五日市1234番地99"
+  expect shown("五日市5 012") == "大字五日市5番地12"
+  expect shown("五軒家14 3") == "三番町14番3号"
+  expect shown("七宿9 1") == "several_districts: 本町一丁目9番1号, 本町二丁目9番1号"
+  expect shown("本町1 21 3") == "block_not_listed: 本町一丁目21番3号"
+  expect shown("本町1 100 3") == "block_not_listed: 本町一丁目100番3号"
+}
+
+test "the changes quote the spaces that were typed" {
+  expect changes_of("{prefix}本町1　2  3")
+    == ["district:本町1>本町一丁目", "block:　2>2番", "house:  3>3号"]
+  expect changes_of("六地蔵1234 5")
+    == ["town:>{prefix}", "renumbered:六地蔵1234 5>本町一丁目4番7号"]
+}
+
+test "spaces are no dash after 番地, or before a branch that may be an apartment" {
+  expect shown("五日市5 100") == "unclear_numbers: 大字五日市5番地100, 大字五日市5番地 100号室"
+  expect shown("五日市5番地 3") == "unclear_numbers: 大字五日市5番地3, 大字五日市5番地 3号室"
+  expect shown("本町2 101", town_with("DISTRICT 本町 lots 1-9"))
+    == "unclear_numbers: 本町2番地101, 本町2番地 101号室"
+}
+
+test "spaces are no dash before a number that doesn't stand alone" {
+  home = each("2F", "三井ビル", "3号室", "第1 2 ビル")
+  expect shown("五日市5 {home}") == "大字五日市5番地 {home}"
+  expect shown("本町1 2{each("番3号", "の3", ",3")}") == "unknown_place: 本町一丁目, 本町二丁目"
+}
+
+test "rule 10 holds where the spaces would count as a dash" {
+  expect shown("五日市5 3{each("-", " - ", "・")}一番館")
+    == "unclear_numbers: 大字五日市5番地3 一番館"
+  expect shown("六地蔵1234 5-B棟") == "unclear_numbers: 本町一丁目4番7号 B棟"
+  expect shown("本町1 2 3-B棟") == "{house} B棟"
+}

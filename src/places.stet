@@ -73,11 +73,14 @@ pub fn find(town: Town, address: Str) -> List<Match> {
 
 // A dot that's a dash after one name is a dash after each name that competes for the same numbers.
 // Otherwise 十余三・1・2 would be settled as 十余三丁目, where 十余三-1-2 may be in 十余三 too.
+// Spaces aren't shared, since those of 本町2 101 count before a block but not before a branch.
 fn marks_among(matches: [Match], place: Match) -> List<Mark> {
   var marks = place.marks
   for other in matches {
     for mark in other.marks {
-      if not marks.has(mark) and differ_by_numerals(place.rest, other.rest) { marks.push(mark) }
+      if mark.is_dot and not marks.has(mark) and differ_by_numerals(place.rest, other.rest) {
+        marks.push(mark)
+      }
     }
   }
 
