@@ -1,6 +1,7 @@
 // Whole answers for addresses that have dots and spaces between their numbers.
+import random
 import ./rewrite { rewrite }
-import ./samples { renumbered_table, town_of }
+import ./samples { renumbered_table, Style, town_of, write_number }
 import ./town { Town }
 
 const prefix = "三重県三重郡八千代町"
@@ -124,4 +125,76 @@ test "rule 10 holds where the spaces would count as a dash" {
     == "unclear_numbers: 大字五日市5番地3 一番館"
   expect shown("六地蔵1234 5-B棟") == "unclear_numbers: 本町一丁目4番7号 B棟"
   expect shown("本町1 2 3-B棟") == "{house} B棟"
+}
+
+test "a space that counts as a dash doesn't join two numbers into one 丁目" {
+  town = town_with("DISTRICT 本町十丁目 blocks 1-9\nDISTRICT 本町十二丁目 blocks 1-9")
+  expect shown(each("本町1 2 3", "本町一 二 三", "本町一 2 3"), town) == house
+  expect shown(each("本町十 2 3", "本町十 二 三", "本町十・2・3"), town) == "本町十丁目2番3号"
+  expect shown("本町十 2-3-101", town) == "本町十丁目2番3号 101号室"
+  expect shown("本町十 2 丁目3 4", town) == "本町十二丁目3番4号"
+
+  // That's so even where the shorter name may be another town's.
+  renamed = town_with("DISTRICT 東十丁目 blocks 1\nFORMER 東十二丁目 三番町")
+  expect shown("三重郡東十 2-3-101", renamed) == shown("三重郡東十-2-3-101", renamed)
+}
+
+test "a space after a name's last numeral may still come before its 丁目's number" {
+  lines = "DISTRICT 十余二三丁目 blocks 1-9"
+  expect shown("十余二 3 1 2", town_with(lines)) == "十余二三丁目1番2号"
+  town = town_with("{lines}\nDISTRICT 十余 lots 1-9\nDISTRICT 十余二 lots 1-9")
+  expect shown("十余二 3-1-102", town)
+    == "several_districts: 十余二3番地1 102号室, 十余二三丁目1番102号"
+}
+
+// ## Generated towns and addresses
+
+fn any_of(edit rng: random.Rng, choices: [Text]) -> Text { choices[rng.below(choices.size)] }
+
+// Lists the name as a district, a former name or a RENUMBER line's name.
+fn any_line(edit rng: random.Rng, name: Str) -> Text {
+  any_of(edit rng, [
+    "DISTRICT {name} blocks 1-10\n",
+    "DISTRICT {name} lots 1-200\n",
+    "FORMER {name} 三番町\n",
+    "RENUMBER {name} 1-2 三番町 1-1\n",
+  ])
+}
+
+// Returns a dash, a dot or perhaps just spaces.
+fn any_joint(edit rng: random.Rng, allows_spaces: Bool) -> Text {
+  spaces: List<Text> = [" ", "\u{3000}", " \u{3000}", "", "", ""]
+  if allows_spaces and rng.below(2) == 0 { return any_of(edit rng, spaces[..3]) }
+  mark = any_of(edit rng, ["・", "･", ".", "．", "-"])
+  any_of(edit rng, spaces) + mark + any_of(edit rng, spaces)
+}
+
+test "whichever names compete for its numbers, an address gets the answer that it would with dashes" (
+  seed: u64,
+) {
+  var rng = random.new(seed)
+  all_names: List<Text> = ["東", "東一", "東一丁目", "東二丁目", "東十丁目", "東十二丁目"]
+  listed = all_names.filter(_ => rng.below(3) != 0)
+  town = town_with(listed.map(name => any_line(edit rng, name)).join(""))
+  for _ in 0..100 {
+    first = [1, 2, 10, 12][rng.below(4)]
+    is_chome = listed.has("東{write_number(first, :counted)}丁目")
+    if not is_chome and not listed.has("東") { continue }
+
+    start =
+      any_of(edit rng, ["", prefix, "三重郡"]) + "東" + write_number(first, Style.all[rng.below(5)])
+    var typed = copy start, dashed = copy start
+    last_place = if is_chome { 2 } else { 1 }
+    for place in 0..=rng.below(last_place + 1) {
+      number = [1, 2, 3, 12, 99, 101][rng.below(6)]
+      written = write_number(number, Style.all[rng.below(5)])
+      typed += any_joint(edit rng, allows_spaces: place < last_place and number < 100) + written
+      dashed += "-{written}"
+    }
+
+    end = any_of(edit rng, [
+      "", "", " 101", "-5", " 2F", " ｺｰﾎﾟ桜201", " Ver.2.5ビル", "・桜荘", " 先",
+    ])
+    expect shown(typed + end, town) == shown(dashed + end, town)
+  }
 }

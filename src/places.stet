@@ -50,18 +50,21 @@ pub fn find(town: Town, address: Str) -> List<Match> {
     if it.fit is :whole { not it.cuts_into_any(result) }
   }
 
-  var found = List<Match>()
+  var spelled = List<Match>()
   starts = after_town_names(town, address)
   for text in starts {
-    invariant every it in found { it.text() == address }
+    invariant every it in spelled { it.text() == address }
 
-    found.append(matches_at(town, address.trim_suffix(text), text))
+    spelled.append(matches_at(town, address.trim_suffix(text), text))
   }
+
+  after_town = starts[starts.size - 1]
+  found = spelled.filter(it => not joins_numbers(spelled, it, after_town))
 
   // A name that may be another town's is kept only as the rival of a former name in the same place.
   ours = found.filter(it => not may_be_another_town(town, it))
   found.filter(it => ours.any(other => other.typed_town == it.typed_town)).map(it => {
-    fit = fit_among(found, it, after_town: starts[starts.size - 1])
+    fit = fit_among(found, it, after_town)
     is_only_rival = fit is not :inside_longer_name and not ours.has(it)
     Match {
       ..it,
@@ -69,6 +72,17 @@ pub fn find(town: Town, address: Str) -> List<Match> {
       marks: marks_among(found, it),
     }
   })
+}
+
+// Whether the name was matched across a space that counts as a dash. 本町十 2-3 is no address in
+// 本町十二丁目 if 本町十丁目 is listed. Rule 1 protects a name that's spelled out.
+fn joins_numbers(matches: [Match], place: Match, after_town: Str) -> Bool {
+  spans_mark = matches.any(other => {
+    other.marks.any(it => not it.is_dot and it.from_end > place.rest.size)
+      and fit_among(matches, other, after_town) is :whole
+  })
+
+  spans_mark and not place.is_spelled_out()
 }
 
 // A dot that's a dash after one name is a dash after each name that competes for the same numbers.
