@@ -22,6 +22,11 @@ pub fn Meaning.leads_to(self, located: Address) -> Bool {
   @has_one_site() and located.is_at(@site())
 }
 
+// Whether the numbers stay in their district, as they do if a block's line leads back to itself.
+pub spec fn Meaning.stays(self) -> Bool {
+  @fate is :kept or @fate == :renumbered(Site { ..@origin, numbering: :blocks })
+}
+
 // The address of today, or else the old one if no single address has taken its place.
 pub fn Meaning.site(self) -> Site {
   if @fate is :renumbered(new) { new } else { @origin }
@@ -52,10 +57,13 @@ pub spec fn is_unaffected(town: Town, name: Str, lot: Number, branch: Number?) -
       or every other: Number? { town.renumbering.lines(name, lot, other).is_empty() })
 }
 
-// Whether a FORMER line carries this lot and branch over to a district of lots that renumbers them.
+// Whether a FORMER line carries this lot and branch over to a lot or a listed block, in a district
+// that renumbers them.
 pub spec fn leads_to_old_lot(town: Town, name: Str, lot: Number, branch: Number?) -> Bool {
   any district: Text {
-    town.renames(name, district, lot) and is_old_lot_in(town, district, lot, branch)
+    town.renames(name, district, lot)
+      and (town.numbering(district) is some(:lots) or town.has_block(district, lot))
+      and not town.renumbering.lines(district, lot, branch).is_empty()
   }
 }
 
@@ -64,9 +72,17 @@ pub spec fn is_old_lot_in(town: Town, district: Str, lot: Number, branch: Number
     and not town.renumbering.lines(district, lot, branch).is_empty()
 }
 
+// Whether this keeps the address from being accepted as anything but the site.
+spec fn Meaning.heeds(self, site: Site) -> Bool {
+  @is_listed and (@fate == :renumbered(site) or not @has_one_site())
+}
+
 spec fn is_carried(town: Town, it: Meaning) -> Bool {
-  (it.fate is :kept)
-    == not is_old_lot_in(town, it.origin.district, it.origin.block, it.origin.house)
+  if is_old_lot_in(town, it.origin.district, it.origin.block, it.origin.house) {
+    it.fate is not :kept
+  } else {
+    it.stays()
+  }
 }
 
 pub fn of(town: Town, name: Str, lot: Number, branch: Number?) -> List<Meaning> {
@@ -91,9 +107,7 @@ pub fn of(town: Town, name: Str, lot: Number, branch: Number?) -> List<Meaning> 
 
   // Nothing that the table says is left out.
   claim every site in town.renumbering.lines(name, lot, branch) {
-    any it in result {
-      it.is_listed and (it.fate == :renumbered(site) or not it.has_one_site())
-    }
+    any it in result { it.heeds(site) }
   }
 
   claim if town.is_consistent() and is_unaffected(town, name, lot, branch) {
@@ -101,6 +115,16 @@ pub fn of(town: Town, name: Str, lot: Number, branch: Number?) -> List<Meaning> 
       if town.may_mean(name, district, lot) {
         any it in result {
           it.is_listed and it.origin.district == district and is_carried(town, it)
+        }
+      }
+    }
+  }
+
+  claim if town.is_consistent() and is_unaffected(town, name, lot, branch) {
+    every district: Text {
+      if town.may_mean(name, district, lot) {
+        every site in town.renumbering.lines(district, lot, branch) {
+          any it in result { it.heeds(site) }
         }
       }
     }
@@ -124,7 +148,24 @@ pub fn of(town: Town, name: Str, lot: Number, branch: Number?) -> List<Meaning> 
     }
   }
 
-  carried = town.areas(name).flat_map(area => carried_over(town, area, lot, branch))
+  areas = town.areas(name)
+  carried = areas.flat_map(area => carried_over(town, area, lot, branch))
+  prove every area in areas {
+    if area.blocks.has(lot) {
+      any it in carried {
+        it.is_listed and it.origin.district == area.district and is_carried(town, it)
+      }
+    }
+  }
+
+  prove every area in areas {
+    every site in town.renumbering.lines(area.district, lot, branch) {
+      if area.blocks.has(lot) {
+        any it in carried { it.heeds(site) }
+      }
+    }
+  }
+
   if not town.renumbering.has_name(name) { return carried }
 
   main_name = town.renumbering.main_name(name)

@@ -56,6 +56,21 @@ pub fn rewrite(town: Town, line: Str) -> Verdict {
     }
   }
 
+  // **Carried-over blocks.** So is one that matches a line of a district of blocks that it may be
+  // in.
+  claim if town.is_consistent()
+      and result is :accepted(chosen)
+      and chosen.address.standard != trim(line)
+      and chosen.address.standard != join_voicing(trim(line)) {
+    every place in places.find(town, trim(line)) {
+      every found in numbers.read(place.rest, place.marks) {
+        if place.fit is not :inside_longer_name {
+          obeys_block_lines(town, place.name, found, chosen.address)
+        }
+      }
+    }
+  }
+
   // **Former names.** No address is rewritten while the table gives its name and its block to
   // another district too, where RENUMBER lines don't say otherwise.
   claim if town.is_consistent()
@@ -146,6 +161,17 @@ spec fn may_stay_in(town: Town, name: Str, found: Numbers, district: Str) -> Boo
     and not is_old_lot_in(town, district, found.block.value, found.house?.value)
 }
 
+spec fn obeys_block_lines(town: Town, name: Str, found: Numbers, located: Address) -> Bool {
+  opaque
+  every district: Text {
+    if may_stay_in(town, name, found, district) {
+      every site in town.renumbering.lines(district, found.block.value, found.house?.value) {
+        located.is_at(site)
+      }
+    }
+  }
+}
+
 spec fn is_settled(town: Town, name: Str, found: Numbers, district: Str) -> Bool {
   opaque
   may_stay_in(town, name, found, district)
@@ -184,7 +210,7 @@ fn judge(town: Town, line: Str, typed: Str, matches: [Match]) -> Verdict {
     every place in matches {
       every found in numbers.read(place.rest, place.marks) {
         every meaning in meanings_of(town, place, found) {
-          if place.fit is not :inside_longer_name and meaning.is_listed and meaning.fate is :kept {
+          if place.fit is not :inside_longer_name and meaning.is_listed and meaning.stays() {
             meaning.origin.district == chosen.address.district
           }
         }
@@ -336,11 +362,17 @@ fn meanings_of(town: Town, place: Match, found: Numbers) -> List<Meaning> {
     }
   }
 
+  claim every located: Address {
+    if town.is_consistent() and all_lead_to(result, located) {
+      obeys_block_lines(town, place.name, found, located)
+    }
+  }
+
   claim if town.is_consistent() {
     every district: Text {
       if may_stay_in(town, place.name, found, district) {
         any it in result {
-          it.is_listed and it.fate is :kept and it.origin.district == district
+          it.is_listed and it.stays() and it.origin.district == district
         }
       }
     }
