@@ -130,6 +130,28 @@ def check_costly_lines():
     assert len(doubtful["candidates"]) >= 200 * 16
 
 
+def check_dots_and_spaces():
+    gap = " " * 1300
+    [spaced, chome] = rewrite([f"第1区1{gap}2{gap}・{gap}101", f"{'八' * 30} 99999999 1 99．99999999"])
+    assert spaced["address"]["standard"] == "八千代町第1区1番地2 101号室"
+    assert [change["from"] for change in spaced["changes"]] == ["", "1", f"{gap}2", f"{gap}・{gap}101"]
+    assert chome["address"]["standard"] == f"八千代町{LONGEST_CHOME}1番地99 99999999号室"
+
+    replies = rewrite([f"第1区{'1.' * 2000}", f"第1区{'一 1 ' * 670}", "一 1 " * 680])
+    assert [reply["reason"] for reply in replies] == ["unreadable_numbers"] * 2 + ["unknown_place"]
+
+
+def check_crowded_blocks():
+    """A former name covers the most districts, and each gives one block's house the most lines."""
+    lines = ["TOWN 八千代町"]
+    for n in range(200):
+        lines += [f"DISTRICT 第{n}区 blocks 1-2", f"FORMER 宿場 第{n}区"]
+        lines += [f"RENUMBER 第{n}区 1-1 第{n}区 2-{house}" for house in range(200)]
+    assert load("\n".join(lines) + "\n")[0]["status"] == "loaded"
+    [crowded] = rewrite(["宿場1 1"])
+    assert crowded["reason"] == "several_districts" and len(crowded["candidates"]) == 200 * 201
+
+
 def check_newcomers():
     """Checks that a client who connects during a long stream doesn't have to wait for its end."""
     count = 200_000
@@ -159,6 +181,7 @@ with running_server() as server:
         list(clients.map(check_stream, range(10)))
     with timed("the costliest lines"):
         check_costly_lines()
+        check_dots_and_spaces()
     for _ in range(5):  # Who waits depends on the order in which the clients arrive.
         check_newcomers()
     assert exchange("ADDRESS 第1区12") == [{"status": "error", "reason": "unfinished_line"}]
@@ -170,6 +193,8 @@ with running_server() as server:
 with running_server() as server:
     with timed(f"{2 * RENUMBERED} old addresses"):
         check_renumbered_stream()
+    with timed("the most lines for carried-over blocks"):
+        check_crowded_blocks()
 
     server.terminate()
     assert server.wait(10) == 0
