@@ -77,3 +77,92 @@ None of this found a bug in the built server:
 - Two clerks loading 50,000 `RENUMBER` lines each during a stream, and twelve kills around loads. Each
   answer came from one whole table, and no confirmed table was lost.
 - A table of 100,000 former names, which loaded in under a second.
+
+## 2027-01-08, a second review, of 274fe98
+
+This one looked at buildings' names that resemble an address, and at the saved table. The code hasn't
+changed since the review above, so its bugs stand. Tables and answers are shown as they are there, and
+六地蔵 has the two `RENUMBER` lines of its bug 2, for lots 88 and 88-1.
+
+### Bugs, worst first
+
+**1. A floor becomes the house or the branch if a word follows it directly.**
+
+- Input: `五日市5-2階山田様方`, `五日市5-2階東側`, `五日市5-2F事務所` and `本町1-2-32階A室`, which is
+  `本町1-2-3 2階A室` without its space.
+- Right answer: `review`, as for `五日市5-2階`, `五日市5-2階 山田様方`, `五日市5-2F` and `本町1-2-32階`. What
+  follows the floor does nothing to show that its number is a house or a branch.
+- The program: `ok`, as `大字五日市5番地2 階山田様方`, `大字五日市5番地2 階東側`, `大字五日市5番地2 F事務所` and
+  `本町一丁目2番32号 階A室`. Each has lost its floor, and the last is house 32 in place of house 3.
+- `六地蔵88-2階山田様方` (second floor, lot 88) gives `ok`, `本町二丁目6番2号 階山田様方`, if the second line is
+  for 88-2. That's a neighbor's new address, against rule 12.
+
+**2. After 号, a name that begins with 室 loses that character, and the branch becomes an apartment.**
+
+- Input: `五日市1234番5号室町ビル` and `五日市5番4号室田様方`.
+- Right answer: `大字五日市1234番地5 室町ビル` and `大字五日市5番地4 室田様方`, or `review` with those among the
+  candidates. NOTES.md says that "室町 and 三室 begin a name", and `五日市5-4室町ビル` and
+  `五日市5番4号山田様方` keep their branch. README.md does make any number before 号室 the apartment, but
+  here that accepts the wrong lot, even if 室町 is a listed district.
+- The program: `ok`, as `大字五日市1234番地 町ビル 5号室` and `大字五日市5番地 田様方 4号室`. `六地蔵88番2号室町ビル`
+  gets lot 88's new address, even if 88-2 has a line of its own.
+- In a district of blocks, `本町一丁目2番3号室町ビル` gets `missing_house`, and its only candidate is
+  `本町一丁目2番 町ビル 3号室`.
+
+**3. A listed name's numeral is converted where a building is named after the place.** With:
+
+    DISTRICT 十余三 lots 1-500
+
+- Input: `十余三5 コーポ十余三一号室` and `十余三5 コーポ十余三十二号室`.
+- Right answer: apartments 1 and 12 of `コーポ十余三`, or `review`. SPEC.md and rule 1 say that a numeral
+  that's part of a listed place name is never converted. NOTES.md allows this cut for `ハイツ丸八二号室`,
+  but 丸八 isn't listed, and it makes no exception to rule 1.
+- The program: `ok`, as `十余三5番地 コーポ十余 31号室` and `十余三5番地 コーポ十余 32号室`.
+
+**4. With a narrow kana or ガ, a number in a place's name is accepted as the lot.** With or without:
+
+    DISTRICT 大字五日市字四ケ谷 lots 1-900
+
+- Input: `五日市4ｹ谷101` and `五日市4ガ谷101`. `五日市4ﾂ谷101` and `五日市3ﾉ割101` go the same way.
+- Right answer: `review`, as with ケ, ヶ, が, ツ and ノ. NOTES.md treats those spellings and widths as one.
+- The program: `ok`, as `大字五日市4番地 ケ谷 101号室` and `大字五日市4番地 ガ谷 101号室`, for lot 101 of 四ケ谷.
+
+**5. An overlong address with no final newline gets no reply.** This is like bug 3 of the first review.
+
+- Input: `ADDRESS ` and 5,000 letters, after which the client closes its sending side.
+- Right answer: `too_long` or `unfinished_line`. Either fault alone gets its error.
+- The program: closes the connection with no reply.
+
+### For the owner to decide
+
+The rules allow these, or don't cover them. Each is accepted, so no clerk sees it.
+
+| Typed | Accepted as | The doubt |
+|-|-|-|
+| `五日市5番地十二コーポ桜101` | `5番地 十二コーポ桜 101号室` | The branch 12 is lost. |
+| `五日市五番地の弍`, or `ノニ` in katakana | `5番地 の弍`, `5番地 ノニ` | The branch 2 is lost. 弐 is a numeral, but 弍 and 丗 aren't. |
+| `本町1-2-3 桜荘二◯一号室`, with U+25EF | `桜荘二◯ 1号室` | It's apartment 201, as it is with ○, U+25CB. |
+| `本町1-2-3 桜荘101・102号室` | `桜荘101 102号室` | The first of two apartments joins the name. |
+| `本町1-2-3 本町1-2-3` | `2番3号 本町1-2 3号室` | An address that's pasted twice gains an apartment. |
+| `本町1-2-3 5101234` | `2番3号 5101234号室` | It's a postal code. |
+| `五日市5番地他2筆`, `五日市5番地及び6番地` | `5番地 他2筆`, `5番地 及び6番地` | These are several lots. `外2筆` goes to review. |
+| `栄12番地3`, with 栄 (blocks) and 大字栄 (lots) listed | `栄12番3号` | 番地 suggests 大字栄, whose `RENUMBER` line for 12-3 is passed over. |
+| `堺町1-2-3号`, with 堺町 (lots) and 堺町一丁 listed | `堺町1番地2 3号室` | Only 丁目 may be left out, and not 丁. |
+
+Also:
+- `TOWN 三重県 三重郡 八千代町 #2027年版` loads, and the comment becomes part of every standard form.
+- A blank line in a stream gets `unknown_command`, which ends the stream.
+- If the saved file is cut short after a kill, the server can start with an earlier table, and only its
+  log tells of the cut. After a clean stop, it refuses to start in that case.
+
+### What else was tried
+
+None of this found another bug:
+- 135,000 addresses with awkward buildings, in both widths and with both kinds of separate voicing mark.
+  Of their candidates, 18,000 were sent again, and each complete one came back the same.
+- Tables saved by the builds of dcc7643, 410013f and 4e499a8, and then opened by this one.
+- A saved file with a flipped bit, a data folder reached through a link or replaced while in use, and a
+  second server on one folder.
+- Sixty loads of 55,000 `RENUMBER` lines and then a restart. They took 147 MB of memory and 13 MB of disk.
+- One stream of 1,500,000 addresses, which took 24 seconds and 8 MB, and streams of the costliest lines.
+- A large table behind a wrong token, and a table over the limit. Each got its error.
