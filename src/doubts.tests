@@ -1,6 +1,7 @@
 // Addresses that could pass for somebody else's, since a number in them can be read in two ways.
+import random
 import ./rewrite { rewrite }
-import ./samples { town_of }
+import ./samples { is_numeral, Style, town_of, write_number }
 import ./town { Town }
 
 const prefix = "三重県三重郡八千代町"
@@ -45,6 +46,16 @@ fn shown(typed: Str, town: Town = town_with()) -> Text {
   "{found.status}: {found.forms.join(", ")}"
 }
 
+// Picks one of the words. An underscore stands for a space, and ~ for nothing.
+fn any_of(edit rng: random.Rng, words: Str) -> Text {
+  choices = words.words().list()
+  choices[rng.below(choices.size)].replace("_", " ").replace("~", "")
+}
+
+fn in_any_style(edit rng: random.Rng, number: Int) -> Text {
+  write_number(number, Style.all[rng.below(Style.all.size)])
+}
+
 // ## Floors
 
 test "a floor isn't the house or the branch, though a word follows it" {
@@ -78,4 +89,41 @@ test "a floor may follow a lot or a house, and a building's name may begin with 
     ("本町1-2-3号 F", "本町一丁目2番3号 F"),
   )
   expect shown(typed) == "ok: {standard}"
+}
+
+// Each of these may be followed by a house or a branch.
+const before_houses =
+  "五日市5- 五日市5番地 五日市五番地 五日市5番地の 五日市5. 五日市5_ 五日市5番地_ 六地蔵88-"
+    + " 六地蔵88_ 本町1-2- 本町1_2_ 本町一ノ二ノ 三番町2番 三番町2番_ 五軒家2- 七宿9- 栄町2- 栄町2_ 栄町2-3-"
+
+test "whatever follows my floor, it's never my house or my branch" (seed: u64) {
+  var rng = random.new(seed)
+  town = town_with()
+  for _ in 0..30 {
+    floor = any_of(edit rng, before_houses)
+      + in_any_style(edit rng, [1, 2, 3, 12, 32][rng.below(5)])
+      + any_of(edit rng, "階 階 F f Ｆ ｆ")
+    words = any_of(
+      edit rng,
+      "東側 山田様方 事務所 ひがし ｵﾌｨｽ テナント 𠮷田方 \u{e000}田方 (東) Ω室 三井方",
+    ) + any_of(edit rng, "~ 101 _201号室")
+    expect answer(floor + words, town).status == answer("{floor} {words}", town).status
+    if rewrite(town, floor + words) is :accepted(reading) {
+      expect reading.address.building is some(name) and name.first_chars(1).chars.all(is_numeral)
+    }
+  }
+}
+
+test "whichever spaces part my floor from its 階 or F, it's never my house or my branch" (
+  seed: u64,
+) {
+  var rng = random.new(seed)
+  town = town_with()
+  for _ in 0..30 {
+    typed = any_of(edit rng, before_houses)
+      + in_any_style(edit rng, [1, 2, 3, 12, 32][rng.below(5)])
+      + any_of(edit rng, "_ __").replace(" ", ["\u{3000}", " "][rng.below(2)])
+      + any_of(edit rng, "階 階 F f Ｆ ｆ 階_")
+    expect rewrite(town, typed) is :review(_)
+  }
 }
