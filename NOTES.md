@@ -27,6 +27,7 @@
 13. A lot that the table renumbers is never accepted under its old number.
 14. A dot or a space that's read as a dash never joins my two numbers into one.
 15. Every dot and space that's taken out of my address shows in its changes.
+16. My floor is never accepted as my house or my lot's branch when I type 階 or F straight after it.
 
 ## Other rules
 - The standard form is that of a resident's record: the town's full name, the district as the clerks
@@ -80,6 +81,9 @@
   around the dash. `5番地3-桜荘` and `5番地 3-101` don't, and nor does `2番 3-桜荘` in a district of blocks.
 - What begins with a digit is a number and not a word under rule 10, so `5番地 2-1号棟` and `5番地 3-2F`
   are accepted with the branches 2 and 3. `5番地 3-一番館` goes to review.
+- A floor is a number that 階 follows directly, or F in either case or width with no Latin letter after
+  it. It's read alike with or without a space after it, wherever it stands. So `五日市5F事務所` is
+  `unreadable_numbers`, and `本町1-2-3-2階東側` is accepted.
 - A lone 室 marks an apartment, as in `5-101室`. But 室町 and 三室 begin a name.
 - A number that changes its style, as `1〇1` does, goes to review. But one kanji before an apartment's
   digits ends the building's name, as in `コーポ第三5号室`.

@@ -61,12 +61,19 @@ pub fn claims_number(run: Str, after: Str) -> Bool {
 }
 
 fn starts_with_part_of_building(text: Str) -> Bool {
-  var rest = text
-  is_floor =
-    rest.next_char() is some('階' | 'F' | 'Ｆ' | 'f' | 'ｆ') and not first_is(rest, is_word_letter)
-  is_floor
+  after_floor_marker(text) is not none
     or ["棟", "番館", "番街"].any(word => text.starts_with(word))
     or ["号棟", "号館"].any(word => trim_start(text).starts_with(word))
+}
+
+// Returns what follows the 階 or F that begins the text. The F of FUJIビル is no marker.
+pub fn after_floor_marker(text: Str) -> Str? {
+  var rest = text
+  match try rest.next_char() {
+    '階' => rest
+    'F' | 'Ｆ' | 'f' | 'ｆ' if not first_is(rest, characters.is_latin_letter) => rest
+    else => none
+  }
 }
 
 // Returns whether a number and the 号 after it may be part of a word, as in 1号倉庫 or 246号線ビル.

@@ -142,7 +142,18 @@ fn read_after_block(block: Typed<Number>, text: Str) -> List<Numbers> {
     }
   }
 
-  with_house(block, run, text, after_run, may_be_dwelling)
+  readings = with_house(block, run, text, after_run, may_be_dwelling)
+  if dwelling.after_floor_marker(trim_start(after_run)) != "" { return readings }
+
+  // "5-2 階" may be lot 5's second floor.
+  as_floor = dwelling.read(run + trim_start(after_run)).map(value => Numbers {
+    block,
+    house: none,
+    dwelling: Typed { value, text },
+    is_certain: false,
+  })
+
+  readings.map(it => Numbers { ..it, is_certain: false }) + as_floor
 }
 
 // Reads `run` as the house, which is the part of `text` that comes before `rest`.
