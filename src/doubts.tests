@@ -127,3 +127,22 @@ test "whichever spaces part my floor from its 階 or F, it's never my house or m
     expect rewrite(town, typed) is :review(_)
   }
 }
+
+// ## Two floors or rooms
+
+test "the first of two floors or rooms isn't the lot's branch" {
+  (typed, candidate) = each(
+    ("五日市5番地 1・2階", "大字五日市5番地1 2階"),
+    ("五日市5番地 1.5階", "大字五日市5番地1 5階"),
+    ("五日市5 101・102号室", "大字五日市5番地101 102号室"),
+    ("六地蔵88番地 1・2階", "本町二丁目6番2号 2階"),
+    ("五日市5 3・101", "大字五日市5番地3 101号室"),
+  )
+  expect shown(typed) == "unclear_numbers: {candidate}"
+}
+
+test "a dot may follow a branch that's joined to its lot, or any house" {
+  expect shown(each("五日市5・3・101", "五日市5番地3・101", "五日市5 3-101"))
+    == "ok: 大字五日市5番地3 101号室"
+  expect shown("三番町13 4・101") == "ok: 三番町13番4号 101号室"
+}
