@@ -146,3 +146,28 @@ test "a dot may follow a branch that's joined to its lot, or any house" {
     == "ok: 大字五日市5番地3 101号室"
   expect shown("三番町13 4・101") == "ok: 三番町13番4号 101号室"
 }
+
+test "a number between spaces and a dot is offered as a lot's branch, and accepted only as a house" (
+  seed: u64,
+) {
+  var rng = random.new(seed)
+  town = town_with("FORMER 九鬼 大字五日市\nRENUMBER 六地蔵 88-101 三番町 1-1")
+  for _ in 0..30 {
+    number = in_any_style(edit rng, [1, 2, 101][rng.below(3)])
+    marker = any_of(edit rng, "~ 番 番地 _番地")
+    spaces = any_of(edit rng, "_ __").replace(" ", ["\u{3000}", " "][rng.below(2)])
+    dot = any_of(edit rng, "・ ･ . ． _・ ._ _．_")
+    next = in_any_style(edit rng, [2, 5, 102][rng.below(3)])
+      + any_of(edit rng, "階 F 号室 号室_桜荘 号棟")
+
+    lot = any_of(edit rng, "五日市5 五日市五 九鬼5 六地蔵88 栄町二丁目7 十余三5") + marker
+    as_branch = answer("{lot}-{number}-{next}", town)
+    expect as_branch.status == "ok"
+    expect answer(lot + spaces + number + dot + next, town)
+      == Answer { ..as_branch, status: "unclear_numbers" }
+
+    block = any_of(edit rng, "三番町13 五軒家13 本町1-2 七宿3") + marker
+    expect answer(block + spaces + number + dot + next, town)
+      == answer("{block}-{number}-{next}", town)
+  }
+}
