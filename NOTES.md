@@ -1,9 +1,6 @@
 # Notes
 
 ## Open questions
-- **Should `五日市5 7-ELEVEN` be accepted as `五日市5-7-ELEVEN` is?** The ticket on dots and spaces would
-  make its space a dash, but rule 10 forbids that branch, so it still goes to review. So does
-  `五日市5 3・一番館`, whose dot counts as the dash.
 - **Is the `012` in `五日市5 012` an apartment?** It's under 100, so it's accepted as the branch 12.
 - **Should `本町十 2-3-101` go to review if both 本町十丁目 and 本町十二丁目 are listed?** Its space used to be
   skipped, which gave 十二丁目. By rule 14 it's now accepted as `本町十丁目2番3号 101号室`.
@@ -119,7 +116,10 @@
   丁目's number whose 丁目 is left out, after a block or lot, and after a house or branch.
 - Spaces alone count in the first two places, if a space, a dash, a dot or the address's end follows the
   second number. They don't before a house or branch of 100 or more.
-- The address then gets the answer that it would with dashes, unless that would break rule 1 or 10.
+- The address then gets the answer that it would with dashes, unless that would break rule 1 or 10. So
+  `五日市5 7-ELEVEN` goes to review.
+- Nor is a number accepted as a branch if only spaces part it from the lot, or its 番 or 番地, and a dot
+  joins it to another number. If no `RENUMBER` line has that branch, the reason may be `not_renumbered`.
 - Any numeral after a dot is a number, so `本町1.2.3.2F` is accepted and `五日市5・三井ビル` is `unclear_numbers`.
 - A dot or a space straight after 番, 番地 or 号 isn't between two numbers. The dot in `5番地3・101` is.
 - Where a number may be a lot, a 丁目 or a name's end, a dot that's a dash for one is a dash for all. So

@@ -13,6 +13,9 @@ pub data Mark { from_end: Size, is_dot: Bool }
 // Returns the mark that begins the text, if that follows a 丁目's number whose 丁目 is left out.
 pub fn after_chome(text: Str) -> Mark? { (cut_dot(text) else try cut_spaces(text)).0 }
 
+// Returns whether the text begins with a dot that a number follows.
+pub fn begins_with_dot(text: Str) -> Bool { cut_dot(text) is not none }
+
 // Finds the marks after the block and the house, in what follows a district's name.
 pub fn find(text: Str) -> List<Mark> {
   from_block = if cut_dot(text) is some((_, after)) { after } else { text }

@@ -1,5 +1,6 @@
 // Whole answers for addresses that have dots and spaces between their numbers.
 import random
+import ./characters
 import ./rewrite { rewrite }
 import ./samples { renumbered_table, Style, town_of, write_number }
 import ./town { Town }
@@ -183,18 +184,29 @@ test "whichever names compete for its numbers, an address gets the answer that i
 
     start =
       any_of(edit rng, ["", prefix, "三重郡"]) + "東" + write_number(first, Style.all[rng.below(5)])
-    var typed = copy start, dashed = copy start
+    var typed = copy start, dashed = copy start, joints = List<Text>()
     last_place = if is_chome { 2 } else { 1 }
     for place in 0..=rng.below(last_place + 1) {
       number = [1, 2, 3, 12, 99, 101][rng.below(6)]
       written = write_number(number, Style.all[rng.below(5)])
-      typed += any_joint(edit rng, allows_spaces: place < last_place and number < 100) + written
+      joint = any_joint(edit rng, allows_spaces: place < last_place and number < 100)
+      joints.push(characters.trim(joint))
+      typed += joint + written
       dashed += "-{written}"
     }
 
     end = any_of(edit rng, [
       "", "", " 101", "-5", " 2F", " ｺｰﾎﾟ桜201", " Ver.2.5ビル", "・桜荘", " 先",
     ])
-    expect shown(typed + end, town) == shown(dashed + end, town)
+    reason = if has_doubtful_branch(town, dashed + end, joints) { "unclear_numbers: " } else { "" }
+    expect shown(typed + end, town) == reason + shown(dashed + end, town)
   }
+}
+
+// Returns whether the address has a branch, which was typed between spaces and a dot.
+fn has_doubtful_branch(town: Town, dashed: Str, joints: [Text]) -> Bool {
+  :accepted(reading) = rewrite(town, dashed) else return false
+  origin = reading.meaning.origin
+  from_branch = joints[if origin.district == "東" { 0 } else { 1 }..]
+  origin.numbering is :lots and from_branch is ["", "・" | "･" | "." | "．", ..]
 }

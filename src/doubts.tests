@@ -163,11 +163,13 @@ test "a number between spaces and a dot is offered as a lot's branch, and accept
     lot = any_of(edit rng, "五日市5 五日市五 九鬼5 六地蔵88 栄町二丁目7 十余三5") + marker
     as_branch = answer("{lot}-{number}-{next}", town)
     expect as_branch.status == "ok"
-    expect answer(lot + spaces + number + dot + next, town)
-      == Answer { ..as_branch, status: "unclear_numbers" }
+    found = answer(lot + spaces + number + dot + next, town)
+    expect found.status == "unclear_numbers" and found.forms[..1] == as_branch.forms
+    expect found.forms[1..].all(it => it.ends_with(" 101号室"))
 
     block = any_of(edit rng, "三番町13 五軒家13 本町1-2 七宿3") + marker
-    expect answer(block + spaces + number + dot + next, town)
-      == answer("{block}-{number}-{next}", town)
+    house = in_any_style(edit rng, 1 + rng.below(99))
+    expect answer(block + spaces + house + dot + next, town)
+      == answer("{block}-{house}-{next}", town)
   }
 }

@@ -84,11 +84,10 @@ pub fn may_begin_name(run: Str, after: Str) -> Bool {
 }
 
 // Returns whether the text begins with a dash and a word, as "-B棟" and "-一番館" do. "-101" and
-// "-(二〇一号室)" have a number there. A dwelling begins with a dot only if that counts as a dash.
+// "-(二〇一号室)" have a number there.
 pub fn begins_with_dash_and_word(text: Str) -> Bool {
   var after = trim_start(text)
-  first = after.next_char() else return false
-  if not characters.is_dash(first) and not characters.is_dot(first) { return false }
+  if not characters.is_dash(after.next_char() else return false) { return false }
   (_, body) = unicode.split_prefix_where(after, c => characters.is_gap(c) or c is '(' | '（')
   (run, rest) = numeral.split_first(body)
   if run.is_empty() { return true }

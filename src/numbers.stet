@@ -25,16 +25,17 @@ pub spec fn Numbers.text(self) -> [u8] { @block.text + (@house?.text else "") + 
 
 // A block needs a house, but a lot needs no branch, so its second number is more often in doubt.
 pub fn Numbers.is_certain_in(self, numbering: Numbering) -> Bool {
-  @is_certain and not (numbering is :lots and @house_may_begin_name())
+  @is_certain and not (numbering is :lots and @house_may_begin_dwelling())
 }
 
 // Returns whether only spaces come before the house number, and a dash joins it to a word, as in
-// "5番地 7-ELEVEN".
-fn Numbers.house_may_begin_name(self) -> Bool {
+// "5番地 7-ELEVEN", or a dot to another number, as in "5番地 1・2階".
+fn Numbers.house_may_begin_dwelling(self) -> Bool {
   @house is some(house)
     and first_is(house.text, c => c.is_space())
     and trim_start(house.text).chars.all(numeral.is_numeral)
-    and dwelling.begins_with_dash_and_word(@dwelling.text)
+    and (dwelling.begins_with_dash_and_word(@dwelling.text)
+      or dashes.begins_with_dot(@dwelling.text))
 }
 
 // Returns every reading that the text has with dashes for its marks, or nothing if it's unreadable.
