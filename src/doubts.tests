@@ -173,3 +173,20 @@ test "a number between spaces and a dot is offered as a lot's branch, and accept
       == answer("{block}-{house}-{next}", town)
   }
 }
+
+// ## Spaces after a 丁目's number
+
+test "a space after a 丁目's number doesn't settle the district" {
+  expect shown(each("栄町2 101番地", "栄町二　百一番地"))
+    == "several_districts: 栄町2番地101, 栄町二丁目101番地"
+  expect shown("本町2 3の101", town_with("FORMER 本町 三番町"))
+    == "several_districts: 三番町2番3号 101号室, 本町二丁目3番101号"
+}
+
+test "spaces are read as before if there's no such 丁目, or no house or branch would be accepted" {
+  expect shown("栄町3 101番地") == "ok: 栄町3番地101"
+  expect shown("栄町2 2F") == "ok: 栄町2番地 2F"
+  expect shown("栄町2 501番地") == "ok: 栄町2番地501"
+  expect shown("東2 101番地", town_with("DISTRICT 東 lots 1\nDISTRICT 東二丁目 lots 101"))
+    == "block_not_listed: 東2番地101"
+}
