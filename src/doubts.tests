@@ -52,6 +52,10 @@ fn any_of(edit rng: random.Rng, words: Str) -> Text {
   choices[rng.below(choices.size)].replace("_", " ").replace("~", "")
 }
 
+fn any_spaces(edit rng: random.Rng) -> Text {
+  [" ", "\u{3000}"][rng.below(2)].repeat(1 + rng.below(2))
+}
+
 fn in_any_style(edit rng: random.Rng, number: Int) -> Text {
   write_number(number, Style.all[rng.below(Style.all.size)])
 }
@@ -122,7 +126,7 @@ test "whichever spaces part my floor from its 階 or F, it's never my house or m
   for _ in 0..30 {
     typed = any_of(edit rng, before_houses)
       + in_any_style(edit rng, [1, 2, 3, 12, 32][rng.below(5)])
-      + any_of(edit rng, "_ __").replace(" ", ["\u{3000}", " "][rng.below(2)])
+      + any_spaces(edit rng)
       + any_of(edit rng, "階 階 F f Ｆ ｆ 階_")
     expect rewrite(town, typed) is :review(_)
   }
@@ -155,7 +159,7 @@ test "a number between spaces and a dot is offered as a lot's branch, and accept
   for _ in 0..30 {
     number = in_any_style(edit rng, [1, 2, 101][rng.below(3)])
     marker = any_of(edit rng, "~ 番 番地 _番地")
-    spaces = any_of(edit rng, "_ __").replace(" ", ["\u{3000}", " "][rng.below(2)])
+    spaces = any_spaces(edit rng)
     dot = any_of(edit rng, "・ ･ . ． _・ ._ _．_")
     next = in_any_style(edit rng, [2, 5, 102][rng.below(3)])
       + any_of(edit rng, "階 F 号室 号室_桜荘 号棟")
@@ -189,4 +193,33 @@ test "spaces are read as before if there's no such 丁目, or no house or branch
   expect shown("栄町2 501番地") == "ok: 栄町2番地501"
   expect shown("東2 101番地", town_with("DISTRICT 東 lots 1\nDISTRICT 東二丁目 lots 101"))
     == "block_not_listed: 東2番地101"
+}
+
+// Lists the name as a district, a former name or a RENUMBER line's name.
+fn any_line(edit rng: random.Rng, name: Str) -> Text {
+  any_of(
+    edit rng,
+    "DISTRICT_N_blocks_1-10 DISTRICT_N_lots_1-200 DISTRICT_N_lots_2 FORMER_N_三番町 RENUMBER_N_2-3_三番町_1-1",
+  ).replace(" N ", " {name} ")
+}
+
+test "spaces never get me a house or a branch that I wouldn't get with a dash" (seed: u64) {
+  var rng = random.new(seed)
+  listed =
+    ["東", "東二丁目", "東十丁目", "東十二丁目"].filter(it => it == "東" or rng.below(3) != 0)
+  town = town_with(listed.map(name => any_line(edit rng, name)).join("\n"))
+  for _ in 0..100 {
+    first = [2, 2, 3, 10][rng.below(4)]
+    second = [2, 3, 101][rng.below(3)]
+    start = any_of(edit rng, "東 東_ {prefix}東") + in_any_style(edit rng, first)
+    end = in_any_style(edit rng, second)
+      + any_of(edit rng, "~ 番地 _番地 号 _号 の501 ノ五〇一 _の_501 -501 ・501 _501号室 、 番")
+      + any_of(edit rng, "~ ~ _桜荘 桜荘201")
+    typed = start + any_spaces(edit rng) + end
+    if rewrite(town, typed) is :accepted(reading)
+        and reading.meaning.origin.block == first
+        and reading.meaning.origin.house == second {
+      expect answer(typed, town) == answer("{start}-{end}", town)
+    }
+  }
 }
