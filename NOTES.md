@@ -2,8 +2,6 @@
 
 ## Open questions
 - **Is the `012` in `五日市5 012` an apartment?** It's under 100, so it's accepted as the branch 12.
-- **Should `本町十 2-3-101` go to review if both 本町十丁目 and 本町十二丁目 are listed?** Its space used to be
-  skipped, which gave 十二丁目. By rule 14 it's now accepted as `本町十丁目2番3号 101号室`.
 
 ## Rules that must always hold
 1. A numeral that is part of a listed place name is never converted.
@@ -126,7 +124,8 @@
   `十余三・10` is read as `十余三-10` if 十余 or 十余三丁目 is listed, and not if only 十余三 is. Spaces are
   judged for each, so `本町2 101` is never accepted as a lot and its branch.
 - A 丁目 that's left out isn't matched across a space that counts as a dash. So `十余二 3-1-2` doesn't match
-  十余二三丁目 if 十余二丁目 is listed, or if 十余 is and 十余二 isn't.
+  十余二三丁目 if 十余二丁目 is listed, or if 十余 is and 十余二 isn't. With 本町十丁目 and 本町十二丁目 listed,
+  `本町十 2-3-101` is accepted as `本町十丁目2番3号 101号室`.
 
 ### Renumbering
 - An address matches a `RENUMBER` line if its name, lot and branch are the line's. No branch matches only

@@ -1,6 +1,6 @@
 // Finds the dots and spaces that were typed for dashes, as in 本町1・2・3 and 本町1 2 3. The
 // numbers are read from a copy that has dashes there, so both spellings get the same answer.
-import ./characters { first_is, is_dash, is_dot, skip_separator, trim_start }
+import ./characters { first_is, is_dash, is_dot, last_is, skip_separator, trim_start }
 import ./numeral
 
 // After spaces alone, a number this large may be an apartment.
@@ -61,6 +61,17 @@ fn cut_spaces_before_house(text: Str) -> (Mark, Str)? {
   (mark, after) = try cut_spaces(text)
   house = try numeral.value(numeral.split_first(after).0)
   if house < least_apartment { (mark, after) } else { none }
+}
+
+// Puts a dash for the spaces at this position, if they part two numbers and `after_chome` passes
+// them over, as it does in 栄町2 101番地.
+pub fn write_for_spaces(text: Str, from_end: Int) -> Text? {
+  rest = text.last_bytes(from_end)
+  before = text.trim_suffix(rest)
+  parts_numbers = first_is(rest, c => c.is_space())
+    and last_is(before, numeral.is_numeral)
+    and numeral.starts_with_numeral(trim_start(rest))
+  if parts_numbers and after_chome(rest) is none { "{before}-{trim_start(rest)}" } else { none }
 }
 
 // Puts a dash in the place of each mark.

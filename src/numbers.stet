@@ -20,6 +20,14 @@ pub data Numbers {
   is_certain: Bool,
 }
 
+// Where a part was typed. Both positions are in bytes from the address's end.
+pub data Span { start: Int, end: Int }
+
+pub fn Numbers.house_span(self) -> Span? {
+  house = try @house
+  Span { start: house.text.size + @dwelling.text.size, end: @dwelling.text.size }
+}
+
 // All that was read.
 pub spec fn Numbers.text(self) -> [u8] { @block.text + (@house?.text else "") + @dwelling.text }
 

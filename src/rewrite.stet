@@ -3,10 +3,11 @@ import ./address { Address, Site }
 import ./blocks { Number }
 import ./changes
 import ./characters { join_voicing, trim }
+import ./dashes
 import ./meanings {
   has_one_line, is_old_lot_in, is_unaffected, leads_to_old_lot, Meaning, renumbers,
 }
-import ./numbers { Numbers }
+import ./numbers { Numbers, Span }
 import ./places { Match }
 import ./town { Area, Town }
 import ./verdict { Reading, Review, Verdict }
@@ -126,7 +127,25 @@ pub fn rewrite(town: Town, line: Str) -> Verdict {
   }
 
   typed = trim(line)
-  judge(town, line, typed, places.find(town, typed))
+  outcome = judge(town, line, typed, places.find(town, typed))
+  if outcome is :accepted(chosen) {
+    if chosen.address.standard == typed { return outcome }
+    if review_with_dash(town, typed, chosen.house_span) is some(review) { return :review(review) }
+  }
+
+  outcome
+}
+
+// Judges an address that's been spelled another way, to see what else it may mean.
+fn judge_respelled(town: Town, text: Str) -> Verdict {
+  judge(town, text, text, places.find(town, text))
+}
+
+// The 2 of 栄町2 101番地 may be a 丁目's number, just as it may with a dash for the space. A dash
+// only adds that reading, so it can't get the address accepted as another.
+fn review_with_dash(town: Town, typed: Str, house: Span?) -> Review? {
+  dashed = try dashes.write_for_spaces(typed, (try house).start)
+  if judge_respelled(town, dashed) is :review(review) { review } else { none }
 }
 
 spec fn follows_from(town: Town, it: Reading, name: Str, found: Numbers) -> Bool {
@@ -436,5 +455,6 @@ fn reading_in(town: Town, line: Str, place: Match, meaning: Meaning, found: Numb
     fit: place.fit,
     meaning,
     is_certain: found.is_certain_in(meaning.origin.numbering),
+    house_span: found.house_span(),
   }
 }

@@ -3,6 +3,7 @@ import ./address { Address }
 import ./changes { Change }
 import ./characters { join_voicing }
 import ./meanings { Meaning }
+import ./numbers { Span }
 import ./places { Fit }
 
 pub data Reading {
@@ -11,6 +12,7 @@ pub data Reading {
   fit: Fit,
   meaning: Meaning,
   is_certain: Bool,  // of which numerals are numbers
+  house_span: Span?,
 }
 
 pub type Reason =
