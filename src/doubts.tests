@@ -223,3 +223,34 @@ test "spaces never get me a house or a branch that I wouldn't get with a dash" (
     }
   }
 }
+
+// ## Names that begin with 室
+
+test "a name's 室 isn't taken to make the house or the branch an apartment" {
+  (typed, as_apartment, as_house) = each(
+    ("五日市1234番5号室町ビル", "大字五日市1234番地 町ビル 5号室", "大字五日市1234番地5 室町ビル"),
+    ("五日市5番4号室田様方", "大字五日市5番地 田様方 4号室", "大字五日市5番地4 室田様方"),
+    ("六地蔵88番2号室町ビル", "本町一丁目5番1号 町ビル 2号室", "本町二丁目7番3号 室町ビル"),
+    ("本町一丁目2番3号室町ビル", "本町一丁目2番 町ビル 3号室", "本町一丁目2番3号 室町ビル"),
+    (
+      "五日市5-101号室山田様方",
+      "大字五日市5番地 山田様方 101号室",
+      "大字五日市5番地101 室山田様方",
+    ),
+  )
+  expect shown(typed) == "unclear_numbers: {as_apartment}, {as_house}"
+  expect shown("五日市5番4号室町ビル101号室")
+    == "unclear_numbers: 大字五日市5番地4 室町ビル 101号室"
+}
+
+test "号室 marks an apartment if no kanji follows it, or its number is no house or branch" {
+  (typed, standard) = each(
+    ("五日市5番4号室 山田様方", "大字五日市5番地 山田様方 4号室"),
+    ("五日市5番4号室さくら荘", "大字五日市5番地 さくら荘 4号室"),
+    ("本町1-2-3 桜荘101号室山田様方", "本町一丁目2番3号 桜荘 山田様方 101号室"),
+    ("本町1-2-3 室町荘3号室山田様方", "本町一丁目2番3号 室町荘 山田様方 3号室"),
+    ("五日市5番地 101号室山田様方", "大字五日市5番地 山田様方 101号室"),
+    ("六地蔵88-101号室山田様方", "本町一丁目5番1号 山田様方 101号室"),
+  )
+  expect shown(typed) == "ok: {standard}"
+}
