@@ -254,3 +254,19 @@ test "号室 marks an apartment if no kanji follows it, or its number is no hous
   )
   expect shown(typed) == "ok: {standard}"
 }
+
+test "leaving out the space after my house's 号 never loses me my address" (seed: u64) {
+  var rng = random.new(seed)
+  town = town_with()
+  for _ in 0..30 {
+    start = any_of(edit rng, "{before_houses} {prefix}三番町2番 五日市5番 六地蔵88番")
+      + in_any_style(edit rng, [1, 2, 3, 12, 101][rng.below(5)])
+      + any_of(edit rng, "号 号 _号")
+    name = any_of(
+      edit rng,
+      "室町ビル 室田様方 室𠮷荘 室\u{e000}荘 室三郎方 室々荘 室\u{fa19}荘 町ビル 三室荘 コーポ室町",
+    ) + any_of(edit rng, "~ ~ 201 _201号室 _2F")
+    spaced = answer("{start} {name}", town)
+    if spaced.status == "ok" { expect answer(start + name, town).forms.has(spaced.forms[0]) }
+  }
+}
