@@ -63,6 +63,8 @@ pub fn is_particle(c: Char) -> Bool { c is 'の' | 'ノ' | 'ﾉ' | '之' }
 // A town gives its own kanji (外字) codes for private use.
 pub fn is_private_kanji(c: Char) -> Bool { unicode.category(c) is :private_use }
 
+pub fn is_any_kanji(c: Char) -> Bool { unicode.script(c) is :han or is_private_kanji(c) }
+
 pub fn is_latin_letter(c: Char) -> Bool { unicode.is_letter(c) and unicode.script(c) is :latin }
 
 pub fn is_word_letter(c: Char) -> Bool {

@@ -9,6 +9,7 @@ import ./meanings {
 }
 import ./numbers { Numbers, Span }
 import ./places { Match }
+import ./room
 import ./town { Area, Town }
 import ./verdict { Reading, Review, Verdict }
 
@@ -127,10 +128,16 @@ pub fn rewrite(town: Town, line: Str) -> Verdict {
   }
 
   typed = trim(line)
-  outcome = judge(town, line, typed, places.find(town, typed))
+  matches = places.find(town, typed)
+  outcome = judge(town, line, typed, matches)
   if outcome is :accepted(chosen) {
     if chosen.address.standard == typed { return outcome }
     if review_with_dash(town, typed, chosen.house_span) is some(review) { return :review(review) }
+  }
+
+  if house_before_room(town, typed) is some(rival) {
+    readings = all_readings(town, line, matches)
+    return :review(verdict.review_beside(town.full_name(), readings, rival))
   }
 
   outcome
@@ -146,6 +153,14 @@ fn judge_respelled(town: Town, text: Str) -> Verdict {
 fn review_with_dash(town: Town, typed: Str, house: Span?) -> Review? {
   dashed = try dashes.write_for_spaces(typed, (try house).start)
   if judge_respelled(town, dashed) is :review(review) { review } else { none }
+}
+
+// Returns what 1234番5号室町ビル is accepted as with a space after its 号, if the 5 is then its
+// house.
+fn house_before_room(town: Town, typed: Str) -> Reading? {
+  (start, name) = try room.cut_before_name(typed)
+  :accepted(reading) = judge_respelled(town, "{start} {name}") else return none
+  if reading.house_span?.end == " {name}".size { reading } else { none }
 }
 
 spec fn follows_from(town: Town, it: Reading, name: Str, found: Numbers) -> Bool {

@@ -14,6 +14,17 @@ pub fn cut(text: Str) -> (Str, Str)? {
   }
 }
 
+// If a kanji follows that 号室, the 室 may begin a name, as in 5号室町ビル. This cuts the text
+// before it.
+pub fn cut_before_name(text: Str) -> (Str, Text)? {
+  (home, words) = try cut(text)
+  if characters.first_is(words, characters.is_any_kanji) {
+    (home.trim_suffix("室"), "室{words}")
+  } else {
+    none
+  }
+}
+
 // Cuts the text after its apartment, without the round brackets that are around just the apartment,
 // or around it and all that comes before it.
 pub fn split(typed: Str) -> (Text, Text)? {

@@ -140,6 +140,12 @@ pub fn review_of(town: Str, readings: [Reading]) -> Review? {
   Review { reason, candidates: candidates(town, plausible) }
 }
 
+// Offers a reading of another spelling beside the address's own.
+pub fn review_beside(town: Str, readings: [Reading], rival: Reading) -> Review {
+  plausible = readings.filter(it => it.is_plausible())
+  Review { reason: :unclear_numbers, candidates: candidates(town, plausible + [rival]) }
+}
+
 // Whether a RENUMBER line was called for, and no reading that the table lists has one.
 fn matches_no_line(readings: [Reading]) -> Bool {
   readings.any(it => it.meaning.fate is :unmatched(_))
