@@ -270,3 +270,32 @@ test "leaving out the space after my house's 号 never loses me my address" (see
     if spaced.status == "ok" { expect answer(start + name, town).forms.has(spaced.forms[0]) }
   }
 }
+
+// ## Buildings that are named after a listed place
+
+test "an apartment doesn't take a numeral from a listed name in its building's" {
+  (typed, candidates) = each(
+    ("十余三5 コーポ十余三一号室", "十余三5番地 コーポ十余 31号室, 十余三5番地 コーポ十余三 1号室"),
+    (
+      "五日市5 コーポ十余三十二号室",
+      "大字五日市5番地 コーポ十余 32号室, 大字五日市5番地 コーポ十余三 12号室",
+    ),
+    ("十余三5 コーポ十余三号室", "十余三5番地 コーポ十余 3号室"),
+    ("十余三5 コーポ十余三二十一号室", "十余三5番地 コーポ十余三 21号室"),
+  )
+  expect shown(typed) == "unclear_numbers: {candidates}"
+}
+
+test "an apartment is accepted if it leaves each listed name whole" {
+  (typed, standard) = each(
+    ("十余三5 コーポ十余三1号室", "十余三5番地 コーポ十余三 1号室"),
+    ("十余三5 コーポ十余三 一号室", "十余三5番地 コーポ十余三 1号室"),
+    ("十余三5-3号 コーポ十余三", "十余三5番地3 コーポ十余三"),
+    ("十余三5 三号室 コーポ十余三", "十余三5番地 コーポ十余三 3号室"),
+    ("十余三5 ハイツ丸八二号室", "十余三5番地 ハイツ丸 82号室"),
+    ("十余三5 コーポ十余 三一号室", "十余三5番地 コーポ十余 31号室"),
+    ("十余三5 コーポ十余3号室", "十余三5番地 コーポ十余 3号室"),
+    ("{prefix}十余三5番地 コーポ十余 31号室", "十余三5番地 コーポ十余 31号室"),
+  )
+  expect shown(typed) == "ok: {standard}"
+}
