@@ -299,3 +299,40 @@ test "an apartment is accepted if it leaves each listed name whole" {
   )
   expect shown(typed) == "ok: {standard}"
 }
+
+test "wherever a listed name stands in my building's, it's accepted only with all its numerals" (
+  seed: u64,
+) {
+  var rng = random.new(seed)
+  name = any_of(
+    edit rng,
+    "十余三 四十万 丸八 一二三 八千 九十九 北二十四条西三 東一二三四 三室 東1号 緑ガ丘二 一号室町 二〇一",
+  )
+  town = town_with(any_line(edit rng, any_of(edit rng, "~ 大字") + name))
+  for _ in 0..30 {
+    place =
+      any_of(edit rng, "五日市5_ 五日市5番地 五日市5-4_ 本町1-2-3_ 本町1-2-3- 六地蔵88_ 七宿9-1_")
+    building = any_of(edit rng, "コーポ 桜荘_ メゾン・ 第2コーポ 二 ~") + name
+    marker = any_of(edit rng, "号室 号室 _号室 号室_山田様方 号 室 ~")
+    door = in_any_style(edit rng, [1, 2, 12, 21, 101][rng.below(5)]).repeat(rng.below(2))
+    typed = place + building + door + marker
+    found = answer(typed, town)
+    if found.status == "ok" { expect found.forms[0].contains(building) }
+    expect answer(typed.replace("ガ", "カ゛"), town) == found
+  }
+}
+
+test "the numerals after a listed name are offered as the apartment" (seed: u64) {
+  var rng = random.new(seed)
+  name = any_of(edit rng, "十余三 四十万 丸八 一二三 八千 北二十四条西三 東一二三四 緑ガ丘二")
+  town = town_with(any_line(edit rng, name))
+  for _ in 0..30 {
+    number = 1 + rng.below(10.pow(1 + rng.below(4)))
+    door = write_number(number, [Style.positional, :counted, :formal][rng.below(3)])
+    home = "コーポ{name}{door}" + any_of(edit rng, "号室 _号室 号 室 ~")
+    found = answer("五日市5 {home}", town)
+    expect found.status == "unclear_numbers"
+    expect found.forms.has("大字五日市5番地 コーポ{name} {number}号室")
+    expect answer("七宿9-1 {home}", town).forms.has("本町二丁目9番1号 コーポ{name} {number}号室")
+  }
+}
