@@ -4,7 +4,7 @@
 - **Is the `012` in `五日市5 012` an apartment?** It's under 100, so it's accepted as the branch 12.
 
 ## Rules that must always hold
-1. A numeral that is part of a listed place name is never converted.
+1. A numeral that is part of a listed place name is never converted, in my building's name too.
 2. A former name that now covers several districts goes to review, unless the block number settles it,
    or a `RENUMBER` line for the lot and branch does.
 3. An address already in standard form comes back exactly the same.
@@ -89,7 +89,7 @@
   becomes `2番3号 ビル 109号室`.
 - Digits joined to 番地 are the branch even if they run into a name, so `5番地21世紀ビル` has the branch 21.
 - A kanji number of up to three digits before 号室 is all the apartment's, so `ハイツ丸八二号室` becomes
-  `ハイツ丸 82号室`.
+  `ハイツ丸 82号室`, unless 丸八 is listed.
 - Rule 3 doesn't cover a building named like the leftovers of an address. `一番地ハイツ`, `一二三 ハイツ`
   and `八千` before an apartment go to review, even in a standard layout.
 - A short number after 第, or a single kanji numeral, that's joined to the end of a building's name

@@ -286,6 +286,15 @@ test "an apartment doesn't take a numeral from a listed name in its building's" 
   expect shown(typed) == "unclear_numbers: {candidates}"
 }
 
+test "a listed name is offered whole, though its numerals begin no number or end in 室" {
+  town = town_with("DISTRICT 東一二三四 lots 1\nFORMER 三室 栄町")
+  expect shown("栄町5 コーポ東一二三四八百二十五", town)
+    == "unclear_numbers: 栄町5番地 コーポ東一二三四八百二十五, 栄町5番地 コーポ東一二三四 825号室"
+  expect shown("栄町5 コーポ三室", town)
+    == "unclear_numbers: 栄町5番地 コーポ 3号室, 栄町5番地 コーポ三室"
+  expect shown("{prefix}栄町5番地 コーポ三室", town) == "ok: 栄町5番地 コーポ三室"
+}
+
 test "an apartment is accepted if it leaves each listed name whole" {
   (typed, standard) = each(
     ("十余三5 コーポ十余三1号室", "十余三5番地 コーポ十余三 1号室"),
@@ -306,7 +315,7 @@ test "wherever a listed name stands in my building's, it's accepted only with al
   var rng = random.new(seed)
   name = any_of(
     edit rng,
-    "十余三 四十万 丸八 一二三 八千 九十九 北二十四条西三 東一二三四 三室 東1号 緑ガ丘二 一号室町 二〇一",
+    "十余二 四十万 丸八 一二三 八千 九十九 北二十四条西三 東一二三四 三室 東1号 緑ガ丘二 一号室町 二〇一",
   )
   town = town_with(any_line(edit rng, any_of(edit rng, "~ 大字") + name))
   for _ in 0..30 {
@@ -317,14 +326,17 @@ test "wherever a listed name stands in my building's, it's accepted only with al
     door = in_any_style(edit rng, [1, 2, 12, 21, 101][rng.below(5)]).repeat(rng.below(2))
     typed = place + building + door + marker
     found = answer(typed, town)
-    if found.status == "ok" { expect found.forms[0].contains(building) }
+
+    // 5番地八千一 has no building. Its numerals are the branch, whatever they spell.
+    is_branch = not place.contains("-") and building.chars.all(is_numeral)
+    if found.status == "ok" and not is_branch { expect found.forms[0].contains(building) }
     expect answer(typed.replace("ガ", "カ゛"), town) == found
   }
 }
 
 test "the numerals after a listed name are offered as the apartment" (seed: u64) {
   var rng = random.new(seed)
-  name = any_of(edit rng, "十余三 四十万 丸八 一二三 八千 北二十四条西三 東一二三四 緑ガ丘二")
+  name = any_of(edit rng, "十余二 四十万 丸八 一二三 八千 北二十四条西三 東一二三四 緑ガ丘二")
   town = town_with(any_line(edit rng, name))
   for _ in 0..30 {
     number = 1 + rng.below(10.pow(1 + rng.below(4)))

@@ -4,8 +4,10 @@ import unicode
 import ./characters {
   after_link, first_is, is_word_letter, last_is, trim_end, trim_gap_end, trim_gap_start, trim_start,
 }
+import ./namesakes
 import ./numeral
 import ./room
+import ./town { Town }
 
 pub const max_building_chars = 200
 
@@ -21,21 +23,26 @@ pub type Building = Text where room.cut(it) is none
 pub data Dwelling { building: Building? = none, apartment: Text? = none, is_certain: Bool = true }
 
 // Returns every reading of the text, or nothing if it's unreadable.
-pub fn read(text: Str) -> List<Dwelling> {
-  (home, words) = room.split(text) else return read_home(text)
-  read_home(home).flat_map(reading => with_words(reading, words))
+pub fn read(town: Town, text: Str) -> List<Dwelling> {
+  (home, words) = room.split(text) else return read_home(town, text, "")
+  read_home(town, home, words).flat_map(reading => with_words(reading, words))
 }
 
-// Reads a text in which nothing follows a number's 号室.
-fn read_home(text: Str) -> List<Dwelling> {
+// Reads a text in which nothing follows a number's 号室. The words are what did follow it.
+fn read_home(town: Town, text: Str, words: Str) -> List<Dwelling> {
   if text.is_empty() { return [Dwelling {}] }
   body = characters.skip_separator(text)
   (run, rest) = numeral.split_first(body)
-  if run.is_empty() or starts_with_part_of_building(rest) { return read_name_first(body) }
+  if run.is_empty() or starts_with_part_of_building(rest) {
+    return read_keeping_names(town, body, words)
+  }
 
   if after_apartment_marker(run, rest) is some(name) {
-    readings = read_apartment_first(run, name, true)
-    if may_begin_name(run, rest) { return in_doubt(readings + read_name_first(body)) }
+    readings = read_apartment_first(run, name, not is_listed(town, run, rest + words))
+    if may_begin_name(run, rest) {
+      return in_doubt(readings + read_keeping_names(town, body, words))
+    }
+
     return readings
   }
 
@@ -43,16 +50,17 @@ fn read_home(text: Str) -> List<Dwelling> {
   // apartment.
   if after_link(rest) is not none and not looks_like_apartment(run) { return [] }
   if rest.is_empty() or first_is(rest, characters.is_gap) {
-    may_be_word = not rest.is_empty() and after_link(text) is none and could_spell_word(run)
+    may_be_word = (not rest.is_empty() and after_link(text) is none and could_spell_word(run))
+      or is_listed(town, run, rest)
     return read_apartment_first(run, rest, looks_like_apartment(run) and not may_be_word)
   }
 
   // "-101コーポ桜" has the same shape as "-21世紀ビル".
   if after_link(text) is not none {
-    return in_doubt(read_apartment_first(run, rest, false) + read_name_first(body))
+    return in_doubt(read_apartment_first(run, rest, false) + read_keeping_names(town, body, words))
   }
 
-  read_name_first(body)
+  read_keeping_names(town, body, words)
 }
 
 // Returns whether the text after a number shows that it's no block's or house's, as 階 does.
@@ -143,13 +151,46 @@ fn with_name(home: Dwelling, name: Str) -> List<Dwelling> {
     .map(reading => Dwelling { ..home, building: reading.building })
 }
 
+// Returns whether a listed name begins among these numerals.
+fn is_listed(town: Town, run: Str, after: Str) -> Bool {
+  not namesakes.overlaps(town, "", run, after).is_empty()
+}
+
+// Like `read_name_first`, but an apartment that takes a listed name's numeral is in doubt, and the
+// readings that leave that name whole are added.
+fn read_keeping_names(town: Town, text: Str, words: Str) -> List<Dwelling> {
+  var readings = read_name_first(text)
+  if readings is [only] and only.apartment is none and only.is_certain { return readings }
+  (name, run, marker) = split_last_number(text)
+  if run.is_empty() { return readings }
+  overlaps = namesakes.overlaps(town, name, run, marker + words)
+  if overlaps.is_empty() { return readings }
+
+  for kept in overlaps {
+    if run.strip_prefix(kept) is some(number) {
+      readings.append(name_and_apartment(name + kept, number))
+    }
+
+    if name + kept == text { readings.append(name_alone(text)) }
+  }
+
+  in_doubt(readings)
+}
+
+// Cuts "コーポ桜101号室" on each side of its 101. The last two parts may be empty.
+fn split_last_number(text: Str) -> (Str, Str, Str) {
+  unmarked = text.strip_suffix("号室") else text.strip_suffix("号") else text.strip_suffix("室")
+  to_number = trim_end(unmarked else text)
+  (name, run) = numeral.split_last(to_number)
+  (name, run, trim_end(text.trim_prefix(to_number)))
+}
+
 // Reads "コーポ桜", or "コーポ桜101号室".
 fn read_name_first(text: Str) -> List<Dwelling> {
-  unmarked = text.strip_suffix("号室") else text.strip_suffix("号") else text.strip_suffix("室")
-  (name, run) = numeral.split_last(trim_end(unmarked else text))
+  (name, run, marker) = split_last_number(text)
   if run.is_empty() { return name_alone(text) }
 
-  match role_of(run, name, is_marked: unmarked is not none) {
+  match role_of(run, name, is_marked: not marker.is_empty()) {
     :part_of_name => name_alone(text)
     :apartment => name_and_apartment(name, run)
     :unclear => {
@@ -162,7 +203,7 @@ fn read_name_first(text: Str) -> List<Dwelling> {
         }
       }
 
-      if unmarked is none { readings.append(name_alone(text)) }
+      if marker.is_empty() { readings.append(name_alone(text)) }
       in_doubt(readings)
     }
   }

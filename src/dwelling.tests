@@ -1,6 +1,6 @@
 // Shows each reading as "building/apartment", with a "?" if it's uncertain.
 fn shown(text: Str) -> Text {
-  read(text)
+  read(Town(), text)
     .map(it => "{it.building else ""}/{it.apartment else ""}{if it.is_certain { "" } else { "?" }}")
     .join(", ")
 }
@@ -96,8 +96,8 @@ test "leftovers aren't a building" {
 }
 
 test "a building's name may have 200 characters" {
-  expect read("桜".repeat(200)).size == 1
-  expect read("桜".repeat(201)).is_empty()
-  expect read("{"桜".repeat(195)}101号室山田様方").size == 1
-  expect read("{"桜".repeat(196)}101号室山田様方").is_empty()
+  expect read(Town(), "桜".repeat(200)).size == 1
+  expect read(Town(), "桜".repeat(201)).is_empty()
+  expect read(Town(), "{"桜".repeat(195)}101号室山田様方").size == 1
+  expect read(Town(), "{"桜".repeat(196)}101号室山田様方").is_empty()
 }

@@ -8,6 +8,7 @@ import ./dwelling { Dwelling }
 import ./listing { Numbering }
 import ./lot_words
 import ./numeral
+import ./town { Town }
 
 // A value, and the stretch of the address that it was read from.
 pub data Typed<T> { value: T, text: Text }
@@ -47,11 +48,11 @@ fn Numbers.house_may_begin_dwelling(self) -> Bool {
 }
 
 // Returns every reading that the text has with dashes for its marks, or nothing if it's unreadable.
-pub fn read(text: Str, marks: [Mark]) -> List<Numbers> {
+pub fn read(town: Town, text: Str, marks: [Mark]) -> List<Numbers> {
   claim every it in result { it.text() == text }
 
-  if marks.is_empty() { return read_dashed(text) }
-  read_dashed(dashes.write(text, marks)).map(it => it.quoting(text))
+  if marks.is_empty() { return read_dashed(town, text) }
+  read_dashed(town, dashes.write(text, marks)).map(it => it.quoting(text))
 }
 
 // Gives each part the stretch of `typed` that's in its place, character for character.
@@ -69,10 +70,10 @@ fn Numbers.quoting(self, typed: Str) -> Numbers {
   }
 }
 
-fn read_dashed(text: Str) -> List<Numbers> {
+fn read_dashed(town: Town, text: Str) -> List<Numbers> {
   claim every it in result { it.text() == text }
 
-  readings = read_from_block(text)
+  readings = read_from_block(town, text)
   if not readings.any(describes_lot) { return readings }
 
   // Another cut of the numerals would only hide the word, by reading 十五先 as 五先 on lot 10. A
@@ -94,7 +95,7 @@ fn describes_lot(found: Numbers) -> Bool {
     or lot_words.begins("{building} {home.apartment else ""}")
 }
 
-fn read_from_block(text: Str) -> List<Numbers> {
+fn read_from_block(town: Town, text: Str) -> List<Numbers> {
   claim every it in result { it.text() == text }
 
   (run, after_run) = numeral.split_first(skip_separator(text))
@@ -102,33 +103,35 @@ fn read_from_block(text: Str) -> List<Numbers> {
   if mixes_styles(after_run) or numeral.starts_with_arabic(after_run) { return [] }
 
   if after_marker(after_run, ["番地", "番"]) is some(rest) {
-    return read_after_block(typed_number(run, text, rest) else return [], rest)
+    return read_after_block(town, typed_number(run, text, rest) else return [], rest)
   }
 
   if numeral.starts_with_arabic(run) or stands_apart(after_run) {
-    return read_after_block(typed_number(run, text, after_run) else return [], after_run)
+    return read_after_block(town, typed_number(run, text, after_run) else return [], after_run)
   }
 
   cuts_before_name(run, text, after_run)
-    .flat_map(block => finish(block, none, text.trim_prefix(block.text), is_certain: false))
+    .flat_map(block => finish(town, block, none, text.trim_prefix(block.text), is_certain: false))
 }
 
-fn read_after_block(block: Typed<Number>, text: Str) -> List<Numbers> {
+fn read_after_block(town: Town, block: Typed<Number>, text: Str) -> List<Numbers> {
   claim every it in result { it.text() == block.text + text }
 
   (run, after_run) = numeral.split_first(skip_separator(text))
-  if run.is_empty() or dwelling.claims_number(run, after_run) { return without_house(block, text) }
+  if run.is_empty() or dwelling.claims_number(run, after_run) {
+    return without_house(town, block, text)
+  }
 
   is_joined = numeral.starts_with_numeral(text)
   is_after_space = not is_joined and after_link(text) is none
 
   // This is no house number, but after a space it may begin a name, as in "5番地 21二号棟".
   if mixes_styles(after_run) {
-    return if is_after_space { without_house(block, text) } else { [] }
+    return if is_after_space { without_house(town, block, text) } else { [] }
   }
 
   has_block_marker = block.text.contains("番")
-  if is_joined and not has_block_marker { return without_house(block, text) }
+  if is_joined and not has_block_marker { return without_house(town, block, text) }
 
   // The last number of "5番地 101" may be a branch, or begin the dwelling.
   may_be_dwelling = is_after_space and not block.text.ends_with("番")
@@ -137,25 +140,26 @@ fn read_after_block(block: Typed<Number>, text: Str) -> List<Numbers> {
   markers: List<Str> = if has_block_marker { ["号"] } else { ["号", "番地"] }
   if after_marker(after_run, markers) is some(rest) {
     suits_dwelling = dwelling.looks_like_apartment(run) or dwelling.may_begin_name(run, after_run)
-    return with_house(block, run, text, rest, may_be_dwelling and suits_dwelling)
+    return with_house(town, block, run, text, rest, may_be_dwelling and suits_dwelling)
   }
 
   if not stands_apart(after_run) {
     // The 三 in "5番地 三井ビル" or "5番地三井ビル" begins a name. In "五番地三井ビル" it only may.
     changes_style = block.text.chars.any(numeral.is_arabic) and not numeral.starts_with_arabic(run)
-    if is_after_space or (is_joined and changes_style) { return without_house(block, text) }
+    if is_after_space or (is_joined and changes_style) { return without_house(town, block, text) }
     if not numeral.starts_with_arabic(run) {
-      cut_readings = cuts_before_name(run, text, after_run)
-        .flat_map(house => finish(block, house, text.trim_prefix(house.text), is_certain: false))
-      return cut_readings + finish(block, none, text, is_certain: false)
+      cut_readings = cuts_before_name(run, text, after_run).flat_map(
+        house => finish(town, block, house, text.trim_prefix(house.text), is_certain: false)
+      )
+      return cut_readings + finish(town, block, none, text, is_certain: false)
     }
   }
 
-  readings = with_house(block, run, text, after_run, may_be_dwelling)
+  readings = with_house(town, block, run, text, after_run, may_be_dwelling)
   if dwelling.after_floor_marker(trim_start(after_run)) != "" { return readings }
 
   // "5-2 階" may be lot 5's second floor.
-  as_floor = dwelling.read(run + trim_start(after_run)).map(value => Numbers {
+  as_floor = dwelling.read(town, run + trim_start(after_run)).map(value => Numbers {
     block,
     house: none,
     dwelling: Typed { value, text },
@@ -167,6 +171,7 @@ fn read_after_block(block: Typed<Number>, text: Str) -> List<Numbers> {
 
 // Reads `run` as the house, which is the part of `text` that comes before `rest`.
 fn with_house(
+  town: Town,
   block: Typed<Number>,
   run: Str,
   text: Str,
@@ -177,14 +182,14 @@ fn with_house(
     every it in result { it.text() == block.text + text }
   }
 
-  others = if may_be_dwelling { finish(block, none, text, is_certain: false) } else { [] }
+  others = if may_be_dwelling { finish(town, block, none, text, is_certain: false) } else { [] }
   house = typed_number(run, text, rest) else return others
-  finish(block, house, rest, is_certain: others.is_empty()) + others
+  finish(town, block, house, rest, is_certain: others.is_empty()) + others
 }
 
 // A lone number that runs into a word may be part of a place that isn't listed, as in 3本松 or
 // 三番町.
-fn without_house(block: Typed<Number>, rest: Str) -> List<Numbers> {
+fn without_house(town: Town, block: Typed<Number>, rest: Str) -> List<Numbers> {
   claim every it in result { it.text() == block.text + rest }
 
   is_certain = if after_link(rest) is not none or numeral.starts_with_arabic(rest) {
@@ -196,7 +201,7 @@ fn without_house(block: Typed<Number>, rest: Str) -> List<Numbers> {
       or not first_is(characters.join_voicing(rest), may_continue_place_name)
   }
 
-  finish(block, none, rest, is_certain)
+  finish(town, block, none, rest, is_certain)
 }
 
 fn may_continue_place_name(c: Char) -> Bool {
@@ -206,6 +211,7 @@ fn may_continue_place_name(c: Char) -> Bool {
 }
 
 fn finish(
+  town: Town,
   block: Typed<Number>,
   house: Typed<Number>?,
   rest: Str,
@@ -213,7 +219,7 @@ fn finish(
 ) -> List<Numbers> {
   claim every it in result { it.text() == block.text + (house?.text else "") + rest }
 
-  dwelling.read(rest).map(value => Numbers {
+  dwelling.read(town, rest).map(value => Numbers {
     block,
     house,
     dwelling: Typed { value, text: rest },

@@ -1,5 +1,5 @@
 // Shows each reading as "block/house/building/apartment", with a "?" if it's uncertain.
-fn shown(text: Str) -> Text { read(text, dashes.find(text)).map(show).join(", ") }
+fn shown(text: Str) -> Text { read(Town(), text, dashes.find(text)).map(show).join(", ") }
 
 fn show(found: Numbers) -> Text {
   house = found.house.map(it => "{it.value}") else ""
@@ -47,7 +47,7 @@ test "where a number's end can't be seen, every reading is uncertain" {
 test "an unlisted place name isn't taken for a block" {
   name =
     each("三本松120", "3本松120", "三番町120", "一ノ瀬120", "3ツ木120", "2丁目3番4号", "1万2000")
-  expect not read(name, dashes.find(name)).any(found => found.is_certain)
+  expect not read(Town(), name, dashes.find(name)).any(found => found.is_certain)
 }
 
 test "malformed numbers are unreadable" {

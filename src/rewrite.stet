@@ -24,7 +24,7 @@ pub fn rewrite(town: Town, line: Str) -> Verdict {
     any place in places.find(town, trim(line)) {
       (chosen.address.standard == trim(line)
           or not place.cuts_into_any(places.find(town, trim(line))))
-        and any found in numbers.read(place.rest, place.marks) {
+        and any found in numbers.read(town, place.rest, place.marks) {
           follows_from(town, chosen, place.name, found)
         }
     }
@@ -50,7 +50,7 @@ pub fn rewrite(town: Town, line: Str) -> Verdict {
       and chosen.address.standard != trim(line)
       and chosen.address.standard != join_voicing(trim(line)) {
     every place in places.find(town, trim(line)) {
-      every found in numbers.read(place.rest, place.marks) {
+      every found in numbers.read(town, place.rest, place.marks) {
         every site in town.renumbering.lines(place.name, found.block.value, found.house?.value) {
           if place.fit is not :inside_longer_name { chosen.address.is_at(site) }
         }
@@ -65,7 +65,7 @@ pub fn rewrite(town: Town, line: Str) -> Verdict {
       and chosen.address.standard != trim(line)
       and chosen.address.standard != join_voicing(trim(line)) {
     every place in places.find(town, trim(line)) {
-      every found in numbers.read(place.rest, place.marks) {
+      every found in numbers.read(town, place.rest, place.marks) {
         if place.fit is not :inside_longer_name {
           obeys_block_lines(town, place.name, found, chosen.address)
         }
@@ -79,7 +79,7 @@ pub fn rewrite(town: Town, line: Str) -> Verdict {
       and result is :accepted(chosen)
       and chosen.address.standard != trim(line) {
     every place in places.find(town, trim(line)) {
-      every found in numbers.read(place.rest, place.marks) {
+      every found in numbers.read(town, place.rest, place.marks) {
         every district: Text {
           if place.fit is not :inside_longer_name
               and may_stay_in(town, place.name, found, district) {
@@ -95,7 +95,7 @@ pub fn rewrite(town: Town, line: Str) -> Verdict {
   claim if town.is_consistent()
       and places.find(town, trim(line)) is [place]
       and place.fit is :whole
-      and numbers.read(place.rest, place.marks) is [found]
+      and numbers.read(town, place.rest, place.marks) is [found]
       and found.house is not none {
     every district: Text {
       if is_settled(town, place.name, found, district)
@@ -111,7 +111,7 @@ pub fn rewrite(town: Town, line: Str) -> Verdict {
   // **Settled by its line.** A plain address with one line is accepted as that line's new address.
   claim if places.find(town, trim(line)) is [place]
       and place.fit is :whole
-      and numbers.read(place.rest, place.marks) is [found]
+      and numbers.read(town, place.rest, place.marks) is [found]
       and found.is_certain_in(:lots) {
     every site: Site {
       if has_one_line(town, place.name, found.block.value, found.house?.value, site) {
@@ -220,7 +220,7 @@ fn judge(town: Town, line: Str, typed: Str, matches: [Match]) -> Verdict {
   claim if result is :accepted(chosen) {
     chosen.meaning.is_listed and chosen.meaning.has_one_site() and any place in matches {
       (chosen.address.standard == typed or place.fit is :whole)
-        and any found in numbers.read(place.rest, place.marks) {
+        and any found in numbers.read(town, place.rest, place.marks) {
           meanings_of(town, place, found).has(chosen.meaning)
             and is_reading_of(chosen, town.full_name(), place, chosen.meaning, found)
         }
@@ -232,7 +232,7 @@ fn judge(town: Town, line: Str, typed: Str, matches: [Match]) -> Verdict {
       and chosen.address.standard != typed
       and chosen.address.standard != join_voicing(typed) {
     every place in matches {
-      every found in numbers.read(place.rest, place.marks) {
+      every found in numbers.read(town, place.rest, place.marks) {
         if place.fit is not :inside_longer_name {
           all_lead_to(meanings_of(town, place, found), chosen.address)
         }
@@ -242,7 +242,7 @@ fn judge(town: Town, line: Str, typed: Str, matches: [Match]) -> Verdict {
 
   claim if result is :accepted(chosen) and chosen.address.standard != typed {
     every place in matches {
-      every found in numbers.read(place.rest, place.marks) {
+      every found in numbers.read(town, place.rest, place.marks) {
         every meaning in meanings_of(town, place, found) {
           if place.fit is not :inside_longer_name and meaning.is_listed and meaning.stays() {
             meaning.origin.district == chosen.address.district
@@ -254,7 +254,7 @@ fn judge(town: Town, line: Str, typed: Str, matches: [Match]) -> Verdict {
 
   claim if matches is [place]
       and place.fit is :whole
-      and numbers.read(place.rest, place.marks) is [found] {
+      and numbers.read(town, place.rest, place.marks) is [found] {
     every meaning in meanings_of(town, place, found) {
       if is_only_listed(meaning, meanings_of(town, place, found))
           and not meaning.lacks_house()
@@ -270,14 +270,14 @@ fn judge(town: Town, line: Str, typed: Str, matches: [Match]) -> Verdict {
 
   // These calls have been made, so a caller can rely on their claims.
   claim every place in matches {
-    numbers.read(place.rest, place.marks) returns _
-      and every found in numbers.read(place.rest, place.marks) {
+    numbers.read(town, place.rest, place.marks) returns _
+      and every found in numbers.read(town, place.rest, place.marks) {
         meanings_of(town, place, found) returns _
       }
   }
 
   readings = all_readings(town, line, matches)
-  proof if matches is [place] and numbers.read(place.rest, place.marks) is [found] {
+  proof if matches is [place] and numbers.read(town, place.rest, place.marks) is [found] {
     only_holder_has_no_rival(
       town.full_name(),
       place,
@@ -328,7 +328,7 @@ fn suggest_districts(town: Town, typed: Str, matches: [Match]) -> Review {
 
 fn all_readings(town: Town, line: Str, matches: [Match]) -> List<Reading> {
   claim every place in matches {
-    every found in numbers.read(place.rest, place.marks) {
+    every found in numbers.read(town, place.rest, place.marks) {
       every meaning in meanings_of(town, place, found) {
         any it in result { is_reading_of(it, town.full_name(), place, meaning, found) }
       }
@@ -337,7 +337,7 @@ fn all_readings(town: Town, line: Str, matches: [Match]) -> List<Reading> {
 
   claim every it in result {
     any place in matches {
-      any found in numbers.read(place.rest, place.marks) {
+      any found in numbers.read(town, place.rest, place.marks) {
         any meaning in meanings_of(town, place, found) {
           is_reading_of(it, town.full_name(), place, meaning, found)
         }
@@ -352,13 +352,15 @@ fn all_readings(town: Town, line: Str, matches: [Match]) -> List<Reading> {
   }
 
   claim every place in matches {
-    numbers.read(place.rest, place.marks) returns _
-      and every found in numbers.read(place.rest, place.marks) {
+    numbers.read(town, place.rest, place.marks) returns _
+      and every found in numbers.read(town, place.rest, place.marks) {
         meanings_of(town, place, found) returns _
       }
   }
 
-  matches.flat_map(place => readings_at(town, line, place, numbers.read(place.rest, place.marks)))
+  matches.flat_map(
+    place => readings_at(town, line, place, numbers.read(town, place.rest, place.marks))
+  )
 }
 
 fn readings_at(town: Town, line: Str, place: Match, options: [Numbers]) -> List<Reading> {

@@ -1,0 +1,50 @@
+// Finds the listed names in a building's name whose numerals could pass for an apartment's, as the
+// 三 of 十余三 could in コーポ十余三一号室.
+import unicode
+import ./characters { join_voicing, last_is }
+import ./listing
+import ./names
+import ./numeral
+import ./town { Town }
+
+// The longest name, with a voicing mark or a variation selector after each character.
+const max_typed_chars = 2 * listing.max_name_chars
+
+// Finds each listed name that has some of the run's numerals, typed as they're listed and with no
+// spaces. Returns the part of each from where the run begins, such as that 三.
+pub fn overlaps(town: Town, before: Str, run: Str, after: Str) -> List<Text> {
+  // No name leaves an apartment of a longer run.
+  if run.char_count() > max_typed_chars { return [] }
+
+  lead = join_voicing(last_word(before))
+  text = lead + run + join_voicing(first_word(after))
+  var found = List<Text>()
+  for (start, _) in unicode.char_indices(lead + run) {
+    for (at, c) in unicode.char_indices(text[start..].first_chars(max_typed_chars)) {
+      if numeral.is_arabic(c) { continue }  // No name ends in a digit.
+      end = start + at + c.utf8_size()
+      typed = text[start..end]
+      key = names.key(typed)
+      if not last_is(key, numeral.is_numeral) and town.names_with_key_prefix(key, 1).is_empty() {
+        break
+      }
+
+      if end > lead.size
+          and town.names_with_key(key)
+            .any(it => names.numerals_in(it) == names.numerals_in(typed)) {
+        found.push_unique(text[lead.size..end])
+      }
+    }
+  }
+
+  found
+}
+
+fn first_word(text: Str) -> Str {
+  unicode.split_prefix_where(text.first_chars(max_typed_chars), c => not c.is_space()).0
+}
+
+fn last_word(text: Str) -> Str {
+  word = unicode.split_suffix_where(text, c => not c.is_space()).1
+  word.trim_prefix(word.first_chars(word.char_count() - max_typed_chars))
+}
