@@ -91,6 +91,23 @@ pub fn numerals_in(name: Str) -> Text {
   found
 }
 
+// Returns the numerals at which an apartment's number could end, such as the 三 of 十余三 or 三室.
+// Most names have none, since a word follows each of their numbers.
+pub fn exposed_numerals(name: Str) -> List<Text> {
+  var found = List<Text>()
+  var rest: Str = unicode.nfkc(name)
+  while rest.next_char() is some(c) {
+    is_covered = characters.first_is(rest, next => {
+      numeral.is_numeral(next) or (characters.is_word_letter(next) and next is not '号' | '室')
+    })
+
+    if numeral.is_numeral(c) and not is_covered { found.push_unique("{c}") }
+  }
+
+  found
+}
+
+expect exposed_numerals("北二十四条東１号五-十余三") == ["1", "五", "三"]
 expect key("三ケ月町二十一丁目") == key(each("３ヶ月 町21丁目", "三ｶﾞ月町二一丁目"))
 expect key("葛\u{e0100}城") == key("葛城")
 expect key("本町1 2丁目") != key("本町十二丁目")

@@ -16,6 +16,9 @@ pub fn overlaps(town: Town, before: Str, run: Str, after: Str) -> List<Text> {
   // No name leaves an apartment of a longer run.
   if run.char_count() > max_typed_chars { return [] }
 
+  // This spares most addresses the search.
+  if not names.numerals_in(run).chars.any(c => town.exposes(c)) { return [] }
+
   lead = join_voicing(last_word(before))
   text = lead + run + join_voicing(first_word(after))
   var found = List<Text>()

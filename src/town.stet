@@ -14,11 +14,12 @@ data Place { district: District?, successors: List<Successor> = [] }
 // The blocks of one of today's districts that a name covers.
 pub data Area { district: Text, numbering: Numbering, blocks: Blocks, is_whole: Bool }
 
-data PlaceIndexes { key: store.Index<Text> }
+data PlaceIndexes { key: store.Index<Text>, exposed: store.Index<Text> }
 
 PlaceIndexes is store.Indexes<Text, Place> {
   fn add_keys(edit self, name: Text, _place: Place) {
     for key in names.listed_keys(name) { @key.add(key) }
+    for numeral in names.exposed_numerals(name) { @exposed.add(numeral) }
   }
 }
 
@@ -202,4 +203,9 @@ pub fn Town.names_with_key(self, key: Str) -> List<Text> {
 
 pub fn Town.names_with_key_prefix(self, prefix: Str, limit: Int) -> List<Text> {
   @places.all_by(it => it.key).with_prefix(prefix).limit(limit).keys()
+}
+
+// Returns whether any listed name has this among its `names.exposed_numerals`.
+pub fn Town.exposes(self, numeral: Char) -> Bool {
+  @places.count_by(it => it.exposed, "{numeral}") > 0
 }
