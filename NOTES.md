@@ -1,7 +1,12 @@
 # Notes
 
 ## Open questions
-- **Is the `012` in `五日市5 012` an apartment?** It's under 100, so it's accepted as the branch 12.
+- **Should `五日市5Fビル` be accepted on lot 5?** The ticket on floors says that an address gets the answer
+  that it would with a space after the floor, but names only houses and branches. It's applied to any
+  number, so this goes to review as `五日市5F ビル` does.
+- **Should `六地蔵88番3号室町ビル` go to review if lot 88 has a `RENUMBER` line and 88-3 has none?** With a
+  space after 号 it wouldn't be accepted, so by the ticket's rule it's apartment 3 of lot 88, and gets that
+  lot's new address. That's a neighbor's if 室町ビル was meant. A review would also stop `88-101号室山田様方`.
 
 ## Rules that must always hold
 1. A numeral that is part of a listed place name is never converted, in my building's name too.
@@ -113,7 +118,8 @@
 - A dot is ・ ･ . or ．. One dot between two numbers, with or without spaces, counts as a dash after a
   丁目's number whose 丁目 is left out, after a block or lot, and after a house or branch.
 - Spaces alone count in the first two places, if a space, a dash, a dot or the address's end follows the
-  second number. They don't before a house or branch of 100 or more.
+  second number. They don't before a house or branch of 100 or more, or one that's padded with zeros to
+  three digits or more.
 - The address then gets the answer that it would with dashes, unless that would break rule 1 or 10. So
   `五日市5 7-ELEVEN` goes to review.
 - Nor is a number accepted as a branch if only spaces part it from the lot, or its 番 or 番地, and a dot

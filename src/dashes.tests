@@ -94,7 +94,6 @@ test "spaces count as a dash after a 丁目's number, a block or a lot" {
   expect shown("本町1 2 3 101") == "{house} 101号室"
   expect shown("三番町13 4") == "三番町13番4号"
   expect shown("五日市1234 99") == "大字五日市1234番地99"
-  expect shown("五日市5 012") == "大字五日市5番地12"
   expect shown("五軒家14 3") == "三番町14番3号"
   expect shown("七宿9 1") == "several_districts: 本町一丁目9番1号, 本町二丁目9番1号"
   expect shown("本町1 21 3") == "block_not_listed: 本町一丁目21番3号"
@@ -113,6 +112,16 @@ test "spaces are no dash after 番地, or before a branch that may be an apartme
   expect shown("五日市5番地 3") == "unclear_numbers: 大字五日市5番地3, 大字五日市5番地 3号室"
   expect shown("本町2 101", town_with("DISTRICT 本町 lots 1-9"))
     == "unclear_numbers: 本町2番地101, 本町2番地 101号室"
+}
+
+test "after spaces alone, a house or branch that's padded to three digits may be an apartment" {
+  expect shown("五日市5 {each("012", "０１２", "〇一二")}")
+    == "unclear_numbers: 大字五日市5番地12, 大字五日市5番地 012号室"
+  expect shown("五日市5 001") == "unclear_numbers: 大字五日市5番地1, 大字五日市5番地 001号室"
+  expect shown("三番町13 0004") == "unclear_numbers: 三番町13番4号, 三番町13番 0004号室"
+  expect shown("五日市5-012") == "大字五日市5番地12"
+  expect shown("五日市5 01") == "大字五日市5番地1"
+  expect shown("本町1 002 03") == house
 }
 
 test "spaces are no dash before a number that doesn't stand alone" {

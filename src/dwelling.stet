@@ -12,7 +12,7 @@ import ./town { Town }
 pub const max_building_chars = 200
 
 // A number without 号室 passes for an apartment if it's this long, as 101 is.
-const usual_apartment_digits = 3
+pub const usual_apartment_digits = 3
 
 // The most numerals that a name is thought to begin or end with, as 八十八 has.
 pub const max_numerals_in_name = 3
