@@ -96,7 +96,8 @@ pub fn rewrite(town: Town, line: Str) -> Verdict {
       and places.find(town, trim(line)) is [place]
       and place.fit is :whole
       and numbers.read(town, place.rest, place.marks) is [found]
-      and found.house is not none {
+      and found.house is not none
+      and survives_respelling(town, trim(line), found) {
     every district: Text {
       if is_settled(town, place.name, found, district)
           and town.numbering(district) is some(numbering)
@@ -112,7 +113,8 @@ pub fn rewrite(town: Town, line: Str) -> Verdict {
   claim if places.find(town, trim(line)) is [place]
       and place.fit is :whole
       and numbers.read(town, place.rest, place.marks) is [found]
-      and found.is_certain_in(:lots) {
+      and found.is_certain_in(:lots)
+      and survives_respelling(town, trim(line), found) {
     every site: Site {
       if has_one_line(town, place.name, found.block.value, found.house?.value, site) {
         result is :accepted(chosen) and chosen.address.is_at(site)
@@ -161,6 +163,11 @@ fn house_before_room(town: Town, typed: Str) -> Reading? {
   (start, name) = try room.cut_before_name(typed)
   :accepted(reading) = judge_respelled(town, "{start} {name}") else return none
   if reading.house_span?.end == " {name}".size { reading } else { none }
+}
+
+spec fn survives_respelling(town: Town, typed: Str, found: Numbers) -> Bool {
+  review_with_dash(town, typed, found.house_span()) is none
+    and house_before_room(town, typed) is none
 }
 
 spec fn follows_from(town: Town, it: Reading, name: Str, found: Numbers) -> Bool {
@@ -311,6 +318,7 @@ spec fn is_reading_of(
     and it.address.has_dwelling(found.dwelling.value)
     and it.address.is_written_in(town_name, meaning.site().numbering)
     and it.fit == place.fit
+    and it.house_span == found.house_span()
     and it.is_certain == found.is_certain_in(meaning.origin.numbering)
 }
 
