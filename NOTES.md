@@ -93,6 +93,7 @@
 - A number of three digits or more between a house and a name is the apartment, so `2番3号 109 ビル`
   becomes `2番3号 ビル 109号室`.
 - Digits joined to 番地 are the branch even if they run into a name, so `5番地21世紀ビル` has the branch 21.
+  A floor's aren't, by rule 16.
 - A kanji number of up to three digits before 号室 is all the apartment's, so `ハイツ丸八二号室` becomes
   `ハイツ丸 82号室`, unless 丸八 is listed.
 - Rule 3 doesn't cover a building named like the leftovers of an address. `一番地ハイツ`, `一二三 ハイツ`

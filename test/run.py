@@ -15,6 +15,7 @@ MAX_TABLE_SIZE = 2 << 20
 DISTRICTS = 30_000
 RENUMBERED = 30_000
 LONGEST_CHOME = "八" * 30 + "九" * 8 + "丁目"
+LONGEST_NAMESAKE = "丸" + "八" * 39
 
 
 @contextmanager
@@ -63,7 +64,7 @@ def rewrite(addresses):
 
 def largest_table():
     lines = ["TOWN 八千代町", f"DISTRICT {'千町' * 20} lots 1-99999999"]
-    lines += [f"DISTRICT {LONGEST_CHOME} lots 1"]
+    lines += [f"DISTRICT {LONGEST_CHOME} lots 1", f"DISTRICT {LONGEST_NAMESAKE} lots 1"]
     for n in range(DISTRICTS):
         lines += [f"DISTRICT 第{n}区 lots 1-99999999", f"FORMER {n}村 第{n}区"]
     lines += [f"FORMER 宿場 第{n}区" for n in range(200)]
@@ -132,13 +133,34 @@ def check_costly_lines():
 
 def check_dots_and_spaces():
     gap = " " * 1300
-    [spaced, chome] = rewrite([f"第1区1{gap}2{gap}・{gap}101", f"{'八' * 30} 99999999 1 99．99999999"])
-    assert spaced["address"]["standard"] == "八千代町第1区1番地2 101号室"
-    assert [change["from"] for change in spaced["changes"]] == ["", "1", f"{gap}2", f"{gap}・{gap}101"]
+    for branch, apartment in [(f"{gap}2", f"{gap}-{gap}101"), (f"・{gap}2", f"{gap}・{gap}101")]:
+        [spaced] = rewrite([f"第1区1{branch}{apartment}"])
+        assert spaced["address"]["standard"] == "八千代町第1区1番地2 101号室"
+        assert [change["from"] for change in spaced["changes"]] == ["", "1", branch, apartment]
+
+    [doubtful, chome] = rewrite([f"第1区1{gap}2{gap}・{gap}101", f"{'八' * 30} 99999999 1．99．99999999"])
+    assert doubtful == {"status": "review", "reason": "unclear_numbers", "candidates": [spaced["address"]["standard"]]}
     assert chome["address"]["standard"] == f"八千代町{LONGEST_CHOME}1番地99 99999999号室"
 
     replies = rewrite([f"第1区{'1.' * 2000}", f"第1区{'一 1 ' * 670}", "一 1 " * 680])
     assert [reply["reason"] for reply in replies] == ["unreadable_numbers"] * 2 + ["unknown_place"]
+
+
+def check_doubts():
+    gap = " " * 2000
+    replies = rewrite([f"第1区1-2{gap}{gap}階", f"第1区1番地{gap}1{gap}・2階", f"第1区1番2{gap}号室{'町' * 199}"])
+    assert [reply["reason"] for reply in replies] == ["unclear_numbers"] * 3
+    assert replies[2]["candidates"][1] == f"八千代町第1区1番地2 室{'町' * 199}"
+
+    [spaced] = rewrite([f"第1区1{gap}{gap}101番地"])
+    assert spaced["address"]["standard"] == "八千代町第1区1番地101"
+
+    [named, numerals] = rewrite([
+        f"宿場1-2{'桜' * 160}{LONGEST_NAMESAKE}九千九百九十九万九千九百九十九号室",
+        f"第1区1-2 桜{'八' * 600}1{'八' * 80}号室{'八' * 600}町",
+    ])
+    assert f"八千代町第199区1番地2 {'桜' * 160}{LONGEST_NAMESAKE} 99999999号室" in named["candidates"]
+    assert numerals["reason"] == "unreadable_numbers"
 
 
 def check_crowded_blocks():
@@ -182,6 +204,7 @@ with running_server() as server:
     with timed("the costliest lines"):
         check_costly_lines()
         check_dots_and_spaces()
+        check_doubts()
     for _ in range(5):  # Who waits depends on the order in which the clients arrive.
         check_newcomers()
     assert exchange("ADDRESS 第1区12") == [{"status": "error", "reason": "unfinished_line"}]
