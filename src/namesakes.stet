@@ -16,7 +16,8 @@ pub fn overlaps(town: Town, before: Str, run: Str, after: Str) -> List<Text> {
   // No name leaves an apartment of a longer run.
   if run.char_count() > max_typed_chars { return [] }
 
-  // This spares most addresses the search.
+  // These spare most addresses the search. No name ends in a digit.
+  if after.is_empty() and numeral.starts_with_arabic(run) { return [] }
   if not names.numerals_in(run).chars.any(c => town.exposes(c)) { return [] }
 
   lead = join_voicing(last_word(before))
@@ -24,7 +25,7 @@ pub fn overlaps(town: Town, before: Str, run: Str, after: Str) -> List<Text> {
   var found = List<Text>()
   for (start, _) in unicode.char_indices(lead + run) {
     for (at, c) in unicode.char_indices(text[start..].first_chars(max_typed_chars)) {
-      if numeral.is_arabic(c) { continue }  // No name ends in a digit.
+      if numeral.is_arabic(c) { continue }
       end = start + at + c.utf8_size()
       typed = text[start..end]
       key = names.key(typed)
