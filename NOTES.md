@@ -1,13 +1,5 @@
 # Notes
 
-## Open questions
-- **Should `五日市5Fビル` be accepted on lot 5?** The ticket on floors says that an address gets the answer
-  that it would with a space after the floor, but names only houses and branches. It's applied to any
-  number, so this goes to review as `五日市5F ビル` does.
-- **Should `六地蔵88番3号室町ビル` go to review if lot 88 has a `RENUMBER` line and 88-3 has none?** With a
-  space after 号 it wouldn't be accepted, so by the ticket's rule it's apartment 3 of lot 88, and gets that
-  lot's new address. That's a neighbor's if 室町ビル was meant. A review would also stop `88-101号室山田様方`.
-
 ## Rules that must always hold
 1. A numeral that is part of a listed place name is never converted, in my building's name too.
 2. A former name that now covers several districts goes to review, unless the block number settles it,
@@ -82,7 +74,7 @@
 - What begins with a digit is a number and not a word under rule 10, so `5番地 2-1号棟` and `5番地 3-2F`
   are accepted with the branches 2 and 3. `5番地 3-一番館` goes to review.
 - A floor is a number that 階 follows directly, or F in either case or width with no Latin letter after
-  it. It's read alike with or without a space after it, wherever it stands. So `五日市5F事務所` is
+  it. It's read alike with or without a space after it, wherever it stands. So `五日市5Fビル` is
   `unreadable_numbers`, and `本町1-2-3-2階東側` is accepted.
 - A lone 室 marks an apartment, as in `5-101室`. But 室町 and 三室 begin a name.
 - A number that changes its style, as `1〇1` does, goes to review. But one kanji before an apartment's
