@@ -2,15 +2,11 @@
 import random
 import ./characters
 import ./rewrite { rewrite }
-import ./samples { renumbered_table, Style, town_of, write_number }
+import ./samples { prefix, renumbered_town, sample_house, Style, write_number }
 import ./town { Town }
 
-const prefix = "三重県三重郡八千代町"
-
-fn town_with(more_lines: Str = "") -> Town { town_of("{renumbered_table}\n{more_lines}") }
-
 // Shows the standard form, or else the reason and the candidates, all without the town's name.
-fn shown(typed: Str, town: Town = town_with()) -> Text {
+fn shown(typed: Str, town: Town = renumbered_town()) -> Text {
   answer: Text = match rewrite(town, typed) {
     :accepted(reading) => reading.address.standard
     :review(review) => "{review.reason.name}: {review.candidates.join(", ")}"
@@ -20,7 +16,7 @@ fn shown(typed: Str, town: Town = town_with()) -> Text {
 }
 
 fn changes_of(typed: Str) -> List<Text> {
-  :accepted(reading) = rewrite(town_with(), typed) else panic("{typed} went to review")
+  :accepted(reading) = rewrite(renumbered_town(), typed) else panic("{typed} went to review")
   reading.changes.map(change => "{change.kind.name}:{change.from}>{change.to}")
 }
 
@@ -58,23 +54,22 @@ test "a dot that counts as a dash may join a number to a word, under rule 10" {
 
 // ## After a 丁目's number
 
-const house = "本町一丁目2番3号"
-
 test "a dot counts as a dash where 丁目 is left out" {
   expect shown(
     each("本町1・2・3", "本町１．２．３", "本町一・二・三", "本町1 ･ 2. 3", "本町1.2番3号")
-  ) == house
-  expect shown("本町1.2.3.101") == "{house} 101号室"
-  expect shown("本町1.2.3.5") == "unclear_numbers: {house} 5号室"
+  ) == sample_house
+  expect shown("本町1.2.3.101") == "{sample_house} 101号室"
+  expect shown("本町1.2.3.5") == "unclear_numbers: {sample_house} 5号室"
   expect shown("本町1・2") == "missing_house: 本町一丁目2番"
-  expect shown("本町1.2.3 Ver.2.5ビル") == "{house} Ver.2.5ビル"
+  expect shown("本町1.2.3 Ver.2.5ビル") == "{sample_house} Ver.2.5ビル"
   expect changes_of("本町1・2・3")
     == ["town:>{prefix}", "district:本町1>本町一丁目", "block:・2>2番", "house:・3>3号"]
 }
 
 test "a dot after a whole name, or after an apartment, is no dash" {
   typed = each("本町1丁目・2・3", "三番町.13.4", "十余三・10", "本町1.2.3.101.2F")
-  expect shown(typed, town_with("DISTRICT 十余三 lots 1-99")).starts_with("unreadable_numbers")
+  expect shown(typed, renumbered_town("DISTRICT 十余三 lots 1-99"))
+    .starts_with("unreadable_numbers")
 }
 
 test "a dot doesn't settle which of two names is meant" {
@@ -83,15 +78,15 @@ test "a dot doesn't settle which of two names is meant" {
     ("十余", "十余三", "十余三・10", "十余3番地10, 十余三10番地"),
     ("東", "東一丁目", "東1.2.101.2F", "東1番地2 2F 101号室, 東一丁目2番地101 2F"),
   )
-  town = town_with("DISTRICT {first} lots 1-99\nDISTRICT {second} lots 1-99")
+  town = renumbered_town("DISTRICT {first} lots 1-99\nDISTRICT {second} lots 1-99")
   expect shown(typed, town) == "several_districts: {expected}"
 }
 
 // ## Spaces
 
 test "spaces count as a dash after a 丁目's number, a block or a lot" {
-  expect shown(each("本町1 2 3", "本町1 2-3", "本町1-2　3", "本町一\u{3000} 二.三")) == house
-  expect shown("本町1 2 3 101") == "{house} 101号室"
+  expect shown(each("本町1 2 3", "本町1 2-3", "本町1-2　3", "本町一\u{3000} 二.三")) == sample_house
+  expect shown("本町1 2 3 101") == "{sample_house} 101号室"
   expect shown("三番町13 4") == "三番町13番4号"
   expect shown("五日市1234 99") == "大字五日市1234番地99"
   expect shown("五軒家14 3") == "三番町14番3号"
@@ -110,7 +105,7 @@ test "the changes quote the spaces that were typed" {
 test "spaces are no dash after 番地, or before a branch that may be an apartment" {
   expect shown("五日市5 100") == "unclear_numbers: 大字五日市5番地100, 大字五日市5番地 100号室"
   expect shown("五日市5番地 3") == "unclear_numbers: 大字五日市5番地3, 大字五日市5番地 3号室"
-  expect shown("本町2 101", town_with("DISTRICT 本町 lots 1-9"))
+  expect shown("本町2 101", renumbered_town("DISTRICT 本町 lots 1-9"))
     == "unclear_numbers: 本町2番地101, 本町2番地 101号室"
 }
 
@@ -121,7 +116,7 @@ test "after spaces alone, a house or branch that's padded to three digits may be
   expect shown("三番町13 0004") == "unclear_numbers: 三番町13番4号, 三番町13番 0004号室"
   expect shown("五日市5-012") == "大字五日市5番地12"
   expect shown("五日市5 01") == "大字五日市5番地1"
-  expect shown("本町1 002 03") == house
+  expect shown("本町1 002 03") == sample_house
 }
 
 test "spaces are no dash before a number that doesn't stand alone" {
@@ -134,25 +129,25 @@ test "rule 10 holds where the spaces would count as a dash" {
   expect shown("五日市5 3{each("-", " - ", "・")}一番館")
     == "unclear_numbers: 大字五日市5番地3 一番館"
   expect shown("六地蔵1234 5-B棟") == "unclear_numbers: 本町一丁目4番7号 B棟"
-  expect shown("本町1 2 3-B棟") == "{house} B棟"
+  expect shown("本町1 2 3-B棟") == "{sample_house} B棟"
 }
 
 test "a space that counts as a dash doesn't join two numbers into one 丁目" {
-  town = town_with("DISTRICT 本町十丁目 blocks 1-9\nDISTRICT 本町十二丁目 blocks 1-9")
-  expect shown(each("本町1 2 3", "本町一 二 三", "本町一 2 3"), town) == house
+  town = renumbered_town("DISTRICT 本町十丁目 blocks 1-9\nDISTRICT 本町十二丁目 blocks 1-9")
+  expect shown(each("本町1 2 3", "本町一 二 三", "本町一 2 3"), town) == sample_house
   expect shown(each("本町十 2 3", "本町十 二 三", "本町十・2・3"), town) == "本町十丁目2番3号"
   expect shown("本町十 2-3-101", town) == "本町十丁目2番3号 101号室"
   expect shown("本町十 2 丁目3 4", town) == "本町十二丁目3番4号"
 
   // That's so even where the shorter name may be another town's.
-  renamed = town_with("DISTRICT 東十丁目 blocks 1\nFORMER 東十二丁目 三番町")
+  renamed = renumbered_town("DISTRICT 東十丁目 blocks 1\nFORMER 東十二丁目 三番町")
   expect shown("三重郡東十 2-3-101", renamed) == shown("三重郡東十-2-3-101", renamed)
 }
 
 test "a space after a name's last numeral may still come before its 丁目's number" {
   lines = "DISTRICT 十余二三丁目 blocks 1-9"
-  expect shown("十余二 3 1 2", town_with(lines)) == "十余二三丁目1番2号"
-  town = town_with("{lines}\nDISTRICT 十余 lots 1-9\nDISTRICT 十余二 lots 1-9")
+  expect shown("十余二 3 1 2", renumbered_town(lines)) == "十余二三丁目1番2号"
+  town = renumbered_town("{lines}\nDISTRICT 十余 lots 1-9\nDISTRICT 十余二 lots 1-9")
   expect shown("十余二 3-1-102", town)
     == "several_districts: 十余二3番地1 102号室, 十余二三丁目1番102号"
 }
@@ -185,7 +180,7 @@ test "whichever names compete for its numbers, an address gets the answer that i
   var rng = random.new(seed)
   all_names: List<Text> = ["東", "東一", "東一丁目", "東二丁目", "東十丁目", "東十二丁目"]
   listed = all_names.filter(_ => rng.below(3) != 0)
-  town = town_with(listed.map(name => any_line(edit rng, name)).join(""))
+  town = renumbered_town(listed.map(name => any_line(edit rng, name)).join(""))
   for _ in 0..100 {
     first = [1, 2, 10, 12][rng.below(4)]
     is_chome = listed.has("東{write_number(first, :counted)}丁目")

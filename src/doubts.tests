@@ -1,24 +1,12 @@
 // Addresses that could pass for somebody else's, since a number in them can be read in two ways.
 import random
 import ./rewrite { rewrite }
-import ./samples { is_numeral, Style, town_of, write_number }
+import ./samples { is_numeral, neighbors_town, prefix, Style, write_number }
 import ./town { Town }
 
-const prefix = "三重県三重郡八千代町"
-
-const readme_table: [u8] = embed "../sample-town.txt"
-
-fn town_with(more_lines: Str = "") -> Town {
-  town_of("""
-    {readme_table.utf8_lossy()}
-    DISTRICT 栄町 lots 1-500
-    DISTRICT 栄町二丁目 lots 1-500
-    DISTRICT 十余三 lots 1-500
-    RENUMBER 六地蔵 88 本町一丁目 5-1
-    RENUMBER 六地蔵 88-1 本町二丁目 6-2
-    RENUMBER 六地蔵 88-2 本町二丁目 7-3
-    {more_lines}
-    """)
+// The neighbors' town, in which 栄町2 may also be either a lot or a 丁目.
+fn ambiguous_town(more_lines: Str = "") -> Town {
+  neighbors_town("DISTRICT 栄町 lots 1-500\nDISTRICT 栄町二丁目 lots 1-500\n{more_lines}")
 }
 
 // An accepted address has the status "ok" and one form. Any other has its reason and candidates.
@@ -41,7 +29,7 @@ fn answer(typed: Str, town: Town) -> Answer {
   }
 }
 
-fn shown(typed: Str, town: Town = town_with()) -> Text {
+fn shown(typed: Str, town: Town = ambiguous_town()) -> Text {
   found = answer(typed, town)
   "{found.status}: {found.forms.join(", ")}"
 }
@@ -102,7 +90,7 @@ const before_houses =
 
 test "whatever follows my floor, it's never my house or my branch" (seed: u64) {
   var rng = random.new(seed)
-  town = town_with()
+  town = ambiguous_town()
   for _ in 0..30 {
     floor = any_of(edit rng, before_houses)
       + in_any_style(edit rng, [1, 2, 3, 12, 32][rng.below(5)])
@@ -122,7 +110,7 @@ test "whichever spaces part my floor from its 階 or F, it's never my house or m
   seed: u64,
 ) {
   var rng = random.new(seed)
-  town = town_with()
+  town = ambiguous_town()
   for _ in 0..30 {
     typed = any_of(edit rng, before_houses)
       + in_any_style(edit rng, [1, 2, 3, 12, 32][rng.below(5)])
@@ -155,7 +143,7 @@ test "a number between spaces and a dot is offered as a lot's branch, and accept
   seed: u64,
 ) {
   var rng = random.new(seed)
-  town = town_with("FORMER 九鬼 大字五日市\nRENUMBER 六地蔵 88-101 三番町 1-1")
+  town = ambiguous_town("FORMER 九鬼 大字五日市\nRENUMBER 六地蔵 88-101 三番町 1-1")
   for _ in 0..30 {
     number = in_any_style(edit rng, [1, 2, 101][rng.below(3)])
     marker = any_of(edit rng, "~ 番 番地 _番地")
@@ -183,7 +171,7 @@ test "a number between spaces and a dot is offered as a lot's branch, and accept
 test "a space after a 丁目's number doesn't settle the district" {
   expect shown(each("栄町2 101番地", "栄町二　百一番地"))
     == "several_districts: 栄町2番地101, 栄町二丁目101番地"
-  expect shown("本町2 3の101", town_with("FORMER 本町 三番町"))
+  expect shown("本町2 3の101", ambiguous_town("FORMER 本町 三番町"))
     == "several_districts: 三番町2番3号 101号室, 本町二丁目3番101号"
 }
 
@@ -191,7 +179,7 @@ test "spaces are read as before if there's no such 丁目, or no house or branch
   expect shown("栄町3 101番地") == "ok: 栄町3番地101"
   expect shown("栄町2 2F") == "ok: 栄町2番地 2F"
   expect shown("栄町2 501番地") == "ok: 栄町2番地501"
-  expect shown("東2 101番地", town_with("DISTRICT 東 lots 1\nDISTRICT 東二丁目 lots 101"))
+  expect shown("東2 101番地", ambiguous_town("DISTRICT 東 lots 1\nDISTRICT 東二丁目 lots 101"))
     == "block_not_listed: 東2番地101"
 }
 
@@ -207,7 +195,7 @@ test "spaces never get me a house or a branch that I wouldn't get with a dash" (
   var rng = random.new(seed)
   listed =
     ["東", "東二丁目", "東十丁目", "東十二丁目"].filter(it => it == "東" or rng.below(3) != 0)
-  town = town_with(listed.map(name => any_line(edit rng, name)).join("\n"))
+  town = ambiguous_town(listed.map(name => any_line(edit rng, name)).join("\n"))
   for _ in 0..100 {
     first = [2, 2, 3, 10][rng.below(4)]
     second = [2, 3, 101][rng.below(3)]
@@ -257,7 +245,7 @@ test "号室 marks an apartment if no kanji follows it, or its number is no hous
 
 test "leaving out the space after my house's 号 never loses me my address" (seed: u64) {
   var rng = random.new(seed)
-  town = town_with()
+  town = ambiguous_town()
   for _ in 0..30 {
     start = any_of(edit rng, "{before_houses} {prefix}三番町2番 五日市5番 六地蔵88番")
       + in_any_style(edit rng, [1, 2, 3, 12, 101][rng.below(5)])
@@ -287,7 +275,7 @@ test "an apartment doesn't take a numeral from a listed name in its building's" 
 }
 
 test "a listed name is offered whole, though its numerals begin no number or end in 室" {
-  town = town_with("DISTRICT 東一二三四 lots 1\nFORMER 三室 栄町")
+  town = ambiguous_town("DISTRICT 東一二三四 lots 1\nFORMER 三室 栄町")
   expect shown("栄町5 コーポ東一二三四八百二十五", town)
     == "unclear_numbers: 栄町5番地 コーポ東一二三四八百二十五, 栄町5番地 コーポ東一二三四 825号室"
   expect shown("栄町5 コーポ三室", town)
@@ -317,7 +305,7 @@ test "wherever a listed name stands in my building's, it's accepted only with al
     edit rng,
     "十余二 四十万 丸八 一二三 八千 九十九 北二十四条西三 東一二三四 三室 東1号 緑ガ丘二 一号室町 二〇一",
   )
-  town = town_with(any_line(edit rng, any_of(edit rng, "~ 大字") + name))
+  town = ambiguous_town(any_line(edit rng, any_of(edit rng, "~ 大字") + name))
   for _ in 0..30 {
     place =
       any_of(edit rng, "五日市5_ 五日市5番地 五日市5-4_ 本町1-2-3_ 本町1-2-3- 六地蔵88_ 七宿9-1_")
@@ -337,7 +325,7 @@ test "wherever a listed name stands in my building's, it's accepted only with al
 test "the numerals after a listed name are offered as the apartment" (seed: u64) {
   var rng = random.new(seed)
   name = any_of(edit rng, "十余二 四十万 丸八 一二三 八千 北二十四条西三 東一二三四 緑ガ丘二")
-  town = town_with(any_line(edit rng, name))
+  town = ambiguous_town(any_line(edit rng, name))
   for _ in 0..30 {
     number = 1 + rng.below(10.pow(1 + rng.below(4)))
     door = write_number(number, [Style.positional, :counted, :formal][rng.below(3)])

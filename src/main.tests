@@ -4,7 +4,7 @@ import tasks
 import server/scenarios {
   close, power_loss, start, checkpoint, send_sigterm, set_disk_fault, write_bytes,
 }
-import ./samples { renumbered_table }
+import ./samples { prefix, renumbered_table, sample_table }
 
 with scenarios
 
@@ -80,18 +80,16 @@ test "a former name's districts survive a power failure, and go when their table
 
 test "new addresses survive a refused table and a power failure, and go when their table does" {
   with_server(() => {
-    town = "三重県三重郡八千代町"
     expect is_loaded(load("clerk", renumbered_table))
     expect load("clerk", "{renumbered_table}\nRENUMBER 六地蔵 9 大字五日市 700-1")
       == `{"status":"bad_table","reason":"renumbered_twice","line":21}`
     power_loss()
     start([])
-    expect standard("form", "六地蔵1234-5") == "{town}本町一丁目4番7号"
+    expect standard("form", "六地蔵1234-5") == "{prefix}本町一丁目4番7号"
 
-    sample_alone = renumbered_table.lines()[..11].join("\n")
-    expect load("next", sample_alone).ends_with(`"renumbered":0}`)
+    expect load("next", sample_table).ends_with(`"renumbered":0}`)
     expect standard("form", "六地蔵1234-5") == "unknown_place"
-    expect send("form", "ADDRESS {town}大字五日市700番地1").ends_with(`"changes":[]}`)
+    expect send("form", "ADDRESS {prefix}大字五日市700番地1").ends_with(`"changes":[]}`)
   })
 }
 

@@ -1,15 +1,11 @@
 // Whole answers for a table with RENUMBER lines.
 import ./rewrite { rewrite }
-import ./samples { renumbered_table, town_of }
+import ./samples { prefix, renumbered_town }
 import ./verdict { Reading }
-
-const prefix = "三重県三重郡八千代町"
-
-fn town_with(more_lines: Str = "") -> Town { town_of("{renumbered_table}\n{more_lines}") }
 
 // Shows the standard form, or else the reason and the sorted candidates, without the town's name.
 // It also checks that an accepted address comes back the same.
-fn shown(typed: Str, town: Town = town_with()) -> Text {
+fn shown(typed: Str, town: Town = renumbered_town()) -> Text {
   match rewrite(town, typed) {
     :accepted(reading) => {
       again = accepted(reading.address.standard, town)
@@ -23,7 +19,7 @@ fn shown(typed: Str, town: Town = town_with()) -> Text {
 
 fn without_town(standard: Str) -> Text { standard.strip_prefix(prefix) else panic("no town") }
 
-fn accepted(typed: Str, town: Town = town_with()) -> Reading {
+fn accepted(typed: Str, town: Town = renumbered_town()) -> Reading {
   :accepted(reading) = rewrite(town, typed) else panic("{typed} went to review")
   reading
 }
@@ -49,7 +45,7 @@ test "an old lot is accepted as its new address, with one change for its name an
 test "an old lot with several new addresses goes to review" {
   expect shown("六地蔵88番地 桜荘101")
     == "several_addresses: 本町一丁目5番1号 桜荘 101号室, 本町一丁目5番2号 桜荘 101号室"
-  expect shown("九鬼701", town_with("RENUMBER 大字五日市 701 三番町 1-1"))
+  expect shown("九鬼701", renumbered_town("RENUMBER 大字五日市 701 三番町 1-1"))
     == "several_addresses: 三番町1番1号, 大字五日市2900番地3"
 }
 
@@ -62,8 +58,8 @@ test "an old lot's numbers are in doubt just as they are in a district of lots" 
 test "a matching line overrides its name's FORMER lines" {
   expect shown("五軒家12番地5") == "三番町3番8号"
   expect shown("五軒家13-1") == "三番町13番1号"
-  expect shown("七宿9-1", town_with("RENUMBER 七宿 9-1 三番町 1-1")) == "三番町1番1号"
-  expect shown("九鬼700-1", town_with("RENUMBER 九鬼 700-1 三番町 1-1")) == "三番町1番1号"
+  expect shown("七宿9-1", renumbered_town("RENUMBER 七宿 9-1 三番町 1-1")) == "三番町1番1号"
+  expect shown("九鬼700-1", renumbered_town("RENUMBER 九鬼 700-1 三番町 1-1")) == "三番町1番1号"
 }
 
 test "a district's renumbered lot is no longer in standard form, but its other lots are" {
@@ -84,7 +80,7 @@ test "an address that a FORMER line carries over to a listed block may be an old
   expect shown("五軒家14-2") == "several_addresses: 三番町14番2号, 三番町20番1号"
   expect shown("五軒家14-3") == "三番町14番3号"
 
-  town = town_with("RENUMBER 本町一丁目 9-1 三番町 1-1\nRENUMBER 三番町 2-2 三番町 2-2")
+  town = renumbered_town("RENUMBER 本町一丁目 9-1 三番町 1-1\nRENUMBER 三番町 2-2 三番町 2-2")
   expect shown("七宿9-1", town)
     == "several_districts: 三番町1番1号, 本町一丁目9番1号, 本町二丁目9番1号"
   typed = each("五軒家2-2", "三番町2-2")
@@ -98,11 +94,11 @@ test "a block's RENUMBER lines don't count for an address that isn't carried ove
     ("本町一丁目 11-1", "七宿11-1", "本町二丁目11番1号"),
     ("三番町 12-5", "五軒家12-5", "三番町3番8号"),
   )
-  expect shown(typed, town_with("FORMER 宿場 三番町\nRENUMBER {line} 三番町 1-1")) == expected
+  expect shown(typed, renumbered_town("FORMER 宿場 三番町\nRENUMBER {line} 三番町 1-1")) == expected
 }
 
 test "a lot is renumbered even if its district no longer lists it" {
-  town = town_with("RENUMBER 大字五日市 4000-1 三番町 1-1")
+  town = renumbered_town("RENUMBER 大字五日市 4000-1 三番町 1-1")
   expect shown(each("五日市4000-1", "九鬼4000-1"), town) == "三番町1番1号"
   expect shown("九鬼4000-2", town) == "block_not_listed: 大字五日市4000番地2"
 }
@@ -114,7 +110,7 @@ test "an old lot that may be a block goes to review, unless it's exactly in stan
     == "several_addresses: 三番町14番2号 パレス, 三番町20番1号 パレス"
   expect shown("三番町14-3") == "三番町14番3号"
 
-  town = town_with("RENUMBER 三番町 31-2 三番町 1-1\nRENUMBER 三番町 2-2 三番町 2-2")
+  town = renumbered_town("RENUMBER 三番町 31-2 三番町 1-1\nRENUMBER 三番町 2-2 三番町 2-2")
   expect shown("{prefix}三番町31番2号", town) == "三番町1番1号"
   expect shown("三番町2-2", town) == "三番町2番2号"
 }
@@ -125,7 +121,7 @@ test "a standard layout shows that a building's number is no renumbered branch" 
 }
 
 test "new addresses stand in place of an old one in any review" {
-  town = town_with("DISTRICT 東 lots 700\nFORMER 宿場 東\nFORMER 宿場 大字五日市 700")
+  town = renumbered_town("DISTRICT 東 lots 700\nFORMER 宿場 東\nFORMER 宿場 大字五日市 700")
   expect shown("宿場700-1 桜荘", town)
     == "several_districts: 本町二丁目6番2号 桜荘, 東700番地1 桜荘"
   expect shown("宿場701", town) == "block_not_listed: 大字五日市2900番地3, 東701番地"
@@ -133,14 +129,16 @@ test "new addresses stand in place of an old one in any review" {
 
 test "a district and a former name that match have the same lots renumbered" {
   spellings: List<Text> = ["大字五日市", "五日市"]
-  town = town_with("FORMER 五日市 三番町\nRENUMBER {spellings[each(0..2)]} 9-1 本町一丁目 1-1")
+  town =
+    renumbered_town("FORMER 五日市 三番町\nRENUMBER {spellings[each(0..2)]} 9-1 本町一丁目 1-1")
   for name in spellings + ["九鬼"] {
     expect shown("{prefix}{name}9番地1", town) == "本町一丁目1番1号"
   }
 }
 
 test "two districts that match don't have the same lots renumbered" {
-  town = town_with("DISTRICT 三道 lots 1-9\nDISTRICT 参道 lots 1-9\nRENUMBER 三道 5 三番町 1-1")
+  town =
+    renumbered_town("DISTRICT 三道 lots 1-9\nDISTRICT 参道 lots 1-9\nRENUMBER 三道 5 三番町 1-1")
   expect shown("三道5", town) == "三番町1番1号"
   expect shown("参道5", town) == "参道5番地"
   expect shown("3道5", town) == "several_districts: 三番町1番1号, 参道5番地"
@@ -164,7 +162,7 @@ test "a FORMER line isn't trusted for a lot that has another branch's line" {
 }
 
 test "FORMER lines still count where the name's own district has the number" {
-  town = town_with(
+  town = renumbered_town(
     "FORMER {each("大字五日市", "五日市")} 三番町\nRENUMBER 大字五日市 9-1 本町一丁目 1-1"
   )
   expect shown("五日市9-2", town) == "several_districts: 三番町9番2号, 大字五日市9番地2"
@@ -172,13 +170,14 @@ test "FORMER lines still count where the name's own district has the number" {
 
 test "a lot's new addresses are shown if there are up to 20 different ones" {
   lines = List.filled_by(42, n => "RENUMBER 宿場 1-{n} 三番町 {1 + n / 2}-1\n")
-  :review(review) = rewrite(town_with(lines[..40].join("")), "宿場1") else panic("it was accepted")
+  :review(review) =
+    rewrite(renumbered_town(lines[..40].join("")), "宿場1") else panic("it was accepted")
   expect review.candidates == List.filled_by(20, n => "{prefix}三番町{1 + n}番1号")
-  expect shown("宿場1", town_with(lines[..each(41, 42)].join(""))) == "not_renumbered: 三番町"
+  expect shown("宿場1", renumbered_town(lines[..each(41, 42)].join(""))) == "not_renumbered: 三番町"
 }
 
 test "a 丁目 may be left out unless the name before it has a line for that lot" {
-  town = town_with("RENUMBER 本町 2-3 三番町 1-1")
+  town = renumbered_town("RENUMBER 本町 2-3 三番町 1-1")
   expect shown("本町1-3-4", town) == "本町一丁目3番4号"
   expect shown("本町二丁目3-4", town) == "本町二丁目3番4号"
   expect shown("本町2-3-104", town) == "several_districts: 三番町1番1号 104号室, 本町二丁目3番104号"

@@ -1,7 +1,7 @@
-import ./samples { sample_town, town_of }
+import ./samples { overlapping_town, town_of }
 
 // Shows each match as "listed name|the rest|fit".
-fn shown(address: Str, town: Town = sample_town()) -> List<Text> {
+fn shown(address: Str, town: Town = overlapping_town()) -> List<Text> {
   find(town, address).map(it => "{it.name}|{it.rest}|{it.fit.name}")
 }
 

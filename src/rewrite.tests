@@ -1,11 +1,11 @@
 import random
 import unicode
-import ./samples { is_numeral, sample_town, Style, town_of, write_number }
-
-const prefix = "三重県三重郡八千代町"
+import ./samples {
+  is_numeral, overlapping_town, prefix, sample_house, sample_town, Style, town_of, write_number,
+}
 
 // Shows the standard form, or else the reason and the candidates, all without the town's name.
-fn shown(typed: Str, town: Town = sample_town()) -> Text {
+fn shown(typed: Str, town: Town = overlapping_town()) -> Text {
   match rewrite(town, typed) {
     :accepted(reading) => without_town(reading.address.standard)
     :review(review) =>
@@ -75,7 +75,7 @@ test "an address that the table doesn't bear out goes to review" {
   expect shown("東京都港区六本木1-1") == "unknown_place: "
 }
 
-fn changes_of(typed: Str, town: Town = sample_town()) -> List<Text> {
+fn changes_of(typed: Str, town: Town = overlapping_town()) -> List<Text> {
   accepted(town, typed).changes.map(change => "{change.kind.name}:{change.from}>{change.to}")
 }
 
@@ -157,14 +157,8 @@ test "an address that can't be read comes with the districts that it may mean" {
 
 // ## Buildings and apartments, in the town of sample-town.txt
 
-const house = "本町一丁目2番3号"
-
-const readme_table: [u8] = embed "../sample-town.txt"
-
-fn readme_town() -> Town { town_of(readme_table.utf8_lossy()) }
-
 // Checks the whole reply, and that its standard form comes back the same.
-fn expect_home(town: Town, typed: Str, building: Str, apartment: Str, place: Str = house) {
+fn expect_home(town: Town, typed: Str, building: Str, apartment: Str, place: Str = sample_house) {
   standard = "{place} {building} {apartment}号室"
   expect shown(typed, town) == standard
   reading = accepted(town, typed)
@@ -178,33 +172,33 @@ test "the mark before an apartment isn't part of the building's name" {
     "本町1-2-3 サンハイツ － １０１号",
     "本町1-2-3 サンハイツ・101",
     "本町1-2-3 サンハイツ、101",
-    "{prefix}{house} サンハイツ- 101号室",
+    "{prefix}{sample_house} サンハイツ- 101号室",
   )
-  expect_home(readme_town(), typed, "サンハイツ", "101")
-  expect_home(readme_town(), "本町1-2-3 桜荘 - 101", "桜荘", "101")
-  expect changes_of("{prefix}{house} サンハイツ- 101号室")
+  expect_home(sample_town(), typed, "サンハイツ", "101")
+  expect_home(sample_town(), "本町1-2-3 桜荘 - 101", "桜荘", "101")
+  expect changes_of("{prefix}{sample_house} サンハイツ- 101号室")
     == ["dwelling: サンハイツ- 101号室> サンハイツ 101号室"]
 }
 
 test "a long vowel stays in the building's name" {
   typed = each("サンタワー-101", "サンタワー101", "ｻﾝﾀﾜｰ101", "ｻﾝﾀﾜｰｰ101")
-  expect_home(readme_town(), "本町1-2-3 {typed}", "サンタワー", "101")
+  expect_home(sample_town(), "本町1-2-3 {typed}", "サンタワー", "101")
 }
 
 test "a short number is an apartment after a dash, but only may be after a dot" {
-  expect_home(readme_town(), "本町1-2-3 メゾン・ド・さくら-2", "メゾン・ド・さくら", "2")
-  expect shown("本町1-2-3 メゾン・21", readme_town())
-    == "unclear_numbers: {house} メゾン 21号室, {house} メゾン・2 1号室, {house} メゾン・21"
+  expect_home(sample_town(), "本町1-2-3 メゾン・ド・さくら-2", "メゾン・ド・さくら", "2")
+  expect shown("本町1-2-3 メゾン・21", sample_town())
+    == "unclear_numbers: {sample_house} メゾン 21号室, {sample_house} メゾン・2 1号室, {sample_house} メゾン・21"
 }
 
 test "words after an apartment join the building's name" {
   typed = each(
     "本町1-2-3 サンハイツ二〇一号室 山田様方",
     "本町1-2-3-201 サンハイツ 山田様方",
-    "{prefix}{house} サンハイツ二〇一号室 山田様方",
+    "{prefix}{sample_house} サンハイツ二〇一号室 山田様方",
   )
-  expect_home(readme_town(), typed, "サンハイツ 山田様方", "201")
-  expect changes_of("{prefix}{house} 桜荘二〇一号室 山田様方")
+  expect_home(sample_town(), typed, "サンハイツ 山田様方", "201")
+  expect changes_of("{prefix}{sample_house} 桜荘二〇一号室 山田様方")
     == ["dwelling: 桜荘二〇一号室 山田様方> 桜荘 山田様方 201号室"]
 }
 
@@ -212,14 +206,14 @@ test "round brackets around an apartment are dropped, and others stay" {
   typed = each(
     "本町1-2-3（サンハイツ１０１号室）",
     "本町1-2-3 サンハイツ(101号室)",
-    "{prefix}{house} (サンハイツ101号室)",
+    "{prefix}{sample_house} (サンハイツ101号室)",
   )
-  expect_home(readme_town(), typed, "サンハイツ", "101")
-  expect_home(readme_town(), "本町1-2-3 サンハイツ(東館)101号室", "サンハイツ(東館)", "101")
+  expect_home(sample_town(), typed, "サンハイツ", "101")
+  expect_home(sample_town(), "本町1-2-3 サンハイツ(東館)101号室", "サンハイツ(東館)", "101")
 }
 
 test "an address with two apartments goes to review" {
-  expect shown("本町1-2-3 サンハイツ101号室 102号室", readme_town())
+  expect shown("本町1-2-3 サンハイツ101号室 102号室", sample_town())
     == "unreadable_numbers: 本町一丁目, 本町二丁目"
 }
 
@@ -229,34 +223,34 @@ test "an apartment whose start is in doubt goes to review, whatever follows it" 
     "コーポ第三 山田様方 201号室",
     "コーポ第三二〇 山田様方 1号室",
   ]
-  expect shown("本町1-2-3 コーポ第三二〇一号室 山田様方", readme_town())
-    == "unclear_numbers: " + homes.map(home => "{house} {home}").join(", ")
+  expect shown("本町1-2-3 コーポ第三二〇一号室 山田様方", sample_town())
+    == "unclear_numbers: " + homes.map(home => "{sample_house} {home}").join(", ")
 }
 
 test "a number without 号室 in the middle stays in the building's name" {
-  expect shown("本町1-2-3 サンハイツ101 山田様方", readme_town())
-    == "{house} サンハイツ101 山田様方"
+  expect shown("本町1-2-3 サンハイツ101 山田様方", sample_town())
+    == "{sample_house} サンハイツ101 山田様方"
 }
 
 test "a lot's building may begin with numerals in two styles" {
   standard = "大字五日市5番地 21二号棟 201号室"
-  expect shown("五日市5番地201号室 21二号棟", readme_town()) == standard
-  expect_unchanged(readme_town(), prefix + standard)
+  expect shown("五日市5番地201号室 21二号棟", sample_town()) == standard
+  expect_unchanged(sample_town(), prefix + standard)
 }
 
 test "a building's name may begin with a Roman numeral, but can't be just one" {
-  expect_home(readme_town(), "本町1-2-3 Ⅱ番館101", "Ⅱ番館", "101")
-  expect shown("五日市5{each("-Ⅱ", "番地Ⅱ", "-Ⅱ号")}", readme_town())
+  expect_home(sample_town(), "本町1-2-3 Ⅱ番館101", "Ⅱ番館", "101")
+  expect shown("五日市5{each("-Ⅱ", "番地Ⅱ", "-Ⅱ号")}", sample_town())
     == "unreadable_numbers: 大字五日市"
-  expect shown("五日市5-Ⅱ桜荘", readme_town()) == "unclear_numbers: 大字五日市5番地 Ⅱ桜荘"
+  expect shown("五日市5-Ⅱ桜荘", sample_town()) == "unclear_numbers: 大字五日市5番地 Ⅱ桜荘"
 }
 
 test "a number that begins a building's name isn't taken for a branch or an apartment" {
-  town = readme_town()
-  expect_unchanged(town, "{prefix}{each("大字五日市5番地", house)} 1号線ビル")
+  town = sample_town()
+  expect_unchanged(town, "{prefix}{each("大字五日市5番地", sample_house)} 1号線ビル")
   expect shown("五日市5番地 1号線ビル", town)
     == "unclear_numbers: 大字五日市5番地1 線ビル, 大字五日市5番地 線ビル 1号室, 大字五日市5番地 1号線ビル"
-  expect shown("本町1-2-3 一二三 ハイツ", town) == "unclear_numbers: {house} ハイツ 123号室"
+  expect shown("本町1-2-3 一二三 ハイツ", town) == "unclear_numbers: {sample_house} ハイツ 123号室"
   expect_home(town, "本町1-2-3 {each("101号桜荘", "一〇一 桜荘")}", "桜荘", "101")
 }
 
@@ -270,13 +264,13 @@ test "an apartment marked with 室 or 号 isn't taken for a branch or a house" {
     ("五日市5番地 三室 ハイツ", "大字五日市5番地 三室 ハイツ"),
     ("五日市5-4-室", "unreadable_numbers: 大字五日市"),
   )
-  expect shown(typed, readme_town()) == expected
+  expect shown(typed, sample_town()) == expected
 }
 
 test "a number that changes its style partway isn't cut in two" {
-  town = readme_town()
-  expect shown("本町1-2-3 桜荘１○１号室", town) == "unclear_numbers: {house} 桜荘1○ 1号室"
-  expect shown("本町1-2-3 桜荘2百号室", town) == "unclear_numbers: {house} 桜荘2 100号室"
+  town = sample_town()
+  expect shown("本町1-2-3 桜荘１○１号室", town) == "unclear_numbers: {sample_house} 桜荘1○ 1号室"
+  expect shown("本町1-2-3 桜荘2百号室", town) == "unclear_numbers: {sample_house} 桜荘2 100号室"
   expect shown("三番町2-1〇桜荘", town) == "unreadable_numbers: 三番町"
   expect_home(town, "本町1-2-3 コーポ第三5号室", "コーポ第三", "5")
   expect_home(town, "本町1-2-3 コーポ八十八101", "コーポ八十八", "101")
@@ -284,8 +278,11 @@ test "a number that changes its style partway isn't cut in two" {
 }
 
 test "a building's name may begin with a bracket, a sign or a character of the town's own" {
-  town = readme_town()
-  expect_unchanged(town, "{prefix}{house} {each("【桜荘】", "@ホーム", "\u{e000}田荘")} 101号室")
+  town = sample_town()
+  expect_unchanged(
+    town,
+    "{prefix}{sample_house} {each("【桜荘】", "@ホーム", "\u{e000}田荘")} 101号室",
+  )
   for leftover in ["【101】", "【101号】", "&4", "&4番地", "@", "。桜荘"] {
     expect shown("五日市5{leftover}", town) == "unreadable_numbers: 大字五日市"
   }
@@ -295,7 +292,7 @@ test "a building's name may begin with a bracket, a sign or a character of the t
 
 test "a zero-width space doesn't hide an apartment in a building's name" {
   typed = each("桜荘101\u{200b}号室", "桜荘101\u{200b}")
-  expect shown("五日市5 {typed}", readme_town()) == "unreadable_numbers: 大字五日市"
+  expect shown("五日市5 {typed}", sample_town()) == "unreadable_numbers: 大字五日市"
 }
 
 test "a number that a dash joins to a word may be the building's, and not the lot's branch" {
@@ -305,18 +302,18 @@ test "a number that a dash joins to a word may be the building's, and not the lo
     ("五日市5 7-ELEVEN", "5番地7 ELEVEN"),
     ("五日市5番地 3-桜荘", "5番地3 桜荘"),
   )
-  expect shown(typed, readme_town()) == "unclear_numbers: 大字五日市{candidate}"
+  expect shown(typed, sample_town()) == "unclear_numbers: 大字五日市{candidate}"
 }
 
 test "a branch is accepted if it's joined to its lot, or if its dash leads to a number" {
-  town = readme_town()
+  town = sample_town()
   expect shown(each("五日市5番地3-桜荘", "五日市5 - 3 - 桜荘"), town) == "大字五日市5番地3 桜荘"
   expect shown("五日市5番地 3-101", town) == "大字五日市5番地3 101号室"
   expect_unchanged(town, "{prefix}大字五日市5番地 {each("「7-ELEVEN」", "二ノ宮様方")}")
 }
 
 test "a word that describes the lot isn't a building" {
-  town = readme_town()
+  town = sample_town()
   for words in ["先", "の甲", "の乙の2", "のイ", "外2筆"] {
     expect shown("五日市5番地{words}", town) == "unreadable_numbers: 大字五日市"
   }
@@ -325,16 +322,16 @@ test "a word that describes the lot isn't a building" {
 }
 
 test "a building's name may begin like a word that describes the lot" {
-  town = readme_town()
+  town = sample_town()
   expect shown("五日市5番地 甲南ハイツ101", town) == "大字五日市5番地 甲南ハイツ 101号室"
   expect shown("五日市5番地のぞみ荘", town) == "大字五日市5番地 のぞみ荘"
   expect shown("五日市5番地 内田様方", town) == "大字五日市5番地 内田様方"
-  expect_unchanged(town, "{prefix}{house} {each("「甲」 101号室", "イ 101号室", "1号甲")}")
+  expect_unchanged(town, "{prefix}{sample_house} {each("「甲」 101号室", "イ 101号室", "1号甲")}")
 }
 
 test "a name that has no standard form as it stands can be entered inside 「」" {
-  town = readme_town()
-  start = "{prefix}{each(house, "大字五日市5番地", "大字五日市5番地4")}"
+  town = sample_town()
+  start = "{prefix}{each(sample_house, "大字五日市5番地", "大字五日市5番地4")}"
   for name in "109 ビル,一二三 ハイツ,7-ELEVEN,八千,パレス2000,メゾン-2,一番地ハイツ,+桜,甲,外2号館".split(
     ','
   ) {
@@ -351,30 +348,30 @@ test "a name that has no standard form as it stands can be entered inside 「」
 }
 
 test "a number that may be a building's is read as it would be in a common address" {
-  town = readme_town()
-  expect_home(town, "{house} 109 ビル", "ビル", "109")
-  expect_home(town, "{house} ハイツ丸八二号室", "ハイツ丸", "82")
-  expect_home(town, "{house} パレス2000", "パレス", "2000")
+  town = sample_town()
+  expect_home(town, "{sample_house} 109 ビル", "ビル", "109")
+  expect_home(town, "{sample_house} ハイツ丸八二号室", "ハイツ丸", "82")
+  expect_home(town, "{sample_house} パレス2000", "パレス", "2000")
   expect shown("五日市5番地21世紀ビル", town) == "大字五日市5番地21 世紀ビル"
-  expect shown("{house} 桜荘一一〇二", town).starts_with("unclear_numbers")
+  expect shown("{sample_house} 桜荘一一〇二", town).starts_with("unclear_numbers")
 }
 
 test "a separate voicing mark joins its kana in a building's name" {
   typed = "本町1-2-3 カ゛ーテ゛ン101".replace("゛", each("゛", "\u{3099}"))
-  expect_home(readme_town(), typed, "\u{30ac}ー\u{30c7}ン", "101")
-  expect changes_of("{prefix}{house} ハ゜レス 101号室", readme_town())
+  expect_home(sample_town(), typed, "\u{30ac}ー\u{30c7}ン", "101")
+  expect changes_of("{prefix}{sample_house} ハ゜レス 101号室", sample_town())
     == ["dwelling: ハ゜レス 101号室> パレス 101号室"]
 }
 
 test "a voicing mark that makes no kana stays, and so does a kanji's variant form" {
   name = each("ア゛ート", "ア\u{3099}ート", "カ゜ーデン", "\u{fa19}田ビル")
-  expect_unchanged(readme_town(), "{prefix}{house} {name} 101号室")
-  expect_home(readme_town(), "本町1-2-3 \u{fa19}田ヒ゛ル101", "\u{fa19}田ビル", "101")
+  expect_unchanged(sample_town(), "{prefix}{sample_house} {name} 101号室")
+  expect_home(sample_town(), "本町1-2-3 \u{fa19}田ヒ゛ル101", "\u{fa19}田ビル", "101")
 }
 
 test "an address with a separate voicing mark isn't standard, so rule 2 holds for it" {
   standard = "六本木30番1号 パレス"
-  expect_unchanged(sample_town(), prefix + standard)
+  expect_unchanged(overlapping_town(), prefix + standard)
   expect shown("{prefix}六本木30番1号 ハ゜レス")
     == "several_districts: {standard}, 緑ケ丘30番1号 パレス"
 }
@@ -382,8 +379,7 @@ test "an address with a separate voicing mark isn't standard, so rule 2 holds fo
 // ## A 丁目 whose number follows the numerals of a name
 
 fn chome_town(more_lines: Str = "") -> Town {
-  town_of("""
-    {readme_table.utf8_lossy()}
+  sample_town("""
     DISTRICT 四十万三丁目 blocks 1-9
     DISTRICT 十余二 lots 1-900
     DISTRICT 十余二三丁目 blocks 1-9
@@ -707,7 +703,7 @@ test "a name that begins with a number and 号 is kept, or else is among the can
   seed: u64,
 ) {
   var rng = random.new(seed)
-  town = readme_town()
+  town = sample_town()
   for (most, words) in [(99, "倉庫 ビル 桜荘 ハイツ店 House"), (9_999, "線ビル 店 地ハイツ")] {
     name = "{write_number(1 + rng.below(most), style)}号{jumble(edit rng, words, 1)}"
     (place, standard_place) = any_place(edit rng)
@@ -720,7 +716,7 @@ test "a name that begins with a number and 号 is kept, or else is among the can
 }
 
 test "a number that isn't surely an apartment after a name isn't surely one before it" {
-  town = readme_town()
+  town = sample_town()
   for style in Style.all {
     for number in 1..=1_100 {
       typed = write_number(number, style)
@@ -741,7 +737,7 @@ fn any_apartment(edit rng: random.Rng) -> (Text, Text) {
 // Returns a house, a branch or a lot, as it's typed and in standard form.
 fn any_place(edit rng: random.Rng) -> (Text, Text) {
   match rng.below(3) {
-    0 => ("本町1-2-3", house)
+    0 => ("本町1-2-3", sample_house)
     1 => ("五日市5-4", "大字五日市5番地4")
     else => ("五日市五番地", "大字五日市5番地")
   }
@@ -749,7 +745,7 @@ fn any_place(edit rng: random.Rng) -> (Text, Text) {
 
 test "one building and apartment get one standard form, whichever marks part them" (seed: u64) {
   var rng = random.new(seed)
-  town = readme_town()
+  town = sample_town()
   for _ in 0..10 {
     name = jumble(edit rng, "{kana_buildings} {other_buildings}", 1)
     gap = jumble(edit rng, marks, 3)
@@ -768,7 +764,7 @@ test "an apartment with any marker is offered as one, and never accepted as anyt
   seed: u64,
 ) {
   var rng = random.new(seed)
-  town = readme_town()
+  town = sample_town()
   for marker in ["号室", "号", "室"] {
     (place, standard_place) = any_place(edit rng)
     (apartment, number) = any_apartment(edit rng)
@@ -793,7 +789,7 @@ test "an apartment with any marker is offered as one, and never accepted as anyt
 }
 
 test "a number with some of its digits in kanji is read whole, or goes to review" {
-  town = readme_town()
+  town = sample_town()
   for number in 10..=1_200 {
     for typed in mixed_spellings(number) {
       if rewrite(town, "本町1-2-3 桜荘{typed}号室") is :accepted(reading) {
@@ -827,7 +823,7 @@ fn mixed_spellings(number: Int) -> List<Text> {
 
 test "a number with 号室 is the apartment, wherever it stands" (seed: u64) {
   var rng = random.new(seed)
-  town = readme_town()
+  town = sample_town()
   for _ in 0..10 {
     words = List.filled_by(1 + rng.below(3), _ => jumble(edit rng, other_buildings, 1))
     (apartment, number) = any_apartment(edit rng)
@@ -846,7 +842,7 @@ test "a number with 号室 is the apartment, wherever it stands" (seed: u64) {
 }
 
 test "an invisible formatting character never gives an address another standard form" {
-  town = readme_town()
+  town = sample_town()
   typed = "八千代町本町1-2-3 桜荘101号室"
   standard = accepted(town, typed).address.standard
   for code in 0..0xf_0000 {
@@ -868,7 +864,7 @@ fn maybe_bracketed(edit rng: random.Rng, text: Str) -> Text {
 
 test "whatever is typed, its standard form is stable and its changes lead there" (seed: u64) {
   var rng = random.new(seed)
-  town = sample_town()
+  town = overlapping_town()
   for _ in 0..50 {
     place = jumble(
       edit rng,
@@ -896,14 +892,14 @@ test "whatever follows an old lot, it's read as in a district of lots, and read 
   seed: u64,
 ) {
   var rng = random.new(seed)
-  start = "{readme_table.utf8_lossy()}DISTRICT 宿 lots 5\n"
+  start = "DISTRICT 宿 lots 5\n"
   (new_numbers, site) = [
-    ("本町一丁目 2-3", house),
+    ("本町一丁目 2-3", sample_house),
     ("大字五日市 7-4", "大字五日市7番地4"),
     ("大字五日市 7", "大字五日市7番地"),
   ][rng.below(3)]
-  before = town_of(start)
-  after = town_of("{start}RENUMBER 宿 5 {new_numbers}\nRENUMBER 宿 5-3 {new_numbers}")
+  before = sample_town(start)
+  after = sample_town("{start}RENUMBER 宿 5 {new_numbers}\nRENUMBER 宿 5-3 {new_numbers}")
   for _ in 0..100 {
     typed = jumble(
       edit rng,
@@ -930,7 +926,7 @@ test "whatever follows an old lot, it's read as in a district of lots, and read 
 
 test "whatever is typed, no mark is left between a building and its apartment" (seed: u64) {
   var rng = random.new(seed)
-  town = readme_town()
+  town = sample_town()
   for _ in 0..20 {
     name = jumble(edit rng, "{kana_buildings} {other_buildings}", 1)
       + jumble(edit rng, "{marks} {address_pieces}", 3)
@@ -948,7 +944,7 @@ test "whatever is typed, no mark is left between a building and its apartment" (
 
 test "a name that's accepted after its apartment is read back after any lot or house" (seed: u64) {
   var rng = random.new(seed)
-  town = readme_town()
+  town = sample_town()
   for _ in 0..20 {
     name = jumble(edit rng, "2 ２１ 二 十", 3)
       + jumble(edit rng, "号棟 号館 棟 階 F 番館 号 番 丁目 の ( 桜荘 線 室", 2)
@@ -961,7 +957,7 @@ test "a name that's accepted after its apartment is read back after any lot or h
 
 test "a number between spaces and a dash is a branch only if no word follows" (seed: u64) {
   var rng = random.new(seed)
-  town = readme_town()
+  town = sample_town()
   for _ in 0..10 {
     number = any_number(edit rng)
     lot = in_any_style(edit rng, 5) + jumble(edit rng, "_ 番 番地 _番地", 1)
@@ -992,7 +988,7 @@ test "a number between spaces and a dash is a branch only if no word follows" (s
 
 test "a lot's description is unreadable after any number, unless it runs into a name" (seed: u64) {
   var rng = random.new(seed)
-  town = readme_town()
+  town = sample_town()
   for _ in 0..10 {
     particle = jumble(edit rng, "の ノ ﾉ 之", 1) + any_spaces(edit rng)
     word = if rng.below(3) == 0 {
@@ -1029,7 +1025,7 @@ fn with_separate_marks(edit rng: random.Rng, text: Str) -> Text {
 }
 
 test "every kana, in either width, takes a voicing mark exactly when Unicode has one for the two" {
-  town = readme_town()
+  town = sample_town()
   (mark, combining) =
     each(("゛", "\u{3099}"), ("\u{3099}", "\u{3099}"), ("゜", "\u{309a}"), ("\u{309a}", "\u{309a}"))
   for (first, last) in [('ぁ', 'ゖ'), ('ゝ', 'ゞ'), ('ァ', 'ヾ'), ('ｦ', 'ﾝ')] {

@@ -2,8 +2,26 @@
 import ./listing
 import ./town { Town }
 
-// Many of these names begin with another, or could be read as another and a number.
-const sample_table = """
+// The full name of each town here, with which all of its standard forms begin.
+pub const prefix = "三重県三重郡八千代町"
+
+pub fn town_of(lines: Str) -> Town {
+  var loaded = Town()
+  loaded.load(listing.parse(lines))
+  loaded
+}
+
+const sample_file: [u8] = embed "../sample-town.txt"
+
+pub const sample_table: Text = sample_file.utf8_lossy()
+
+// The town of sample-town.txt.
+pub fn sample_town(more_lines: Str = "") -> Town { town_of(sample_table + more_lines) }
+
+// What 本町1-2-3 stands for there.
+pub const sample_house = "本町一丁目2番3号"
+
+const overlapping_table = """
   TOWN 三重県 三重郡 八千代町
   DISTRICT 本町 lots 1-500
   DISTRICT 本町一丁目 blocks 1-20
@@ -25,10 +43,11 @@ const sample_table = """
   FORMER 九鬼村四日市 大字四日市
   """
 
-const readme_table: [u8] = embed "../sample-town.txt"
+// Many of this town's names begin with another, or could be read as another and a number.
+pub fn overlapping_town() -> Town { town_of(overlapping_table) }
 
 // The town of sample-town.txt, after it has renumbered some lots. This has 20 lines.
-pub const renumbered_table: Text = readme_table.utf8_lossy() + """
+pub const renumbered_table: Text = sample_table + """
   FORMER 九鬼 大字五日市
   RENUMBER 六地蔵 1234-5 本町一丁目 4-7
   RENUMBER 六地蔵 1234-6 本町二丁目 25-1
@@ -40,12 +59,18 @@ pub const renumbered_table: Text = readme_table.utf8_lossy() + """
   RENUMBER 三番町 14-2 三番町 20-1
   """
 
-pub fn sample_town() -> Town { town_of(sample_table) }
+pub fn renumbered_town(more_lines: Str = "") -> Town { town_of("{renumbered_table}\n{more_lines}") }
 
-pub fn town_of(lines: Str) -> Town {
-  var loaded = Town()
-  loaded.load(listing.parse(lines))
-  loaded
+// The sample town, with a name that ends in a numeral, and an old lot whose branches each have
+// their own new address. A number that's misread there gives a neighbor's address.
+pub fn neighbors_town(more_lines: Str = "") -> Town {
+  sample_town("""
+    DISTRICT 十余三 lots 1-500
+    RENUMBER 六地蔵 88 本町一丁目 5-1
+    RENUMBER 六地蔵 88-1 本町二丁目 6-2
+    RENUMBER 六地蔵 88-2 本町二丁目 7-3
+    {more_lines}
+    """)
 }
 
 pub type Style = narrow | wide | positional | counted | formal
