@@ -1,74 +1,65 @@
 // Whole answers for addresses that have dots and spaces between their numbers.
 import random
+import ./answers { changes_of, shown }
 import ./characters
 import ./rewrite { rewrite }
 import ./samples { prefix, renumbered_town, sample_house, Style, write_number }
 import ./town { Town }
 
-// Shows the standard form, or else the reason and the candidates, all without the town's name.
-fn shown(typed: Str, town: Town = renumbered_town()) -> Text {
-  answer: Text = match rewrite(town, typed) {
-    :accepted(reading) => reading.address.standard
-    :review(review) => "{review.reason.name}: {review.candidates.join(", ")}"
-  }
-
-  answer.replace(prefix, "")
-}
-
-fn changes_of(typed: Str) -> List<Text> {
-  :accepted(reading) = rewrite(renumbered_town(), typed) else panic("{typed} went to review")
-  reading.changes.map(change => "{change.kind.name}:{change.from}>{change.to}")
-}
-
 test "a dot after a block, a lot, a house or a branch counts as a dash" {
-  expect shown("三番町十三・四 ｺｰﾎﾟ桜201") == "三番町13番4号 コーポ桜 201号室"
-  expect shown("五日市5{each(".", "．", "・", " ･　")}101") == "大字五日市5番地101"
-  expect shown(each("五日市5.3.101", "五日市5番地3・101", "五日市5番の3.101"))
+  town = renumbered_town()
+  expect shown(town, "三番町十三・四 ｺｰﾎﾟ桜201") == "三番町13番4号 コーポ桜 201号室"
+  expect shown(town, "五日市5{each(".", "．", "・", " ･　")}101") == "大字五日市5番地101"
+  expect shown(town, each("五日市5.3.101", "五日市5番地3・101", "五日市5番の3.101"))
     == "大字五日市5番地3 101号室"
-  expect shown("七宿3・1") == "本町一丁目3番1号"
-  expect shown("五軒家14・2") == "several_addresses: 三番町14番2号, 三番町20番1号"
+  expect shown(town, "七宿3・1") == "本町一丁目3番1号"
+  expect shown(town, "五軒家14・2") == "several_addresses: 三番町14番2号, 三番町20番1号"
 }
 
 test "the changes quote the dots that were typed" {
-  expect changes_of("{prefix}三番町13 ・ 4．101")
+  town = renumbered_town()
+  expect changes_of(town, "{prefix}三番町13 ・ 4．101")
     == ["block:13>13番", "house: ・ 4>4号", "dwelling:．101> 101号室"]
-  expect changes_of("六地蔵1234.5")
+  expect changes_of(town, "六地蔵1234.5")
     == ["town:>{prefix}", "renumbered:六地蔵1234.5>本町一丁目4番7号"]
 }
 
 test "a comma is no dash, and nor is a dot that isn't alone between two numbers" {
   numbers =
     each("1,234", "5..3", "5.-3", "5-.3", "5.", ".5", "5番.3", "5番地・3", "5・桜荘", "5-3号・101")
-  expect shown("五日市{numbers}") == "unreadable_numbers: 大字五日市, 本町二丁目"
+  expect shown(renumbered_town(), "五日市{numbers}") == "unreadable_numbers: 大字五日市, 本町二丁目"
 }
 
 test "a dot inside or after a building's name is no dash" {
-  expect shown("五日市5.3 Ver.2.5ビル") == "大字五日市5番地3 Ver.2.5ビル"
-  expect shown("五日市5 第1・2ビル.101") == "大字五日市5番地 第1・2ビル. 101号室"
+  town = renumbered_town()
+  expect shown(town, "五日市5.3 Ver.2.5ビル") == "大字五日市5番地3 Ver.2.5ビル"
+  expect shown(town, "五日市5 第1・2ビル.101") == "大字五日市5番地 第1・2ビル. 101号室"
 }
 
 test "a dot that counts as a dash may join a number to a word, under rule 10" {
-  expect shown("五日市5番地 3{each("-", ".", " ・ ")}一番館")
+  expect shown(renumbered_town(), "五日市5番地 3{each("-", ".", " ・ ")}一番館")
     == "unclear_numbers: 大字五日市5番地3 一番館"
 }
 
 // ## After a 丁目's number
 
 test "a dot counts as a dash where 丁目 is left out" {
+  town = renumbered_town()
   expect shown(
-    each("本町1・2・3", "本町１．２．３", "本町一・二・三", "本町1 ･ 2. 3", "本町1.2番3号")
+    town,
+    each("本町1・2・3", "本町１．２．３", "本町一・二・三", "本町1 ･ 2. 3", "本町1.2番3号"),
   ) == sample_house
-  expect shown("本町1.2.3.101") == "{sample_house} 101号室"
-  expect shown("本町1.2.3.5") == "unclear_numbers: {sample_house} 5号室"
-  expect shown("本町1・2") == "missing_house: 本町一丁目2番"
-  expect shown("本町1.2.3 Ver.2.5ビル") == "{sample_house} Ver.2.5ビル"
-  expect changes_of("本町1・2・3")
+  expect shown(town, "本町1.2.3.101") == "{sample_house} 101号室"
+  expect shown(town, "本町1.2.3.5") == "unclear_numbers: {sample_house} 5号室"
+  expect shown(town, "本町1・2") == "missing_house: 本町一丁目2番"
+  expect shown(town, "本町1.2.3 Ver.2.5ビル") == "{sample_house} Ver.2.5ビル"
+  expect changes_of(town, "本町1・2・3")
     == ["town:>{prefix}", "district:本町1>本町一丁目", "block:・2>2番", "house:・3>3号"]
 }
 
 test "a dot after a whole name, or after an apartment, is no dash" {
   typed = each("本町1丁目・2・3", "三番町.13.4", "十余三・10", "本町1.2.3.101.2F")
-  expect shown(typed, renumbered_town("DISTRICT 十余三 lots 1-99"))
+  expect shown(renumbered_town("DISTRICT 十余三 lots 1-99"), typed)
     .starts_with("unreadable_numbers")
 }
 
@@ -79,76 +70,85 @@ test "a dot doesn't settle which of two names is meant" {
     ("東", "東一丁目", "東1.2.101.2F", "東1番地2 2F 101号室, 東一丁目2番地101 2F"),
   )
   town = renumbered_town("DISTRICT {first} lots 1-99\nDISTRICT {second} lots 1-99")
-  expect shown(typed, town) == "several_districts: {expected}"
+  expect shown(town, typed) == "several_districts: {expected}"
 }
 
 // ## Spaces
 
 test "spaces count as a dash after a 丁目's number, a block or a lot" {
-  expect shown(each("本町1 2 3", "本町1 2-3", "本町1-2　3", "本町一\u{3000} 二.三")) == sample_house
-  expect shown("本町1 2 3 101") == "{sample_house} 101号室"
-  expect shown("三番町13 4") == "三番町13番4号"
-  expect shown("五日市1234 99") == "大字五日市1234番地99"
-  expect shown("五軒家14 3") == "三番町14番3号"
-  expect shown("七宿9 1") == "several_districts: 本町一丁目9番1号, 本町二丁目9番1号"
-  expect shown("本町1 21 3") == "block_not_listed: 本町一丁目21番3号"
-  expect shown("本町1 100 3") == "block_not_listed: 本町一丁目100番3号"
+  town = renumbered_town()
+  expect shown(town, each("本町1 2 3", "本町1 2-3", "本町1-2　3", "本町一\u{3000} 二.三"))
+    == sample_house
+  expect shown(town, "本町1 2 3 101") == "{sample_house} 101号室"
+  expect shown(town, "三番町13 4") == "三番町13番4号"
+  expect shown(town, "五日市1234 99") == "大字五日市1234番地99"
+  expect shown(town, "五軒家14 3") == "三番町14番3号"
+  expect shown(town, "七宿9 1") == "several_districts: 本町一丁目9番1号, 本町二丁目9番1号"
+  expect shown(town, "本町1 21 3") == "block_not_listed: 本町一丁目21番3号"
+  expect shown(town, "本町1 100 3") == "block_not_listed: 本町一丁目100番3号"
 }
 
 test "the changes quote the spaces that were typed" {
-  expect changes_of("{prefix}本町1　2  3")
+  town = renumbered_town()
+  expect changes_of(town, "{prefix}本町1　2  3")
     == ["district:本町1>本町一丁目", "block:　2>2番", "house:  3>3号"]
-  expect changes_of("六地蔵1234 5")
+  expect changes_of(town, "六地蔵1234 5")
     == ["town:>{prefix}", "renumbered:六地蔵1234 5>本町一丁目4番7号"]
 }
 
 test "spaces are no dash after 番地, or before a branch that may be an apartment" {
-  expect shown("五日市5 100") == "unclear_numbers: 大字五日市5番地100, 大字五日市5番地 100号室"
-  expect shown("五日市5番地 3") == "unclear_numbers: 大字五日市5番地3, 大字五日市5番地 3号室"
-  expect shown("本町2 101", renumbered_town("DISTRICT 本町 lots 1-9"))
+  town = renumbered_town()
+  expect shown(town, "五日市5 100")
+    == "unclear_numbers: 大字五日市5番地100, 大字五日市5番地 100号室"
+  expect shown(town, "五日市5番地 3") == "unclear_numbers: 大字五日市5番地3, 大字五日市5番地 3号室"
+  expect shown(renumbered_town("DISTRICT 本町 lots 1-9"), "本町2 101")
     == "unclear_numbers: 本町2番地101, 本町2番地 101号室"
 }
 
 test "after spaces alone, a house or branch that's padded to three digits may be an apartment" {
-  expect shown("五日市5 {each("012", "０１２", "〇一二")}")
+  town = renumbered_town()
+  expect shown(town, "五日市5 {each("012", "０１２", "〇一二")}")
     == "unclear_numbers: 大字五日市5番地12, 大字五日市5番地 012号室"
-  expect shown("五日市5 001") == "unclear_numbers: 大字五日市5番地1, 大字五日市5番地 001号室"
-  expect shown("三番町13 0004") == "unclear_numbers: 三番町13番4号, 三番町13番 0004号室"
-  expect shown("五日市5-012") == "大字五日市5番地12"
-  expect shown("五日市5 01") == "大字五日市5番地1"
-  expect shown("本町1 002 03") == sample_house
+  expect shown(town, "五日市5 001") == "unclear_numbers: 大字五日市5番地1, 大字五日市5番地 001号室"
+  expect shown(town, "三番町13 0004") == "unclear_numbers: 三番町13番4号, 三番町13番 0004号室"
+  expect shown(town, "五日市5-012") == "大字五日市5番地12"
+  expect shown(town, "五日市5 01") == "大字五日市5番地1"
+  expect shown(town, "本町1 002 03") == sample_house
 }
 
 test "spaces are no dash before a number that doesn't stand alone" {
+  town = renumbered_town()
   home = each("2F", "三井ビル", "3号室", "第1 2 ビル")
-  expect shown("五日市5 {home}") == "大字五日市5番地 {home}"
-  expect shown("本町1 2{each("番3号", "の3", ",3")}") == "unknown_place: 本町一丁目, 本町二丁目"
+  expect shown(town, "五日市5 {home}") == "大字五日市5番地 {home}"
+  expect shown(town, "本町1 2{each("番3号", "の3", ",3")}")
+    == "unknown_place: 本町一丁目, 本町二丁目"
 }
 
 test "rule 10 holds where the spaces would count as a dash" {
-  expect shown("五日市5 3{each("-", " - ", "・")}一番館")
+  town = renumbered_town()
+  expect shown(town, "五日市5 3{each("-", " - ", "・")}一番館")
     == "unclear_numbers: 大字五日市5番地3 一番館"
-  expect shown("六地蔵1234 5-B棟") == "unclear_numbers: 本町一丁目4番7号 B棟"
-  expect shown("本町1 2 3-B棟") == "{sample_house} B棟"
+  expect shown(town, "六地蔵1234 5-B棟") == "unclear_numbers: 本町一丁目4番7号 B棟"
+  expect shown(town, "本町1 2 3-B棟") == "{sample_house} B棟"
 }
 
 test "a space that counts as a dash doesn't join two numbers into one 丁目" {
   town = renumbered_town("DISTRICT 本町十丁目 blocks 1-9\nDISTRICT 本町十二丁目 blocks 1-9")
-  expect shown(each("本町1 2 3", "本町一 二 三", "本町一 2 3"), town) == sample_house
-  expect shown(each("本町十 2 3", "本町十 二 三", "本町十・2・3"), town) == "本町十丁目2番3号"
-  expect shown("本町十 2-3-101", town) == "本町十丁目2番3号 101号室"
-  expect shown("本町十 2 丁目3 4", town) == "本町十二丁目3番4号"
+  expect shown(town, each("本町1 2 3", "本町一 二 三", "本町一 2 3")) == sample_house
+  expect shown(town, each("本町十 2 3", "本町十 二 三", "本町十・2・3")) == "本町十丁目2番3号"
+  expect shown(town, "本町十 2-3-101") == "本町十丁目2番3号 101号室"
+  expect shown(town, "本町十 2 丁目3 4") == "本町十二丁目3番4号"
 
   // That's so even where the shorter name may be another town's.
   renamed = renumbered_town("DISTRICT 東十丁目 blocks 1\nFORMER 東十二丁目 三番町")
-  expect shown("三重郡東十 2-3-101", renamed) == shown("三重郡東十-2-3-101", renamed)
+  expect shown(renamed, "三重郡東十 2-3-101") == shown(renamed, "三重郡東十-2-3-101")
 }
 
 test "a space after a name's last numeral may still come before its 丁目's number" {
   lines = "DISTRICT 十余二三丁目 blocks 1-9"
-  expect shown("十余二 3 1 2", renumbered_town(lines)) == "十余二三丁目1番2号"
+  expect shown(renumbered_town(lines), "十余二 3 1 2") == "十余二三丁目1番2号"
   town = renumbered_town("{lines}\nDISTRICT 十余 lots 1-9\nDISTRICT 十余二 lots 1-9")
-  expect shown("十余二 3-1-102", town)
+  expect shown(town, "十余二 3-1-102")
     == "several_districts: 十余二3番地1 102号室, 十余二三丁目1番102号"
 }
 
@@ -203,7 +203,7 @@ test "whichever names compete for its numbers, an address gets the answer that i
       "", "", " 101", "-5", " 2F", " ｺｰﾎﾟ桜201", " Ver.2.5ビル", "・桜荘", " 先",
     ])
     reason = if has_doubtful_branch(town, dashed + end, joints) { "unclear_numbers: " } else { "" }
-    expect shown(typed + end, town) == reason + shown(dashed + end, town)
+    expect shown(town, typed + end) == reason + shown(town, dashed + end)
   }
 }
 

@@ -1,5 +1,6 @@
 // Addresses that could pass for somebody else's, since a number in them can be read in two ways.
 import random
+import ./answers { round_trip, shown_round_trip }
 import ./rewrite { rewrite }
 import ./samples { is_numeral, neighbors_town, prefix, Style, write_number }
 import ./town { Town }
@@ -7,31 +8,6 @@ import ./town { Town }
 // The neighbors' town, in which 栄町2 may also be either a lot or a 丁目.
 fn ambiguous_town(more_lines: Str = "") -> Town {
   neighbors_town("DISTRICT 栄町 lots 1-500\nDISTRICT 栄町二丁目 lots 1-500\n{more_lines}")
-}
-
-// An accepted address has the status "ok" and one form. Any other has its reason and candidates.
-data Answer { status: Text, forms: List<Text> }
-
-// Leaves out the town's name, and checks that what's accepted comes back the same.
-fn answer(typed: Str, town: Town) -> Answer {
-  match rewrite(town, typed) {
-    :accepted(reading) => {
-      standard = reading.address.standard
-      expect rewrite(town, standard) is :accepted(again)
-        and again.address == reading.address
-        and again.changes.is_empty()
-      Answer { status: "ok", forms: [standard.trim_prefix(prefix)] }
-    }
-    :review(review) => Answer {
-      status: review.reason.name,
-      forms: review.candidates.map(it => it.replace(prefix, "")),
-    }
-  }
-}
-
-fn shown(typed: Str, town: Town = ambiguous_town()) -> Text {
-  found = answer(typed, town)
-  "{found.status}: {found.forms.join(", ")}"
 }
 
 // Picks one of the words. An underscore stands for a space, and ~ for nothing.
@@ -59,14 +35,16 @@ test "a floor isn't the house or the branch, though a word follows it" {
     ("六地蔵88-2階山田様方", "unclear_numbers: 本町一丁目5番1号 2階山田様方"),
     ("本町1-2-32階A室", "missing_house: 本町一丁目2番 32階A室"),
   )
-  expect shown(typed) == expected
+  expect shown_round_trip(ambiguous_town(), typed) == expected
 }
 
 test "a number that spaces part from a last 階 or F may be a floor" {
-  expect shown(each("五日市5 2 階", "五日市5-2 階"))
+  town = ambiguous_town()
+  expect shown_round_trip(town, each("五日市5 2 階", "五日市5-2 階"))
     == "unclear_numbers: 大字五日市5番地2 階, 大字五日市5番地 2階"
-  expect shown("五日市5 2 F") == "unclear_numbers: 大字五日市5番地2 F, 大字五日市5番地 2F"
-  expect shown("{prefix}大字五日市5番地2 F") == "ok: 大字五日市5番地2 F"
+  expect shown_round_trip(town, "五日市5 2 F")
+    == "unclear_numbers: 大字五日市5番地2 F, 大字五日市5番地 2F"
+  expect shown_round_trip(town, "{prefix}大字五日市5番地2 F") == "大字五日市5番地2 F"
 }
 
 test "a floor may follow a lot or a house, and a building's name may begin with 階 or F" {
@@ -80,7 +58,7 @@ test "a floor may follow a lot or a house, and a building's name may begin with 
     ("五日市5-2 F101", "大字五日市5番地2 F 101号室"),
     ("本町1-2-3号 F", "本町一丁目2番3号 F"),
   )
-  expect shown(typed) == "ok: {standard}"
+  expect shown_round_trip(ambiguous_town(), typed) == standard
 }
 
 // Each of these may be followed by a house or a branch.
@@ -99,7 +77,7 @@ test "whatever follows my floor, it's never my house or my branch" (seed: u64) {
       edit rng,
       "東側 山田様方 事務所 ひがし ｵﾌｨｽ テナント 𠮷田方 \u{e000}田方 (東) Ω室 三井方",
     ) + any_of(edit rng, "~ 101 _201号室")
-    expect answer(floor + words, town).status == answer("{floor} {words}", town).status
+    expect round_trip(town, floor + words).status == round_trip(town, "{floor} {words}").status
     if rewrite(town, floor + words) is :accepted(reading) {
       expect reading.address.building is some(name) and name.first_chars(1).chars.all(is_numeral)
     }
@@ -130,13 +108,14 @@ test "the first of two floors or rooms isn't the lot's branch" {
     ("六地蔵88番地 1・2階", "本町二丁目6番2号 2階"),
     ("五日市5 3・101", "大字五日市5番地3 101号室"),
   )
-  expect shown(typed) == "unclear_numbers: {candidate}"
+  expect shown_round_trip(ambiguous_town(), typed) == "unclear_numbers: {candidate}"
 }
 
 test "a dot may follow a branch that's joined to its lot, or any house" {
-  expect shown(each("五日市5・3・101", "五日市5番地3・101", "五日市5 3-101"))
-    == "ok: 大字五日市5番地3 101号室"
-  expect shown("三番町13 4・101") == "ok: 三番町13番4号 101号室"
+  town = ambiguous_town()
+  expect shown_round_trip(town, each("五日市5・3・101", "五日市5番地3・101", "五日市5 3-101"))
+    == "大字五日市5番地3 101号室"
+  expect shown_round_trip(town, "三番町13 4・101") == "三番町13番4号 101号室"
 }
 
 test "a number between spaces and a dot is offered as a lot's branch, and accepted only as a house" (
@@ -153,34 +132,37 @@ test "a number between spaces and a dot is offered as a lot's branch, and accept
       + any_of(edit rng, "階 F 号室 号室_桜荘 号棟")
 
     lot = any_of(edit rng, "五日市5 五日市五 九鬼5 六地蔵88 栄町二丁目7 十余三5") + marker
-    as_branch = answer("{lot}-{number}-{next}", town)
+    as_branch = round_trip(town, "{lot}-{number}-{next}")
     expect as_branch.status == "ok"
-    found = answer(lot + spaces + number + dot + next, town)
+    found = round_trip(town, lot + spaces + number + dot + next)
     expect found.status == "unclear_numbers" and found.forms[..1] == as_branch.forms
     expect found.forms[1..].all(it => it.ends_with(" 101号室"))
 
     block = any_of(edit rng, "三番町13 五軒家13 本町1-2 七宿3") + marker
     house = in_any_style(edit rng, 1 + rng.below(99))
-    expect answer(block + spaces + house + dot + next, town)
-      == answer("{block}-{house}-{next}", town)
+    expect round_trip(town, block + spaces + house + dot + next)
+      == round_trip(town, "{block}-{house}-{next}")
   }
 }
 
 // ## Spaces after a 丁目's number
 
 test "a space after a 丁目's number doesn't settle the district" {
-  expect shown(each("栄町2 101番地", "栄町二　百一番地"))
+  expect shown_round_trip(ambiguous_town(), each("栄町2 101番地", "栄町二　百一番地"))
     == "several_districts: 栄町2番地101, 栄町二丁目101番地"
-  expect shown("本町2 3の101", ambiguous_town("FORMER 本町 三番町"))
+  expect shown_round_trip(ambiguous_town("FORMER 本町 三番町"), "本町2 3の101")
     == "several_districts: 三番町2番3号 101号室, 本町二丁目3番101号"
 }
 
 test "spaces are read as before if there's no such 丁目, or no house or branch would be accepted" {
-  expect shown("栄町3 101番地") == "ok: 栄町3番地101"
-  expect shown("栄町2 2F") == "ok: 栄町2番地 2F"
-  expect shown("栄町2 501番地") == "ok: 栄町2番地501"
-  expect shown("東2 101番地", ambiguous_town("DISTRICT 東 lots 1\nDISTRICT 東二丁目 lots 101"))
-    == "block_not_listed: 東2番地101"
+  town = ambiguous_town()
+  expect shown_round_trip(town, "栄町3 101番地") == "栄町3番地101"
+  expect shown_round_trip(town, "栄町2 2F") == "栄町2番地 2F"
+  expect shown_round_trip(town, "栄町2 501番地") == "栄町2番地501"
+  expect shown_round_trip(
+    ambiguous_town("DISTRICT 東 lots 1\nDISTRICT 東二丁目 lots 101"),
+    "東2 101番地",
+  ) == "block_not_listed: 東2番地101"
 }
 
 // Lists the name as a district, a former name or a RENUMBER line's name.
@@ -207,7 +189,7 @@ test "spaces never get me a house or a branch that I wouldn't get with a dash" (
     if rewrite(town, typed) is :accepted(reading)
         and reading.meaning.origin.block == first
         and reading.meaning.origin.house == second {
-      expect answer(typed, town) == answer("{start}-{end}", town)
+      expect round_trip(town, typed) == round_trip(town, "{start}-{end}")
     }
   }
 }
@@ -215,6 +197,7 @@ test "spaces never get me a house or a branch that I wouldn't get with a dash" (
 // ## Names that begin with 室
 
 test "a name's 室 isn't taken to make the house or the branch an apartment" {
+  town = ambiguous_town()
   (typed, as_apartment, as_house) = each(
     ("五日市1234番5号室町ビル", "大字五日市1234番地 町ビル 5号室", "大字五日市1234番地5 室町ビル"),
     ("五日市5番4号室田様方", "大字五日市5番地 田様方 4号室", "大字五日市5番地4 室田様方"),
@@ -226,8 +209,8 @@ test "a name's 室 isn't taken to make the house or the branch an apartment" {
       "大字五日市5番地101 室山田様方",
     ),
   )
-  expect shown(typed) == "unclear_numbers: {as_apartment}, {as_house}"
-  expect shown("五日市5番4号室町ビル101号室")
+  expect shown_round_trip(town, typed) == "unclear_numbers: {as_apartment}, {as_house}"
+  expect shown_round_trip(town, "五日市5番4号室町ビル101号室")
     == "unclear_numbers: 大字五日市5番地4 室町ビル 101号室"
 }
 
@@ -240,7 +223,7 @@ test "号室 marks an apartment if no kanji follows it, or its number is no hous
     ("五日市5番地 101号室山田様方", "大字五日市5番地 山田様方 101号室"),
     ("六地蔵88-101号室山田様方", "本町一丁目5番1号 山田様方 101号室"),
   )
-  expect shown(typed) == "ok: {standard}"
+  expect shown_round_trip(ambiguous_town(), typed) == standard
 }
 
 test "leaving out the space after my house's 号 never loses me my address" (seed: u64) {
@@ -254,8 +237,10 @@ test "leaving out the space after my house's 号 never loses me my address" (see
       edit rng,
       "室町ビル 室田様方 室𠮷荘 室\u{e000}荘 室三郎方 室々荘 室\u{fa19}荘 町ビル 三室荘 コーポ室町",
     ) + any_of(edit rng, "~ ~ 201 _201号室 _2F")
-    spaced = answer("{start} {name}", town)
-    if spaced.status == "ok" { expect answer(start + name, town).forms.has(spaced.forms[0]) }
+    spaced = round_trip(town, "{start} {name}")
+    if spaced.status == "ok" {
+      expect round_trip(town, start + name).forms.has(spaced.forms[0])
+    }
   }
 }
 
@@ -271,16 +256,16 @@ test "an apartment doesn't take a numeral from a listed name in its building's" 
     ("十余三5 コーポ十余三号室", "十余三5番地 コーポ十余 3号室"),
     ("十余三5 コーポ十余三二十一号室", "十余三5番地 コーポ十余三 21号室"),
   )
-  expect shown(typed) == "unclear_numbers: {candidates}"
+  expect shown_round_trip(ambiguous_town(), typed) == "unclear_numbers: {candidates}"
 }
 
 test "a listed name is offered whole, though its numerals begin no number or end in 室" {
   town = ambiguous_town("DISTRICT 東一二三四 lots 1\nFORMER 三室 栄町")
-  expect shown("栄町5 コーポ東一二三四八百二十五", town)
+  expect shown_round_trip(town, "栄町5 コーポ東一二三四八百二十五")
     == "unclear_numbers: 栄町5番地 コーポ東一二三四八百二十五, 栄町5番地 コーポ東一二三四 825号室"
-  expect shown("栄町5 コーポ三室", town)
+  expect shown_round_trip(town, "栄町5 コーポ三室")
     == "unclear_numbers: 栄町5番地 コーポ 3号室, 栄町5番地 コーポ三室"
-  expect shown("{prefix}栄町5番地 コーポ三室", town) == "ok: 栄町5番地 コーポ三室"
+  expect shown_round_trip(town, "{prefix}栄町5番地 コーポ三室") == "栄町5番地 コーポ三室"
 }
 
 test "an apartment is accepted if it leaves each listed name whole" {
@@ -294,7 +279,7 @@ test "an apartment is accepted if it leaves each listed name whole" {
     ("十余三5 コーポ十余3号室", "十余三5番地 コーポ十余 3号室"),
     ("{prefix}十余三5番地 コーポ十余 31号室", "十余三5番地 コーポ十余 31号室"),
   )
-  expect shown(typed) == "ok: {standard}"
+  expect shown_round_trip(ambiguous_town(), typed) == standard
 }
 
 test "wherever a listed name stands in my building's, it's accepted only with all its numerals" (
@@ -313,12 +298,12 @@ test "wherever a listed name stands in my building's, it's accepted only with al
     marker = any_of(edit rng, "号室 号室 _号室 号室_山田様方 号 室 ~")
     door = in_any_style(edit rng, [1, 2, 12, 21, 101][rng.below(5)]).repeat(rng.below(2))
     typed = place + building + door + marker
-    found = answer(typed, town)
+    found = round_trip(town, typed)
 
     // 5番地八千一 has no building. Its numerals are the branch, whatever they spell.
     is_branch = not place.contains("-") and building.chars.all(is_numeral)
     if found.status == "ok" and not is_branch { expect found.forms[0].contains(building) }
-    expect answer(typed.replace("ガ", "カ゛"), town) == found
+    expect round_trip(town, typed.replace("ガ", "カ゛")) == found
   }
 }
 
@@ -330,9 +315,10 @@ test "the numerals after a listed name are offered as the apartment" (seed: u64)
     number = 1 + rng.below(10.pow(1 + rng.below(4)))
     door = write_number(number, [Style.positional, :counted, :formal][rng.below(3)])
     home = "コーポ{name}{door}" + any_of(edit rng, "号室 _号室 号 室 ~")
-    found = answer("五日市5 {home}", town)
+    found = round_trip(town, "五日市5 {home}")
     expect found.status == "unclear_numbers"
     expect found.forms.has("大字五日市5番地 コーポ{name} {number}号室")
-    expect answer("七宿9-1 {home}", town).forms.has("本町二丁目9番1号 コーポ{name} {number}号室")
+    expect round_trip(town, "七宿9-1 {home}").forms
+      .has("本町二丁目9番1号 コーポ{name} {number}号室")
   }
 }

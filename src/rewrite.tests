@@ -1,19 +1,9 @@
 import random
 import unicode
+import ./answers { accepted, changes_of, expect_home, expect_unchanged, forms_of, leads_to, shown }
 import ./samples {
   is_numeral, overlapping_town, prefix, sample_house, sample_town, Style, town_of, write_number,
 }
-
-// Shows the standard form, or else the reason and the candidates, all without the town's name.
-fn shown(typed: Str, town: Town = overlapping_town()) -> Text {
-  match rewrite(town, typed) {
-    :accepted(reading) => without_town(reading.address.standard)
-    :review(review) =>
-      "{review.reason.name}: {review.candidates.map(it => without_town(it)).join(", ")}"
-  }
-}
-
-fn without_town(standard: Str) -> Text { standard.strip_prefix(prefix) else panic("no town") }
 
 test "one address, written a dozen ways" {
   typed = each(
@@ -30,22 +20,24 @@ test "one address, written a dozen ways" {
     "本町2丁目-13-4",
     " 本町2丁目13-4号 ",
   )
-  expect shown(typed) == "本町二丁目13番4号"
+  expect shown(overlapping_town(), typed) == "本町二丁目13番4号"
 }
 
 test "the numerals of a listed name stay as they're listed" {
-  expect shown("一番町一番一号") == "一番町1番1号"
-  expect shown("6本木六ノ六") == "六本木6番6号"
-  expect shown("本町三番町三番三号") == "本町三番町3番3号"
-  expect shown("北24条西3-2-1") == "北二十四条西3丁目2番1号"
-  expect shown("四日市千二百三十四番地の五 第三コーポ二〇一号")
+  town = overlapping_town()
+  expect shown(town, "一番町一番一号") == "一番町1番1号"
+  expect shown(town, "6本木六ノ六") == "六本木6番6号"
+  expect shown(town, "本町三番町三番三号") == "本町三番町3番3号"
+  expect shown(town, "北24条西3-2-1") == "北二十四条西3丁目2番1号"
+  expect shown(town, "四日市千二百三十四番地の五 第三コーポ二〇一号")
     == "大字四日市1234番地5 第三コーポ 201号室"
-  expect shown("十余三10") == "十余三10番地"
+  expect shown(town, "十余三10") == "十余三10番地"
 }
 
 test "a name's last numeral isn't taken for a number without a clerk" {
-  expect shown("十余三十番地") == "several_districts: 十余30番地, 十余三10番地"
-  expect shown("十余三番地") == "unclear_numbers: 十余3番地"
+  town = overlapping_town()
+  expect shown(town, "十余三十番地") == "several_districts: 十余30番地, 十余三10番地"
+  expect shown(town, "十余三番地") == "unclear_numbers: 十余3番地"
 }
 
 test "a name's numeral isn't taken for a lot because it's typed in another style" {
@@ -57,32 +49,31 @@ test "a name's numeral isn't taken for a lot because it's typed in another style
     ("本町三", "本町参十番地", "本町30番地"),
   )
   town = town_of("TOWN {prefix}\nDISTRICT 本町 lots 1-99\nDISTRICT {listed} lots 1-5")
-  expect shown(typed, town) == "unclear_numbers: {expected}"
+  expect shown(town, typed) == "unclear_numbers: {expected}"
   expect_unchanged(town, prefix + expected)
-  expect shown("本町3番地9", town) == "本町3番地9"
+  expect shown(town, "本町3番地9") == "本町3番地9"
 }
 
 test "a number that may be a lot or a 丁目 goes to review" {
-  expect shown("本町2-3-4") == "several_districts: 本町2番地3 4号室, 本町二丁目3番4号"
-  expect shown("本町2-13-4号") == "several_districts: 本町2番地13 4号室, 本町二丁目13番4号"
-  expect shown("本町2-3") == "several_districts: 本町2番地3, 本町二丁目3番"
-  expect shown("本町2-30") == "本町2番地30"
+  town = overlapping_town()
+  expect shown(town, "本町2-3-4") == "several_districts: 本町2番地3 4号室, 本町二丁目3番4号"
+  expect shown(town, "本町2-13-4号") == "several_districts: 本町2番地13 4号室, 本町二丁目13番4号"
+  expect shown(town, "本町2-3") == "several_districts: 本町2番地3, 本町二丁目3番"
+  expect shown(town, "本町2-30") == "本町2番地30"
 }
 
 test "an address that the table doesn't bear out goes to review" {
-  expect shown("本町二丁目21-1") == "block_not_listed: 本町二丁目21番1号"
-  expect shown("本町二丁目25") == "missing_house: 本町二丁目25番"
-  expect shown("東京都港区六本木1-1") == "unknown_place: "
-}
-
-fn changes_of(typed: Str, town: Town = overlapping_town()) -> List<Text> {
-  accepted(town, typed).changes.map(change => "{change.kind.name}:{change.from}>{change.to}")
+  town = overlapping_town()
+  expect shown(town, "本町二丁目21-1") == "block_not_listed: 本町二丁目21番1号"
+  expect shown(town, "本町二丁目25") == "missing_house: 本町二丁目25番"
+  expect shown(town, "東京都港区六本木1-1") == "unknown_place: "
 }
 
 test "each part that changed is reported, and no other" {
-  expect changes_of("{prefix}本町二丁目3番4号 桜荘 101号室").is_empty()
-  expect changes_of("{prefix}本町二丁目3番四号") == ["house:四号>4号"]
-  expect changes_of(" 八千代町 本町２丁目３－４桜荘101　") == [
+  town = overlapping_town()
+  expect changes_of(town, "{prefix}本町二丁目3番4号 桜荘 101号室").is_empty()
+  expect changes_of(town, "{prefix}本町二丁目3番四号") == ["house:四号>4号"]
+  expect changes_of(town, " 八千代町 本町２丁目３－４桜荘101　") == [
     "spacing: >",
     "town:八千代町>{prefix}",
     "district: 本町２丁目>本町二丁目",
@@ -94,31 +85,34 @@ test "each part that changed is reported, and no other" {
 }
 
 test "a former name is replaced, and the change says so" {
-  expect shown("5軒家五ノ五") == "一番町5番5号"
-  expect changes_of("{prefix}五軒家5番5号") == ["former_name:五軒家>一番町"]
+  town = overlapping_town()
+  expect shown(town, "5軒家五ノ五") == "一番町5番5号"
+  expect changes_of(town, "{prefix}五軒家5番5号") == ["former_name:五軒家>一番町"]
 }
 
 test "a standard form has no changes, even if it spells a former name" {
   town = town_of("TOWN 三重県 三重郡 八千代町\nDISTRICT 東 lots 1-9\nFORMER 八千代町東 東")
   expect_unchanged(town, "{prefix}東5番地")
-  expect changes_of("{prefix}東5番地 ", town) == ["spacing: >"]
+  expect changes_of(town, "{prefix}東5番地 ") == ["spacing: >"]
 }
 
 test "a former name of several districts goes to review unless the block settles it" {
-  expect shown("七宿7-1") == "本町一丁目7番1号"
-  expect shown("七宿8-1") == "several_districts: 本町一丁目8番1号, 本町二丁目8番1号"
-  expect shown("七宿11-1") == "本町二丁目11番1号"
-  expect shown("七宿20") == "several_districts: 本町二丁目20番, 大字四日市20番地"
-  expect shown("七宿100") == "大字四日市100番地"
-  expect shown("七宿25-1")
+  town = overlapping_town()
+  expect shown(town, "七宿7-1") == "本町一丁目7番1号"
+  expect shown(town, "七宿8-1") == "several_districts: 本町一丁目8番1号, 本町二丁目8番1号"
+  expect shown(town, "七宿11-1") == "本町二丁目11番1号"
+  expect shown(town, "七宿20") == "several_districts: 本町二丁目20番, 大字四日市20番地"
+  expect shown(town, "七宿100") == "大字四日市100番地"
+  expect shown(town, "七宿25-1")
     == "block_not_listed: 本町一丁目25番1号, 本町二丁目25番1号, 大字四日市25番地1"
 }
 
 test "a district that gave up some blocks is a former name for those" {
-  expect shown("六本木29-1") == "六本木29番1号"
-  expect shown("六本木30-1") == "several_districts: 六本木30番1号, 緑ケ丘30番1号"
-  expect shown("{prefix}六本木30番1号") == "六本木30番1号"
-  expect shown("{prefix}六本木31番1号") == "緑ケ丘31番1号"
+  town = overlapping_town()
+  expect shown(town, "六本木29-1") == "六本木29番1号"
+  expect shown(town, "六本木30-1") == "several_districts: 六本木30番1号, 緑ケ丘30番1号"
+  expect shown(town, "{prefix}六本木30番1号") == "六本木30番1号"
+  expect shown(town, "{prefix}六本木31番1号") == "緑ケ丘31番1号"
 }
 
 test "a district and a former name that are spelled differently are still one name" {
@@ -127,44 +121,39 @@ test "a district and a former name that are spelled differently are still one na
     "TOWN {prefix}\nDISTRICT {district} lots 1-9\nDISTRICT 東 lots 1-99\nFORMER {former} 東 9-10"
   )
   name = each(district, former)
-  expect shown("{name}8", town) == "{district}8番地"
-  expect shown("{name}10", town) == "東10番地"
+  expect shown(town, "{name}8") == "{district}8番地"
+  expect shown(town, "{name}10") == "東10番地"
   expect Set.of(forms_of(rewrite(town, "{name}9")))
     == Set.of(["{prefix}{district}9番地", "{prefix}東9番地"])
   expect_unchanged(town, "{prefix}{district}9番地")
 }
 
 test "only a former name may stand in the town's place" {
-  expect shown("三重県三重郡九鬼村四日市5") == "大字四日市5番地"
-  expect shown("三重県三重郡一番町1-1") == "unknown_place: 一番町"
+  town = overlapping_town()
+  expect shown(town, "三重県三重郡九鬼村四日市5") == "大字四日市5番地"
+  expect shown(town, "三重県三重郡一番町1-1") == "unknown_place: 一番町"
 }
 
 test "a former name in the town's place doesn't win over a district of the same name" {
   town = town_of(
     "TOWN 三重県 三重郡 八千代町\nDISTRICT 大字五日市 lots 1-9\nDISTRICT 東 lots 1-99\nFORMER 五日市 東 9-10"
   )
-  expect shown("三重県三重郡大字五日市9", town) == "several_districts: 大字五日市9番地, 東9番地"
-  expect shown("三重県三重郡大字五日市10", town) == "東10番地"
-  expect shown("三重県三重郡大字五日市8", town) == "block_not_listed: 東8番地"
+  expect shown(town, "三重県三重郡大字五日市9") == "several_districts: 大字五日市9番地, 東9番地"
+  expect shown(town, "三重県三重郡大字五日市10") == "東10番地"
+  expect shown(town, "三重県三重郡大字五日市8") == "block_not_listed: 東8番地"
 }
 
 test "an address that can't be read comes with the districts that it may mean" {
-  expect shown(each("七宿", "七宿3..4")) == "unreadable_numbers: 本町一丁目, 本町二丁目, 大字四日市"
-  expect shown("本町九丁目1-1") == "unreadable_numbers: 本町, 本町一丁目, 本町二丁目, 本町三番町"
-  expect shown("八千代町緑が岡1-1") == "unknown_place: 緑ケ丘"
-  expect shown(each("", "\u{3000}", "大字山田1")) == "unknown_place: "
+  town = overlapping_town()
+  expect shown(town, each("七宿", "七宿3..4"))
+    == "unreadable_numbers: 本町一丁目, 本町二丁目, 大字四日市"
+  expect shown(town, "本町九丁目1-1")
+    == "unreadable_numbers: 本町, 本町一丁目, 本町二丁目, 本町三番町"
+  expect shown(town, "八千代町緑が岡1-1") == "unknown_place: 緑ケ丘"
+  expect shown(town, each("", "\u{3000}", "大字山田1")) == "unknown_place: "
 }
 
 // ## Buildings and apartments, in the town of sample-town.txt
-
-// Checks the whole reply, and that its standard form comes back the same.
-fn expect_home(town: Town, typed: Str, building: Str, apartment: Str, place: Str = sample_house) {
-  standard = "{place} {building} {apartment}号室"
-  expect shown(typed, town) == standard
-  reading = accepted(town, typed)
-  expect reading.address.building == building and reading.address.apartment == apartment
-  expect_unchanged(town, prefix + standard)
-}
 
 test "the mark before an apartment isn't part of the building's name" {
   typed = each(
@@ -176,7 +165,7 @@ test "the mark before an apartment isn't part of the building's name" {
   )
   expect_home(sample_town(), typed, "サンハイツ", "101")
   expect_home(sample_town(), "本町1-2-3 桜荘 - 101", "桜荘", "101")
-  expect changes_of("{prefix}{sample_house} サンハイツ- 101号室")
+  expect changes_of(overlapping_town(), "{prefix}{sample_house} サンハイツ- 101号室")
     == ["dwelling: サンハイツ- 101号室> サンハイツ 101号室"]
 }
 
@@ -187,7 +176,7 @@ test "a long vowel stays in the building's name" {
 
 test "a short number is an apartment after a dash, but only may be after a dot" {
   expect_home(sample_town(), "本町1-2-3 メゾン・ド・さくら-2", "メゾン・ド・さくら", "2")
-  expect shown("本町1-2-3 メゾン・21", sample_town())
+  expect shown(sample_town(), "本町1-2-3 メゾン・21")
     == "unclear_numbers: {sample_house} メゾン 21号室, {sample_house} メゾン・2 1号室, {sample_house} メゾン・21"
 }
 
@@ -198,7 +187,7 @@ test "words after an apartment join the building's name" {
     "{prefix}{sample_house} サンハイツ二〇一号室 山田様方",
   )
   expect_home(sample_town(), typed, "サンハイツ 山田様方", "201")
-  expect changes_of("{prefix}{sample_house} 桜荘二〇一号室 山田様方")
+  expect changes_of(overlapping_town(), "{prefix}{sample_house} 桜荘二〇一号室 山田様方")
     == ["dwelling: 桜荘二〇一号室 山田様方> 桜荘 山田様方 201号室"]
 }
 
@@ -213,7 +202,7 @@ test "round brackets around an apartment are dropped, and others stay" {
 }
 
 test "an address with two apartments goes to review" {
-  expect shown("本町1-2-3 サンハイツ101号室 102号室", sample_town())
+  expect shown(sample_town(), "本町1-2-3 サンハイツ101号室 102号室")
     == "unreadable_numbers: 本町一丁目, 本町二丁目"
 }
 
@@ -223,34 +212,34 @@ test "an apartment whose start is in doubt goes to review, whatever follows it" 
     "コーポ第三 山田様方 201号室",
     "コーポ第三二〇 山田様方 1号室",
   ]
-  expect shown("本町1-2-3 コーポ第三二〇一号室 山田様方", sample_town())
+  expect shown(sample_town(), "本町1-2-3 コーポ第三二〇一号室 山田様方")
     == "unclear_numbers: " + homes.map(home => "{sample_house} {home}").join(", ")
 }
 
 test "a number without 号室 in the middle stays in the building's name" {
-  expect shown("本町1-2-3 サンハイツ101 山田様方", sample_town())
+  expect shown(sample_town(), "本町1-2-3 サンハイツ101 山田様方")
     == "{sample_house} サンハイツ101 山田様方"
 }
 
 test "a lot's building may begin with numerals in two styles" {
   standard = "大字五日市5番地 21二号棟 201号室"
-  expect shown("五日市5番地201号室 21二号棟", sample_town()) == standard
+  expect shown(sample_town(), "五日市5番地201号室 21二号棟") == standard
   expect_unchanged(sample_town(), prefix + standard)
 }
 
 test "a building's name may begin with a Roman numeral, but can't be just one" {
   expect_home(sample_town(), "本町1-2-3 Ⅱ番館101", "Ⅱ番館", "101")
-  expect shown("五日市5{each("-Ⅱ", "番地Ⅱ", "-Ⅱ号")}", sample_town())
+  expect shown(sample_town(), "五日市5{each("-Ⅱ", "番地Ⅱ", "-Ⅱ号")}")
     == "unreadable_numbers: 大字五日市"
-  expect shown("五日市5-Ⅱ桜荘", sample_town()) == "unclear_numbers: 大字五日市5番地 Ⅱ桜荘"
+  expect shown(sample_town(), "五日市5-Ⅱ桜荘") == "unclear_numbers: 大字五日市5番地 Ⅱ桜荘"
 }
 
 test "a number that begins a building's name isn't taken for a branch or an apartment" {
   town = sample_town()
   expect_unchanged(town, "{prefix}{each("大字五日市5番地", sample_house)} 1号線ビル")
-  expect shown("五日市5番地 1号線ビル", town)
+  expect shown(town, "五日市5番地 1号線ビル")
     == "unclear_numbers: 大字五日市5番地1 線ビル, 大字五日市5番地 線ビル 1号室, 大字五日市5番地 1号線ビル"
-  expect shown("本町1-2-3 一二三 ハイツ", town) == "unclear_numbers: {sample_house} ハイツ 123号室"
+  expect shown(town, "本町1-2-3 一二三 ハイツ") == "unclear_numbers: {sample_house} ハイツ 123号室"
   expect_home(town, "本町1-2-3 {each("101号桜荘", "一〇一 桜荘")}", "桜荘", "101")
 }
 
@@ -264,14 +253,14 @@ test "an apartment marked with 室 or 号 isn't taken for a branch or a house" {
     ("五日市5番地 三室 ハイツ", "大字五日市5番地 三室 ハイツ"),
     ("五日市5-4-室", "unreadable_numbers: 大字五日市"),
   )
-  expect shown(typed, sample_town()) == expected
+  expect shown(sample_town(), typed) == expected
 }
 
 test "a number that changes its style partway isn't cut in two" {
   town = sample_town()
-  expect shown("本町1-2-3 桜荘１○１号室", town) == "unclear_numbers: {sample_house} 桜荘1○ 1号室"
-  expect shown("本町1-2-3 桜荘2百号室", town) == "unclear_numbers: {sample_house} 桜荘2 100号室"
-  expect shown("三番町2-1〇桜荘", town) == "unreadable_numbers: 三番町"
+  expect shown(town, "本町1-2-3 桜荘１○１号室") == "unclear_numbers: {sample_house} 桜荘1○ 1号室"
+  expect shown(town, "本町1-2-3 桜荘2百号室") == "unclear_numbers: {sample_house} 桜荘2 100号室"
+  expect shown(town, "三番町2-1〇桜荘") == "unreadable_numbers: 三番町"
   expect_home(town, "本町1-2-3 コーポ第三5号室", "コーポ第三", "5")
   expect_home(town, "本町1-2-3 コーポ八十八101", "コーポ八十八", "101")
   expect_home(town, "本町1-2-3 メゾン21二〇一号室", "メゾン21", "201")
@@ -284,15 +273,15 @@ test "a building's name may begin with a bracket, a sign or a character of the t
     "{prefix}{sample_house} {each("【桜荘】", "@ホーム", "\u{e000}田荘")} 101号室",
   )
   for leftover in ["【101】", "【101号】", "&4", "&4番地", "@", "。桜荘"] {
-    expect shown("五日市5{leftover}", town) == "unreadable_numbers: 大字五日市"
+    expect shown(town, "五日市5{leftover}") == "unreadable_numbers: 大字五日市"
   }
 
-  expect shown("五日市3\u{e000}田", town) == "unclear_numbers: 大字五日市3番地 \u{e000}田"
+  expect shown(town, "五日市3\u{e000}田") == "unclear_numbers: 大字五日市3番地 \u{e000}田"
 }
 
 test "a zero-width space doesn't hide an apartment in a building's name" {
   typed = each("桜荘101\u{200b}号室", "桜荘101\u{200b}")
-  expect shown("五日市5 {typed}", sample_town()) == "unreadable_numbers: 大字五日市"
+  expect shown(sample_town(), "五日市5 {typed}") == "unreadable_numbers: 大字五日市"
 }
 
 test "a number that a dash joins to a word may be the building's, and not the lot's branch" {
@@ -302,30 +291,30 @@ test "a number that a dash joins to a word may be the building's, and not the lo
     ("五日市5 7-ELEVEN", "5番地7 ELEVEN"),
     ("五日市5番地 3-桜荘", "5番地3 桜荘"),
   )
-  expect shown(typed, sample_town()) == "unclear_numbers: 大字五日市{candidate}"
+  expect shown(sample_town(), typed) == "unclear_numbers: 大字五日市{candidate}"
 }
 
 test "a branch is accepted if it's joined to its lot, or if its dash leads to a number" {
   town = sample_town()
-  expect shown(each("五日市5番地3-桜荘", "五日市5 - 3 - 桜荘"), town) == "大字五日市5番地3 桜荘"
-  expect shown("五日市5番地 3-101", town) == "大字五日市5番地3 101号室"
+  expect shown(town, each("五日市5番地3-桜荘", "五日市5 - 3 - 桜荘")) == "大字五日市5番地3 桜荘"
+  expect shown(town, "五日市5番地 3-101") == "大字五日市5番地3 101号室"
   expect_unchanged(town, "{prefix}大字五日市5番地 {each("「7-ELEVEN」", "二ノ宮様方")}")
 }
 
 test "a word that describes the lot isn't a building" {
   town = sample_town()
   for words in ["先", "の甲", "の乙の2", "のイ", "外2筆"] {
-    expect shown("五日市5番地{words}", town) == "unreadable_numbers: 大字五日市"
+    expect shown(town, "五日市5番地{words}") == "unreadable_numbers: 大字五日市"
   }
 
-  expect shown("本町1丁目2番3号先", town) == "unreadable_numbers: 本町一丁目"
+  expect shown(town, "本町1丁目2番3号先") == "unreadable_numbers: 本町一丁目"
 }
 
 test "a building's name may begin like a word that describes the lot" {
   town = sample_town()
-  expect shown("五日市5番地 甲南ハイツ101", town) == "大字五日市5番地 甲南ハイツ 101号室"
-  expect shown("五日市5番地のぞみ荘", town) == "大字五日市5番地 のぞみ荘"
-  expect shown("五日市5番地 内田様方", town) == "大字五日市5番地 内田様方"
+  expect shown(town, "五日市5番地 甲南ハイツ101") == "大字五日市5番地 甲南ハイツ 101号室"
+  expect shown(town, "五日市5番地のぞみ荘") == "大字五日市5番地 のぞみ荘"
+  expect shown(town, "五日市5番地 内田様方") == "大字五日市5番地 内田様方"
   expect_unchanged(town, "{prefix}{sample_house} {each("「甲」 101号室", "イ 101号室", "1号甲")}")
 }
 
@@ -352,14 +341,14 @@ test "a number that may be a building's is read as it would be in a common addre
   expect_home(town, "{sample_house} 109 ビル", "ビル", "109")
   expect_home(town, "{sample_house} ハイツ丸八二号室", "ハイツ丸", "82")
   expect_home(town, "{sample_house} パレス2000", "パレス", "2000")
-  expect shown("五日市5番地21世紀ビル", town) == "大字五日市5番地21 世紀ビル"
-  expect shown("{sample_house} 桜荘一一〇二", town).starts_with("unclear_numbers")
+  expect shown(town, "五日市5番地21世紀ビル") == "大字五日市5番地21 世紀ビル"
+  expect shown(town, "{sample_house} 桜荘一一〇二").starts_with("unclear_numbers")
 }
 
 test "a separate voicing mark joins its kana in a building's name" {
   typed = "本町1-2-3 カ゛ーテ゛ン101".replace("゛", each("゛", "\u{3099}"))
   expect_home(sample_town(), typed, "\u{30ac}ー\u{30c7}ン", "101")
-  expect changes_of("{prefix}{sample_house} ハ゜レス 101号室", sample_town())
+  expect changes_of(sample_town(), "{prefix}{sample_house} ハ゜レス 101号室")
     == ["dwelling: ハ゜レス 101号室> パレス 101号室"]
 }
 
@@ -372,7 +361,7 @@ test "a voicing mark that makes no kana stays, and so does a kanji's variant for
 test "an address with a separate voicing mark isn't standard, so rule 2 holds for it" {
   standard = "六本木30番1号 パレス"
   expect_unchanged(overlapping_town(), prefix + standard)
-  expect shown("{prefix}六本木30番1号 ハ゜レス")
+  expect shown(overlapping_town(), "{prefix}六本木30番1号 ハ゜レス")
     == "several_districts: {standard}, 緑ケ丘30番1号 パレス"
 }
 
@@ -389,27 +378,27 @@ fn chome_town(more_lines: Str = "") -> Town {
 
 test "a 丁目 in digits is found after a name that ends in a numeral" {
   town = chome_town()
-  expect shown(each("四十万3丁目1-2", "四十万 ３丁目1番2号", "四十万3-1-2"), town)
+  expect shown(town, each("四十万3丁目1-2", "四十万 ３丁目1番2号", "四十万3-1-2"))
     == "四十万三丁目1番2号"
-  expect shown("四十万3丁目10-2", town) == "block_not_listed: 四十万三丁目10番2号"
-  expect shown("十余二3丁目1-2", town) == "十余二三丁目1番2号"
-  expect shown("三重県三重郡四十万3丁目1-2", town) == "unknown_place: 四十万三丁目"
+  expect shown(town, "四十万3丁目10-2") == "block_not_listed: 四十万三丁目10番2号"
+  expect shown(town, "十余二3丁目1-2") == "十余二三丁目1番2号"
+  expect shown(town, "三重県三重郡四十万3丁目1-2") == "unknown_place: 四十万三丁目"
 }
 
 test "digits after a name that ends in a numeral go to review if they may be a lot or a 丁目" {
   town = chome_town()
-  expect shown("十余二3-1-102", town)
+  expect shown(town, "十余二3-1-102")
     == "several_districts: 十余二3番地1 102号室, 十余二三丁目1番102号"
-  expect shown("十余二3番地1", town) == "十余二3番地1"
+  expect shown(town, "十余二3番地1") == "十余二3番地1"
   lot = each(12, 13, 23)
-  expect shown("十余二{lot}-1", town) == "十余二{lot}番地1"
+  expect shown(town, "十余二{lot}-1") == "十余二{lot}番地1"
 }
 
 test "a table may list a 丁目 in digits too, after a name that ends in a numeral" {
-  expect changes_of("{prefix}四十万3丁目1番2号", chome_town("FORMER 四十万3丁目 四十万三丁目"))
+  expect changes_of(chome_town("FORMER 四十万3丁目 四十万三丁目"), "{prefix}四十万3丁目1番2号")
     == ["former_name:四十万3丁目>四十万三丁目"]
-  expect shown("四十万3丁目1-2", chome_town("DISTRICT 四十万3丁目 blocks 1")) == "四十万3丁目1番2号"
-  expect shown("四十万3丁目1-2", chome_town("FORMER 四十万3丁目 三番町"))
+  expect shown(chome_town("DISTRICT 四十万3丁目 blocks 1"), "四十万3丁目1-2") == "四十万3丁目1番2号"
+  expect shown(chome_town("FORMER 四十万3丁目 三番町"), "四十万3丁目1-2")
     == "several_districts: 三番町1番2号, 四十万三丁目1番2号"
 }
 
@@ -436,7 +425,7 @@ test "a former name is settled exactly when one of its districts has the block" 
     else => "several_districts: " + holders.join(", ")
   }
 
-  expect shown("三軒家{write_number(block, style)}-1", town_of(lines)) == expected
+  expect shown(town_of(lines), "三軒家{write_number(block, style)}-1") == expected
 }
 
 const name_pieces = "本 町 一 三 参 十 千 番 番地 丁目 ノ 号 3区 大字"
@@ -548,7 +537,7 @@ test "of any two short names, the longest that's typed is accepted, unless both 
               longest
             }
 
-            expect shown(typed, town) == "{district}{lots[typed.trim_prefix(longest)]}番地"
+            expect shown(town, typed) == "{district}{lots[typed.trim_prefix(longest)]}番地"
           } else {
             expect rewrite(town, typed) is :review(_)
           }
@@ -626,8 +615,8 @@ test "a 丁目 in digits gets the same answer after a name's numerals as after a
       marker = jumble(edit rng, "丁目{side} _丁_目{side} - の", 1)
       end = "{any_spaces(edit rng)}{digits}{marker}{1 + rng.below(6)}-102"
       start = jumble(edit rng, "{prefix} 大字", 1).repeat(rng.below(2))
-      expected = shown("{start}本町{end}", plain_town).replace("本町", stem)
-      found = shown(start + stem + end, town)
+      expected = shown(plain_town, "{start}本町{end}").replace("本町", stem)
+      found = shown(town, start + stem + end)
 
       // Which districts are suggested depends on how the names begin.
       if expected.starts_with("unreadable_numbers") {
@@ -837,7 +826,7 @@ test "a number with 号室 is the apartment, wherever it stands" (seed: u64) {
     expect_home(town, "{place} {typed}", words.join(" "), apartment, standard)
 
     second = maybe_bracketed(edit rng, "{any_apartment(edit rng).1}号室")
-    expect shown("本町1-2-3 {typed}{gap}{second}", town).starts_with("unreadable_numbers")
+    expect shown(town, "本町1-2-3 {typed}{gap}{second}").starts_with("unreadable_numbers")
   }
 }
 
@@ -982,7 +971,7 @@ test "a number between spaces and a dash is a branch only if no word follows" (s
     }
 
     // A block needs a house, so there the number can't be the building's.
-    expect shown("三番町5番{spaced}{dash}桜荘", town) == "三番町5番{number}号 桜荘"
+    expect shown(town, "三番町5番{spaced}{dash}桜荘") == "三番町5番{number}号 桜荘"
   }
 }
 
@@ -1006,10 +995,10 @@ test "a lot's description is unreadable after any number, unless it runs into a 
     number = link + in_any_style(edit rng, 1 + rng.below(300))
     for end in ["", " 桜荘", "・101", number, "{number}筆", "{number}号室 山田様方"] {
       typed = place + any_spaces(edit rng) + word + end
-      expect shown(typed, town).starts_with("unreadable_numbers")
+      expect shown(town, typed).starts_with("unreadable_numbers")
     }
 
-    expect shown("{place} 101号室 {word}", town).starts_with("unreadable_numbers")
+    expect shown(town, "{place} 101号室 {word}").starts_with("unreadable_numbers")
 
     name = word + jumble(edit rng, "南ハイツ 田様方 の浦荘 -A棟 ルミ荘", 1)
     building = unicode.words(unicode.nfkc(name)).join(" ")
@@ -1071,38 +1060,6 @@ test "an address gets the same answer whether its voicing marks are joined or se
       }
     }
   }
-}
-
-fn forms_of(outcome: Verdict) -> List<Text> {
-  match outcome {
-    :accepted(reading) => [reading.address.standard]
-    :review(review) => review.candidates
-  }
-}
-
-fn accepted(town: Town, typed: Str) -> Reading {
-  :accepted(reading) = rewrite(town, typed) else panic("{typed} went to review")
-  reading
-}
-
-fn expect_unchanged(town: Town, standard: Str) {
-  reading = accepted(town, standard)
-  expect reading.address.standard == standard
-  expect reading.changes.is_empty()
-}
-
-// Returns whether making just these changes, in order, can turn one text into the other.
-fn leads_to(typed: [u8], made: [changes.Change], standard: [u8]) -> Bool {
-  change = made.first() else return typed == standard
-  if typed.strip_prefix(change.from) is some(rest)
-      and standard.strip_prefix(change.to) is some(wanted)
-      and leads_to(rest, made[1..], wanted) {
-    return true
-  }
-
-  not typed.is_empty()
-    and typed.first() == standard.first()
-    and leads_to(typed[1..], made, standard[1..])
 }
 
 // ## Whole answers, worked out from a generated table and the parts that were typed
