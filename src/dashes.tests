@@ -2,8 +2,9 @@
 import random
 import ./answers { changes_of, shown }
 import ./characters
+import ./generators { any_line, any_of, in_any_style, write_number }
 import ./rewrite { rewrite }
-import ./samples { prefix, renumbered_town, sample_house, Style, write_number }
+import ./samples { prefix, renumbered_town, sample_house }
 import ./town { Town }
 
 test "a dot after a block, a lot, a house or a branch counts as a dash" {
@@ -154,18 +155,6 @@ test "a space after a name's last numeral may still come before its 丁目's num
 
 // ## Generated towns and addresses
 
-fn any_of(edit rng: random.Rng, choices: [Text]) -> Text { choices[rng.below(choices.size)] }
-
-// Lists the name as a district, a former name or a RENUMBER line's name.
-fn any_line(edit rng: random.Rng, name: Str) -> Text {
-  any_of(edit rng, [
-    "DISTRICT {name} blocks 1-10\n",
-    "DISTRICT {name} lots 1-200\n",
-    "FORMER {name} 三番町\n",
-    "RENUMBER {name} 1-2 三番町 1-1\n",
-  ])
-}
-
 // Returns a dash, a dot or perhaps just spaces.
 fn any_joint(edit rng: random.Rng, allows_spaces: Bool) -> Text {
   spaces: List<Text> = [" ", "\u{3000}", " \u{3000}", "", "", ""]
@@ -180,19 +169,18 @@ test "whichever names compete for its numbers, an address gets the answer that i
   var rng = random.new(seed)
   all_names: List<Text> = ["東", "東一", "東一丁目", "東二丁目", "東十丁目", "東十二丁目"]
   listed = all_names.filter(_ => rng.below(3) != 0)
-  town = renumbered_town(listed.map(name => any_line(edit rng, name)).join(""))
+  town = renumbered_town(listed.map(name => any_line(edit rng, name, lot: 1, branch: 2)).join(""))
   for _ in 0..100 {
     first = [1, 2, 10, 12][rng.below(4)]
     is_chome = listed.has("東{write_number(first, :counted)}丁目")
     if not is_chome and not listed.has("東") { continue }
 
-    start =
-      any_of(edit rng, ["", prefix, "三重郡"]) + "東" + write_number(first, Style.all[rng.below(5)])
+    start = any_of(edit rng, ["", prefix, "三重郡"]) + "東" + in_any_style(edit rng, first)
     var typed = copy start, dashed = copy start, joints = List<Text>()
     last_place = if is_chome { 2 } else { 1 }
     for place in 0..=rng.below(last_place + 1) {
       number = [1, 2, 3, 12, 99, 101][rng.below(6)]
-      written = write_number(number, Style.all[rng.below(5)])
+      written = in_any_style(edit rng, number)
       joint = any_joint(edit rng, allows_spaces: place < last_place and number < 100)
       joints.push(characters.trim(joint))
       typed += joint + written

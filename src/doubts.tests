@@ -1,27 +1,16 @@
 // Addresses that could pass for somebody else's, since a number in them can be read in two ways.
 import random
 import ./answers { round_trip, shown_round_trip }
+import ./generators {
+  any_line, any_word, in_any_style, is_numeral, some_spaces, Style, write_number,
+}
 import ./rewrite { rewrite }
-import ./samples { is_numeral, neighbors_town, prefix, Style, write_number }
+import ./samples { neighbors_town, prefix }
 import ./town { Town }
 
 // The neighbors' town, in which 栄町2 may also be either a lot or a 丁目.
 fn ambiguous_town(more_lines: Str = "") -> Town {
   neighbors_town("DISTRICT 栄町 lots 1-500\nDISTRICT 栄町二丁目 lots 1-500\n{more_lines}")
-}
-
-// Picks one of the words. An underscore stands for a space, and ~ for nothing.
-fn any_of(edit rng: random.Rng, words: Str) -> Text {
-  choices = words.words().list()
-  choices[rng.below(choices.size)].replace("_", " ").replace("~", "")
-}
-
-fn any_spaces(edit rng: random.Rng) -> Text {
-  [" ", "\u{3000}"][rng.below(2)].repeat(1 + rng.below(2))
-}
-
-fn in_any_style(edit rng: random.Rng, number: Int) -> Text {
-  write_number(number, Style.all[rng.below(Style.all.size)])
 }
 
 // ## Floors
@@ -70,13 +59,13 @@ test "whatever follows my floor, it's never my house or my branch" (seed: u64) {
   var rng = random.new(seed)
   town = ambiguous_town()
   for _ in 0..30 {
-    floor = any_of(edit rng, before_houses)
+    floor = any_word(edit rng, before_houses)
       + in_any_style(edit rng, [1, 2, 3, 12, 32][rng.below(5)])
-      + any_of(edit rng, "階 階 F f Ｆ ｆ")
-    words = any_of(
+      + any_word(edit rng, "階 階 F f Ｆ ｆ")
+    words = any_word(
       edit rng,
       "東側 山田様方 事務所 ひがし ｵﾌｨｽ テナント 𠮷田方 \u{e000}田方 (東) Ω室 三井方",
-    ) + any_of(edit rng, "~ 101 _201号室")
+    ) + any_word(edit rng, "~ 101 _201号室")
     expect round_trip(town, floor + words).status == round_trip(town, "{floor} {words}").status
     if rewrite(town, floor + words) is :accepted(reading) {
       expect reading.address.building is some(name) and name.first_chars(1).chars.all(is_numeral)
@@ -90,10 +79,10 @@ test "whichever spaces part my floor from its 階 or F, it's never my house or m
   var rng = random.new(seed)
   town = ambiguous_town()
   for _ in 0..30 {
-    typed = any_of(edit rng, before_houses)
+    typed = any_word(edit rng, before_houses)
       + in_any_style(edit rng, [1, 2, 3, 12, 32][rng.below(5)])
-      + any_spaces(edit rng)
-      + any_of(edit rng, "階 階 F f Ｆ ｆ 階_")
+      + some_spaces(edit rng)
+      + any_word(edit rng, "階 階 F f Ｆ ｆ 階_")
     expect rewrite(town, typed) is :review(_)
   }
 }
@@ -125,20 +114,20 @@ test "a number between spaces and a dot is offered as a lot's branch, and accept
   town = ambiguous_town("FORMER 九鬼 大字五日市\nRENUMBER 六地蔵 88-101 三番町 1-1")
   for _ in 0..30 {
     number = in_any_style(edit rng, [1, 2, 101][rng.below(3)])
-    marker = any_of(edit rng, "~ 番 番地 _番地")
-    spaces = any_spaces(edit rng)
-    dot = any_of(edit rng, "・ ･ . ． _・ ._ _．_")
+    marker = any_word(edit rng, "~ 番 番地 _番地")
+    spaces = some_spaces(edit rng)
+    dot = any_word(edit rng, "・ ･ . ． _・ ._ _．_")
     next = in_any_style(edit rng, [2, 5, 102][rng.below(3)])
-      + any_of(edit rng, "階 F 号室 号室_桜荘 号棟")
+      + any_word(edit rng, "階 F 号室 号室_桜荘 号棟")
 
-    lot = any_of(edit rng, "五日市5 五日市五 九鬼5 六地蔵88 栄町二丁目7 十余三5") + marker
+    lot = any_word(edit rng, "五日市5 五日市五 九鬼5 六地蔵88 栄町二丁目7 十余三5") + marker
     as_branch = round_trip(town, "{lot}-{number}-{next}")
     expect as_branch.status == "ok"
     found = round_trip(town, lot + spaces + number + dot + next)
     expect found.status == "unclear_numbers" and found.forms[..1] == as_branch.forms
     expect found.forms[1..].all(it => it.ends_with(" 101号室"))
 
-    block = any_of(edit rng, "三番町13 五軒家13 本町1-2 七宿3") + marker
+    block = any_word(edit rng, "三番町13 五軒家13 本町1-2 七宿3") + marker
     house = in_any_style(edit rng, 1 + rng.below(99))
     expect round_trip(town, block + spaces + house + dot + next)
       == round_trip(town, "{block}-{house}-{next}")
@@ -165,27 +154,19 @@ test "spaces are read as before if there's no such 丁目, or no house or branch
   ) == "block_not_listed: 東2番地101"
 }
 
-// Lists the name as a district, a former name or a RENUMBER line's name.
-fn any_line(edit rng: random.Rng, name: Str) -> Text {
-  any_of(
-    edit rng,
-    "DISTRICT_N_blocks_1-10 DISTRICT_N_lots_1-200 DISTRICT_N_lots_2 FORMER_N_三番町 RENUMBER_N_2-3_三番町_1-1",
-  ).replace(" N ", " {name} ")
-}
-
 test "spaces never get me a house or a branch that I wouldn't get with a dash" (seed: u64) {
   var rng = random.new(seed)
   listed =
     ["東", "東二丁目", "東十丁目", "東十二丁目"].filter(it => it == "東" or rng.below(3) != 0)
-  town = ambiguous_town(listed.map(name => any_line(edit rng, name)).join("\n"))
+  town = ambiguous_town(listed.map(name => any_line(edit rng, name, lot: 2, branch: 3)).join(""))
   for _ in 0..100 {
     first = [2, 2, 3, 10][rng.below(4)]
     second = [2, 3, 101][rng.below(3)]
-    start = any_of(edit rng, "東 東_ {prefix}東") + in_any_style(edit rng, first)
+    start = any_word(edit rng, "東 東_ {prefix}東") + in_any_style(edit rng, first)
     end = in_any_style(edit rng, second)
-      + any_of(edit rng, "~ 番地 _番地 号 _号 の501 ノ五〇一 _の_501 -501 ・501 _501号室 、 番")
-      + any_of(edit rng, "~ ~ _桜荘 桜荘201")
-    typed = start + any_spaces(edit rng) + end
+      + any_word(edit rng, "~ 番地 _番地 号 _号 の501 ノ五〇一 _の_501 -501 ・501 _501号室 、 番")
+      + any_word(edit rng, "~ ~ _桜荘 桜荘201")
+    typed = start + some_spaces(edit rng) + end
     if rewrite(town, typed) is :accepted(reading)
         and reading.meaning.origin.block == first
         and reading.meaning.origin.house == second {
@@ -230,13 +211,13 @@ test "leaving out the space after my house's 号 never loses me my address" (see
   var rng = random.new(seed)
   town = ambiguous_town()
   for _ in 0..30 {
-    start = any_of(edit rng, "{before_houses} {prefix}三番町2番 五日市5番 六地蔵88番")
+    start = any_word(edit rng, "{before_houses} {prefix}三番町2番 五日市5番 六地蔵88番")
       + in_any_style(edit rng, [1, 2, 3, 12, 101][rng.below(5)])
-      + any_of(edit rng, "号 号 _号")
-    name = any_of(
+      + any_word(edit rng, "号 号 _号")
+    name = any_word(
       edit rng,
       "室町ビル 室田様方 室𠮷荘 室\u{e000}荘 室三郎方 室々荘 室\u{fa19}荘 町ビル 三室荘 コーポ室町",
-    ) + any_of(edit rng, "~ ~ 201 _201号室 _2F")
+    ) + any_word(edit rng, "~ ~ 201 _201号室 _2F")
     spaced = round_trip(town, "{start} {name}")
     if spaced.status == "ok" {
       expect round_trip(town, start + name).forms.has(spaced.forms[0])
@@ -286,16 +267,16 @@ test "wherever a listed name stands in my building's, it's accepted only with al
   seed: u64,
 ) {
   var rng = random.new(seed)
-  name = any_of(
+  name = any_word(
     edit rng,
     "十余二 四十万 丸八 一二三 八千 九十九 北二十四条西三 東一二三四 三室 東1号 緑ガ丘二 一号室町 二〇一",
   )
-  town = ambiguous_town(any_line(edit rng, any_of(edit rng, "~ 大字") + name))
+  town = ambiguous_town(any_line(edit rng, any_word(edit rng, "~ 大字") + name, lot: 2, branch: 3))
   for _ in 0..30 {
     place =
-      any_of(edit rng, "五日市5_ 五日市5番地 五日市5-4_ 本町1-2-3_ 本町1-2-3- 六地蔵88_ 七宿9-1_")
-    building = any_of(edit rng, "コーポ 桜荘_ メゾン・ 第2コーポ 二 ~") + name
-    marker = any_of(edit rng, "号室 号室 _号室 号室_山田様方 号 室 ~")
+      any_word(edit rng, "五日市5_ 五日市5番地 五日市5-4_ 本町1-2-3_ 本町1-2-3- 六地蔵88_ 七宿9-1_")
+    building = any_word(edit rng, "コーポ 桜荘_ メゾン・ 第2コーポ 二 ~") + name
+    marker = any_word(edit rng, "号室 号室 _号室 号室_山田様方 号 室 ~")
     door = in_any_style(edit rng, [1, 2, 12, 21, 101][rng.below(5)]).repeat(rng.below(2))
     typed = place + building + door + marker
     found = round_trip(town, typed)
@@ -309,12 +290,12 @@ test "wherever a listed name stands in my building's, it's accepted only with al
 
 test "the numerals after a listed name are offered as the apartment" (seed: u64) {
   var rng = random.new(seed)
-  name = any_of(edit rng, "十余二 四十万 丸八 一二三 八千 北二十四条西三 東一二三四 緑ガ丘二")
-  town = ambiguous_town(any_line(edit rng, name))
+  name = any_word(edit rng, "十余二 四十万 丸八 一二三 八千 北二十四条西三 東一二三四 緑ガ丘二")
+  town = ambiguous_town(any_line(edit rng, name, lot: 2, branch: 3))
   for _ in 0..30 {
     number = 1 + rng.below(10.pow(1 + rng.below(4)))
     door = write_number(number, [Style.positional, :counted, :formal][rng.below(3)])
-    home = "コーポ{name}{door}" + any_of(edit rng, "号室 _号室 号 室 ~")
+    home = "コーポ{name}{door}" + any_word(edit rng, "号室 _号室 号 室 ~")
     found = round_trip(town, "五日市5 {home}")
     expect found.status == "unclear_numbers"
     expect found.forms.has("大字五日市5番地 コーポ{name} {number}号室")

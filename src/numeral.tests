@@ -1,4 +1,4 @@
-import ./samples { Style, write_number }
+import ./generators { Style, write_number }
 
 test "each style is read" {
   expect value(each("123", "１２３", "1２3", "一二三", "百二十三", "壱百弐拾参", "百廿三")) == 123

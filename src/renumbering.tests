@@ -1,8 +1,9 @@
 // Generated tables, against a slow model that's written from the rules in NOTES.md.
 import random
+import ./generators { any_of, Style, write_number }
 import ./listing { Invalid, Problem }
 import ./rewrite { rewrite }
-import ./samples { Style, town_of, write_number }
+import ./samples { town_of }
 
 // 東 and 西 have lots, and 南 has blocks. Each lists 1 to 3.
 const districts: List<Text> = ["東", "西", "南"]
@@ -110,8 +111,6 @@ fn Model.answer(self, spot: Spot, is_standard: Bool, home: Str) -> (Text, Set<Te
 }
 
 fn forms(spots: [Spot], home: Str) -> Set<Text> { Set.of(spots.map(it => it.standard() + home)) }
-
-fn any_of(edit rng: random.Rng, choices: [Text]) -> Text { choices[rng.below(choices.size)] }
 
 fn any_spot(edit rng: random.Rng, names: [Text]) -> Spot {
   Spot { name: any_of(edit rng, names), lot: 1 + rng.below(4), branch: rng.below(3) }

@@ -1,9 +1,10 @@
 import random
 import unicode
 import ./answers { accepted, changes_of, expect_home, expect_unchanged, forms_of, leads_to, shown }
-import ./samples {
-  is_numeral, overlapping_town, prefix, sample_house, sample_town, Style, town_of, write_number,
+import ./generators {
+  any_word, in_any_style, is_numeral, jumble, some_spaces, spaces_or_nothing, Style, write_number,
 }
+import ./samples { overlapping_town, prefix, sample_house, sample_town, town_of }
 
 test "one address, written a dozen ways" {
   typed = each(
@@ -439,15 +440,6 @@ const marks = "_ \u{3000} - － ‐ ― − ー ｰ ・ ･ 、 ､ , ， / \u{f
 const kana_buildings = "サンハイツ サン-ハイツ メゾン・ド・さくら 第三コーポ"
 const other_buildings = "桜荘 サンタワー 三井ビル2号館 コーポ桜B メゾン21 ハイツ丸八 桜荘(東館)"
 
-// Joins up to `most` of the pieces at random. An underscore stands for a space.
-fn jumble(edit rng: random.Rng, pieces: Str, most: Int) -> Text {
-  choices = pieces.words().list()
-  List
-    .filled_by(1 + rng.below(most), _ => choices[rng.below(choices.size)])
-    .join("")
-    .replace("_", " ")
-}
-
 test "however a town's names overlap, each keeps its numerals and its standard form" (seed: u64) {
   var rng = random.new(seed)
   listed = Set.of(List.filled_by(30, _ => jumble(edit rng, name_pieces, 3))).keys()
@@ -464,10 +456,6 @@ test "however a town's names overlap, each keeps its numerals and its standard f
       expect outcome is :accepted(_) and forms_of(outcome) == ["本町{name}{lot}番地"]
     }
   }
-}
-
-fn in_any_style(edit rng: random.Rng, number: Int) -> Text {
-  write_number(number, Style.all[rng.below(Style.all.size)])
 }
 
 // Returns whether another name may match as far as the numerals that the typed lot is among. It may
@@ -559,7 +547,7 @@ test "however a longer name is spelled, its numerals never give a shorter name i
   ]
   for spellings in endings {
     listed = "本町{write_number(number, listed_style)}{spellings.cut(' ').0}"
-    typed = "本町{write_number(number, typed_style)}{jumble(edit rng, spellings, 1)}"
+    typed = "本町{write_number(number, typed_style)}{any_word(edit rng, spellings)}"
     town = town_of("TOWN {prefix}\nDISTRICT 本町 lots 1-99\nDISTRICT {listed} lots 101")
     expect rewrite(town, "{typed} 102") is :review(_)
     expect forms_of(rewrite(town, "{typed} 101")).has("{prefix}{listed}101番地")
@@ -612,9 +600,9 @@ test "a 丁目 in digits gets the same answer after a name's numerals as after a
     town = town_of(lines.replace("本町", stem))
     for number in [chome, chome + 10, chome % 10] {
       digits = write_number(number, if rng.below(2) == 0 { :narrow } else { :wide })
-      marker = jumble(edit rng, "丁目{side} _丁_目{side} - の", 1)
-      end = "{any_spaces(edit rng)}{digits}{marker}{1 + rng.below(6)}-102"
-      start = jumble(edit rng, "{prefix} 大字", 1).repeat(rng.below(2))
+      marker = any_word(edit rng, "丁目{side} _丁_目{side} - の")
+      end = "{spaces_or_nothing(edit rng)}{digits}{marker}{1 + rng.below(6)}-102"
+      start = any_word(edit rng, "{prefix} 大字").repeat(rng.below(2))
       expected = shown(plain_town, "{start}本町{end}").replace("本町", stem)
       found = shown(town, start + stem + end)
 
@@ -638,11 +626,11 @@ const words_after_numerals = "井ビル 世紀 ノ瀬 の宮 番町 番館 番�
 // Returns a building's name as it's written in a standard form. Words follow each of its numerals.
 fn any_building(edit rng: random.Rng) -> Text {
   words = List.filled_by(1 + rng.below(3), _ => {
-    if rng.below(2) == 0 { return jumble(edit rng, name_words, 1) }
-    jumble(edit rng, name_numerals, 1) + jumble(edit rng, words_after_numerals, 1)
+    if rng.below(2) == 0 { return any_word(edit rng, name_words) }
+    any_word(edit rng, name_numerals) + any_word(edit rng, words_after_numerals)
   })
 
-  words.join(jumble(edit rng, "_ ・ - / & 第", 1))
+  words.join(any_word(edit rng, "_ ・ - / & 第"))
 }
 
 // Returns a number of one to eight digits.
@@ -664,7 +652,7 @@ test "a standard form that's written out from its parts comes back the same, in 
     ]
 
     name = any_building(edit rng)
-    numbered = name + jumble(edit rng, name_numerals, 1)
+    numbered = name + any_word(edit rng, name_numerals)
     door = "0".repeat(rng.below(2)) + "{any_number(edit rng) / 10}"
     ends: List<(Text, Text?, Text?)> = [
       ("", none, none),
@@ -694,7 +682,7 @@ test "a name that begins with a number and 号 is kept, or else is among the can
   var rng = random.new(seed)
   town = sample_town()
   for (most, words) in [(99, "倉庫 ビル 桜荘 ハイツ店 House"), (9_999, "線ビル 店 地ハイツ")] {
-    name = "{write_number(1 + rng.below(most), style)}号{jumble(edit rng, words, 1)}"
+    name = "{write_number(1 + rng.below(most), style)}号{any_word(edit rng, words)}"
     (place, standard_place) = any_place(edit rng)
     for apartment in ["", " 201号室"] {
       standard = "{prefix}{standard_place} {characters.fold_width(name)}{apartment}"
@@ -736,10 +724,10 @@ test "one building and apartment get one standard form, whichever marks part the
   var rng = random.new(seed)
   town = sample_town()
   for _ in 0..10 {
-    name = jumble(edit rng, "{kana_buildings} {other_buildings}", 1)
+    name = any_word(edit rng, "{kana_buildings} {other_buildings}")
     gap = jumble(edit rng, marks, 3)
     (apartment, number) = any_apartment(edit rng)
-    typed = number + jumble(edit rng, "号 号室", 1).repeat(rng.below(2))
+    typed = number + any_word(edit rng, "号 号室").repeat(rng.below(2))
 
     is_long_vowel = kana_buildings.words().has(name) and gap.first_chars(1) is "ー" | "ｰ"
     building: Text = if is_long_vowel { "{name}ー" } else { name }
@@ -757,8 +745,8 @@ test "an apartment with any marker is offered as one, and never accepted as anyt
   for marker in ["号室", "号", "室"] {
     (place, standard_place) = any_place(edit rng)
     (apartment, number) = any_apartment(edit rng)
-    door = number + any_spaces(edit rng) + marker
-    name = jumble(edit rng, other_buildings, 1)
+    door = number + spaces_or_nothing(edit rng) + marker
+    name = any_word(edit rng, other_buildings)
     homes: List<(Text, Text)> = [
       (door, ""),
       ("{name} {door}", " {name}"),
@@ -814,7 +802,7 @@ test "a number with 号室 is the apartment, wherever it stands" (seed: u64) {
   var rng = random.new(seed)
   town = sample_town()
   for _ in 0..10 {
-    words = List.filled_by(1 + rng.below(3), _ => jumble(edit rng, other_buildings, 1))
+    words = List.filled_by(1 + rng.below(3), _ => any_word(edit rng, other_buildings))
     (apartment, number) = any_apartment(edit rng)
     var parts = copy words
     parts.insert(rng.below(words.size + 1), maybe_bracketed(edit rng, "{number}号室"))
@@ -848,17 +836,16 @@ test "an invisible formatting character never gives an address another standard 
 
 fn maybe_bracketed(edit rng: random.Rng, text: Str) -> Text {
   if rng.below(2) == 0 { return text }
-  jumble(edit rng, "( （", 1) + text + jumble(edit rng, ") ）", 1)
+  any_word(edit rng, "( （") + text + any_word(edit rng, ") ）")
 }
 
 test "whatever is typed, its standard form is stable and its changes lead there" (seed: u64) {
   var rng = random.new(seed)
   town = overlapping_town()
   for _ in 0..50 {
-    place = jumble(
+    place = any_word(
       edit rng,
       "本町 本町2丁目3-4 _六本木三番四号 十余三 四日市5 八千代町四日市五番地 七宿",
-      1,
     )
     typed = place + jumble(edit rng, address_pieces, 6)
     match rewrite(town, typed) {
@@ -890,10 +877,9 @@ test "whatever follows an old lot, it's read as in a district of lots, and read 
   before = sample_town(start)
   after = sample_town("{start}RENUMBER 宿 5 {new_numbers}\nRENUMBER 宿 5-3 {new_numbers}")
   for _ in 0..100 {
-    typed = jumble(
+    typed = any_word(
       edit rng,
       "宿5 宿五番地 宿5-3 宿5番3号 宿5番地3_ 宿5-3-101号室_ 宿5番地101号室_",
-      1,
     ) + jumble(edit rng, address_pieces, 5)
     :accepted(lot) = rewrite(before, typed) else {
       expect rewrite(after, typed) is :review(_)
@@ -917,9 +903,9 @@ test "whatever is typed, no mark is left between a building and its apartment" (
   var rng = random.new(seed)
   town = sample_town()
   for _ in 0..20 {
-    name = jumble(edit rng, "{kana_buildings} {other_buildings}", 1)
+    name = any_word(edit rng, "{kana_buildings} {other_buildings}")
       + jumble(edit rng, "{marks} {address_pieces}", 3)
-    number = jumble(edit rng, "2 21 101 12345 二 三二〇一 101号 二〇一号室", 1)
+    number = any_word(edit rng, "2 21 101 12345 二 三二〇一 101号 二〇一号室")
     for typed in ["本町1-2-3 {name}{number}", "本町1-2-3-{number} {name}"] {
       for standard in forms_of(rewrite(town, typed)) {
         (before, last_word) = standard.cut_last(' ')
@@ -937,7 +923,7 @@ test "a name that's accepted after its apartment is read back after any lot or h
   for _ in 0..20 {
     name = jumble(edit rng, "2 ２１ 二 十", 3)
       + jumble(edit rng, "号棟 号館 棟 階 F 番館 号 番 丁目 の ( 桜荘 線 室", 2)
-    place = jumble(edit rng, "五日市5番地 五日市5番地4- 本町1-2-3-", 1)
+    place = any_word(edit rng, "五日市5番地 五日市5番地4- 本町1-2-3-")
     if rewrite(town, "{place}201号室 {name}") is :accepted(reading) {
       expect_unchanged(town, reading.address.standard)
     }
@@ -949,13 +935,15 @@ test "a number between spaces and a dash is a branch only if no word follows" (s
   town = sample_town()
   for _ in 0..10 {
     number = any_number(edit rng)
-    lot = in_any_style(edit rng, 5) + jumble(edit rng, "_ 番 番地 _番地", 1)
-    spaced = jumble(edit rng, "_ \u{3000}", 2) + in_any_style(edit rng, number)
-    dash = any_spaces(edit rng) + jumble(edit rng, "- － ‐ ― − ー ｰ", 1) + any_spaces(edit rng)
+    lot = in_any_style(edit rng, 5) + any_word(edit rng, "_ 番 番地 _番地")
+    spaced = some_spaces(edit rng) + in_any_style(edit rng, number)
+    dash = spaces_or_nothing(edit rng)
+      + any_word(edit rng, "- － ‐ ― − ー ｰ")
+      + spaces_or_nothing(edit rng)
     start = lot + spaced + dash
     branch = "大字五日市5番地{number}"
 
-    word = jumble(edit rng, "{name_words} B棟 一番館 三井ビル Ⅱ番館", 1)
+    word = any_word(edit rng, "{name_words} B棟 一番館 三井ビル Ⅱ番館")
     for home in [word, "{word} 101号室"] {
       :review(review) =
         rewrite(town, "{prefix}大字五日市{start}{home}") else panic("{start}{home} was accepted")
@@ -979,28 +967,27 @@ test "a lot's description is unreadable after any number, unless it runs into a 
   var rng = random.new(seed)
   town = sample_town()
   for _ in 0..10 {
-    particle = jumble(edit rng, "の ノ ﾉ 之", 1) + any_spaces(edit rng)
+    particle = any_word(edit rng, "の ノ ﾉ 之") + spaces_or_nothing(edit rng)
     word = if rng.below(3) == 0 {
-      particle + jumble(edit rng, "イ ロ ハ ｲ ﾛ ﾊ", 1)
+      particle + any_word(edit rng, "イ ロ ハ ｲ ﾛ ﾊ")
     } else {
-      particle.repeat(rng.below(2)) + jumble(edit rng, "先 地先 内 外 甲 乙 丙 丁", 1)
+      particle.repeat(rng.below(2)) + any_word(edit rng, "先 地先 内 外 甲 乙 丙 丁")
     }
 
-    place = jumble(
+    place = any_word(
       edit rng,
       "五日市N番地 五日市5番地のN 五日市5_-_N 五日市N 三番町2-N 三番町2番N号",
-      1,
     ).replace("N", in_any_style(edit rng, 1 + rng.below(99)))
-    link = jumble(edit rng, "_ - － ー の ノ の_", 1).repeat(rng.below(2))
+    link = any_word(edit rng, "_ - － ー の ノ の_").repeat(rng.below(2))
     number = link + in_any_style(edit rng, 1 + rng.below(300))
     for end in ["", " 桜荘", "・101", number, "{number}筆", "{number}号室 山田様方"] {
-      typed = place + any_spaces(edit rng) + word + end
+      typed = place + spaces_or_nothing(edit rng) + word + end
       expect shown(town, typed).starts_with("unreadable_numbers")
     }
 
     expect shown(town, "{place} 101号室 {word}").starts_with("unreadable_numbers")
 
-    name = word + jumble(edit rng, "南ハイツ 田様方 の浦荘 -A棟 ルミ荘", 1)
+    name = word + any_word(edit rng, "南ハイツ 田様方 の浦荘 -A棟 ルミ荘")
     building = unicode.words(unicode.nfkc(name)).join(" ")
     expect_home(town, "本町1-2-3 {name}101", building, "101")
   }
@@ -1009,8 +996,8 @@ test "a lot's description is unreadable after any number, unless it runs into a 
 // Writes each voiced kana as a kana and one of the marks for its sound.
 fn with_separate_marks(edit rng: random.Rng, text: Str) -> Text {
   unicode.nfd(text)
-    .replace("\u{3099}", jumble(edit rng, "\u{3099} ゛ ﾞ", 1))
-    .replace("\u{309a}", jumble(edit rng, "\u{309a} ゜ ﾟ", 1))
+    .replace("\u{3099}", any_word(edit rng, "\u{3099} ゛ ﾞ"))
+    .replace("\u{309a}", any_word(edit rng, "\u{309a} ゜ ﾟ"))
 }
 
 test "every kana, in either width, takes a voicing mark exactly when Unicode has one for the two" {
@@ -1040,16 +1027,16 @@ test "an address gets the same answer whether its voicing marks are joined or se
     FORMER ひばり つくば
     """)
   for _ in 0..30 {
-    place = jumble(edit rng, "緑ガ丘 緑が丘 ひばり ポプラ台 かすみがうら市つくば つくばね", 1)
-      + jumble(edit rng, "5 5番地 5番3号 五ノ三 5-3-101", 1)
-    standard = "茨城県かすみがうら市{jumble(edit rng, "緑ガ丘5番地 つくば5番3号", 1)} "
+    place = any_word(edit rng, "緑ガ丘 緑が丘 ひばり ポプラ台 かすみがうら市つくば つくばね")
+      + any_word(edit rng, "5 5番地 5番3号 五ノ三 5-3-101")
+    standard = "茨城県かすみがうら市{any_word(edit rng, "緑ガ丘5番地 つくば5番3号")} "
     name = jumble(
       edit rng,
       "ガーデン ゲストハウス ヅカ荘 のパ バー 1号線ビル いすゞ荘 ヴィラ {"ガ".repeat(100)}",
       2,
     )
     end = jumble(edit rng, address_pieces, 2).repeat(rng.below(2))
-    for joined in [place + any_spaces(edit rng) + name + end, standard + name + end] {
+    for joined in [place + spaces_or_nothing(edit rng) + name + end, standard + name + end] {
       separate = with_separate_marks(edit rng, joined)
       match rewrite(town, joined) {
         :accepted(reading) => {
@@ -1070,9 +1057,9 @@ data Name { listed: Text, typed: Text }
 fn any_name(edit rng: random.Rng, number: Int) -> Name {
   starts = ["緑ケ丘 緑ヶ丘 緑が丘 緑ｶﾞ丘", "上ノ原 上の原 上之原", "四ツ谷 4つ谷 ４ッ谷", "本町"]
   start = starts[rng.below(starts.size)]
-  end = jumble(edit rng, "丁目 番町 条西 軒家", 1)
+  end = any_word(edit rng, "丁目 番町 条西 軒家")
   spellings = List.filled_by(2, _ => {
-    "大字".repeat(rng.below(2)) + jumble(edit rng, start, 1) + in_any_style(edit rng, number) + end
+    "大字".repeat(rng.below(2)) + any_word(edit rng, start) + in_any_style(edit rng, number) + end
   })
 
   Name { listed: spellings[0], typed: spellings[rng.below(2)] }
@@ -1086,10 +1073,6 @@ test "each part of the town's name may be spelled in any way that a district's m
   town = town_of("TOWN {listed.join(" ")}\nDISTRICT 東 lots 1")
   spaced = typed.join("").char_list().map(c => if c is '町' | '丘' { " {c}" } else { "{c}" })
   expect accepted(town, "{spaced.join("")}東1").address.standard == "{listed.join("")}東1番地"
-}
-
-fn any_spaces(edit rng: random.Rng) -> Text {
-  jumble(edit rng, "_ \u{3000}", 2).repeat(rng.below(2))
 }
 
 // A district has the blocks up to `last`, and the town's one former name covers those in `covered`.
@@ -1142,7 +1125,7 @@ fn any_ending(edit rng: random.Rng, block: Int, has_lots: Bool) -> List<changes.
       if has_lots { "{number}" } else { "{number}号" },
     ),
     stretch(:dwelling, typed_home, home),
-    stretch(:spacing, any_spaces(edit rng), ""),
+    stretch(:spacing, spaces_or_nothing(edit rng), ""),
   ]
 }
 
@@ -1170,10 +1153,15 @@ test "in any town, the table settles the district, and each change is reported a
     })
 
     holder = holders.first() else 0
-    typed_town = town_parts.last_items(rng.below(5)).join(any_spaces(edit rng))
-    typed_name = if typed_town.is_empty() { name.typed } else { any_spaces(edit rng) + name.typed }
+    typed_town = town_parts.last_items(rng.below(5)).join(spaces_or_nothing(edit rng))
+    typed_name = if typed_town.is_empty() {
+      name.typed
+    } else {
+      spaces_or_nothing(edit rng) + name.typed
+    }
+
     stretches = [
-      stretch(:spacing, any_spaces(edit rng), ""),
+      stretch(:spacing, spaces_or_nothing(edit rng), ""),
       stretch(:town, typed_town, town_name),
       stretch(
         if name == former { :former_name } else { :district },

@@ -1,4 +1,4 @@
-// What several modules' tests share.
+// The towns that tests share.
 import ./listing
 import ./town { Town }
 
@@ -71,46 +71,4 @@ pub fn neighbors_town(more_lines: Str = "") -> Town {
     RENUMBER 六地蔵 88-2 本町二丁目 7-3
     {more_lines}
     """)
-}
-
-pub type Style = narrow | wide | positional | counted | formal
-
-// This calls nothing of the program's, so that it can check the program's reader.
-pub fn write_number(number: Int, style: Style) -> Text {
-  match style {
-    :narrow => "{number}"
-    :wide => respell("{number}", "0123456789", "０１２３４５６７８９")
-    :positional => respell("{number}", "0123456789", "〇一二三四五六七八九")
-    :counted => if number == 0 { "〇" } else { counted(number) }
-    :formal => respell(write_number(number, :counted), "〇一二三十万", "零壱弐参拾萬")
-  }
-}
-
-pub fn is_numeral(c: Char) -> Bool {
-  c is '0'..='9' | '０'..='９' or "〇一二三四五六七八九十百千万零壱弐参拾萬".contains("{c}")
-}
-
-fn counted(number: Int) -> Text {
-  if number >= 10_000 {
-    return "{counted(number / 10_000)}万{counted(number % 10_000)}"
-  }
-
-  for (scale, unit) in [(1_000, "千"), (100, "百"), (10, "十")] {
-    if number >= 2 * scale {
-      return "{counted(number / scale)}{unit}{counted(number % scale)}"
-    }
-
-    if number >= scale { return "{unit}{counted(number % scale)}" }
-  }
-
-  if number == 0 { "" } else { write_number(number, :positional) }
-}
-
-fn respell(text: Str, old_chars: Str, new_chars: Str) -> Text {
-  var spelled: Text = text
-  for index, c in old_chars.char_list() {
-    spelled = spelled.replace("{c}", "{new_chars.char_list()[index]}")
-  }
-
-  spelled
 }
