@@ -4,7 +4,7 @@ import ./answers { changes_of, shown }
 import ./characters
 import ./generators { any_line, any_of, in_any_style, write_number }
 import ./rewrite { rewrite }
-import ./samples { prefix, renumbered_town, sample_house }
+import ./samples { neighbors_town, prefix, renumbered_town, sample_house }
 import ./town { Town }
 
 test "a dot after a block, a lot, a house or a branch counts as a dash" {
@@ -115,6 +115,13 @@ test "after spaces alone, a house or branch that's padded to three digits may be
   expect shown(town, "五日市5-012") == "大字五日市5番地12"
   expect shown(town, "五日市5 01") == "大字五日市5番地1"
   expect shown(town, "本町1 002 03") == sample_house
+}
+
+test "a padded branch matches its RENUMBER line, unless it may be an apartment" {
+  town = neighbors_town()
+  expect shown(town, each("六地蔵88 01", "六地蔵88-001")) == "本町二丁目6番2号"
+  expect shown(town, "六地蔵88 001")
+    == "unclear_numbers: 本町二丁目6番2号, 本町一丁目5番1号 001号室"
 }
 
 test "spaces are no dash before a number that doesn't stand alone" {

@@ -50,6 +50,18 @@ test "a floor may follow a lot or a house, and a building's name may begin with 
   expect shown_round_trip(ambiguous_town(), typed) == standard
 }
 
+test "any number that 階 or F follows directly is a floor" {
+  (typed, expected) = each(
+    ("五日市5Fビル", "unreadable_numbers: 大字五日市"),
+    ("五日市5F事務所", "unreadable_numbers: 大字五日市"),
+    ("五日市5 Fビル", "大字五日市5番地 Fビル"),
+    ("本町1-2-3-2階東側", "本町一丁目2番3号 2階東側"),
+    ("本町1-2-3F棟201", "missing_house: 本町一丁目2番 3F棟 201号室"),
+    ("本町1-2-3 F棟201", "本町一丁目2番3号 F棟 201号室"),
+  )
+  expect shown_round_trip(neighbors_town(), typed) == expected
+}
+
 // Each of these may be followed by a house or a branch.
 const before_houses =
   "五日市5- 五日市5番地 五日市五番地 五日市5番地の 五日市5. 五日市5_ 五日市5番地_ 六地蔵88-"
@@ -98,6 +110,16 @@ test "the first of two floors or rooms isn't the lot's branch" {
     ("五日市5 3・101", "大字五日市5番地3 101号室"),
   )
   expect shown_round_trip(ambiguous_town(), typed) == "unclear_numbers: {candidate}"
+}
+
+test "two floors can be entered inside 「」" {
+  expect shown_round_trip(neighbors_town(), "五日市5番地 「1・2階」")
+    == "大字五日市5番地 「1・2階」"
+}
+
+test "two floors get the lot's new addresses as candidates, if no line has the first as a branch" {
+  expect shown_round_trip(neighbors_town(), "六地蔵88 3・4階")
+    == "not_renumbered: 本町一丁目5番1号 4階, 本町二丁目6番2号 4階, 本町二丁目7番3号 4階"
 }
 
 test "a dot may follow a branch that's joined to its lot, or any house" {
@@ -238,6 +260,11 @@ test "an apartment doesn't take a numeral from a listed name in its building's" 
     ("十余三5 コーポ十余三二十一号室", "十余三5番地 コーポ十余三 21号室"),
   )
   expect shown_round_trip(ambiguous_town(), typed) == "unclear_numbers: {candidates}"
+}
+
+test "a listed name is offered whole at an old lot's new address" {
+  expect shown_round_trip(neighbors_town(), "六地蔵88-1 コーポ十余三一号室")
+    == "unclear_numbers: 本町二丁目6番2号 コーポ十余 31号室, 本町二丁目6番2号 コーポ十余三 1号室"
 }
 
 test "a listed name is offered whole, though its numerals begin no number or end in 室" {

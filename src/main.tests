@@ -4,7 +4,7 @@ import tasks
 import server/scenarios {
   close, power_loss, start, checkpoint, send_sigterm, set_disk_fault, write_bytes,
 }
-import ./samples { prefix, renumbered_table, sample_table }
+import ./samples { neighbors_table, prefix, renumbered_table, sample_table }
 
 with scenarios
 
@@ -184,6 +184,18 @@ test "a wrong token or an unknown command closes the connection, and later lines
       expect answer.bytes() == "{refusal(reason)}\n"
       expect answer.is_closed()
     }
+  })
+}
+
+test "an empty address doesn't end the stream, but an empty line does" {
+  with_server(() => {
+    expect is_loaded(load("clerk", neighbors_table))
+    expect send("form", "ADDRESS") == `{"status":"review","reason":"unknown_place","candidates":[]}`
+    expect standard("form", "本町1-2-3") == "{prefix}本町一丁目2番3号"
+
+    answer = write_bytes("form", "\n", 10s)
+    expect answer.bytes() == "{refusal("unknown_command")}\n"
+    expect answer.is_closed()
   })
 }
 

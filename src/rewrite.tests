@@ -4,7 +4,7 @@ import ./answers { accepted, changes_of, expect_home, expect_unchanged, forms_of
 import ./generators {
   any_word, in_any_style, is_numeral, jumble, some_spaces, spaces_or_nothing, Style, write_number,
 }
-import ./samples { overlapping_town, prefix, sample_house, sample_town, town_of }
+import ./samples { neighbors_town, overlapping_town, prefix, sample_house, sample_town, town_of }
 
 test "one address, written a dozen ways" {
   typed = each(
@@ -22,6 +22,12 @@ test "one address, written a dozen ways" {
     " 本町2丁目13-4号 ",
   )
   expect shown(overlapping_town(), typed) == "本町二丁目13番4号"
+}
+
+test "old forms of the numerals are read" {
+  town = neighbors_town()
+  expect shown(town, "五日市壹阡貳佰參拾伍番地") == "大字五日市1235番地"
+  expect shown(town, "三番町卅番廿一号") == "三番町30番21号"
 }
 
 test "the numerals of a listed name stay as they're listed" {
@@ -68,6 +74,10 @@ test "an address that the table doesn't bear out goes to review" {
   expect shown(town, "本町二丁目21-1") == "block_not_listed: 本町二丁目21番1号"
   expect shown(town, "本町二丁目25") == "missing_house: 本町二丁目25番"
   expect shown(town, "東京都港区六本木1-1") == "unknown_place: "
+}
+
+test "an address that begins with a postal code goes to review, with no candidates" {
+  expect shown(neighbors_town(), "〒510-1234 本町1-2-3") == "unknown_place: "
 }
 
 test "each part that changed is reported, and no other" {

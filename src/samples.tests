@@ -63,12 +63,11 @@ pub fn renumbered_town(more_lines: Str = "") -> Town { town_of("{renumbered_tabl
 
 // The sample town, with a name that ends in a numeral, and an old lot whose branches each have
 // their own new address. A number that's misread there gives a neighbor's address.
-pub fn neighbors_town(more_lines: Str = "") -> Town {
-  sample_town("""
-    DISTRICT 十余三 lots 1-500
-    RENUMBER 六地蔵 88 本町一丁目 5-1
-    RENUMBER 六地蔵 88-1 本町二丁目 6-2
-    RENUMBER 六地蔵 88-2 本町二丁目 7-3
-    {more_lines}
-    """)
-}
+pub const neighbors_table: Text = sample_table + """
+  DISTRICT 十余三 lots 1-500
+  RENUMBER 六地蔵 88 本町一丁目 5-1
+  RENUMBER 六地蔵 88-1 本町二丁目 6-2
+  RENUMBER 六地蔵 88-2 本町二丁目 7-3
+  """
+
+pub fn neighbors_town(more_lines: Str = "") -> Town { town_of("{neighbors_table}\n{more_lines}") }
