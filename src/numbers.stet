@@ -5,7 +5,6 @@ import ./blocks { Number }
 import ./characters { after_link, first_is, skip_separator, trim_start }
 import ./dashes { Mark }
 import ./dwelling { Dwelling }
-import ./listing { Numbering }
 import ./lot_words
 import ./numeral
 import ./town { Town }
@@ -18,11 +17,14 @@ pub data Numbers {
   block: Typed<Number>,
   house: Typed<Number>?,
   dwelling: Typed<Dwelling>,
-  is_certain: Bool,
+  is_clear: Bool,  // from the text alone. doubts.stet has the other kinds of doubt.
 }
 
 // Where a part was typed. Both positions are in bytes from the address's end.
 pub data Span { start: Int, end: Int }
+
+// Returns whether this end of the address is exactly what follows the part.
+pub fn Span.ends_just_before(self, rest: Str) -> Bool { @end == rest.size }
 
 pub fn Numbers.house_span(self) -> Span? {
   house = try @house
@@ -31,21 +33,6 @@ pub fn Numbers.house_span(self) -> Span? {
 
 // All that was read.
 pub spec fn Numbers.text(self) -> [u8] { @block.text + (@house?.text else "") + @dwelling.text }
-
-// A block needs a house, but a lot needs no branch, so its second number is more often in doubt.
-pub fn Numbers.is_certain_in(self, numbering: Numbering) -> Bool {
-  @is_certain and not (numbering is :lots and @house_may_begin_dwelling())
-}
-
-// Returns whether only spaces come before the house number, and a dash joins it to a word, as in
-// "5番地 7-ELEVEN", or a dot to another number, as in "5番地 1・2階".
-fn Numbers.house_may_begin_dwelling(self) -> Bool {
-  @house is some(house)
-    and first_is(house.text, c => c.is_space())
-    and trim_start(house.text).chars.all(numeral.is_numeral)
-    and (dwelling.begins_with_dash_and_word(@dwelling.text)
-      or dashes.begins_with_dot(@dwelling.text))
-}
 
 // Returns every reading that the text has with dashes for its marks, or nothing if it's unreadable.
 pub fn read(town: Town, text: Str, marks: [Mark]) -> List<Numbers> {
@@ -111,7 +98,7 @@ fn read_from_block(town: Town, text: Str) -> List<Numbers> {
   }
 
   cuts_before_name(run, text, after_run)
-    .flat_map(block => finish(town, block, none, text.trim_prefix(block.text), is_certain: false))
+    .flat_map(block => finish(town, block, none, text.trim_prefix(block.text), is_clear: false))
 }
 
 fn read_after_block(town: Town, block: Typed<Number>, text: Str) -> List<Numbers> {
@@ -149,9 +136,9 @@ fn read_after_block(town: Town, block: Typed<Number>, text: Str) -> List<Numbers
     if is_after_space or (is_joined and changes_style) { return without_house(town, block, text) }
     if not numeral.starts_with_arabic(run) {
       cut_readings = cuts_before_name(run, text, after_run).flat_map(
-        house => finish(town, block, house, text.trim_prefix(house.text), is_certain: false)
+        house => finish(town, block, house, text.trim_prefix(house.text), is_clear: false)
       )
-      return cut_readings + finish(town, block, none, text, is_certain: false)
+      return cut_readings + finish(town, block, none, text, is_clear: false)
     }
   }
 
@@ -159,14 +146,10 @@ fn read_after_block(town: Town, block: Typed<Number>, text: Str) -> List<Numbers
   if dwelling.after_floor_marker(trim_start(after_run)) != "" { return readings }
 
   // "5-2 階" may be lot 5's second floor.
-  as_floor = dwelling.read(town, run + trim_start(after_run)).map(value => Numbers {
-    block,
-    house: none,
-    dwelling: Typed { value, text },
-    is_certain: false,
-  })
+  as_floor = dwelling.read(town, run + trim_start(after_run))
+    .map(value => Numbers { block, house: none, dwelling: Typed { value, text }, is_clear: false })
 
-  readings.map(it => Numbers { ..it, is_certain: false }) + as_floor
+  readings.map(it => Numbers { ..it, is_clear: false }) + as_floor
 }
 
 // Reads `run` as the house, which is the part of `text` that comes before `rest`.
@@ -182,9 +165,9 @@ fn with_house(
     every it in result { it.text() == block.text + text }
   }
 
-  others = if may_be_dwelling { finish(town, block, none, text, is_certain: false) } else { [] }
+  others = if may_be_dwelling { finish(town, block, none, text, is_clear: false) } else { [] }
   house = typed_number(run, text, rest) else return others
-  finish(town, block, house, rest, is_certain: others.is_empty()) + others
+  finish(town, block, house, rest, is_clear: others.is_empty()) + others
 }
 
 // A lone number that runs into a word may be part of a place that isn't listed, as in 3本松 or
@@ -192,7 +175,7 @@ fn with_house(
 fn without_house(town: Town, block: Typed<Number>, rest: Str) -> List<Numbers> {
   claim every it in result { it.text() == block.text + rest }
 
-  is_certain = if after_link(rest) is not none or numeral.starts_with_arabic(rest) {
+  is_clear = if after_link(rest) is not none or numeral.starts_with_arabic(rest) {
     // "5-32階" may have swallowed a house number.
     (run, after_run) = numeral.split_first(skip_separator(rest))
     dwelling.after_room_marker(run, after_run) is not none
@@ -201,7 +184,7 @@ fn without_house(town: Town, block: Typed<Number>, rest: Str) -> List<Numbers> {
       or not first_is(characters.join_voicing(rest), may_continue_place_name)
   }
 
-  finish(town, block, none, rest, is_certain)
+  finish(town, block, none, rest, is_clear)
 }
 
 fn may_continue_place_name(c: Char) -> Bool {
@@ -215,7 +198,7 @@ fn finish(
   block: Typed<Number>,
   house: Typed<Number>?,
   rest: Str,
-  is_certain: Bool,
+  is_clear: Bool,
 ) -> List<Numbers> {
   claim every it in result { it.text() == block.text + (house?.text else "") + rest }
 
@@ -223,7 +206,7 @@ fn finish(
     block,
     house,
     dwelling: Typed { value, text: rest },
-    is_certain: is_certain and value.is_certain,
+    is_clear: is_clear and value.is_certain,
   })
 }
 

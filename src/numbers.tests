@@ -1,10 +1,10 @@
-// Shows each reading as "block/house/building/apartment", with a "?" if it's uncertain.
+// Shows each reading as "block/house/building/apartment", with a "?" if it's unclear.
 fn shown(text: Str) -> Text { read(Town(), text, dashes.find(text)).map(show).join(", ") }
 
 fn show(found: Numbers) -> Text {
   house = found.house.map(it => "{it.value}") else ""
   home = found.dwelling.value
-  doubt = if found.is_certain { "" } else { "?" }
+  doubt = if found.is_clear { "" } else { "?" }
   "{found.block.value}/{house}/{home.building else ""}/{home.apartment else ""}{doubt}"
 }
 
@@ -47,7 +47,7 @@ test "where a number's end can't be seen, every reading is uncertain" {
 test "an unlisted place name isn't taken for a block" {
   name =
     each("三本松120", "3本松120", "三番町120", "一ノ瀬120", "3ツ木120", "2丁目3番4号", "1万2000")
-  expect not read(Town(), name, dashes.find(name)).any(found => found.is_certain)
+  expect not read(Town(), name, dashes.find(name)).any(found => found.is_clear)
 }
 
 test "malformed numbers are unreadable" {

@@ -2,18 +2,21 @@
 import ./address { Address, Site }
 import ./blocks { Number }
 import ./changes
-import ./characters { join_voicing, trim }
+import ./characters { first_is, join_voicing, trim, trim_start }
 import ./dashes
+import ./dwelling
+import ./listing { Numbering }
 import ./meanings {
   has_one_line, is_old_lot_in, is_unaffected, leads_to_old_lot, Meaning, renumbers,
 }
 import ./numbers { Numbers, Span }
+import ./numeral
 import ./places { Match }
 import ./room
 import ./town { Area, Town }
 import ./verdict { Reading, Review, Verdict }
 
-part proofs/rewrite
+part doubts, proofs/rewrite
 
 pub fn rewrite(town: Town, line: Str) -> Verdict {
   // **Numerals in names.** The numbers of a rewritten address all come from after the end of each
@@ -97,11 +100,11 @@ pub fn rewrite(town: Town, line: Str) -> Verdict {
       and place.fit is :whole
       and numbers.read(town, place.rest, place.marks) is [found]
       and found.house is not none
-      and survives_respelling(town, trim(line), found) {
+      and survives_respelling(town, trim(line), found.house_span()) {
     every district: Text {
       if is_settled(town, place.name, found, district)
           and town.numbering(district) is some(numbering)
-          and found.is_certain_in(numbering) {
+          and is_certain_in(found, numbering) {
         result is :accepted(chosen)
           and chosen.address.district == district
           and chosen.address.block == found.block.value
@@ -113,8 +116,8 @@ pub fn rewrite(town: Town, line: Str) -> Verdict {
   claim if places.find(town, trim(line)) is [place]
       and place.fit is :whole
       and numbers.read(town, place.rest, place.marks) is [found]
-      and found.is_certain_in(:lots)
-      and survives_respelling(town, trim(line), found) {
+      and is_certain_in(found, :lots)
+      and survives_respelling(town, trim(line), found.house_span()) {
     every site: Site {
       if has_one_line(town, place.name, found.block.value, found.house?.value, site) {
         result is :accepted(chosen) and chosen.address.is_at(site)
@@ -132,42 +135,9 @@ pub fn rewrite(town: Town, line: Str) -> Verdict {
   typed = trim(line)
   matches = places.find(town, typed)
   outcome = judge(town, line, typed, matches)
-  if outcome is :accepted(chosen) {
-    if chosen.address.standard == typed { return outcome }
-    if review_with_dash(town, typed, chosen.house_span) is some(review) { return :review(review) }
-  }
-
-  if house_before_room(town, typed) is some(rival) {
-    readings = all_readings(town, line, matches)
-    return :review(verdict.review_beside(town.full_name(), readings, rival))
-  }
-
+  if outcome is :accepted(chosen) and chosen.address.standard == typed { return outcome }
+  if review_by_respelling(town, line, matches, outcome) is some(review) { return :review(review) }
   outcome
-}
-
-// Judges an address that's been spelled another way, to see what else it may mean.
-fn judge_respelled(town: Town, text: Str) -> Verdict {
-  judge(town, text, text, places.find(town, text))
-}
-
-// The 2 of 栄町2 101番地 may be a 丁目's number, just as it may with a dash for the space. A dash
-// only adds that reading, so it can't get the address accepted as another.
-fn review_with_dash(town: Town, typed: Str, house: Span?) -> Review? {
-  dashed = try dashes.write_for_spaces(typed, (try house).start)
-  if judge_respelled(town, dashed) is :review(review) { review } else { none }
-}
-
-// Returns what 1234番5号室町ビル is accepted as with a space after its 号, if the 5 is then its
-// house.
-fn house_before_room(town: Town, typed: Str) -> Reading? {
-  (start, name) = try room.cut_before_name(typed)
-  :accepted(reading) = judge_respelled(town, "{start} {name}") else return none
-  if reading.house_span?.end == " {name}".size { reading } else { none }
-}
-
-spec fn survives_respelling(town: Town, typed: Str, found: Numbers) -> Bool {
-  review_with_dash(town, typed, found.house_span()) is none
-    and house_before_room(town, typed) is none
 }
 
 spec fn follows_from(town: Town, it: Reading, name: Str, found: Numbers) -> Bool {
@@ -265,7 +235,7 @@ fn judge(town: Town, line: Str, typed: Str, matches: [Match]) -> Verdict {
     every meaning in meanings_of(town, place, found) {
       if is_only_listed(meaning, meanings_of(town, place, found))
           and not meaning.lacks_house()
-          and found.is_certain_in(meaning.origin.numbering) {
+          and is_certain_in(found, meaning.origin.numbering) {
         result is :accepted(chosen) and chosen.address.is_at(meaning.site())
       }
     }
@@ -319,7 +289,7 @@ spec fn is_reading_of(
     and it.address.is_written_in(town_name, meaning.site().numbering)
     and it.fit == place.fit
     and it.house_span == found.house_span()
-    and it.is_certain == found.is_certain_in(meaning.origin.numbering)
+    and it.is_certain == is_certain_in(found, meaning.origin.numbering)
 }
 
 // With no reading to offer, the candidates are the districts that may have been meant.
@@ -479,7 +449,7 @@ fn reading_in(town: Town, line: Str, place: Match, meaning: Meaning, found: Numb
     changes: made,
     fit: place.fit,
     meaning,
-    is_certain: found.is_certain_in(meaning.origin.numbering),
+    is_certain: is_certain_in(found, meaning.origin.numbering),
     house_span: found.house_span(),
   }
 }
