@@ -74,8 +74,10 @@ fn starts_with_part_of_building(text: Str) -> Bool {
     or ["号棟", "号館"].any(word => trim_start(text).starts_with(word))
 }
 
+pub fn is_floor_marker(text: Str) -> Bool { after_floor_marker(text) == "" }
+
 // Returns what follows the 階 or F that begins the text. The F of FUJIビル is no marker.
-pub fn after_floor_marker(text: Str) -> Str? {
+fn after_floor_marker(text: Str) -> Str? {
   var rest = text
   match try rest.next_char() {
     '階' => rest

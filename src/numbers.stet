@@ -101,73 +101,118 @@ fn read_from_block(town: Town, text: Str) -> List<Numbers> {
     .flat_map(block => finish(town, block, none, text.trim_prefix(block.text), is_clear: false))
 }
 
+// What comes between a block and the numerals after it.
+type Joint = nothing | spaces | link
+
+// The numerals that follow a block, and what's around them.
+data NextNumber {
+  typed_block: Str,
+  joint: Joint,
+  run: Str,
+  after_run: Str,
+  after_marker: Str?,  // what follows the run's 号 or 番地, if it has one
+}
+
+// Finds the numerals that begin `text`, which is all that follows the block.
+fn next_number(typed_block: Str, text: Str) -> NextNumber? {
+  claim if result is some(next) { text.ends_with(next.rest()) }
+
+  (run, after_run) = numeral.split_first(skip_separator(text))
+  if run.is_empty() { return none }
+
+  // "123-4番地" is a common way to write 123番地4.
+  house_markers: List<Str> = if typed_block.contains("番") { ["号"] } else { ["号", "番地"] }
+  NextNumber {
+    typed_block,
+    joint: joint_at(text),
+    run,
+    after_run,
+    after_marker: after_marker(after_run, house_markers),
+  }
+}
+
+fn joint_at(text: Str) -> Joint {
+  if numeral.starts_with_numeral(text) { return :nothing }
+  if after_link(text) is none { :spaces } else { :link }
+}
+
+// What's left for the dwelling, if this is the house.
+fn NextNumber.rest(self) -> Str { @after_marker else @after_run }
+
+type Role =
+  | house
+  | start_of_dwelling
+  | runs_into_name  // so that the house may have all of the numerals, some of them or none
+  | malformed
+
+fn NextNumber.role(self) -> Role {
+  if dwelling.claims_number(@run, @after_run) { return :start_of_dwelling }
+
+  // This is no house number, but after a space it may begin a name, as in "5番地 21二号棟".
+  if mixes_styles(@after_run) {
+    return if @joint is :spaces { :start_of_dwelling } else { :malformed }
+  }
+
+  if @joint is :nothing and not @typed_block.contains("番") { return :start_of_dwelling }
+  if @after_marker is not none or stands_apart(@after_run) { :house } else { @role_before_word() }
+}
+
+// The 三 in "5番地 三井ビル" or "5番地三井ビル" begins a name. In "五番地三井ビル" it only may.
+fn NextNumber.role_before_word(self) -> Role {
+  if @joint is :spaces { return :start_of_dwelling }
+  if numeral.starts_with_arabic(@run) { return :house }
+  changes_style = @joint is :nothing and @typed_block.chars.any(numeral.is_arabic)
+  if changes_style { :start_of_dwelling } else { :runs_into_name }
+}
+
+// The last number of "5番地 101" or "5番地 101号" may be a branch, or begin the dwelling.
+fn NextNumber.may_begin_dwelling(self) -> Bool {
+  if @joint is not :spaces or @typed_block.ends_with("番") { return false }
+  @after_marker is none
+    or dwelling.looks_like_apartment(@run)
+    or dwelling.may_begin_name(@run, @after_run)
+}
+
+// "5-2 階" may be lot 5's second floor. Returns that floor without its spaces.
+fn NextNumber.spaced_floor(self) -> Text? {
+  end = trim_start(@after_run)
+  if dwelling.is_floor_marker(end) { @run + end } else { none }
+}
+
 fn read_after_block(town: Town, block: Typed<Number>, text: Str) -> List<Numbers> {
   claim every it in result { it.text() == block.text + text }
 
-  (run, after_run) = numeral.split_first(skip_separator(text))
-  if run.is_empty() or dwelling.claims_number(run, after_run) {
-    return without_house(town, block, text)
+  next = next_number(block.text, text) else return without_house(town, block, text)
+  match next.role() {
+    :house => with_house(town, block, next, text)
+    :start_of_dwelling => without_house(town, block, text)
+    :runs_into_name => with_each_cut(town, block, next, text)
+    :malformed => []
   }
-
-  is_joined = numeral.starts_with_numeral(text)
-  is_after_space = not is_joined and after_link(text) is none
-
-  // This is no house number, but after a space it may begin a name, as in "5番地 21二号棟".
-  if mixes_styles(after_run) {
-    return if is_after_space { without_house(town, block, text) } else { [] }
-  }
-
-  has_block_marker = block.text.contains("番")
-  if is_joined and not has_block_marker { return without_house(town, block, text) }
-
-  // The last number of "5番地 101" may be a branch, or begin the dwelling.
-  may_be_dwelling = is_after_space and not block.text.ends_with("番")
-
-  // "123-4番地" is a common way to write 123番地4.
-  markers: List<Str> = if has_block_marker { ["号"] } else { ["号", "番地"] }
-  if after_marker(after_run, markers) is some(rest) {
-    suits_dwelling = dwelling.looks_like_apartment(run) or dwelling.may_begin_name(run, after_run)
-    return with_house(town, block, run, text, rest, may_be_dwelling and suits_dwelling)
-  }
-
-  if not stands_apart(after_run) {
-    // The 三 in "5番地 三井ビル" or "5番地三井ビル" begins a name. In "五番地三井ビル" it only may.
-    changes_style = block.text.chars.any(numeral.is_arabic) and not numeral.starts_with_arabic(run)
-    if is_after_space or (is_joined and changes_style) { return without_house(town, block, text) }
-    if not numeral.starts_with_arabic(run) {
-      cut_readings = cuts_before_name(run, text, after_run).flat_map(
-        house => finish(town, block, house, text.trim_prefix(house.text), is_clear: false)
-      )
-      return cut_readings + finish(town, block, none, text, is_clear: false)
-    }
-  }
-
-  readings = with_house(town, block, run, text, after_run, may_be_dwelling)
-  if dwelling.after_floor_marker(trim_start(after_run)) != "" { return readings }
-
-  // "5-2 階" may be lot 5's second floor.
-  as_floor = dwelling.read(town, run + trim_start(after_run))
-    .map(value => Numbers { block, house: none, dwelling: Typed { value, text }, is_clear: false })
-
-  readings.map(it => Numbers { ..it, is_clear: false }) + as_floor
 }
 
-// Reads `run` as the house, which is the part of `text` that comes before `rest`.
-fn with_house(
-  town: Town,
-  block: Typed<Number>,
-  run: Str,
-  text: Str,
-  rest: Str,
-  may_be_dwelling: Bool,
-) -> List<Numbers> {
-  claim if text.ends_with(rest) {
+// Reads the number as the house. That's unclear if all of `text` may be the dwelling instead.
+fn with_house(town: Town, block: Typed<Number>, next: NextNumber, text: Str) -> List<Numbers> {
+  claim if text.ends_with(next.rest()) {
     every it in result { it.text() == block.text + text }
   }
 
-  others = if may_be_dwelling { finish(town, block, none, text, is_clear: false) } else { [] }
-  house = typed_number(run, text, rest) else return others
-  finish(town, block, house, rest, is_clear: others.is_empty()) + others
+  var homes = List<Dwelling>()
+  if next.may_begin_dwelling() { homes.append(dwelling.read(town, text)) }
+  if next.spaced_floor() is some(floor) { homes.append(dwelling.read(town, floor)) }
+  rivals = with_dwellings(block, none, homes, text, is_clear: false)
+
+  rest = next.rest()
+  house = typed_number(next.run, text, rest) else return rivals
+  finish(town, block, house, rest, is_clear: rivals.is_empty()) + rivals
+}
+
+fn with_each_cut(town: Town, block: Typed<Number>, next: NextNumber, text: Str) -> List<Numbers> {
+  claim every it in result { it.text() == block.text + text }
+
+  cut_readings = cuts_before_name(next.run, text, next.after_run)
+    .flat_map(house => finish(town, block, house, text.trim_prefix(house.text), is_clear: false))
+  cut_readings + finish(town, block, none, text, is_clear: false)
 }
 
 // A lone number that runs into a word may be part of a place that isn't listed, as in 3本松 or
@@ -193,6 +238,7 @@ fn may_continue_place_name(c: Char) -> Bool {
     or c is 'ツ' | 'ッ' | 'ノ' | 'ケ' | 'ヶ' | 'ヵ' | '○'
 }
 
+// Reads the rest of the address as the dwelling.
 fn finish(
   town: Town,
   block: Typed<Number>,
@@ -202,7 +248,20 @@ fn finish(
 ) -> List<Numbers> {
   claim every it in result { it.text() == block.text + (house?.text else "") + rest }
 
-  dwelling.read(town, rest).map(value => Numbers {
+  with_dwellings(block, house, dwelling.read(town, rest), rest, is_clear)
+}
+
+// Makes a reading for each dwelling that `rest` may stand for.
+fn with_dwellings(
+  block: Typed<Number>,
+  house: Typed<Number>?,
+  homes: [Dwelling],
+  rest: Str,
+  is_clear: Bool,
+) -> List<Numbers> {
+  claim every it in result { it.text() == block.text + (house?.text else "") + rest }
+
+  homes.map(value => Numbers {
     block,
     house,
     dwelling: Typed { value, text: rest },
