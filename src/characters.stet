@@ -71,6 +71,12 @@ pub fn is_word_letter(c: Char) -> Bool {
   (unicode.is_letter(c) or is_private_kanji(c)) and not is_dash(c) and not numeral.is_numeral(c)
 }
 
+// A の that's alone, or that links to a number, is no word.
+pub fn starts_with_word(text: Str) -> Bool {
+  is_link = after_link(text) is not none or text.chars.all(is_particle)
+  first_is(text, is_word_letter) and not is_link
+}
+
 // A link joins the numbers of an address. It's a dash, or a の that a numeral follows. Returns what
 // follows the link and the spaces around it, or none if the text doesn't begin with one.
 pub fn after_link(text: Str) -> Str? {

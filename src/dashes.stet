@@ -1,8 +1,8 @@
 // Finds the dots and spaces that were typed for dashes, as in 本町1・2・3 and 本町1 2 3. The
 // numbers are read from a copy that has dashes there, so both spellings get the same answer.
 import ./characters { first_is, is_dash, is_dot, last_is, skip_separator, trim_start }
-import ./dwelling
 import ./numeral
+import ./markers
 
 // A character that counts as a dash. Its position is in bytes from the address's end, so it's the
 // same whichever name the address is taken to begin with.
@@ -59,7 +59,7 @@ fn cut_spaces(text: Str) -> (Mark, Str)? {
 fn cut_spaces_before_house(text: Str) -> (Mark, Str)? {
   (mark, after) = try cut_spaces(text)
   house = try numeral.digits(numeral.split_first(after).0)
-  if house.size < dwelling.usual_apartment_digits { (mark, after) } else { none }
+  if house.size < markers.usual_apartment_digits { (mark, after) } else { none }
 }
 
 // Puts a dash for the spaces at this position, if they part two numbers and `after_chome` passes

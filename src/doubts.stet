@@ -23,8 +23,22 @@ fn branch_may_begin_dwelling(found: Numbers) -> Bool {
   found.house is some(branch)
     and first_is(branch.text, c => c.is_space())
     and trim_start(branch.text).chars.all(numeral.is_numeral)
-    and (dwelling.begins_with_dash_and_word(found.dwelling.text)
+    and (begins_with_dash_and_word(found.dwelling.text)
       or dashes.begins_with_dot(found.dwelling.text))
+}
+
+// Returns whether the text begins with a dash and a word, as "-B棟" and "-一番館" do. "-101" and
+// "-(二〇一号室)" have a number there.
+fn begins_with_dash_and_word(text: Str) -> Bool {
+  var after = trim_start(text)
+  if not characters.is_dash(after.next_char() else return false) { return false }
+  (_, body) = unicode.split_prefix_where(after, c => characters.is_gap(c) or c is '(' | '（')
+  (run, rest) = numeral.split_first(body)
+  if run.is_empty() { return true }
+  if numeral.starts_with_arabic(run) { return false }
+  markers.starts_with_part_of_building(rest)
+    or (first_is(rest, characters.is_word_letter)
+      and markers.after_apartment_marker(run, rest) is none)
 }
 
 // ## Doubts that another spelling raises

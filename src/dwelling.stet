@@ -2,17 +2,16 @@
 // Buildings aren't listed anywhere, so where a numeral could be either, both readings are returned.
 import unicode
 import ./characters {
-  after_link, first_is, is_word_letter, last_is, trim_end, trim_gap_end, trim_gap_start, trim_start,
+  after_link, first_is, starts_with_word, last_is, trim_end, trim_gap_end, trim_gap_start,
+  trim_start,
 }
 import ./namesakes
 import ./numeral
 import ./room
 import ./town { Town }
+import ./markers
 
 pub const max_building_chars = 200
-
-// A number without 号室 passes for an apartment if it's this long, as 101 is.
-pub const usual_apartment_digits = 3
 
 // The most numerals that a name is thought to begin or end with, as 八十八 has.
 pub const max_numerals_in_name = 3
@@ -33,13 +32,13 @@ fn read_home(town: Town, text: Str, words: Str) -> List<Dwelling> {
   if text.is_empty() { return [Dwelling {}] }
   body = characters.skip_separator(text)
   (run, rest) = numeral.split_first(body)
-  if run.is_empty() or starts_with_part_of_building(rest) {
+  if run.is_empty() or markers.starts_with_part_of_building(rest) {
     return read_keeping_names(town, body, words)
   }
 
-  if after_apartment_marker(run, rest) is some(name) {
+  if markers.after_apartment_marker(run, rest) is some(name) {
     readings = read_apartment_first(run, name, not is_listed(town, run, rest + words))
-    if may_begin_name(run, rest) {
+    if markers.may_be_part_of_word(run, rest) {
       return in_doubt(readings + read_keeping_names(town, body, words))
     }
 
@@ -48,11 +47,13 @@ fn read_home(town: Town, text: Str, words: Str) -> List<Dwelling> {
 
   // The 3 in "5番地 3-桜荘" is linked like a house number, and is too short to pass for an
   // apartment.
-  if after_link(rest) is not none and not looks_like_apartment(run) { return [] }
+  if after_link(rest) is not none and not markers.looks_like_apartment(run) { return [] }
   if rest.is_empty() or first_is(rest, characters.is_gap) {
-    may_be_word = (not rest.is_empty() and after_link(text) is none and could_spell_word(run))
+    may_be_word = (not rest.is_empty()
+        and after_link(text) is none
+        and markers.could_spell_word(run))
       or is_listed(town, run, rest)
-    return read_apartment_first(run, rest, looks_like_apartment(run) and not may_be_word)
+    return read_apartment_first(run, rest, markers.looks_like_apartment(run) and not may_be_word)
   }
 
   // "-101コーポ桜" has the same shape as "-21世紀ビル".
@@ -61,71 +62,6 @@ fn read_home(town: Town, text: Str, words: Str) -> List<Dwelling> {
   }
 
   read_keeping_names(town, body, words)
-}
-
-// Returns whether the text after a number shows that it's no block's or house's, as 階 does.
-pub fn claims_number(run: Str, after: Str) -> Bool {
-  after_room_marker(run, after) is not none or starts_with_part_of_building(after)
-}
-
-fn starts_with_part_of_building(text: Str) -> Bool {
-  after_floor_marker(text) is not none
-    or ["棟", "番館", "番街"].any(word => text.starts_with(word))
-    or ["号棟", "号館"].any(word => trim_start(text).starts_with(word))
-}
-
-pub fn is_floor_marker(text: Str) -> Bool { after_floor_marker(text) == "" }
-
-// Returns what follows the 階 or F that begins the text. The F of FUJIビル is no marker.
-fn after_floor_marker(text: Str) -> Str? {
-  var rest = text
-  match try rest.next_char() {
-    '階' => rest
-    'F' | 'Ｆ' | 'f' | 'ｆ' if not first_is(rest, characters.is_latin_letter) => rest
-    else => none
-  }
-}
-
-// Returns whether a number and the 号 after it may be part of a word, as in 1号倉庫 or 246号線ビル.
-pub fn may_begin_name(run: Str, after: Str) -> Bool {
-  word = after.strip_prefix("号") else return false
-  if looks_like_apartment(run) { return first_is(word, c => c is '線' | '店' | '地') }
-  is_word(word) and not first_is(word, c => c is '室' | '号')
-}
-
-// Returns whether the text begins with a dash and a word, as "-B棟" and "-一番館" do. "-101" and
-// "-(二〇一号室)" have a number there.
-pub fn begins_with_dash_and_word(text: Str) -> Bool {
-  var after = trim_start(text)
-  if not characters.is_dash(after.next_char() else return false) { return false }
-  (_, body) = unicode.split_prefix_where(after, c => characters.is_gap(c) or c is '(' | '（')
-  (run, rest) = numeral.split_first(body)
-  if run.is_empty() { return true }
-  if numeral.starts_with_arabic(run) { return false }
-  starts_with_part_of_building(rest)
-    or (first_is(rest, is_word_letter) and after_apartment_marker(run, rest) is none)
-}
-
-fn after_apartment_marker(run: Str, after: Str) -> Str? {
-  after_room_marker(run, after) else trim_start(after).strip_prefix("号")
-}
-
-// Returns what follows a number's 号室 or 室, which only an apartment has. The 室 of a word, such
-// as 室町 or 三室, is no marker.
-pub fn after_room_marker(run: Str, after: Str) -> Str? {
-  if trim_start(after).strip_prefix("号室") is some(rest) { return rest }
-  rest = try trim_start(after).strip_prefix("室")
-  is_in_word = could_spell_word(run) or first_is(rest, c => not characters.is_gap(c))
-  if is_in_word { none } else { rest }
-}
-
-pub fn looks_like_apartment(run: Str) -> Bool {
-  numeral.digits(run) is some(digits) and digits.size >= usual_apartment_digits
-}
-
-// Kanji such as 一二三 or 八千 are names too, but none has a 〇.
-fn could_spell_word(run: Str) -> Bool {
-  not run.is_empty() and run.chars.all(c => numeral.is_kanji(c) and numeral.value("{c}") != 0)
 }
 
 fn in_doubt(readings: [Dwelling]) -> List<Dwelling> {
@@ -223,23 +159,31 @@ fn role_of(run: Str, name: Str, is_marked: Bool) -> Role {
     if is_marked { return :apartment }
 
     // Punctuation is common inside names, as in メゾン・21.
-    if last_is(name, characters.is_punctuation) and not looks_like_apartment(run) {
+    if last_is(name, characters.is_punctuation) and not markers.looks_like_apartment(run) {
       return :unclear
     }
 
-    return if could_spell_word(run) { :unclear } else { :apartment }
+    return if markers.could_spell_word(run) { :unclear } else { :apartment }
   }
 
   if may_end_longer_number(run, name) { return :unclear }
   if name.ends_with("第") {
-    return if is_marked or looks_like_apartment(run) { :unclear } else { :part_of_name }
+    return if is_marked or markers.looks_like_apartment(run) { :unclear } else { :part_of_name }
   }
 
   // A longer number may have swallowed the end of the name, as in ハイツ丸八二〇一.
-  longest = if is_arabic { usual_apartment_digits + 1 } else { usual_apartment_digits }
+  longest = if is_arabic {
+    markers.usual_apartment_digits + 1
+  } else {
+    markers.usual_apartment_digits
+  }
+
   if numeral.digits(run) is some(digits) and digits.size > longest { return :unclear }
 
-  if is_marked or (looks_like_apartment(run) and not could_spell_word(run)) { return :apartment }
+  if is_marked or (markers.looks_like_apartment(run) and not markers.could_spell_word(run)) {
+    return :apartment
+  }
+
   if not is_arabic and run.char_count() == 1 { :part_of_name } else { :unclear }
 }
 
@@ -249,9 +193,9 @@ fn may_end_longer_number(run: Str, name: Str) -> Bool {
   if before.is_empty() { return false }
 
   // A name may well end in one kanji, as in コーポ第三5号室.
-  follows_name = before.char_count() == 1 and could_spell_word(before)
+  follows_name = before.char_count() == 1 and markers.could_spell_word(before)
   begins_as_number = numeral.value(run.first_chars(1)) is some(1..=9)
-  not (begins_as_number and (follows_name or looks_like_apartment(run)))
+  not (begins_as_number and (follows_name or markers.looks_like_apartment(run)))
 }
 
 fn name_alone(name: Str) -> List<Dwelling> {
@@ -282,23 +226,22 @@ fn begins_as_name(text: Str) -> Bool {
   (numerals, rest) =
     unicode.split_prefix_where(after_signs, c => numeral.is_numeral(c) or c is 'Ⅰ'..='ⅿ')
   if rest.starts_with("番地") or after_link(rest) is not none { return false }
-  if after_room_marker(numerals, rest) is not none { return false }
+  if markers.after_room_marker(numerals, rest) is not none { return false }
   if rest.starts_with("号") {
     return not numerals.is_empty()
-      and (starts_with_part_of_building(rest) or may_begin_name(numerals, rest))
+      and (markers.starts_with_part_of_building(rest)
+        or markers.may_be_part_of_word(numerals, rest))
   }
 
-  if rest.strip_prefix("丁目") is some(after) { return not numerals.is_empty() and is_word(after) }
-  if rest.strip_prefix("番") is some(after) { return is_word(after) }
-  is_word(rest) or first_is(rest, opens_any_name)
+  if rest.strip_prefix("丁目") is some(after) {
+    return not numerals.is_empty() and starts_with_word(after)
+  }
+
+  if rest.strip_prefix("番") is some(after) { return starts_with_word(after) }
+  starts_with_word(rest) or first_is(rest, opens_any_name)
 }
 
 fn opens_any_name(c: Char) -> Bool { c is '(' | '「' | '㈱' | '㈲' }
 
 // A name has to follow these, so that "&4" isn't one.
 fn may_open_name(c: Char) -> Bool { room.is_opening(c) or c is '“' | '"' | '@' | '&' | '☆' | '★' }
-
-fn is_word(text: Str) -> Bool {
-  is_link = after_link(text) is not none or text.chars.all(characters.is_particle)
-  first_is(text, is_word_letter) and not is_link
-}

@@ -8,6 +8,7 @@ import ./dwelling { Dwelling }
 import ./lot_words
 import ./numeral
 import ./town { Town }
+import ./markers
 
 // A value, and the stretch of the address that it was read from.
 pub data Typed<T> { value: T, text: Text }
@@ -86,7 +87,7 @@ fn read_from_block(town: Town, text: Str) -> List<Numbers> {
   claim every it in result { it.text() == text }
 
   (run, after_run) = numeral.split_first(skip_separator(text))
-  if run.is_empty() or dwelling.claims_number(run, after_run) { return [] }
+  if run.is_empty() or markers.belongs_to_dwelling(run, after_run) { return [] }
   if mixes_styles(after_run) or numeral.starts_with_arabic(after_run) { return [] }
 
   if after_marker(after_run, ["番地", "番"]) is some(rest) {
@@ -146,7 +147,7 @@ type Role =
   | malformed
 
 fn NextNumber.role(self) -> Role {
-  if dwelling.claims_number(@run, @after_run) { return :start_of_dwelling }
+  if markers.belongs_to_dwelling(@run, @after_run) { return :start_of_dwelling }
 
   // This is no house number, but after a space it may begin a name, as in "5番地 21二号棟".
   if mixes_styles(@after_run) {
@@ -169,14 +170,14 @@ fn NextNumber.role_before_word(self) -> Role {
 fn NextNumber.may_begin_dwelling(self) -> Bool {
   if @joint is not :spaces or @typed_block.ends_with("番") { return false }
   @after_marker is none
-    or dwelling.looks_like_apartment(@run)
-    or dwelling.may_begin_name(@run, @after_run)
+    or markers.looks_like_apartment(@run)
+    or markers.may_be_part_of_word(@run, @after_run)
 }
 
 // "5-2 階" may be lot 5's second floor. Returns that floor without its spaces.
 fn NextNumber.spaced_floor(self) -> Text? {
   end = trim_start(@after_run)
-  if dwelling.is_floor_marker(end) { @run + end } else { none }
+  if markers.is_floor_marker(end) { @run + end } else { none }
 }
 
 fn read_after_block(town: Town, block: Typed<Number>, text: Str) -> List<Numbers> {
@@ -223,7 +224,7 @@ fn without_house(town: Town, block: Typed<Number>, rest: Str) -> List<Numbers> {
   is_clear = if after_link(rest) is not none or numeral.starts_with_arabic(rest) {
     // "5-32階" may have swallowed a house number.
     (run, after_run) = numeral.split_first(skip_separator(rest))
-    dwelling.after_room_marker(run, after_run) is not none
+    markers.after_room_marker(run, after_run) is not none
   } else {
     block.text.ends_with("番地")
       or not first_is(characters.join_voicing(rest), may_continue_place_name)

@@ -1,11 +1,12 @@
 // Rewrites one address: it reads it in every way that the town's table allows, and then decides.
+import unicode
 import ./address { Address, Site }
 import ./blocks { Number }
 import ./changes
 import ./characters { first_is, join_voicing, trim, trim_start }
 import ./dashes
-import ./dwelling
 import ./listing { Numbering }
+import ./markers
 import ./meanings {
   has_one_line, is_old_lot_in, is_unaffected, leads_to_old_lot, Meaning, renumbers,
 }
