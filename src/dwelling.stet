@@ -33,13 +33,13 @@ fn read_home(town: Town, text: Str, words: Str) -> List<Dwelling> {
   body = characters.skip_separator(text)
   (run, rest) = numeral.split_first(body)
   if run.is_empty() or markers.starts_with_part_of_building(rest) {
-    return read_keeping_names(town, body, words)
+    return read_name_first(town, body, words)
   }
 
   if markers.after_apartment_marker(run, rest) is some(name) {
-    readings = read_apartment_first(run, name, not is_listed(town, run, rest + words))
+    readings = read_apartment_first(run, name, not namesakes.begins_among(town, run, rest + words))
     if markers.may_be_part_of_word(run, rest) {
-      return in_doubt(readings + read_keeping_names(town, body, words))
+      return in_doubt(readings + read_name_first(town, body, words))
     }
 
     return readings
@@ -52,16 +52,16 @@ fn read_home(town: Town, text: Str, words: Str) -> List<Dwelling> {
     may_be_word = (not rest.is_empty()
         and after_link(text) is none
         and markers.could_spell_word(run))
-      or is_listed(town, run, rest)
+      or namesakes.begins_among(town, run, rest)
     return read_apartment_first(run, rest, markers.looks_like_apartment(run) and not may_be_word)
   }
 
   // "-101コーポ桜" has the same shape as "-21世紀ビル".
   if after_link(text) is not none {
-    return in_doubt(read_apartment_first(run, rest, false) + read_keeping_names(town, body, words))
+    return in_doubt(read_apartment_first(run, rest, false) + read_name_first(town, body, words))
   }
 
-  read_keeping_names(town, body, words)
+  read_name_first(town, body, words)
 }
 
 fn in_doubt(readings: [Dwelling]) -> List<Dwelling> {
@@ -81,75 +81,86 @@ fn with_words(home: Dwelling, words: Str) -> List<Dwelling> {
   with_name(home, room.join(building, words) else return [])
 }
 
-// Gives an apartment its building, unless the name has an apartment of its own.
-fn with_name(home: Dwelling, name: Str) -> List<Dwelling> {
-  if name.is_empty() { return [home] }
-  read_name_first(trim_gap_end(trim_gap_start(name)))
-    .filter(reading => reading.apartment is none)
-    .map(reading => Dwelling { ..home, building: reading.building })
+// Gives an apartment its building, unless the name ends in what could only be another apartment.
+// It's taken whole or not at all, so no listed name can lose a numeral, and none is looked for.
+fn with_name(home: Dwelling, typed: Str) -> List<Dwelling> {
+  if typed.is_empty() { return [home] }
+  name = trim_gap_end(trim_gap_start(typed))
+  if not last_number(name).may_stay_in_name() { return [] }
+  building = building_name(name) else return []
+  [Dwelling { ..home, building }]
 }
 
-// Returns whether a listed name begins among these numerals.
-fn is_listed(town: Town, run: Str, after: Str) -> Bool {
-  not namesakes.overlaps(town, "", run, after).is_empty()
-}
-
-// Like `read_name_first`, but an apartment that takes a listed name's numeral is in doubt, and the
-// readings that leave that name whole are added.
-fn read_keeping_names(town: Town, text: Str, words: Str) -> List<Dwelling> {
-  var readings = read_name_first(text)
-  if readings is [only] and only.apartment is none and only.is_certain { return readings }
-  (name, run, marker) = split_last_number(text)
-  if run.is_empty() { return readings }
-  overlaps = namesakes.overlaps(town, name, run, marker + words)
-  if overlaps.is_empty() { return readings }
-
-  for kept in overlaps {
-    if run.strip_prefix(kept) is some(number) {
-      readings.append(name_and_apartment(name + kept, number))
-    }
-
-    if name + kept == text { readings.append(name_alone(text)) }
+// Reads "コーポ桜", or "コーポ桜101号室". An apartment that would take a numeral from a listed name
+// is in doubt, and the readings that leave that name whole are offered too.
+fn read_name_first(town: Town, text: Str, words: Str) -> List<Dwelling> {
+  last = last_number(text)
+  role = last.role()
+  if role is :part_of_name and building_name(text) is some(building) {
+    return [Dwelling { building }]
   }
 
-  in_doubt(readings)
+  overlaps = namesakes.overlaps(town, last.name, last.run, last.marker + words)
+  if role is :apartment and overlaps.is_empty() { return last.read_as_apartment() }
+
+  by_shape: List<Dwelling> = match role {
+    :part_of_name => []  // It was refused as a name above.
+    :apartment => last.read_as_apartment()
+    :unclear => last.read_each_way()
+  }
+
+  in_doubt(by_shape + overlaps.flat_map(kept => last.read_keeping(kept)))
 }
 
-// Cuts "コーポ桜101号室" on each side of its 101. The last two parts may be empty.
-fn split_last_number(text: Str) -> (Str, Str, Str) {
+// A text such as "コーポ桜101号室", cut on each side of its 101. The run and the marker may be
+// empty.
+data LastNumber { text: Str, name: Str, run: Str, marker: Str }
+
+fn last_number(text: Str) -> LastNumber {
   unmarked = text.strip_suffix("号室") else text.strip_suffix("号") else text.strip_suffix("室")
   to_number = trim_end(unmarked else text)
   (name, run) = numeral.split_last(to_number)
-  (name, run, trim_end(text.trim_prefix(to_number)))
+  LastNumber { text, name, run, marker: trim_end(text.trim_prefix(to_number)) }
 }
 
-// Reads "コーポ桜", or "コーポ桜101号室".
-fn read_name_first(text: Str) -> List<Dwelling> {
-  (name, run, marker) = split_last_number(text)
-  if run.is_empty() { return name_alone(text) }
+fn LastNumber.read_as_apartment(self) -> List<Dwelling> { name_and_apartment(@name, @run) }
 
-  match role_of(run, name, is_marked: not marker.is_empty()) {
-    :part_of_name => name_alone(text)
-    :apartment => name_and_apartment(name, run)
-    :unclear => {
-      var readings = name_and_apartment(name, run)
-      for count in 1..=max_numerals_in_name {
-        kept = run.first_chars(count)
-        number = run.trim_prefix(kept)
-        if numeral.value(number.first_chars(1)) != 0 {
-          readings.append(name_and_apartment(name + kept, number))
-        }
-      }
-
-      if marker.is_empty() { readings.append(name_alone(text)) }
-      in_doubt(readings)
+// Gives the name none of the numerals, then the first few, and then all of them.
+fn LastNumber.read_each_way(self) -> List<Dwelling> {
+  var readings = @read_as_apartment()
+  for count in 1..=max_numerals_in_name {
+    kept = @run.first_chars(count)
+    number = @run.trim_prefix(kept)
+    if numeral.value(number.first_chars(1)) != 0 {
+      readings.append(name_and_apartment(@name + kept, number))
     }
   }
+
+  if @marker.is_empty() { readings.append(name_alone(@text)) }
+  readings
+}
+
+// Gives the name `kept`, which is the end of a listed name, from where the run begins.
+fn LastNumber.read_keeping(self, kept: Str) -> List<Dwelling> {
+  if @name + kept == @text { return name_alone(@text) }
+  name_and_apartment(@name + kept, @run.strip_prefix(kept) else return [])
 }
 
 type Role = part_of_name | apartment | unclear
 
-// Judges the numerals that follow a building's name. They're marked if 号室 or 号 follows them.
+fn LastNumber.role(self) -> Role {
+  if @run.is_empty() { :part_of_name } else { role_of(@run, @name, not @marker.is_empty()) }
+}
+
+fn LastNumber.may_stay_in_name(self) -> Bool {
+  match @role() {
+    :part_of_name => true
+    :apartment => false
+    :unclear => @marker.is_empty()
+  }
+}
+
+// Judges the numerals that follow a building's name. They're marked if 号室, 号 or 室 follows them.
 fn role_of(run: Str, name: Str, is_marked: Bool) -> Role {
   // "三番町3番4号" is more likely a second address than a building.
   if name.ends_with("番") or name.ends_with("番地") { return :unclear }
@@ -214,15 +225,15 @@ fn building_name(typed: Str) -> Building? {
   name = unicode.words(characters.fold_width(characters.join_voicing(typed))).join(" ")
   is_name = name.char_count() <= max_building_chars
     and not name.chars.any(c => c.is_unsafe_to_print() or unicode.category(c) is :format)
-    and begins_as_name(name)
+    and passes_for_building(name)
   if is_name { Building.of(name) } else { none }
 }
 
 // This keeps the leftovers of a misread address, such as "丁目3番" or ".4", from passing for a
 // name.
-fn begins_as_name(text: Str) -> Bool {
-  if first_is(text, opens_any_name) { return true }
-  (_, after_signs) = unicode.split_prefix_where(text, may_open_name)
+fn passes_for_building(text: Str) -> Bool {
+  if first_is(text, allows_anything_after) { return true }
+  (_, after_signs) = unicode.split_prefix_where(text, is_leading_sign)
   (numerals, rest) =
     unicode.split_prefix_where(after_signs, c => numeral.is_numeral(c) or c is 'Ⅰ'..='ⅿ')
   if rest.starts_with("番地") or after_link(rest) is not none { return false }
@@ -238,10 +249,11 @@ fn begins_as_name(text: Str) -> Bool {
   }
 
   if rest.strip_prefix("番") is some(after) { return starts_with_word(after) }
-  starts_with_word(rest) or first_is(rest, opens_any_name)
+  starts_with_word(rest) or first_is(rest, allows_anything_after)
 }
 
-fn opens_any_name(c: Char) -> Bool { c is '(' | '「' | '㈱' | '㈲' }
+// These vouch for whatever follows, which is how a clerk enters a name such as 「7-ELEVEN」.
+fn allows_anything_after(c: Char) -> Bool { c is '(' | '「' | '㈱' | '㈲' }
 
 // A name has to follow these, so that "&4" isn't one.
-fn may_open_name(c: Char) -> Bool { room.is_opening(c) or c is '“' | '"' | '@' | '&' | '☆' | '★' }
+fn is_leading_sign(c: Char) -> Bool { room.is_opening(c) or c is '“' | '"' | '@' | '&' | '☆' | '★' }

@@ -44,6 +44,11 @@ pub fn overlaps(town: Town, before: Str, run: Str, after: Str) -> List<Text> {
   found
 }
 
+// Returns whether a listed name begins among these numerals.
+pub fn begins_among(town: Town, run: Str, after: Str) -> Bool {
+  not overlaps(town, "", run, after).is_empty()
+}
+
 fn first_word(text: Str) -> Str {
   unicode.split_prefix_where(text.first_chars(max_typed_chars), c => not c.is_space()).0
 }
