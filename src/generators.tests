@@ -1,6 +1,8 @@
 // Makes the text that generated tests type. This calls nothing of the program's, so that it can
 // check the program's reader.
 import random
+import ./blocks { Number }
+import ./samples { sample_house }
 
 pub fn any_of(edit rng: random.Rng, choices: [Text]) -> Text { choices[rng.below(choices.size)] }
 
@@ -79,4 +81,85 @@ fn respell(text: Str, old_chars: Str, new_chars: Str) -> Text {
   }
 
   spelled
+}
+
+// Drops each 大字, and writes 0 for each run of numerals.
+pub fn outline(text: Str) -> Text {
+  var written = ""
+  for c in text.replace("大字", "").chars {
+    if not is_numeral(c) {
+      written.push_char(c)
+    } else if not written.ends_with("0") {
+      written.push('0')
+    }
+  }
+
+  written
+}
+
+// ## Parts of an address
+
+// A name such as 緑ケ丘三丁目, with one way to type it. No two numbers give the same name.
+pub data Name { listed: Text, typed: Text }
+
+pub fn any_name(edit rng: random.Rng, number: Int) -> Name {
+  starts = ["緑ケ丘 緑ヶ丘 緑が丘 緑ｶﾞ丘", "上ノ原 上の原 上之原", "四ツ谷 4つ谷 ４ッ谷", "本町"]
+  start = starts[rng.below(starts.size)]
+  end = any_word(edit rng, "丁目 番町 条西 軒家")
+  spellings = List.filled_by(2, _ => {
+    "大字".repeat(rng.below(2)) + any_word(edit rng, start) + in_any_style(edit rng, number) + end
+  })
+
+  Name { listed: spellings[0], typed: spellings[rng.below(2)] }
+}
+
+// Returns a number of one to eight digits.
+pub fn any_number(edit rng: random.Rng) -> Number { 1 + rng.below(10.pow(1 + rng.below(8)) - 1) }
+
+// Returns a house, a branch or a lot of the sample town, as it's typed and in standard form.
+pub fn any_place(edit rng: random.Rng) -> (Text, Text) {
+  match rng.below(3) {
+    0 => ("本町1-2-3", sample_house)
+    1 => ("五日市5-4", "大字五日市5番地4")
+    else => ("五日市五番地", "大字五日市5番地")
+  }
+}
+
+// Each of these may begin a building's name.
+pub const name_words =
+  "桜荘 コーポ タワー のぞみ ノア 之江 室町 番町 棟方 階上 Fビル HOUSE 様方 𠮷田 (東館) 「桜」 ㈱桜"
+    + " 【桜】 『桜』 〈桜〉 [A棟] <桜> “桜” \"桜\" @ホーム &Sビル ☆ハイツ ★桜 \u{e000}田荘 \u{f0000}"
+
+// Returns an apartment's digits, and one way to type them.
+pub fn any_apartment(edit rng: random.Rng) -> (Text, Text) {
+  number = 100 * (1 + rng.below(9)) + rng.below(10)
+  styles: List<Style> = [:narrow, :wide, :positional]
+  ("{number}", write_number(number, styles[rng.below(styles.size)]))
+}
+
+pub fn maybe_bracketed(edit rng: random.Rng, text: Str) -> Text {
+  if rng.below(2) == 0 { return text }
+  any_word(edit rng, "( （") + text + any_word(edit rng, ") ）")
+}
+
+// Scraps of all that may follow a district's name, for `jumble`.
+pub const address_pieces =
+  "1 2 3 30 101 ２ ０ 一 三 十 二〇一 百 - - ー の ノ _ _ _ 番 番地 号 号室 号棟 丁目 階 F "
+    + "第 桜荘 三井ビル ｺｰﾎﾟ タワー Ｂ 町 室 ＃ （ ﾞ Ⅱ ・ ､ / ｰ ) 「 」 101号室 先 甲 イ ハ ゛"
+
+// ## Tables
+
+pub type Block = Int where 1 <= it <= 6
+
+// A district has the blocks up to `last`, and the town's one former name covers those in `covered`.
+pub data Plan { has_lots: Bool, last: Block, covered: List<Block> }
+
+pub fn table_lines(plan: Plan, district: Str, former: Str) -> Text {
+  line = "\nDISTRICT {district} {if plan.has_lots { "lots" } else { "blocks" }} 1-{plan.last}"
+  if plan.covered.is_empty() { return "{line}\nFORMER {former} {district}" }
+  "{line}\nFORMER {former} {district} {plan.covered.map(it => "{min(it, plan.last)}").join(",")}"
+}
+
+pub fn Plan.covers(self, block: Int) -> Bool {
+  block <= @last and (@covered.is_empty() or @covered.any(it => min(it, @last) == block))
 }

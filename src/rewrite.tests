@@ -1,8 +1,11 @@
 import random
 import unicode
 import ./answers { accepted, changes_of, expect_home, expect_unchanged, forms_of, leads_to, shown }
+import ./characters
 import ./generators {
-  any_word, in_any_style, is_numeral, jumble, some_spaces, spaces_or_nothing, Style, write_number,
+  address_pieces, any_apartment, any_name, any_number, any_place, any_word, Block, in_any_style,
+  jumble, maybe_bracketed, name_words, outline, Plan, some_spaces, spaces_or_nothing, Style,
+  table_lines, write_number,
 }
 import ./samples { neighbors_town, overlapping_town, prefix, sample_house, sample_town, town_of }
 
@@ -415,8 +418,6 @@ test "a table may list a 丁目 in digits too, after a name that ends in a numer
 
 // ## The rules in NOTES.md, on generated towns and addresses
 
-type Block = Int where 1 <= it <= 6
-
 test "a former name is settled exactly when one of its districts has the block" (
   ranges: [(Block, Block); 3],
   block: Block,
@@ -440,10 +441,6 @@ test "a former name is settled exactly when one of its districts has the block" 
 }
 
 const name_pieces = "本 町 一 三 参 十 千 番 番地 丁目 ノ 号 3区 大字"
-
-const address_pieces =
-  "1 2 3 30 101 ２ ０ 一 三 十 二〇一 百 - - ー の ノ _ _ _ 番 番地 号 号室 号棟 丁目 階 F "
-    + "第 桜荘 三井ビル ｺｰﾎﾟ タワー Ｂ 町 室 ＃ （ ﾞ Ⅱ ・ ､ / ｰ ) 「 」 101号室 先 甲 イ ハ ゛"
 
 const marks = "_ \u{3000} - － ‐ ― − ー ｰ ・ ･ 、 ､ , ， / \u{ff0f} # ＃"
 
@@ -476,20 +473,6 @@ fn may_reach_lot(other: Str, name: Str, typed: Str) -> Bool {
     outline(start + typed).starts_with(rival)
       and rival.size >= outline(start + name).trim_suffix("0").size
   })
-}
-
-// Drops each 大字, and writes 0 for each run of numerals.
-fn outline(text: Str) -> Text {
-  var written = ""
-  for c in text.replace("大字", "").chars {
-    if not is_numeral(c) {
-      written.push_char(c)
-    } else if not written.ends_with("0") {
-      written.push('0')
-    }
-  }
-
-  written
 }
 
 type Listed = district | district_of_other_lots | former_name
@@ -626,10 +609,6 @@ test "a 丁目 in digits gets the same answer after a name's numerals as after a
   }
 }
 
-const name_words =
-  "桜荘 コーポ タワー のぞみ ノア 之江 室町 番町 棟方 階上 Fビル HOUSE 様方 𠮷田 (東館) 「桜」 ㈱桜"
-    + " 【桜】 『桜』 〈桜〉 [A棟] <桜> “桜” \"桜\" @ホーム &Sビル ☆ハイツ ★桜 \u{e000}田荘 \u{f0000}"
-
 const name_numerals = "1 21 109 2000 一 三 十 八十八 二〇一 壱 千 21二 Ⅱ"
 const words_after_numerals = "井ビル 世紀 ノ瀬 の宮 番町 番館 番街 丁目ハイツ 号棟 号館 棟 階 F st"
 
@@ -642,9 +621,6 @@ fn any_building(edit rng: random.Rng) -> Text {
 
   words.join(any_word(edit rng, "_ ・ - / & 第"))
 }
-
-// Returns a number of one to eight digits.
-fn any_number(edit rng: random.Rng) -> Number { 1 + rng.below(10.pow(1 + rng.below(8)) - 1) }
 
 test "a standard form that's written out from its parts comes back the same, in those parts" (
   seed: u64,
@@ -711,22 +687,6 @@ test "a number that isn't surely an apartment after a name isn't surely one befo
         expect accepted(town, "本町1-2-3 桜荘 {typed}").address == reading.address
       }
     }
-  }
-}
-
-// Returns an apartment's digits, and one way to type them.
-fn any_apartment(edit rng: random.Rng) -> (Text, Text) {
-  number = 100 * (1 + rng.below(9)) + rng.below(10)
-  styles: List<Style> = [:narrow, :wide, :positional]
-  ("{number}", write_number(number, styles[rng.below(styles.size)]))
-}
-
-// Returns a house, a branch or a lot, as it's typed and in standard form.
-fn any_place(edit rng: random.Rng) -> (Text, Text) {
-  match rng.below(3) {
-    0 => ("本町1-2-3", sample_house)
-    1 => ("五日市5-4", "大字五日市5番地4")
-    else => ("五日市五番地", "大字五日市5番地")
   }
 }
 
@@ -842,11 +802,6 @@ test "an invisible formatting character never gives an address another standard 
       }
     }
   }
-}
-
-fn maybe_bracketed(edit rng: random.Rng, text: Str) -> Text {
-  if rng.below(2) == 0 { return text }
-  any_word(edit rng, "( （") + text + any_word(edit rng, ") ）")
 }
 
 test "whatever is typed, its standard form is stable and its changes lead there" (seed: u64) {
@@ -1061,20 +1016,6 @@ test "an address gets the same answer whether its voicing marks are joined or se
 
 // ## Whole answers, worked out from a generated table and the parts that were typed
 
-// A name such as 緑ケ丘三丁目, with one way to type it. No two numbers give the same name.
-data Name { listed: Text, typed: Text }
-
-fn any_name(edit rng: random.Rng, number: Int) -> Name {
-  starts = ["緑ケ丘 緑ヶ丘 緑が丘 緑ｶﾞ丘", "上ノ原 上の原 上之原", "四ツ谷 4つ谷 ４ッ谷", "本町"]
-  start = starts[rng.below(starts.size)]
-  end = any_word(edit rng, "丁目 番町 条西 軒家")
-  spellings = List.filled_by(2, _ => {
-    "大字".repeat(rng.below(2)) + any_word(edit rng, start) + in_any_style(edit rng, number) + end
-  })
-
-  Name { listed: spellings[0], typed: spellings[rng.below(2)] }
-}
-
 test "each part of the town's name may be spelled in any way that a district's may" (seed: u64) {
   var rng = random.new(seed)
   parts = List.filled_by(1 + rng.below(4), index => any_name(edit rng, 9 + 4 * index))
@@ -1083,19 +1024,6 @@ test "each part of the town's name may be spelled in any way that a district's m
   town = town_of("TOWN {listed.join(" ")}\nDISTRICT 東 lots 1")
   spaced = typed.join("").char_list().map(c => if c is '町' | '丘' { " {c}" } else { "{c}" })
   expect accepted(town, "{spaced.join("")}東1").address.standard == "{listed.join("")}東1番地"
-}
-
-// A district has the blocks up to `last`, and the town's one former name covers those in `covered`.
-data Plan { has_lots: Bool, last: Block, covered: List<Block> }
-
-fn table_lines(plan: Plan, district: Str, former: Str) -> Text {
-  line = "\nDISTRICT {district} {if plan.has_lots { "lots" } else { "blocks" }} 1-{plan.last}"
-  if plan.covered.is_empty() { return "{line}\nFORMER {former} {district}" }
-  "{line}\nFORMER {former} {district} {plan.covered.map(it => "{min(it, plan.last)}").join(",")}"
-}
-
-fn Plan.covers(self, block: Int) -> Bool {
-  block <= @last and (@covered.is_empty() or @covered.any(it => min(it, @last) == block))
 }
 
 fn stretch(kind: changes.Kind, from: Str, to: Str) -> changes.Change {
