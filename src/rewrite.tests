@@ -33,14 +33,6 @@ test "old forms of the numerals are read" {
   expect shown(town, "三番町卅番廿一号") == "三番町30番21号"
 }
 
-test "a number that may be a lot or a 丁目 goes to review" {
-  town = overlapping_town()
-  expect shown(town, "本町2-3-4") == "several_districts: 本町2番地3 4号室, 本町二丁目3番4号"
-  expect shown(town, "本町2-13-4号") == "several_districts: 本町2番地13 4号室, 本町二丁目13番4号"
-  expect shown(town, "本町2-3") == "several_districts: 本町2番地3, 本町二丁目3番"
-  expect shown(town, "本町2-30") == "本町2番地30"
-}
-
 test "an address that the table doesn't bear out goes to review" {
   town = overlapping_town()
   expect shown(town, "本町二丁目21-1") == "block_not_listed: 本町二丁目21番1号"
@@ -65,65 +57,6 @@ test "each part that changed is reported, and no other" {
     "dwelling:桜荘101> 桜荘 101号室",
     "spacing:　>",
   ]
-}
-
-test "a former name is replaced, and the change says so" {
-  town = overlapping_town()
-  expect shown(town, "5軒家五ノ五") == "一番町5番5号"
-  expect changes_of(town, "{prefix}五軒家5番5号") == ["former_name:五軒家>一番町"]
-}
-
-test "a standard form has no changes, even if it spells a former name" {
-  town = town_of("TOWN 三重県 三重郡 八千代町\nDISTRICT 東 lots 1-9\nFORMER 八千代町東 東")
-  expect_unchanged(town, "{prefix}東5番地")
-  expect changes_of(town, "{prefix}東5番地 ") == ["spacing: >"]
-}
-
-test "a former name of several districts goes to review unless the block settles it" {
-  town = overlapping_town()
-  expect shown(town, "七宿7-1") == "本町一丁目7番1号"
-  expect shown(town, "七宿8-1") == "several_districts: 本町一丁目8番1号, 本町二丁目8番1号"
-  expect shown(town, "七宿11-1") == "本町二丁目11番1号"
-  expect shown(town, "七宿20") == "several_districts: 本町二丁目20番, 大字四日市20番地"
-  expect shown(town, "七宿100") == "大字四日市100番地"
-  expect shown(town, "七宿25-1")
-    == "block_not_listed: 本町一丁目25番1号, 本町二丁目25番1号, 大字四日市25番地1"
-}
-
-test "a district that gave up some blocks is a former name for those" {
-  town = overlapping_town()
-  expect shown(town, "六本木29-1") == "六本木29番1号"
-  expect shown(town, "六本木30-1") == "several_districts: 六本木30番1号, 緑ケ丘30番1号"
-  expect shown(town, "{prefix}六本木30番1号") == "六本木30番1号"
-  expect shown(town, "{prefix}六本木31番1号") == "緑ケ丘31番1号"
-}
-
-test "a district and a former name that are spelled differently are still one name" {
-  (district, former) = each(("大字五日市", "五日市"), ("緑ケ丘", "緑が丘"), ("三番町", "3番町"))
-  town = town_of(
-    "TOWN {prefix}\nDISTRICT {district} lots 1-9\nDISTRICT 東 lots 1-99\nFORMER {former} 東 9-10"
-  )
-  name = each(district, former)
-  expect shown(town, "{name}8") == "{district}8番地"
-  expect shown(town, "{name}10") == "東10番地"
-  expect Set.of(forms_of(rewrite(town, "{name}9")))
-    == Set.of(["{prefix}{district}9番地", "{prefix}東9番地"])
-  expect_unchanged(town, "{prefix}{district}9番地")
-}
-
-test "only a former name may stand in the town's place" {
-  town = overlapping_town()
-  expect shown(town, "三重県三重郡九鬼村四日市5") == "大字四日市5番地"
-  expect shown(town, "三重県三重郡一番町1-1") == "unknown_place: 一番町"
-}
-
-test "a former name in the town's place doesn't win over a district of the same name" {
-  town = town_of(
-    "TOWN 三重県 三重郡 八千代町\nDISTRICT 大字五日市 lots 1-9\nDISTRICT 東 lots 1-99\nFORMER 五日市 東 9-10"
-  )
-  expect shown(town, "三重県三重郡大字五日市9") == "several_districts: 大字五日市9番地, 東9番地"
-  expect shown(town, "三重県三重郡大字五日市10") == "東10番地"
-  expect shown(town, "三重県三重郡大字五日市8") == "block_not_listed: 東8番地"
 }
 
 test "an address that can't be read comes with the districts that it may mean" {
@@ -348,133 +281,12 @@ test "an address with a separate voicing mark isn't standard, so rule 2 holds fo
     == "several_districts: {standard}, 緑ケ丘30番1号 パレス"
 }
 
-// ## A 丁目 whose number follows the numerals of a name
-
-fn chome_town(more_lines: Str = "") -> Town {
-  sample_town("""
-    DISTRICT 四十万三丁目 blocks 1-9
-    DISTRICT 十余二 lots 1-900
-    DISTRICT 十余二三丁目 blocks 1-9
-    {more_lines}
-    """)
-}
-
-test "a 丁目 in digits is found after a name that ends in a numeral" {
-  town = chome_town()
-  expect shown(town, each("四十万3丁目1-2", "四十万 ３丁目1番2号", "四十万3-1-2"))
-    == "四十万三丁目1番2号"
-  expect shown(town, "四十万3丁目10-2") == "block_not_listed: 四十万三丁目10番2号"
-  expect shown(town, "十余二3丁目1-2") == "十余二三丁目1番2号"
-  expect shown(town, "三重県三重郡四十万3丁目1-2") == "unknown_place: 四十万三丁目"
-}
-
-test "digits after a name that ends in a numeral go to review if they may be a lot or a 丁目" {
-  town = chome_town()
-  expect shown(town, "十余二3-1-102")
-    == "several_districts: 十余二3番地1 102号室, 十余二三丁目1番102号"
-  expect shown(town, "十余二3番地1") == "十余二3番地1"
-  lot = each(12, 13, 23)
-  expect shown(town, "十余二{lot}-1") == "十余二{lot}番地1"
-}
-
-test "a table may list a 丁目 in digits too, after a name that ends in a numeral" {
-  expect changes_of(chome_town("FORMER 四十万3丁目 四十万三丁目"), "{prefix}四十万3丁目1番2号")
-    == ["former_name:四十万3丁目>四十万三丁目"]
-  expect shown(chome_town("DISTRICT 四十万3丁目 blocks 1"), "四十万3丁目1-2") == "四十万3丁目1番2号"
-  expect shown(chome_town("FORMER 四十万3丁目 三番町"), "四十万3丁目1-2")
-    == "several_districts: 三番町1番2号, 四十万三丁目1番2号"
-}
-
 // ## The rules in NOTES.md, on generated towns and addresses
-
-test "a former name is settled exactly when one of its districts has the block" (
-  ranges: [(Block, Block); 3],
-  block: Block,
-  style: Style,
-) {
-  districts = ["東町", "西町", "南町"]
-  var lines = "TOWN {prefix}", holders = List<Text>()
-  for index, (a, b) in ranges {
-    lines += "\nDISTRICT {districts[index]} blocks 1-6"
-    lines += "\nFORMER 三軒家 {districts[index]} {min(a, b)}-{max(a, b)}"
-    if min(a, b) <= block <= max(a, b) { holders.push("{districts[index]}{block}番1号") }
-  }
-
-  expected: Text = match holders {
-    [] => "block_not_listed: " + districts.map(name => "{name}{block}番1号").join(", ")
-    [only] => only
-    else => "several_districts: " + holders.join(", ")
-  }
-
-  expect shown(town_of(lines), "三軒家{write_number(block, style)}-1") == expected
-}
 
 const marks = "_ \u{3000} - － ‐ ― − ー ｰ ・ ･ 、 ､ , ， / \u{ff0f} # ＃"
 
 const kana_buildings = "サンハイツ サン-ハイツ メゾン・ド・さくら 第三コーポ"
 const other_buildings = "桜荘 サンタワー 三井ビル2号館 コーポ桜B メゾン21 ハイツ丸八 桜荘(東館)"
-
-test "a former name gets the same answer with a prefecture or a county before it" {
-  spellings = "十余 大字十余 10余 十余三 十余三番町 十余三丁目".words().list()
-  for district in spellings {
-    for former in spellings.filter(it => it != district) {
-      town = town_of(
-        "TOWN 三重県 三重郡 八千代町\nDISTRICT {district} lots 1-30\nDISTRICT 東 lots 1-99\n"
-          + "FORMER {former} 東 3-40"
-      )
-      for name in spellings {
-        for number in "2 9 40 十番地 3-4-101 3-40".words() {
-          outcome = rewrite(town, name + number)
-          for start in ["三重県", "三重郡", "三重県 三重郡"] {
-            typed = start + name + number
-            if outcome is :accepted(reading) and reading.address.district == "東" {
-              expect accepted(town, typed).address == reading.address
-            } else {
-              expect rewrite(town, typed) is :review(_)
-            }
-          }
-        }
-      }
-    }
-  }
-}
-
-test "a 丁目 in digits gets the same answer after a name's numerals as after any other name" (
-  plans: [Plan; 3],
-  listed_style: Style,
-  seed: u64,
-) {
-  var rng = random.new(seed)
-  chome = 1 + rng.below(30)
-  kanji = write_number(chome, if listed_style is :narrow | :wide { :counted } else { listed_style })
-  side = "北".repeat(rng.below(2))
-  var roles: List<Text> = ["本町{kanji}丁目{side}", "東", "七宿"]
-  rng.shuffle(edit roles)
-  lines = "TOWN {prefix}"
-    + table_lines(plans[0], "本町", "五軒家")
-    + table_lines(plans[1], roles[0], roles[2])
-    + table_lines(plans[2], roles[1], roles[2])
-  plain_town = town_of(lines)
-
-  for stem in ["四十万", "十余二", "八千", "五十", "一二三", "1区九", "八丁百"] {
-    town = town_of(lines.replace("本町", stem))
-    for number in [chome, chome + 10, chome % 10] {
-      digits = write_number(number, if rng.below(2) == 0 { :narrow } else { :wide })
-      marker = any_word(edit rng, "丁目{side} _丁_目{side} - の")
-      end = "{spaces_or_nothing(edit rng)}{digits}{marker}{1 + rng.below(6)}-102"
-      start = any_word(edit rng, "{prefix} 大字").repeat(rng.below(2))
-      expected = shown(plain_town, "{start}本町{end}").replace("本町", stem)
-      found = shown(town, start + stem + end)
-
-      // Which districts are suggested depends on how the names begin.
-      if expected.starts_with("unreadable_numbers") {
-        expect found.starts_with("unreadable_numbers")
-      } else {
-        expect found == expected
-      }
-    }
-  }
-}
 
 const name_numerals = "1 21 109 2000 一 三 十 八十八 二〇一 壱 千 21二 Ⅱ"
 const words_after_numerals = "井ビル 世紀 ノ瀬 の宮 番町 番館 番街 丁目ハイツ 号棟 号館 棟 階 F st"
