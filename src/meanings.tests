@@ -1,7 +1,9 @@
 // Whole answers for a table with RENUMBER lines.
-import ./answers { accepted, changes_of, shown_round_trip }
+import random
+import ./answers { accepted, changes_of, expect_unchanged, leads_to, shown_round_trip }
+import ./generators { address_pieces, any_word, jumble }
 import ./rewrite { rewrite }
-import ./samples { prefix, renumbered_town }
+import ./samples { prefix, renumbered_town, sample_house, sample_town }
 
 test "an old lot is accepted as its new address, with one change for its name and numbers" {
   town = renumbered_town()
@@ -32,6 +34,41 @@ test "an old lot's numbers are in doubt just as they are in a district of lots" 
   expect shown_round_trip(town, "五軒家12番地 5-B棟") == "unclear_numbers: 三番町3番8号 B棟"
   expect shown_round_trip(town, "五日市700番地 1")
     == "unclear_numbers: 本町二丁目6番2号, 大字五日市700番地 1号室"
+}
+
+test "whatever follows an old lot, it's read as in a district of lots, and read back once moved" (
+  seed: u64,
+) {
+  var rng = random.new(seed)
+  start = "DISTRICT 宿 lots 5\n"
+  (new_numbers, site) = [
+    ("本町一丁目 2-3", sample_house),
+    ("大字五日市 7-4", "大字五日市7番地4"),
+    ("大字五日市 7", "大字五日市7番地"),
+  ][rng.below(3)]
+  before = sample_town(start)
+  after = sample_town("{start}RENUMBER 宿 5 {new_numbers}\nRENUMBER 宿 5-3 {new_numbers}")
+  for _ in 0..100 {
+    typed = any_word(
+      edit rng,
+      "宿5 宿五番地 宿5-3 宿5番3号 宿5番地3_ 宿5-3-101号室_ 宿5番地101号室_",
+    ) + jumble(edit rng, address_pieces, 5)
+    :accepted(lot) = rewrite(before, typed) else {
+      expect rewrite(after, typed) is :review(_)
+      continue
+    }
+
+    moved = accepted(after, typed)
+    expect_unchanged(after, moved.address.standard)
+    expect leads_to(typed, moved.changes, moved.address.standard)
+    if lot.address.house is none | some(3) {
+      expect moved.address.standard.starts_with(prefix + site)
+      expect moved.address.building == lot.address.building
+      expect moved.address.apartment == lot.address.apartment
+    } else {
+      expect moved == lot
+    }
+  }
 }
 
 test "a matching line overrides its name's FORMER lines" {
