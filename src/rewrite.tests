@@ -1,3 +1,5 @@
+// What holds for any address: its standard form, its changes and its review. Narrower subjects,
+// such as apartments and voicing marks, have files of their own.
 import random
 import ./answers { accepted, changes_of, expect_unchanged, leads_to, shown }
 import ./generators {
@@ -30,6 +32,8 @@ test "old forms of the numerals are read" {
   expect shown(town, "三番町卅番廿一号") == "三番町30番21号"
 }
 
+// ## Reviews
+
 test "an address that the table doesn't bear out goes to review" {
   town = overlapping_town()
   expect shown(town, "本町二丁目21-1") == "block_not_listed: 本町二丁目21番1号"
@@ -40,6 +44,18 @@ test "an address that the table doesn't bear out goes to review" {
 test "an address that begins with a postal code goes to review, with no candidates" {
   expect shown(neighbors_town(), "〒510-1234 本町1-2-3") == "unknown_place: "
 }
+
+test "an address that can't be read comes with the districts that it may mean" {
+  town = overlapping_town()
+  expect shown(town, each("七宿", "七宿3..4"))
+    == "unreadable_numbers: 本町一丁目, 本町二丁目, 大字四日市"
+  expect shown(town, "本町九丁目1-1")
+    == "unreadable_numbers: 本町, 本町一丁目, 本町二丁目, 本町三番町"
+  expect shown(town, "八千代町緑が岡1-1") == "unknown_place: 緑ケ丘"
+  expect shown(town, each("", "\u{3000}", "大字山田1")) == "unknown_place: "
+}
+
+// ## Standard forms and changes
 
 test "each part that changed is reported, and no other" {
   town = overlapping_town()
@@ -56,17 +72,30 @@ test "each part that changed is reported, and no other" {
   ]
 }
 
-test "an address that can't be read comes with the districts that it may mean" {
+test "whatever is typed, its standard form is stable and its changes lead there" (seed: u64) {
+  var rng = random.new(seed)
   town = overlapping_town()
-  expect shown(town, each("七宿", "七宿3..4"))
-    == "unreadable_numbers: 本町一丁目, 本町二丁目, 大字四日市"
-  expect shown(town, "本町九丁目1-1")
-    == "unreadable_numbers: 本町, 本町一丁目, 本町二丁目, 本町三番町"
-  expect shown(town, "八千代町緑が岡1-1") == "unknown_place: 緑ケ丘"
-  expect shown(town, each("", "\u{3000}", "大字山田1")) == "unknown_place: "
+  for _ in 0..50 {
+    place = any_word(
+      edit rng,
+      "本町 本町2丁目3-4 _六本木三番四号 十余三 四日市5 八千代町四日市五番地 七宿",
+    )
+    typed = place + jumble(edit rng, address_pieces, 6)
+    match rewrite(town, typed) {
+      :accepted(reading) => {
+        expect_unchanged(town, reading.address.standard)
+        expect leads_to(typed, reading.changes, reading.address.standard)
+        expect not outline((reading.address.building else "").replace(" ", "")).contains("0号室")
+      }
+      :review(review) => if review.reason is :unclear_numbers {
+        // A lot's address is complete without a house number, so a clerk may pick any of these.
+        for candidate in review.candidates.filter(it => it.contains("四日市")) {
+          expect_unchanged(town, candidate)
+        }
+      }
+    }
+  }
 }
-
-// ## The rules in NOTES.md, on generated towns and addresses
 
 const name_numerals = "1 21 109 2000 一 三 十 八十八 二〇一 壱 千 21二 Ⅱ"
 const words_after_numerals = "井ビル 世紀 ノ瀬 の宮 番町 番館 番街 丁目ハイツ 号棟 号館 棟 階 F st"
@@ -115,31 +144,6 @@ test "a standard form that's written out from its parts comes back the same, in 
         expect found.district == start.first_chars(3)
         expect found.block == block and found.house == house_number
         expect found.building == building and found.apartment == apartment
-      }
-    }
-  }
-}
-
-test "whatever is typed, its standard form is stable and its changes lead there" (seed: u64) {
-  var rng = random.new(seed)
-  town = overlapping_town()
-  for _ in 0..50 {
-    place = any_word(
-      edit rng,
-      "本町 本町2丁目3-4 _六本木三番四号 十余三 四日市5 八千代町四日市五番地 七宿",
-    )
-    typed = place + jumble(edit rng, address_pieces, 6)
-    match rewrite(town, typed) {
-      :accepted(reading) => {
-        expect_unchanged(town, reading.address.standard)
-        expect leads_to(typed, reading.changes, reading.address.standard)
-        expect not outline((reading.address.building else "").replace(" ", "")).contains("0号室")
-      }
-      :review(review) => if review.reason is :unclear_numbers {
-        // A lot's address is complete without a house number, so a clerk may pick any of these.
-        for candidate in review.candidates.filter(it => it.contains("四日市")) {
-          expect_unchanged(town, candidate)
-        }
       }
     }
   }
