@@ -92,7 +92,8 @@ pub fn numerals_in(name: Str) -> Text {
 }
 
 // Returns the numerals at which an apartment's number could end, such as the 三 of 十余三 or 三室.
-// Most names have none, since a word follows each of their numbers.
+// Most names have none, since a word follows each of their numbers. `namesakes.may_overlap` says
+// why none may be left out.
 pub fn exposed_numerals(name: Str) -> List<Text> {
   var found = List<Text>()
   var rest: Str = unicode.nfkc(name)

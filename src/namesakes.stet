@@ -12,14 +12,35 @@ const max_typed_chars = 2 * listing.max_name_chars
 
 // Finds each listed name that has some of the run's numerals, typed as they're listed and with no
 // spaces. Returns the part of each from where the run begins, such as that 三.
+//
+// The run has to end as an apartment's number does. So `after` is empty, or begins with 号, 室 or
+// one of the spaces and marks of `characters.is_gap`. Otherwise a name may be missed.
 pub fn overlaps(town: Town, before: Str, run: Str, after: Str) -> List<Text> {
   // No name leaves an apartment of a longer run.
   if run.char_count() > max_typed_chars { return [] }
+  if may_overlap(town, run, after) { search(town, before, run, after) } else { [] }
+}
 
-  // These spare most addresses the search. No name ends in a digit.
-  if after.is_empty() and numeral.starts_with_arabic(run) { return [] }
-  if not names.numerals_in(run).chars.any(c => town.exposes(c)) { return [] }
+// Returns whether a listed name begins among these numerals. `after` is as for `overlaps`.
+pub fn begins_among(town: Town, run: Str, after: Str) -> Bool {
+  not overlaps(town, "", run, after).is_empty()
+}
 
+// This spares most addresses the search, which is slow. Rule 1 rests on its being true whenever the
+// search would find a name.
+//
+// A name that has some of the run's numerals either ends in the run, as 十余三 does, or goes on
+// into `after`, as 三室 does. Either way, one of its numerals is in the run, and is followed in the
+// name by nothing, or by 号, 室 or a gap. Such a numeral is called exposed, and the town keeps an
+// index of them. The search matches numerals only as they're listed, so it finds nothing in a run
+// that has no exposed numeral. The 三 of 三番町 isn't exposed, since no `after` begins with 番.
+fn may_overlap(town: Town, run: Str, after: Str) -> Bool {
+  // The name would have to end in a digit, and a table with such a name is refused.
+  if after.is_empty() and numeral.starts_with_arabic(run) { return false }
+  names.numerals_in(run).chars.any(c => town.exposes(c))
+}
+
+fn search(town: Town, before: Str, run: Str, after: Str) -> List<Text> {
   lead = join_voicing(last_word(before))
   text = lead + run + join_voicing(first_word(after))
   var found = List<Text>()
@@ -42,11 +63,6 @@ pub fn overlaps(town: Town, before: Str, run: Str, after: Str) -> List<Text> {
   }
 
   found
-}
-
-// Returns whether a listed name begins among these numerals.
-pub fn begins_among(town: Town, run: Str, after: Str) -> Bool {
-  not overlaps(town, "", run, after).is_empty()
 }
 
 fn first_word(text: Str) -> Str {
