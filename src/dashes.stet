@@ -1,5 +1,7 @@
 // Finds the dots and spaces that were typed for dashes, as in 本町1・2・3 and 本町1 2 3. The
-// numbers are read from a copy that has dashes there, so both spellings get the same answer.
+// numbers are read from a copy that has dashes there, so both spellings have the same readings.
+// Their answers can still differ. 五日市5-3-101 is accepted and 五日市5 3・101 isn't, since
+// doubts.stet looks at what was really typed around a lot's branch.
 import ./characters { first_is, is_dash, is_dot, last_is, skip_separator, trim_start }
 import ./numeral
 import ./markers

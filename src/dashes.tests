@@ -170,7 +170,7 @@ fn any_joint(edit rng: random.Rng, allows_spaces: Bool) -> Text {
   any_of(edit rng, spaces) + mark + any_of(edit rng, spaces)
 }
 
-test "whichever names compete for its numbers, an address gets the answer that it would with dashes" (
+test "whichever names compete, dots and spaces are answered as dashes are, but for a doubtful branch" (
   seed: u64,
 ) {
   var rng = random.new(seed)

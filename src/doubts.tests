@@ -165,7 +165,7 @@ test "a space after a 丁目's number doesn't settle the district" {
     == "several_districts: 三番町2番3号 101号室, 本町二丁目3番101号"
 }
 
-test "spaces are read as before if there's no such 丁目, or no house or branch would be accepted" {
+test "spaces raise no doubt if no 丁目 has the address, or no house or branch would be accepted" {
   town = ambiguous_town()
   expect shown_round_trip(town, "栄町3 101番地") == "栄町3番地101"
   expect shown_round_trip(town, "栄町2 2F") == "栄町2番地 2F"
