@@ -43,21 +43,19 @@ fn begins_with_dash_and_word(text: Str) -> Bool {
 
 // ## Doubts that another spelling raises
 
-// Returns the review that takes the place of `outcome`, which is the line's own verdict.
-fn review_by_respelling(town: Town, line: Str, matches: [Match], outcome: Verdict) -> Review? {
-  claim if outcome is :accepted(chosen)
-      and survives_respelling(town, trim(line), chosen.house_span) {
+// Returns the review that takes the place of `outcome`, which is the address's own verdict.
+fn review_by_respelling(town: Town, typed: Str, matches: [Match], outcome: Verdict) -> Review? {
+  claim if outcome is :accepted(chosen) and survives_respelling(town, typed, chosen.house_span) {
     result is none
   }
 
-  typed = trim(line)
   if outcome is :accepted(chosen)
       and review_with_dash(town, typed, chosen.house_span) is some(review) {
     return review
   }
 
   rival = try house_before_room(town, typed)
-  verdict.review_beside(town.full_name(), all_readings(town, line, matches), rival)
+  verdict.review_beside(town.full_name(), all_readings(town, typed, matches), rival)
 }
 
 spec fn survives_respelling(town: Town, typed: Str, house: Span?) -> Bool {

@@ -176,6 +176,14 @@ test "spaces raise no doubt if no 丁目 has the address, or no house or branch 
   ) == "block_not_listed: 東2番地101"
 }
 
+test "spaces after the address neither raise that doubt nor hide it" {
+  town = ambiguous_town()
+  expect shown_round_trip(town, "栄町2 一二三番地 ")
+    == "several_districts: 栄町2番地123, 栄町二丁目123番地"
+  expect shown_round_trip(town, "三番町壱番地３３ 三井ビル 703号室\u{3000} ")
+    == "三番町1番33号 三井ビル 703号室"
+}
+
 test "spaces never get me a house or a branch that I wouldn't get with a dash" (seed: u64) {
   var rng = random.new(seed)
   listed =

@@ -90,7 +90,7 @@ fn read_from_block(town: Town, text: Str) -> List<Numbers> {
   if run.is_empty() or markers.belongs_to_dwelling(run, after_run) { return [] }
   if mixes_styles(after_run) or numeral.starts_with_arabic(after_run) { return [] }
 
-  if after_marker(after_run, ["番地", "番"]) is some(rest) {
+  if after_block_marker(after_run) is some(rest) {
     return read_after_block(town, typed_number(run, text, rest) else return [], rest)
   }
 
@@ -114,27 +114,34 @@ data NextNumber {
   after_marker: Str?,  // what follows the run's 号 or 番地, if it has one
 }
 
-// Finds the numerals that begin `text`, which is all that follows the block.
+// Finds the numerals that begin `text`, which is all that follows the block. Returns none if there
+// are none, or if a marker such as 階 shows that they're the dwelling's.
 fn next_number(typed_block: Str, text: Str) -> NextNumber? {
   claim if result is some(next) { text.ends_with(next.rest()) }
 
   (run, after_run) = numeral.split_first(skip_separator(text))
-  if run.is_empty() { return none }
-
-  // "123-4番地" is a common way to write 123番地4.
-  house_markers: List<Str> = if typed_block.contains("番") { ["号"] } else { ["号", "番地"] }
+  if run.is_empty() or markers.belongs_to_dwelling(run, after_run) { return none }
   NextNumber {
     typed_block,
     joint: joint_at(text),
     run,
     after_run,
-    after_marker: after_marker(after_run, house_markers),
+    after_marker: after_house_marker(typed_block, after_run),
   }
 }
 
 fn joint_at(text: Str) -> Joint {
   if numeral.starts_with_numeral(text) { return :nothing }
   if after_link(text) is none { :spaces } else { :link }
+}
+
+fn after_house_marker(typed_block: Str, after_run: Str) -> Str? {
+  claim if result is some(rest) { after_run.ends_with(rest) }
+
+  // "123-4番地" is a common way to write 123番地4.
+  marked = trim_start(after_run)
+  if marked.strip_prefix("番地") is some(rest) and not typed_block.contains("番") { return rest }
+  marked.strip_prefix("号")
 }
 
 // What's left for the dwelling, if this is the house.
@@ -147,8 +154,6 @@ type Role =
   | malformed
 
 fn NextNumber.role(self) -> Role {
-  if markers.belongs_to_dwelling(@run, @after_run) { return :start_of_dwelling }
-
   // This is no house number, but after a space it may begin a name, as in "5番地 21二号棟".
   if mixes_styles(@after_run) {
     return if @joint is :spaces { :start_of_dwelling } else { :malformed }
@@ -290,14 +295,11 @@ fn cuts_before_name(run: Str, text: Str, after_run: Str) -> List<Typed<Number>> 
   cuts
 }
 
-fn after_marker(text: Str, markers: [Str]) -> Str? {
+fn after_block_marker(text: Str) -> Str? {
   claim if result is some(rest) { text.ends_with(rest) }
 
-  for marker in markers {
-    if trim_start(text).strip_prefix(marker) is some(rest) { return rest }
-  }
-
-  none
+  marked = trim_start(text)
+  marked.strip_prefix("番地") else marked.strip_prefix("番")
 }
 
 // Returns whether a number goes on in the other style, as 2百 and 1〇 do, with no name to explain

@@ -137,7 +137,7 @@ pub fn rewrite(town: Town, line: Str) -> Verdict {
   matches = places.find(town, typed)
   outcome = judge(town, line, typed, matches)
   if outcome is :accepted(chosen) and chosen.address.standard == typed { return outcome }
-  if review_by_respelling(town, line, matches, outcome) is some(review) { return :review(review) }
+  if review_by_respelling(town, typed, matches, outcome) is some(review) { return :review(review) }
   outcome
 }
 
