@@ -1,6 +1,6 @@
 import random
 import ./generators { any_word, jumble }
-import ./samples { sample_town }
+import ./samples { sample_town, town_of }
 
 test "a run isn't searched if a word follows its numerals in each listed name" {
   expect not may_overlap(sample_town(), "三一", "号室")
@@ -14,7 +14,7 @@ test "the shortcut never skips a search that would find a name" (seed: u64) {
   end = any_word(edit rng, "~ ~ 号 室 号室町 町 番町 -東 ・東 ー")
   name = start + number + end
   can_be_listed = not last_is(name, numeral.is_arabic)
-  town = sample_town("DISTRICT {name}{if can_be_listed { "" } else { "号" }} lots 1")
+  town = town_of("TOWN 町\nDISTRICT {name}{if can_be_listed { "" } else { "号" }} lots 1")
   for _ in 0..20 {
     more = if numeral.starts_with_arabic(number) { "~ ~ 1 ２" } else { "~ ~ 一 十" }
     before = any_word(edit rng, "~ コーポ") + start
